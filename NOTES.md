@@ -1,0 +1,30 @@
+# Notes
+
+## Open questions
+The brief is silent on these. Each says what the app does today.
+- **What if nobody in my three circles has used a business?** It has no rating for me. I can still read its reviews, which are marked as not counting.
+- **Who is a neighbor?** Anyone who confirms an email address, so anyone who finds the site can join and read it. They can't move a rating until someone trusts them. share/joining.stet makes it invitation only.
+- **Is whom I trust a secret?** Not from those who trust me, since their chains run through me, and anyone may tick me. Nobody is shown who trusts them, though a second account could find that out.
+- **Can a moderator take down an abusive review?** Not a single review. Disabling its author hides their reviews from everyone whose circles don't include them.
+
+## Who may do what
+- **A visitor** sees only the welcome screen, and can join or sign in.
+- **A neighbor** reads the businesses, the reviews and the other neighbors' names. They tick whom they trust, write their own reviews, add a business, and send the moderators a correction.
+- **A moderator** also edits, closes, removes and merges listings, and reads the corrections. They see email addresses, and invite and disable neighbors. They see no more of anyone's trust than a neighbor does.
+- **An admin** also gives out roles, and can demote or disable any other admin.
+
+## Rules that must always hold
+1. Only I can change whom I trust.
+2. Trusting someone never makes them trust me.
+3. A business is rated for me by the nearest circle that has reviewed it: me, then the neighbors I trust, then the people they trust.
+4. A reviewer counts once, at their shortest distance from me.
+5. A farther circle never affects a rating when a nearer one has reviewed the business.
+6. Every chain of names that I'm shown is real: each person in it trusts the next.
+7. Only I can write, change or delete my review.
+8. Only a moderator can change a listing once it's added.
+9. Tidying never destroys a listing or a review.
+10. Nobody is shown who trusts them.
+
+## Other rules
+- A rating is the plain average of its circle's stars, from 1 to 5, to one decimal place. A half rounds up.
+- A neighbor has one review of a business, which they update after another job.
