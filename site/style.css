@@ -10,6 +10,24 @@
 }
 
 .own-name { max-width: 10rem; overflow: hidden; text-overflow: ellipsis }
+.short-form { max-width: 36rem }
+h1 { font-size: 2rem; overflow-wrap: anywhere }
+
+.masthead { display: flex; flex-wrap: wrap; align-items: center; gap: 1rem }
+.masthead hgroup { flex: 1 1 14rem; min-width: 0; overflow-wrap: anywhere }
+.masthead .trade-tile { font-size: 1.5rem }
+
+.trade-tile {
+  display: grid;
+  flex: none;
+  place-items: center;
+  width: 2.6em;
+  height: 2.6em;
+  border-radius: 0.7em;
+  background: color-mix(in srgb, var(--primary) 12%, transparent);
+  color: var(--primary-text);
+}
+.trade-tile svg { width: 1.3em; height: 1.3em }
 
 .sign-in { width: 100%; max-width: 24rem; margin-inline: auto }
 .signed-out { visibility: hidden }

@@ -4,6 +4,8 @@ import calls { CallError }
 import site
 import ./layout { Layout }
 import ./account_screen
+import ./add_business_screen
+import ./business_screen
 import ./directory_screen
 import ./people_screen
 import ./reset_screens

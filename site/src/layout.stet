@@ -37,7 +37,7 @@ pub view Shell(children: view()) in Layout {
         <Icon name={icons.heart_handshake}/>"Plumbers Your Friends Trust"
       </a>
       <nav>
-        <a href="/" aria-current={if @section is "" | "businesses" { "page" }}>
+        <a href="/" aria-current={if @section is "" | "businesses" | "add" { "page" }}>
           <Icon name={icons.wrench}/>"Businesses"
         </a>
       </nav>

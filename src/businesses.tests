@@ -1,0 +1,64 @@
+import tasks
+import test_tabs { css }
+import server/scenarios { TestClient, wait }
+import ../share/trades { Trade }
+import ./account { joined }
+import ./main { play }
+
+// Lists a business, and returns its id.
+pub fn listed(neighbor: TestClient, name: Str, trade: Trade = :plumber) -> Text {
+  neighbor.send(Server.businesses.add(Details { name, trade }))
+}
+
+test "a neighbor adds a business, after being told of a mistake" with scenarios, test_tabs {
+  play(() => {
+    tab = joined("Ann").open_tab("/")
+    tab.click("Add a business")
+    tab.type("Business name", " Drip Stop ")
+    tab.type("Trade", "Plumber")
+    tab.type("Phone (optional)", "555")
+    tab.click("Add business")
+    expect tab.is_visible("Enter a phone number with at least 7 digits, or leave it empty.")
+    tab.type("Phone (optional)", "555-0101")
+    tab.click("Add business")
+    expect tab.title() == "Drip Stop" and tab.attribute("555-0101", "href") == "tel:555-0101"
+    expect joined("Bo").open_tab("/").is_visible("Drip Stop")
+  })
+}
+
+test "a name is listed once in each trade, however it's typed" with scenarios {
+  play(() => {
+    ann = joined("Ann")
+    _ = listed(ann, "Ortiz & Sons")
+    expect listed(ann, " ORTIZ & sons") fails e and e.message == "Ortiz & Sons is already listed."
+    expect state.BusinessName.of("\u{2003}") is none
+    _ = listed(ann, "Ortiz & Sons", :roofer)
+  })
+}
+
+test "when neighbors add the same business at once, it's listed once" with scenarios {
+  play(() => {
+    neighbors = ["Ann", "Bo", "Cy"].map(name => joined(name))
+    adding = Server.businesses.add(Details { name: "Drip Stop", trade: :plumber })
+    replies = tasks.map_index(neighbors.size, i => neighbors[i].post_call(adding))
+    expect replies.count(reply => reply.status() == 200) == 1
+  })
+}
+
+test "a neighbor still reaches their new listing if the reply is lost" with scenarios, test_tabs {
+  play(() => {
+    tab = joined("Ann").open_tab("/add")
+    tab.type("Business name", "Drip Stop")
+    tab.type("Trade", "Plumber")
+    tab.set_network(:lost_reply(1))
+    tab.click("Add business")
+    wait(45s)
+    expect tab.texts(css("h1")) == ["Drip Stop"]
+  })
+}
+
+test "an unknown business's page says so" with scenarios, test_tabs {
+  play(() => {
+    expect joined("Ann").open_tab("/businesses/nope").is_visible("That business isn't listed.")
+  })
+}
