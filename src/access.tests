@@ -14,6 +14,8 @@ test "each route keeps users apart" with scenarios {
     :shared("/_calls/reset/*"),
     :shared("/_calls/businesses/page"),
     :shared("/_calls/directory/list"),
+    :shared("/_calls/neighbors/list"),
+    :shared_input("/_calls/neighbors/set_trust", "neighbor_id"),
   ])
 }
 

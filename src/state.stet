@@ -1,6 +1,7 @@
 // What the server saves, and the rules that it follows. Rows are held in memory, and each change is
 // synced to a log on disk before the reply is sent.
 import server/members
+import server/private_rows { Private }
 import server/saved_state
 import server/store
 import ../share/trades { Trade }
@@ -9,6 +10,9 @@ import ./roles { Role }
 // A form shows the message that follows each `where`.
 pub type UserName = Text
   where not it.is_blank() and it.char_count() <= 100, "Enter a name of up to 100 characters."
+
+// What the neighbors know of an account. They never see its email address.
+pub data Profile { name: UserName, is_invited: Bool = false }
 
 pub type BusinessName = Text
   where not it.is_blank() and it.char_count() <= 80, "Enter a name of up to 80 characters."
@@ -23,10 +27,13 @@ pub type About = Text where it.char_count() <= 300, "Keep it to 300 characters."
 pub data Details { name: BusinessName, trade: Trade, phone: Phone = "", about: About = "" }
 pub data Business { details: Details, added_by: Text }
 
+// The neighbors that one person has ticked.
+pub data Trust { ids: Set<Text> = Set() }
+
 pub type State {
-  // By user id. Show these to others, and not email addresses.
-  pub names: store.Table<Text, UserName> = store.Table(),
-  pub businesses: store.Table<Text, Business> = store.Table(),  // by id
+  pub profiles: store.Table<Text, Profile> = store.Table(),      // by user id
+  pub businesses: store.Table<Text, Business> = store.Table(),   // by id
+  pub trust: store.Table<Text, Private<Trust>> = store.Table(),  // by the truster's id
 }
 
 pub State is store.Tables
@@ -53,13 +60,19 @@ pub State is saved_state.Stored {
   // nothing is saved. To add a rule, copy one of these, and test it in state.tests.
   fn rules(before: State, after: State, edit tx: saved_state.Tx) {
     // A new table won't compile until it's listed here. Give it a rule, or write `name: _`.
-    State { names, businesses } = after
+    State { profiles, businesses, trust } = after
+    is_moderator = tx.role >= Role.moderator.rank()
 
-    only_own_name = names.all_changes(before.names, (member_id, _, _) => member_id == tx.user_id)
+    only_own_profile = profiles.all_changes(before.profiles, (id, _, _) => id == tx.user_id)
     tx.guard_rule(
-      "only a moderator can set someone else's name",
-      only_own_name or tx.role >= Role.moderator.rank(),
+      "only a moderator can change someone else's profile",
+      only_own_profile or is_moderator,
     )
+
+    // Trusting someone can't make them trust you, since that would change their row.
+    only_own_trust = trust.all_changes(before.trust, (truster_id, _, _) => truster_id == tx.user_id)
+    kept_own_trust = tx.keeps_rule("only you can change whom you trust", only_own_trust)
+    proved require kept_own_trust
 
     is_own_listing = businesses.all_new_values(
       before.businesses,

@@ -5,10 +5,11 @@ fn listing(added_by: Str) -> Business {
   Business { details: Details { name: "Pipes", trade: :plumber }, added_by }
 }
 
-// Ann has listed a plumber.
+// Ann has listed a plumber, and trusts Cy.
 fn sample_state() -> State {
   var sample = State {}
   sample.businesses.insert("pipes", listing("ann"))
+  sample.trust.insert("ann", Private("ann", Trust { ids: Set.of(["cy"]) }))
   sample
 }
 
@@ -21,13 +22,23 @@ fn is_allowed(user_id: Str, role: Int = 0, make_edit: fn(edit State)) -> Bool {
   tx.broken_rule is none  // It's an Error, whose text() is the rule's message, or else its name.
 }
 
-test "only a moderator can set someone else's name" {
-  expect is_allowed("ann", current => current.names.put("ann", "Ann"))
-  expect not is_allowed("bo", current => current.names.put("ann", "Ann"))
-  expect is_allowed("bo", Role.moderator.rank(), current => current.names.put("ann", "Ann"))
+test "only a moderator can change someone else's profile" {
+  profile = Profile { name: "Ann" }
+  expect is_allowed("ann", current => current.profiles.put("ann", profile))
+  expect not is_allowed("bo", current => current.profiles.put("ann", profile))
+  expect is_allowed("bo", Role.moderator.rank(), current => current.profiles.put("ann", profile))
 }
 
 test "nobody can add a business in someone else's name" {
   expect is_allowed("ann", current => current.businesses.put("more", listing("ann")))
   expect not is_allowed("bo", current => current.businesses.put("more", listing("ann")))
+}
+
+test "only you can change whom you trust, whatever anyone's role" {
+  role = each(Role.all).rank()
+  anns_trust = Private("ann", Trust { ids: Set.of(["bo"]) })
+  expect is_allowed("ann", role, current => current.trust.put("ann", anns_trust))
+  expect not is_allowed("bo", role, current => current.trust.put("ann", anns_trust))
+  expect not is_allowed("bo", role, current => current.trust.put("cy", anns_trust))
+  expect not is_allowed("bo", role, current => current.trust.remove("ann"))
 }

@@ -7,6 +7,7 @@ import ./account_screen
 import ./add_business_screen
 import ./business_screen
 import ./directory_screen
+import ./neighbors_screen
 import ./people_screen
 import ./reset_screens
 import ./sign_in { SignInForm }

@@ -40,6 +40,9 @@ pub view Shell(children: view()) in Layout {
         <a href="/" aria-current={if @section is "" | "businesses" | "add" { "page" }}>
           <Icon name={icons.wrench}/>"Businesses"
         </a>
+        <a href="/neighbors" aria-current={if @section == "neighbors" { "page" }}>
+          <Icon name={icons.users}/>"Neighbors"
+        </a>
       </nav>
       <div class="row"><AccountMenu name={@name}/></div>
     </header>

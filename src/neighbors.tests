@@ -1,0 +1,79 @@
+import tasks
+import test_tabs { css }
+import server/scenarios { TestClient, kill, start, wait }
+import ./account { joined, signed_in }
+import ./main { play }
+import ./people
+
+pub fn id_of(asker: TestClient, name: Str) -> Text {
+  everyone = asker.send(Server.neighbors.list())
+  copy (everyone.first_where(neighbor => neighbor.name == name) else panic("not listed")).id
+}
+
+pub fn trust(truster: TestClient, name: Str, is_trusted: Bool = true) {
+  truster.send(Server.neighbors.set_trust(id_of(truster, name), is_trusted))
+}
+
+fn trusted_names(truster: TestClient) -> List<Text> {
+  truster.send(Server.neighbors.list()).filter(it => it.is_trusted).map(it => it.name)
+}
+
+test "a tick goes one way, lasts through a restart, and can be taken back"
+    with scenarios, test_tabs {
+  play(() => {
+    (ann, _, bo) = (joined("Ann"), joined("Cy"), joined("Bo"))
+    tab = ann.open_tab("/neighbors")
+    expect tab.texts(css(".neighbors .name")) == ["Admin", "Bo", "Cy"]
+    tab.click("I trust Bo")
+    kill()
+    start([])
+    expect trusted_names(ann) == ["Bo"] and trusted_names(bo).is_empty()
+    tab.reload()
+    expect tab.is_checked("I trust Bo") and not tab.is_checked("I trust Cy")
+    tab.click("I trust Bo")
+    expect trusted_names(ann).is_empty()
+  })
+}
+
+test "a tick that can't be saved goes back" with scenarios, test_tabs {
+  play(() => {
+    (tab, _) = (joined("Ann").open_tab("/neighbors"), joined("Bo"))
+    tab.reload()
+    tab.set_network(:offline)
+    tab.click("I trust Bo")
+    expect tab.is_checked("I trust Bo")
+    wait(1m)
+    expect not tab.is_checked("I trust Bo")
+  })
+}
+
+test "ticks that are made at once, by several people and devices, are all kept" with scenarios {
+  play(() => {
+    (ann, bo, _) = (joined("Ann"), joined("Bo"), joined("Cy"))
+    ticks = [(copy ann, "Bo"), (copy ann, "Cy"), (copy ann, "Bo"), (copy bo, "Cy")]
+    _ = simulate(only: [], () => tasks.map_index(ticks.size, i => trust(ticks[i].0, ticks[i].1)))
+    expect trusted_names(ann) == ["Bo", "Cy"] and trusted_names(bo) == ["Cy"]
+  })
+}
+
+test "nobody can trust themselves, or someone who hasn't joined" with scenarios {
+  play(() => {
+    (ann, admin) = (joined("Ann"), signed_in("admin"))
+    expect ann.send(Server.neighbors.set_trust(id_of(admin, "Ann"), true)) fails e
+      and e.message == "Your own reviews already come first."
+
+    admin.send(Server.people.invite("Bo", "bo@example.com", :neighbor))
+    invitee = admin.send(Server.people.list()).first_where(it => it.is_invited) else never
+    expect ann.send(Server.neighbors.list()).map(it => it.name) == ["Admin"]
+    for id in [copy invitee.id, "nobody"] {
+      expect ann.send(Server.neighbors.set_trust(id, true)) fails e and e.kind is :not_found
+    }
+  })
+}
+
+test "someone who was invited is listed once they accept" with scenarios {
+  play(() => {
+    _ = people.invited("Bo")
+    expect joined("Ann").send(Server.neighbors.list()).map(it => it.name) == ["Admin", "Bo"]
+  })
+}
