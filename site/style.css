@@ -9,6 +9,12 @@
   --font-heading: "Iowan Old Style", Charter, "Bitstream Charter", Georgia, serif;
 }
 
+/* Each circle has one color, wherever it's shown. */
+.circle-you { --circle: light-dark(#a8481c, #f0a077) }
+.circle-trusted { --circle: light-dark(#1f6b4f, #74cfa6) }
+.circle-trusted_by_friends { --circle: light-dark(#35629e, #92b8ee) }
+.circle-outside { --circle: var(--muted-foreground) }
+
 .own-name { max-width: 10rem; overflow: hidden; text-overflow: ellipsis }
 .short-form { max-width: 36rem }
 h1 { font-size: 2rem; overflow-wrap: anywhere }

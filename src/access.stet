@@ -3,6 +3,7 @@
 import calls
 import server/backend { User }
 import server/private_rows
+import ./networks { Network }
 import ./state { Business, Profile, State, Trust }
 
 // ## Neighbors
@@ -15,6 +16,34 @@ pub fn neighbors(db: State, user: User) -> List<(Text, Profile)> {
 // ## Trust
 
 pub fn own_trust(db: State, user: User) -> Trust { trust_of(db, user.id) }
+
+// A reader may know whom they trust, and whom those neighbors trust.
+pub fn network(db: State, user: User) -> Network {
+  claim result.reader == user.id
+  claim every id: Text { result.friends.has(id) == trusts(db, user.id, id) }
+  claim every id, theirs in result.friends { identical(theirs, trust_of(db, id).ids) }
+
+  friend_ids = trust_of(db, user.id).ids.keys()
+  Network { reader: user.id, friends: Map.of(friend_ids, id => (id, trust_of(db, id).ids)) }
+}
+
+spec fn trusts(db: State, truster_id: Str, id: Str) -> Bool { trust_of(db, truster_id).ids.has(id) }
+
+// Everyone is put at their shortest distance from the reader, going by the saved ticks.
+pub proof fn circles_are_shortest_distances(db: State, user: User, id: Text) {
+  spec distance = network(db, user).circle_of(id).distance
+  spec within_one_step = id == user.id or trusts(db, user.id, id)
+  spec has_two_steps = any friend: Text { trusts(db, user.id, friend) and trusts(db, friend, id) }
+  claim (distance == 0) == (id == user.id)
+  claim (distance <= 1) == within_one_step
+  claim (distance <= 2) == (within_one_step or has_two_steps)
+}
+
+// No link is made up, and none is left out.
+pub proof fn links_are_real(db: State, user: User, friend: Text, id: Text) {
+  claim network(db, user).friends_who_trust(id).has(friend)
+    == (trusts(db, user.id, friend) and trusts(db, friend, id))
+}
 
 // This is the only way into a saved Trust. It isn't `pub`, so no query can ask for just anyone's.
 fn trust_of(db: State, truster_id: Str) -> Trust {

@@ -3,6 +3,7 @@ import server/scenarios { anonymous }
 import server/two_worlds
 import ./account { joined, signed_in }
 import ./main { play }
+import ./neighbors { id_of, trust }
 import ./people { invited }
 
 // This fails if a user can see or change what's another's, or use what's only for staff. It finds
@@ -20,8 +21,7 @@ test "each route keeps users apart" with scenarios {
 }
 
 // The test above lets a `:shared` route send anything. This one plays a scene twice, changing only
-// a secret, and fails if any route then sends an outsider something different. Copy it for each
-// thing that your app hides, such as a private title or a bid.
+// a secret, and fails if any route then sends an outsider something different.
 test "only a moderator can tell what a member's email address is" with scenarios {
   set_time_limit(5m)
   two_worlds.run(play, worlds => {
@@ -31,6 +31,20 @@ test "only a moderator can tell what a member's email address is" with scenarios
       outsiders: [bo, anonymous()],
       () => admin.post_call(Server.people.invite("Ann", "ann@example.com", :neighbor)),
       () => admin.post_call(Server.people.invite("Ann", "amy@example.com", :neighbor)),
+    )
+  })
+}
+
+test "nobody can tell that they're trusted, not even an admin who trusts you" with scenarios {
+  set_time_limit(5m)
+  two_worlds.run(play, worlds => {
+    (ann, bo, admin) = (joined("Ann"), joined("Bo"), signed_in("admin"))
+    trust(admin, "Ann")
+    trusting = Server.neighbors.set_trust(id_of(ann, "Admin"), true)
+    _ = worlds.secretly(
+      owner: ann,
+      outsiders: [admin, bo, anonymous()],
+      () => ann.post_call(trusting),
     )
   })
 }

@@ -5,16 +5,16 @@ import server/backend { Tx, User }
 import server/private_rows { Private }
 import ./access
 import ./account
+import ./chains { Chain, chain_to }
 import ./state { State }
 
-pub data Neighbor { key id: Text, name: Text, is_trusted: Bool }
+pub data Neighbor { chain: Chain }
 
 export query list(user: User, db: State) -> List<Neighbor> {
-  trusted = access.own_trust(db, user).ids
-  var neighbors = access.neighbors(db, user)
-    .map(((id, profile)) => Neighbor { id, name: profile.name, is_trusted: trusted.has(id) })
-
-  text_order.sort_by(edit neighbors, neighbor => neighbor.name)
+  network = access.network(db, user)
+  var neighbors =
+    access.neighbors(db, user).map(((id, _)) => Neighbor { chain: chain_to(db, network, id) })
+  text_order.sort_by(edit neighbors, neighbor => neighbor.chain.name)
   neighbors
 }
 

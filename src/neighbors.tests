@@ -7,7 +7,8 @@ import ./people
 
 pub fn id_of(asker: TestClient, name: Str) -> Text {
   everyone = asker.send(Server.neighbors.list())
-  copy (everyone.first_where(neighbor => neighbor.name == name) else panic("not listed")).id
+  copy (everyone.first_where(neighbor => neighbor.chain.name == name)
+    else panic("not listed")).chain.id
 }
 
 pub fn trust(truster: TestClient, name: Str, is_trusted: Bool = true) {
@@ -15,7 +16,9 @@ pub fn trust(truster: TestClient, name: Str, is_trusted: Bool = true) {
 }
 
 fn trusted_names(truster: TestClient) -> List<Text> {
-  truster.send(Server.neighbors.list()).filter(it => it.is_trusted).map(it => it.name)
+  truster.send(Server.neighbors.list())
+    .filter(it => it.chain.circle is :trusted)
+    .map(it => it.chain.name)
 }
 
 test "a tick goes one way, lasts through a restart, and can be taken back"
@@ -64,7 +67,7 @@ test "nobody can trust themselves, or someone who hasn't joined" with scenarios 
 
     admin.send(Server.people.invite("Bo", "bo@example.com", :neighbor))
     invitee = admin.send(Server.people.list()).first_where(it => it.is_invited) else never
-    expect ann.send(Server.neighbors.list()).map(it => it.name) == ["Admin"]
+    expect ann.send(Server.neighbors.list()).map(it => it.chain.name) == ["Admin"]
     for id in [copy invitee.id, "nobody"] {
       expect ann.send(Server.neighbors.set_trust(id, true)) fails e and e.kind is :not_found
     }
@@ -74,6 +77,6 @@ test "nobody can trust themselves, or someone who hasn't joined" with scenarios 
 test "someone who was invited is listed once they accept" with scenarios {
   play(() => {
     _ = people.invited("Bo")
-    expect joined("Ann").send(Server.neighbors.list()).map(it => it.name) == ["Admin", "Bo"]
+    expect joined("Ann").send(Server.neighbors.list()).map(it => it.chain.name) == ["Admin", "Bo"]
   })
 }

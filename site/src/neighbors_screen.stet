@@ -2,11 +2,13 @@
 import avatar { Avatar }
 import text_search
 import ../../src/neighbors { Neighbor }
+import ./chain_line { ChainLine }
 import ./layout { Shell }
 
 view NeighborsScreen(edit search: Text = "") at "/neighbors" in Shell {
   live everyone = await Server.neighbors.list()
-  live shown = @everyone.filter(neighbor => text_search.contains(neighbor.name, @search.trim()))
+  live shown =
+    @everyone.filter(neighbor => text_search.contains(neighbor.chain.name, @search.trim()))
 
   <title>"Neighbors"</title>
   <hgroup>
@@ -28,30 +30,35 @@ view NeighborsScreen(edit search: Text = "") at "/neighbors" in Shell {
       <p class="empty">"No neighbor matches that."</p>
     }
     <ul class="list neighbors">
-      for neighbor in @shown { <NeighborRow neighbor={neighbor}/> }
+      for neighbor in @shown key neighbor.chain.id { <NeighborRow neighbor={neighbor}/> }
     </ul>
   </div>
 }
 
 view NeighborRow(neighbor: Neighbor) {
   <li>
-    <Avatar name={neighbor.name}/>
-    <div><span class="name">{neighbor.name}</span></div>
+    <Avatar name={neighbor.chain.name}/>
+    <div>
+      <span class="name">{neighbor.chain.name}</span>
+      if neighbor.chain.circle is not :outside {
+        <small><ChainLine chain={neighbor.chain}/></small>
+      }
+    </div>
     <TrustBox neighbor={neighbor}/>
   </li>
 }
 
 // The tick shows at once, and goes back if it can't be saved.
 pub view TrustBox(neighbor: Neighbor) {
-  live is_trusted =
-    Server.neighbors.set_trust.pending_for(neighbor.id)?.is_trusted else neighbor.is_trusted
+  live is_trusted = Server.neighbors.set_trust.pending_for(neighbor.chain.id)?.is_trusted
+    else (neighbor.chain.circle is :trusted)
 
   <label class="trust-box">
     <input
       type="checkbox"
-      aria-label="I trust {neighbor.name}"
+      aria-label="I trust {neighbor.chain.name}"
       checked={@is_trusted}
-      on.change={Server.neighbors.set_trust(neighbor.id, checked)}
+      on.change={Server.neighbors.set_trust(neighbor.chain.id, checked)}
     />
     "I trust"
   </label>

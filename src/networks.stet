@@ -1,0 +1,21 @@
+// Works out how close someone is to a reader. In the code, a reader's "friends" are the neighbors
+// whom they trust.
+import ../share/circles { Circle }
+
+// All the trust that matters to one reader. `friends` has the ids that each friend trusts in turn.
+pub data Network { reader: Text, friends: Map<Text, Set<Text>> = Map() }
+
+pub fn Network.circle_of(self, person: Str) -> Circle {
+  if person == @reader { return :you }
+  if @friends.has(person) { return :trusted }
+  if @friends.any((_, trusted) => trusted.has(person)) { return :trusted_by_friends }
+  :outside
+}
+
+pub fn Network.friends_who_trust(self, person: Str) -> List<Text> {
+  claim every id: Text {
+    result.has(id) == (@friends.get(id) is some(theirs) and theirs.has(person))
+  }
+
+  @friends.keys().filter(id => @friends.get(id) is some(trusted) and trusted.has(person))
+}
