@@ -4,6 +4,7 @@
 @palette { color: #1f6b4f; gray: warm }
 
 :root {
+  --star: light-dark(#cf8a06, #f2b93b);
   --radius: 0.7rem;
   --font-size: 15px;
   --font-heading: "Iowan Old Style", Charter, "Bitstream Charter", Georgia, serif;
@@ -14,6 +15,15 @@
 .circle-trusted { --circle: light-dark(#1f6b4f, #74cfa6) }
 .circle-trusted_by_friends { --circle: light-dark(#35629e, #92b8ee) }
 .circle-outside { --circle: var(--muted-foreground) }
+
+.circle-heading { display: flex; flex-wrap: wrap; align-items: center; gap: 0.25rem 0.6rem; font-size: 1.2rem }
+.circle-heading::before {
+  content: "";
+  width: 0.8em;
+  height: 0.8em;
+  border: 0.22em solid var(--circle);
+  border-radius: 50%;
+}
 
 .own-name { max-width: 10rem; overflow: hidden; text-overflow: ellipsis }
 .short-form { max-width: 36rem }

@@ -4,7 +4,7 @@ import calls
 import server/backend { User }
 import server/private_rows
 import ./networks { Network }
-import ./state { Business, Profile, State, Trust }
+import ./state { Business, Profile, Review, State, Trust }
 
 // ## Neighbors
 
@@ -65,4 +65,17 @@ pub fn businesses(db: State) -> List<(Text, Business)> { db.businesses.all().to_
 
 pub fn business(db: State, id: Str) -> Business {
   db.businesses.get(id) else fail calls.not_found("That business isn't listed.")
+}
+
+// ## Reviews
+
+// A business's reviews, by their authors' ids.
+pub fn reviews_of(db: State, business_id: Str) -> Map<Text, Review> {
+  Map.of(db.reviews.all().under(business_id).to_list(), ((key, review)) => (key.1, review))
+}
+
+// Fails if the business isn't one that the user can review.
+pub fn own_review(db: State, user: User, business_id: Str) -> Review? {
+  _ = business(db, business_id)
+  db.reviews.get((business_id, user.id))
 }

@@ -17,6 +17,7 @@ test "each route keeps users apart" with scenarios {
     :shared("/_calls/directory/list"),
     :shared("/_calls/neighbors/list"),
     :shared_input("/_calls/neighbors/set_trust", "neighbor_id"),
+    :shared_input("/_calls/reviews/*", "business_id"),
   ])
 }
 

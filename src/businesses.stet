@@ -3,14 +3,21 @@ import calls
 import unicode
 import server/backend { Tx, User }
 import ./access
+import ./reviews { ShownReview }
 import ./state { Business, State }
 
 pub type Details = state.Details
 
-pub data BusinessPage { id: Text, details: Details }
+pub data BusinessPage { id: Text, details: Details, reviews: List<ShownReview> }
 
-export query page(_user: User, db: State, id: Text) -> BusinessPage {
-  BusinessPage { id, details: access.business(db, id).details }
+export query page(user: User, db: State, id: Text) -> BusinessPage {
+  business = access.business(db, id)
+  (network, by_author) = (access.network(db, user), access.reviews_of(db, id))
+  BusinessPage {
+    id,
+    details: business.details,
+    reviews: reviews.nearest_first(db, network, by_author),
+  }
 }
 
 // Returns the new listing's id.

@@ -30,10 +30,25 @@ pub data Business { details: Details, added_by: Text }
 // The neighbors that one person has ticked.
 pub data Trust { ids: Set<Text> = Set() }
 
+pub type Stars = Int where 1 <= it <= 5, "Choose from 1 to 5 stars."
+
+pub type Job = Text
+  where not it.is_blank() and it.char_count() <= 80, "Say what the job was, in up to 80 characters."
+
+pub type Comment = Text where it.char_count() <= 2_000, "Keep it to 2,000 characters."
+
+pub data Opinion { stars: Stars, job: Job, comment: Comment = "" }
+
+// `written_at` moves with each update.
+pub data Review { opinion: Opinion, written_at: Moment }
+
 pub type State {
   pub profiles: store.Table<Text, Profile> = store.Table(),      // by user id
   pub businesses: store.Table<Text, Business> = store.Table(),   // by id
   pub trust: store.Table<Text, Private<Trust>> = store.Table(),  // by the truster's id
+
+  // The key is the business's id and then the author's.
+  pub reviews: store.Table<(Text, Text), Review> = store.Table(),
 }
 
 pub State is store.Tables
@@ -60,7 +75,7 @@ pub State is saved_state.Stored {
   // nothing is saved. To add a rule, copy one of these, and test it in state.tests.
   fn rules(before: State, after: State, edit tx: saved_state.Tx) {
     // A new table won't compile until it's listed here. Give it a rule, or write `name: _`.
-    State { profiles, businesses, trust } = after
+    State { profiles, businesses, trust, reviews } = after
     is_moderator = tx.role >= Role.moderator.rank()
 
     only_own_profile = profiles.all_changes(before.profiles, (id, _, _) => id == tx.user_id)
@@ -73,6 +88,12 @@ pub State is saved_state.Stored {
     only_own_trust = trust.all_changes(before.trust, (truster_id, _, _) => truster_id == tx.user_id)
     kept_own_trust = tx.keeps_rule("only you can change whom you trust", only_own_trust)
     proved require kept_own_trust
+
+    only_own_reviews =
+      reviews.all_changes(before.reviews, ((_, author_id), _, _) => author_id == tx.user_id)
+    kept_own_reviews =
+      tx.keeps_rule("only you can write, change or delete your review", only_own_reviews)
+    proved require kept_own_reviews
 
     is_own_listing = businesses.all_new_values(
       before.businesses,

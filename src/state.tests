@@ -5,11 +5,16 @@ fn listing(added_by: Str) -> Business {
   Business { details: Details { name: "Pipes", trade: :plumber }, added_by }
 }
 
-// Ann has listed a plumber, and trusts Cy.
+fn review(stars: Int) -> Review {
+  Review { opinion: Opinion { stars, job: "A leak" }, written_at: Moment.epoch() }
+}
+
+// Ann has listed and reviewed a plumber, and trusts Cy.
 fn sample_state() -> State {
   var sample = State {}
   sample.businesses.insert("pipes", listing("ann"))
   sample.trust.insert("ann", Private("ann", Trust { ids: Set.of(["cy"]) }))
+  sample.reviews.insert(("pipes", "ann"), review(5))
   sample
 }
 
@@ -41,4 +46,12 @@ test "only you can change whom you trust, whatever anyone's role" {
   expect not is_allowed("bo", role, current => current.trust.put("ann", anns_trust))
   expect not is_allowed("bo", role, current => current.trust.put("cy", anns_trust))
   expect not is_allowed("bo", role, current => current.trust.remove("ann"))
+}
+
+test "only you can write, change or delete your review, whatever anyone's role" {
+  role = each(Role.all).rank()
+  expect is_allowed("bo", role, current => current.reviews.put(("pipes", "bo"), review(1)))
+  expect not is_allowed("bo", role, current => current.reviews.put(("pipes", "ann"), review(1)))
+  expect not is_allowed("bo", role, current => current.reviews.put(("pipes", "cy"), review(1)))
+  expect not is_allowed("bo", role, current => current.reviews.remove(("pipes", "ann")))
 }

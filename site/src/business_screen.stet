@@ -1,7 +1,11 @@
 // One business, and what the neighbors say about it.
 import icons { Icon }
+import ../../share/circles { Circle }
 import ../../src/businesses { Details }
+import ../../src/reviews { ShownReview }
+import ./circle_words
 import ./layout { Shell }
+import ./review_cards { OwnReview, ReviewCard }
 import ./trade_icon { TradeIcon }
 
 view BusinessScreen(id: Text) at "/businesses/{id}" in Shell {
@@ -9,6 +13,23 @@ view BusinessScreen(id: Text) at "/businesses/{id}" in Shell {
 
   <title>{@business.details.name}</title>
   <Heading details={@business.details}/>
+  for circle in Circle.all key circle {
+    reviews = @business.reviews.filter(review => review.author.circle == circle)
+    if circle is :you or not reviews.is_empty() {
+      <CircleReviews business_id={@business.id} circle={circle} reviews={reviews}/>
+    }
+  }
+}
+
+view CircleReviews(business_id: Text, circle: Circle, reviews: List<ShownReview>) {
+  <div class="stack circle-{circle.name}">
+    <h2 class="circle-heading">{circle_words.title(circle)}</h2>
+    if circle is :you {
+      <OwnReview business_id={business_id} review={reviews.first()}/>
+    } else {
+      for review in reviews key review.author.id { <ReviewCard review={review}/> }
+    }
+  </div>
 }
 
 view Heading(details: Details) {

@@ -1,0 +1,60 @@
+// The forms that write the reader's review and update it.
+import editing { Draft }
+import ../../src/reviews { Opinion }
+import ./layout { Field }
+import ./stars { StarPicker }
+
+pub view NewReviewForm(business_id: Text, on.close) {
+  var draft = Draft<Opinion>.blank()
+
+  <form
+    class="card"
+    edits={edit @draft}
+    key={business_id}
+    on.submit={
+      await Server.reviews.write(business_id, form)
+      on.close()
+    }
+  >
+    <OpinionFields opinion={edit @draft}/>
+    <footer>
+      <button type="button" on.click={on.close()}>"Cancel"</button>
+      <button class="primary">"Post review"</button>
+    </footer>
+  </form>
+}
+
+pub view ReviewEditor(business_id: Text, opinion: Opinion, on.close) {
+  var draft = Draft.of(opinion)
+
+  <form
+    class="card"
+    edits={edit @draft}
+    key={business_id}
+    on.submit={
+      await Server.reviews.update(business_id, form)
+      on.close()
+    }
+  >
+    <OpinionFields opinion={edit @draft}/>
+    <footer>
+      <button type="button" on.click={on.close()}>"Cancel"</button>
+      <button class="primary">"Save review"</button>
+    </footer>
+  </form>
+}
+
+view OpinionFields(edit opinion: Draft<Opinion>) {
+  <StarPicker opinion={edit @opinion}/>
+  <Field
+    label="What was the job?"
+    value={edit @opinion.job}
+    placeholder="Replaced our water heater"
+    required
+  />
+  <div>
+    <label>
+      "What should neighbors know? (optional)" <textarea value={edit @opinion.comment}></textarea>
+    </label>
+  </div>
+}

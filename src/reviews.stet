@@ -1,0 +1,72 @@
+// Writing, changing and deleting your own review of a business.
+import calls { Edit, Seen }
+import server/backend { Tx, User }
+import ./access
+import ./chains { Chain, chain_to }
+import ./networks { Network }
+import ./state { Review, State }
+
+pub type Opinion = state.Opinion
+
+// A review as one reader is shown it.
+pub data ShownReview { author: Chain, opinion: Opinion, written_at: Moment }
+
+// The nearest circle comes first, and within a circle, the newest review.
+pub fn nearest_first(
+  db: State,
+  network: Network,
+  by_author: Map<Text, Review>,
+) -> List<ShownReview> {
+  var shown = by_author.map((author_id, review) => ShownReview {
+    author: chain_to(db, network, author_id),
+    opinion: review.opinion,
+    written_at: review.written_at,
+  })
+
+  shown.sort_by(review => (review.author.circle.distance, -review.written_at.ms()))
+  shown
+}
+
+export mutation write(
+  user: User,
+  edit db: State,
+  edit tx: Tx,
+  business_id: Text,
+  opinion: Opinion,
+) {
+  if access.own_review(db, user, business_id) is not none {
+    fail calls.invalid("You've already reviewed this business. Update that review instead.")
+  }
+
+  db.reviews.put((business_id, tx.user_id), Review { opinion, written_at: tx.now })
+}
+
+export mutation update(
+  user: User,
+  edit db: State,
+  edit tx: Tx,
+  business_id: Text,
+  change: Edit<Opinion>,
+) -> Opinion {
+  saved = access.own_review(db, user, business_id)
+    else fail calls.not_found("You have no review of this business to update.")
+  opinion = change.over(saved.opinion)
+  if opinion != saved.opinion {
+    db.reviews.put((business_id, tx.user_id), Review { opinion, written_at: tx.now })
+  }
+
+  opinion
+}
+
+export mutation delete(
+  user: User,
+  edit db: State,
+  edit tx: Tx,
+  business_id: Text,
+  seen: Seen<Opinion>,
+) {
+  saved = access.own_review(db, user, business_id)
+    else fail calls.not_found("You have no review of this business to delete.")
+  seen.check_unchanged(saved.opinion)
+  db.reviews.remove((business_id, tx.user_id))
+}

@@ -1,0 +1,101 @@
+import test_tabs { css }
+import server/scenarios { TestClient, wait }
+import ./account { joined, signed_in }
+import ./businesses { listed }
+import ./main { play }
+import ./neighbors { trust }
+
+pub fn opinion(stars: Int) -> Opinion { Opinion { stars, job: "A small job" } }
+
+pub fn review(author: TestClient, business_id: Str, stars: Int) {
+  author.send(Server.reviews.write(business_id, opinion(stars)))
+}
+
+pub fn stars_shown(reader: TestClient, business_id: Str) -> List<Int> {
+  reader.send(Server.businesses.page(business_id)).reviews.map(it => Int(it.opinion.stars))
+}
+
+test "a neighbor writes, updates and deletes a review" with scenarios, test_tabs {
+  play(() => {
+    ann = joined("Ann")
+    id = listed(ann, "Drip Stop")
+    tab = ann.open_tab("/businesses/{id}")
+    tab.click("Write a review")
+    tab.type("What was the job?", "Fixed a leak")
+    tab.click("Post review")
+    expect stars_shown(ann, id).is_empty() and tab.value("What was the job?") == "Fixed a leak"
+    tab.click("4 stars")
+    tab.click("Post review")
+    expect tab.count(css(".review .star.lit")) == 4 and tab.is_visible("Mar 1, 2027")
+
+    tab.click("Update review")
+    tab.click("2 stars")
+    tab.type("What should neighbors know? (optional)", "It leaks again.")
+    tab.click("Save review")
+    expect tab.count(css(".review .star.lit")) == 2 and tab.is_visible("It leaks again.")
+
+    tab.click("Delete review")
+    tab.click("Delete it")
+    expect tab.is_visible("Write a review") and stars_shown(ann, id).is_empty()
+  })
+}
+
+test "reviews are in order of closeness to the reader, and then newest first"
+    with scenarios, test_tabs {
+  play(() => {
+    neighbors = ["Ann", "Bo", "Cy", "Di", "Ed"].map(name => joined(name))
+    id = listed(neighbors[0], "Drip Stop")
+    for name in ["Bo", "Ed"] { trust(neighbors[0], name) }
+    trust(neighbors[1], "Di")
+    for neighbor in neighbors {
+      review(neighbor, id, 3)
+      wait(1m)
+    }
+
+    chain = css(".review .chain")
+    expect neighbors[0].open_tab("/businesses/{id}").texts(chain)
+      == ["You", "You → Ed", "You → Bo", "You → Bo → Di", "Cy"]
+    expect neighbors[1].open_tab("/businesses/{id}").texts(chain)
+      == ["You", "You → Di", "Ed", "Cy", "Ann"]
+  })
+}
+
+test "a screen that's out of date can't replace or delete a review" with scenarios {
+  play(() => {
+    ann = joined("Ann")
+    id = listed(ann, "Drip Stop")
+    review(ann, id, 5)
+    _ = ann.send(Server.reviews.update(id, Edit.of(opinion(5), opinion(4))))
+    expect review(ann, id, 1) fails e and e.message.contains("You've already reviewed")
+    expect ann.send(Server.reviews.update(id, Edit.of(opinion(5), opinion(1)))) fails e
+      and e.code == "changed_elsewhere"
+    expect ann.send(Server.reviews.delete(id, Seen.of(opinion(5)))) fails e
+      and e.code == "changed_elsewhere"
+    expect review(ann, "nope", 1) fails e and e.kind is :not_found
+    expect stars_shown(ann, id) == [4]
+  })
+}
+
+test "not even an admin can change or delete someone else's review" with scenarios {
+  play(() => {
+    (ann, admin) = (joined("Ann"), signed_in("admin"))
+    id = listed(ann, "Drip Stop")
+    review(ann, id, 5)
+    expect admin.send(Server.reviews.update(id, Edit.of(opinion(5), opinion(1)))) fails e
+      and e.kind is :not_found
+    expect admin.send(Server.reviews.delete(id, Seen.of(opinion(5)))) fails e
+      and e.kind is :not_found
+    expect stars_shown(ann, id) == [5]
+  })
+}
+
+test "a review is saved once, even if the server crashes or its disk fails" with scenarios {
+  play(() => {
+    ann = joined("Ann")
+    id = listed(ann, "Drip Stop")
+    same_call = ann.with_header("idempotency-key", "first-review")
+    _ = simulate(() => same_call.post_call(Server.reviews.write(id, opinion(5))))
+    review(same_call, id, 5)
+    expect stars_shown(ann, id) == [5]
+  })
+}
