@@ -17,6 +17,7 @@
 .circle-outside { --circle: var(--muted-foreground) }
 
 .circle-heading { display: flex; flex-wrap: wrap; align-items: center; gap: 0.25rem 0.6rem; font-size: 1.2rem }
+.circle-heading .badge { font-family: var(--font-sans) }
 .circle-heading::before {
   content: "";
   width: 0.8em;
@@ -28,6 +29,16 @@
 .own-name { max-width: 10rem; overflow: hidden; text-overflow: ellipsis }
 .short-form { max-width: 36rem }
 h1 { font-size: 2rem; overflow-wrap: anywhere }
+
+.circles { gap: 2rem }
+
+/* The aside comes first on a phone, and goes at the side where there's room. */
+.with-aside { display: grid; grid-template-columns: minmax(0, 1fr); gap: 2rem; align-items: start }
+
+@media (min-width: 56rem) {
+  .with-aside { grid-template-columns: minmax(0, 1fr) var(--aside-width, 23rem) }
+  .with-aside > aside { order: 1 }
+}
 
 .masthead { display: flex; flex-wrap: wrap; align-items: center; gap: 1rem }
 .masthead hgroup { flex: 1 1 14rem; min-width: 0; overflow-wrap: anywhere }

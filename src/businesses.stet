@@ -5,10 +5,11 @@ import server/backend { Tx, User }
 import ./access
 import ./reviews { ShownReview }
 import ./state { Business, State }
+import ./verdicts { Verdict, verdict_on }
 
 pub type Details = state.Details
 
-pub data BusinessPage { id: Text, details: Details, reviews: List<ShownReview> }
+pub data BusinessPage { id: Text, details: Details, verdict: Verdict?, reviews: List<ShownReview> }
 
 export query page(user: User, db: State, id: Text) -> BusinessPage {
   business = access.business(db, id)
@@ -16,6 +17,7 @@ export query page(user: User, db: State, id: Text) -> BusinessPage {
   BusinessPage {
     id,
     details: business.details,
+    verdict: verdict_on(db, network, by_author),
     reviews: reviews.nearest_first(db, network, by_author),
   }
 }

@@ -7,25 +7,48 @@ import ./circle_words
 import ./layout { Shell }
 import ./review_cards { OwnReview, ReviewCard }
 import ./trade_icon { TradeIcon }
+import ./verdict_views { VerdictCard }
 
 view BusinessScreen(id: Text) at "/businesses/{id}" in Shell {
   live business = await Server.businesses.page(id)
 
   <title>{@business.details.name}</title>
   <Heading details={@business.details}/>
-  for circle in Circle.all key circle {
-    reviews = @business.reviews.filter(review => review.author.circle == circle)
-    if circle is :you or not reviews.is_empty() {
-      <CircleReviews business_id={@business.id} circle={circle} reviews={reviews}/>
-    }
-  }
+  <div class="with-aside">
+    <aside class="stack"><VerdictCard verdict={@business.verdict}/></aside>
+    <div class="stack circles">
+      for circle in Circle.all key circle {
+        reviews = @business.reviews.filter(review => review.author.circle == circle)
+        if circle is :you or not reviews.is_empty() {
+          <CircleReviews
+            business_id={@business.id}
+            circle={circle}
+            reviews={reviews}
+            is_counted={@business.verdict?.circle == circle}
+          />
+        }
+      }
+    </div>
+  </div>
 }
 
-view CircleReviews(business_id: Text, circle: Circle, reviews: List<ShownReview>) {
+view CircleReviews(
+  business_id: Text,
+  circle: Circle,
+  reviews: List<ShownReview>,
+  is_counted: Bool,
+) {
   <div class="stack circle-{circle.name}">
-    <h2 class="circle-heading">{circle_words.title(circle)}</h2>
+    <h2 class="circle-heading">
+      {circle_words.title(circle)}
+      if is_counted {
+        <span class="badge primary">"Sets your rating"</span>
+      } else if not reviews.is_empty() {
+        <span class="badge">"Not counted"</span>
+      }
+    </h2>
     if circle is :you {
-      <OwnReview business_id={business_id} review={reviews.first()}/>
+      <OwnReview business_id={business_id} review={copy reviews.first()}/>
     } else {
       for review in reviews key review.author.id { <ReviewCard review={review}/> }
     }
