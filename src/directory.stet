@@ -1,14 +1,29 @@
-// The list of businesses.
+// The list of businesses, rated and ordered for one reader.
 import extra/text_order
 import server/backend { User }
+import ../share/circles { Circle }
 import ./access
 import ./state { Details, State }
+import ./verdicts { Verdict, verdict_on }
 
-pub data Entry { key id: Text, details: Details }
+// `review_count` includes the reviews that don't count for this reader.
+pub data Entry { key id: Text, details: Details, verdict: Verdict?, review_count: Int }
 
-export query list(_user: User, db: State) -> List<Entry> {
-  var entries =
-    access.businesses(db).map(((id, business)) => Entry { id, details: business.details })
+export query list(user: User, db: State) -> List<Entry> {
+  network = access.network(db, user)
+  var entries = access.businesses(db).map(((id, business)) => {
+    reviews = access.reviews_of(db, id)
+    verdict = verdict_on(db, network, reviews)
+    Entry { id, details: business.details, verdict, review_count: reviews.size }
+  })
+
   text_order.sort_by(edit entries, entry => entry.details.name)
+  entries.sort_by(entry => rank(entry.verdict))
   entries
+}
+
+// The nearest circle comes first, then the best rating, and then the most reviewers.
+fn rank(verdict: Verdict?) -> (Int, Int, Int) {
+  found = verdict else return (Circle.outside.distance, 0, 0)
+  (found.circle.distance, -found.tenths, -found.voices.size)
 }

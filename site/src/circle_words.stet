@@ -18,3 +18,10 @@ pub fn source(circle: Circle, count: Int) -> Text {
     :outside => "No rating, since nobody in your circles has reviewed them."
   }
 }
+
+pub table used_by(circle: Circle) -> Str {
+  :you                => "You've used"
+  :trusted            => "Used by neighbors you trust"
+  :trusted_by_friends => "Used by people they trust"
+  :outside            => "Not used in your circles yet"
+}

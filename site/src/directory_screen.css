@@ -1,0 +1,18 @@
+.first-step { background: color-mix(in srgb, var(--primary) 8%, var(--card)) }
+
+.trades { display: flex; flex-wrap: wrap; gap: 0.5rem }
+.trades button { flex: none; border-radius: 2rem }
+.trades [aria-pressed=true] { background: var(--primary); color: var(--primary-foreground) }
+
+@media (max-width: 40rem) {
+  .trades { flex-wrap: nowrap; overflow-x: auto; padding-block: 0.25rem }
+}
+
+.cards {
+  display: grid;
+  grid-template-columns: repeat(auto-fill, minmax(min(21rem, 100%), 1fr));
+  gap: 1rem;
+  margin: 0;
+  padding: 0;
+  list-style: none;
+}
