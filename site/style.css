@@ -6,6 +6,7 @@
 :root {
   --star: light-dark(#cf8a06, #f2b93b);
   --radius: 0.7rem;
+  --spacing: 4.4px;
   --font-size: 15px;
   --font-heading: "Iowan Old Style", Charter, "Bitstream Charter", Georgia, serif;
 }
@@ -31,6 +32,7 @@
 h1 { font-size: 2rem; overflow-wrap: anywhere }
 
 .circles { gap: 2rem }
+main > .circles, main > .with-aside { padding-top: 1rem }
 
 /* The aside comes first on a phone, and goes at the side where there's room. */
 .with-aside { display: grid; grid-template-columns: minmax(0, 1fr); gap: 2rem; align-items: start }

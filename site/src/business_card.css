@@ -2,7 +2,7 @@
 .business:hover { border-color: var(--circle) }
 .top { display: flex; align-items: center; gap: 0.75rem }
 .top div { flex: 1; min-width: 0 }
-h3 { font-size: 1.1rem; line-height: 1.25; overflow-wrap: anywhere }
+h3 { margin: 0; font-size: 1.1rem; line-height: 1.25; overflow-wrap: anywhere }
 h3 a { color: inherit; text-decoration: none }
 .footnote { margin-top: auto }
 
