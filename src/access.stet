@@ -1,7 +1,7 @@
 // Who may see and do what. Queries and mutations get their rows from these functions, and don't
 // test the user themselves.
 import calls
-import server/backend { User }
+import server/backend { Staff, User }
 import server/private_rows
 import ./networks { Network }
 import ./state { Business, Profile, Review, State, Trust }
@@ -61,11 +61,25 @@ pub fn check_may_trust(db: State, user: User, id: Str) {
 // ## Businesses
 
 // The listings that every neighbor may see, each with its id.
-pub fn businesses(db: State) -> List<(Text, Business)> { db.businesses.all().to_list() }
+pub fn businesses(db: State) -> List<(Text, Business)> {
+  db.businesses.all().to_list().filter(((_, saved)) => saved.status is not :removed)
+}
 
 pub fn business(db: State, id: Str) -> Business {
-  db.businesses.get(id) else fail calls.not_found("That business isn't listed.")
+  if db.businesses.get(id) is some(saved) and saved.status is not :removed { return saved }
+  fail calls.not_found("That business isn't listed.")
 }
+
+// A moderator also sees the listings that were removed.
+pub fn listings(db: State, _staff: Staff) -> List<(Text, Business)> {
+  db.businesses.all().to_list()
+}
+
+pub fn listing(db: State, _staff: Staff, id: Str) -> Business {
+  db.businesses.get(id) else fail calls.not_found("There's no such listing.")
+}
+
+pub fn review_count(db: State, _staff: Staff, id: Str) -> Int { reviews_of(db, id).size }
 
 // ## Reviews
 

@@ -9,7 +9,13 @@ import ./verdicts { Verdict, verdict_on }
 
 pub type Details = state.Details
 
-pub data BusinessPage { id: Text, details: Details, verdict: Verdict?, reviews: List<ShownReview> }
+pub data BusinessPage {
+  id: Text,
+  details: Details,
+  is_closed: Bool,
+  verdict: Verdict?,
+  reviews: List<ShownReview>,
+}
 
 export query page(user: User, db: State, id: Text) -> BusinessPage {
   business = access.business(db, id)
@@ -17,6 +23,7 @@ export query page(user: User, db: State, id: Text) -> BusinessPage {
   BusinessPage {
     id,
     details: business.details,
+    is_closed: business.status is :closed,
     verdict: verdict_on(db, network, by_author),
     reviews: reviews.nearest_first(db, network, by_author),
   }

@@ -7,14 +7,26 @@ import ./state { Details, State }
 import ./verdicts { Verdict, verdict_on }
 
 // `review_count` includes the reviews that don't count for this reader.
-pub data Entry { key id: Text, details: Details, verdict: Verdict?, review_count: Int }
+pub data Entry {
+  key id: Text,
+  details: Details,
+  is_closed: Bool,
+  verdict: Verdict?,
+  review_count: Int,
+}
 
 export query list(user: User, db: State) -> List<Entry> {
   network = access.network(db, user)
   var entries = access.businesses(db).map(((id, business)) => {
     reviews = access.reviews_of(db, id)
     verdict = verdict_on(db, network, reviews)
-    Entry { id, details: business.details, verdict, review_count: reviews.size }
+    Entry {
+      id,
+      details: business.details,
+      is_closed: business.status is :closed,
+      verdict,
+      review_count: reviews.size,
+    }
   })
 
   text_order.sort_by(edit entries, entry => entry.details.name)

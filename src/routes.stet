@@ -5,6 +5,7 @@ import ./account
 import ./account_mail
 import ./businesses
 import ./directory
+import ./listings
 import ./neighbors
 import ./people
 import ./reset
@@ -23,6 +24,7 @@ pub fn add(edit router: backend.Router) {
   account.add_routes(edit router)
   businesses.add_routes(edit router)
   directory.add_routes(edit router)
+  listings.add_routes(edit router)
   neighbors.add_routes(edit router)
   people.add_routes(edit router)
   reset.add_routes(edit router)

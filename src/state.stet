@@ -4,6 +4,7 @@ import server/members
 import server/private_rows { Private }
 import server/saved_state
 import server/store
+import ../share/statuses { Status }
 import ../share/trades { Trade }
 import ./roles { Role }
 
@@ -25,7 +26,13 @@ pub type Phone = Text
 pub type About = Text where it.char_count() <= 300, "Keep it to 300 characters."
 
 pub data Details { name: BusinessName, trade: Trade, phone: Phone = "", about: About = "" }
-pub data Business { details: Details, added_by: Text }
+
+pub data Business {
+  details: Details,
+  added_by: Text,
+  status: Status = :open,
+  is_checked: Bool = false,  // whether a moderator has looked at it
+}
 
 // The neighbors that one person has ticked.
 pub data Trust { ids: Set<Text> = Set() }
@@ -103,5 +110,14 @@ pub State is saved_state.Stored {
     kept_own_listing =
       tx.keeps_rule("nobody can add a business in someone else's name", is_own_listing)
     proved require kept_own_listing
+
+    only_adds = businesses.all_changes(before.businesses, (_, previous, _) => previous is none)
+    kept_moderation =
+      tx.keeps_rule("only a moderator can change a listing", only_adds or is_moderator)
+    proved require kept_moderation
+
+    none_deleted = businesses.all_changes(before.businesses, (_, _, current) => current is not none)
+    kept_listings = tx.keeps_rule("a listing is never deleted", none_deleted)
+    proved require kept_listings
   }
 }

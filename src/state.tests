@@ -55,3 +55,10 @@ test "only you can write, change or delete your review, whatever anyone's role" 
   expect not is_allowed("bo", role, current => current.reviews.put(("pipes", "cy"), review(1)))
   expect not is_allowed("bo", role, current => current.reviews.remove(("pipes", "ann")))
 }
+
+test "only a moderator can change a listing, and nobody can delete one" {
+  closed = Business { ..listing("ann"), status: :closed }
+  expect is_allowed("bo", Role.moderator.rank(), current => current.businesses.put("pipes", closed))
+  expect not is_allowed("ann", current => current.businesses.put("pipes", closed))
+  expect not is_allowed("bo", Role.admin.rank(), current => current.businesses.remove("pipes"))
+}

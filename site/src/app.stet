@@ -7,6 +7,8 @@ import ./account_screen
 import ./add_business_screen
 import ./business_screen
 import ./directory_screen
+import ./listing_screen
+import ./listings_screen
 import ./neighbors_screen
 import ./people_screen
 import ./reset_screens

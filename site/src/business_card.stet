@@ -12,6 +12,7 @@ pub view BusinessCard(entry: Entry) {
       <div>
         <h3><a href="/businesses/{entry.id}">{entry.details.name}</a></h3>
         <small class="muted">{entry.details.trade.label}</small>
+        if entry.is_closed { " " <span class="badge warning">"Closed"</span> }
       </div>
       if entry.verdict is some(verdict) { <Score tenths={verdict.tenths}/> }
     </div>

@@ -8,14 +8,22 @@ import ./layout { Shell }
 import ./review_cards { OwnReview, ReviewCard }
 import ./trade_icon { TradeIcon }
 import ./verdict_views { VerdictCard }
+import ../../src/account
 
 view BusinessScreen(id: Text) at "/businesses/{id}" in Shell {
   live business = await Server.businesses.page(id)
+  live is_moderator = await Server.account.is_moderator()
 
   <title>{@business.details.name}</title>
   <Heading details={@business.details}/>
+  if @business.is_closed { <p class="alert warning">"This business has closed."</p> }
   <div class="with-aside">
-    <aside class="stack"><VerdictCard verdict={@business.verdict}/></aside>
+    <aside class="stack">
+      <VerdictCard verdict={@business.verdict}/>
+      if @is_moderator {
+        <a class="button" href="/listings/{@business.id}">"Tidy this listing"</a>
+      }
+    </aside>
     <div class="stack circles">
       for circle in Circle.all key circle {
         reviews = @business.reviews.filter(review => review.author.circle == circle)

@@ -4,6 +4,7 @@ import icons { Icon }
 import router
 import widgets/dialog
 import widgets/menus
+import widgets/toasts
 import ../../src/account
 import ./sign_in { SignInAgain }
 
@@ -27,6 +28,7 @@ pub view VisitorLayout(children: view()) in Layout {
 // Goes around the screens that need an account.
 pub view Shell(children: view()) in Layout {
   live name = await Server.account.my_name()
+  live is_moderator = await Server.account.is_moderator()
   live section = router.segments().first() else ""
 
   // Shows what the other neighbors have done meanwhile.
@@ -44,12 +46,21 @@ pub view Shell(children: view()) in Layout {
         <a href="/neighbors" aria-current={if @section == "neighbors" { "page" }}>
           <Icon name={icons.users}/>"Neighbors"
         </a>
+        if @is_moderator {
+          <a href="/listings" aria-current={if @section == "listings" { "page" }}>
+            <Icon name={icons.list_checks}/>"Tidy up"
+          </a>
+          <a href="/people" aria-current={if @section == "people" { "page" }}>
+            <Icon name={icons.shield}/>"Accounts"
+          </a>
+        }
       </nav>
       <div class="row"><AccountMenu name={@name}/></div>
     </header>
     <main class="flow">children()</main>
   </div>
   <dialog.ConfirmDialog/>
+  <toasts.ToastList/>
 }
 
 view AccountMenu(name: Str) {

@@ -1,0 +1,71 @@
+// Where a moderator tidies one listing.
+import calls
+import editing { Draft }
+import widgets/toasts
+import ../../share/statuses { Status }
+import ../../src/listings { Listing }
+import ./add_business_screen { DetailsFields }
+import ./layout { Shell }
+
+view ListingScreen(id: Text) at "/listings/{id}" in Shell {
+  live overview = await Server.listings.one(id)
+  live listing = @overview.listing
+
+  <title>"Tidy {@listing.details.name}"</title>
+  <header>
+    <hgroup>
+      <h1>"Tidy {@listing.details.name}"</h1>
+      <p>
+        "Added by {@overview.added_by} · {@overview.review_count.with_noun("review", "reviews")}"
+      </p>
+    </hgroup>
+    if @listing.status is not :removed {
+      <a class="button" href="/businesses/{id}">"See its page"</a>
+    }
+  </header>
+  <div class="with-aside">
+    <aside class="stack">
+      <StatusCard listing={@listing}/>
+    </aside>
+    <DetailsEditor listing={@listing}/>
+  </div>
+}
+
+view DetailsEditor(listing: Listing) {
+  var draft = Draft.of(listing.details)
+
+  <form
+    class="card"
+    edits={edit @draft}
+    key={listing.id}
+    on.submit={
+      await Server.listings.update(listing.id, form)
+      toasts.show("The details are saved.", kind: :success)
+    }
+  >
+    <DetailsFields details={edit @draft}/>
+    <footer><button class="primary">"Save details"</button></footer>
+  </form>
+}
+
+view StatusCard(listing: Listing) {
+  live decision = calls.deciding_on(listing)
+
+  <div class="card stack">
+    <h2>{listing.status.label}</h2>
+    <p class="muted">{listing.status.meaning}</p>
+    <div class="row">
+      for status in Status.all.filter(it => it != listing.status) key status {
+        <button on.click={await Server.listings.set_status(@decision.seen, status)}>
+          {command(status)}
+        </button>
+      }
+    </div>
+  </div>
+}
+
+table command(status: Status) -> Str {
+  :open    => "Put back as open"
+  :closed  => "Mark as closed"
+  :removed => "Remove"
+}

@@ -1,0 +1,89 @@
+// The moderators' first screen has what needs a look, and then every listing.
+import calls
+import fields
+import extra/data_table { DataTable }
+import ../../src/listings { Overview }
+import ./layout { Shell }
+import ./trade_icon { TradeIcon }
+
+view ListingsScreen() at "/listings" in Shell {
+  live overviews = await Server.listings.all()
+  live waiting = @overviews.filter(overview => not overview.is_checked)
+
+  <title>"Tidy up"</title>
+  <hgroup>
+    <h1>"Keep the list tidy"</h1>
+    <p>"Nothing that you do here changes or deletes anyone's review."</p>
+  </hgroup>
+  <section>
+    <h2>"Needs a look"</h2>
+    if @waiting.is_empty() { <p class="empty">"All tidy. Nothing is waiting for you."</p> }
+    <ul class="list waiting">
+      for overview in @waiting key overview.listing.id { <WaitingRow overview={overview}/> }
+    </ul>
+  </section>
+  <section>
+    <h2>"All listings"</h2>
+    <ListingTable overviews={@overviews}/>
+  </section>
+}
+
+view WaitingRow(overview: Overview) {
+  live details = overview.listing.details
+  live decision = calls.deciding_on(overview.listing)
+
+  <li>
+    <span class="trade-tile wide-only"><TradeIcon trade={@details.trade}/></span>
+    <div>
+      <a href="/listings/{overview.listing.id}" aria-label="Tidy {@details.name}">
+        {@details.name}
+      </a>
+      <small>"{@details.trade.label} · added by {overview.added_by}"</small>
+    </div>
+    if not overview.is_checked {
+      <button
+        aria-label="{@details.name} looks fine"
+        on.click={await Server.listings.mark_checked(@decision.seen)}
+      >
+        "Looks fine"
+      </button>
+    }
+  </li>
+}
+
+data Row { id: Text, name: Text, trade: Text, phone: Text, status: Text, reviews: Int }
+
+Row is fields.Fields
+
+fn Row.new(overview: Overview) -> Row {
+  listing = overview.listing
+  Row {
+    id: listing.id,
+    name: listing.details.name,
+    trade: listing.details.trade.label,
+    phone: listing.details.phone,
+    status: listing.status.label,
+    reviews: overview.review_count,
+  }
+}
+
+view ListingTable(overviews: [Overview]) {
+  live columns = [
+    data_table.column("name", "Name"),
+    data_table.column("trade", "Trade", filter: true),
+    data_table.column("phone", "Phone"),
+    data_table.column("status", "Status", filter: true),
+    data_table.column("reviews", "Reviews", numeric: true),
+  ]
+  live rows = overviews.map(overview => Row(overview))
+  live table = data_table.table(@rows, row => row.id, @columns)
+
+  <DataTable table={@table} label="Listings" empty="Nobody has added a business yet.">
+    view cell(row, field) {
+      match field {
+        "name" => <a class="row-link" href="/listings/{row.id}">{row.name}</a>
+        else => "{@table.cell_text(row, field)}"
+      }
+    }
+  </DataTable>
+}

@@ -1,0 +1,65 @@
+// How moderators keep the list of businesses tidy. Nothing here deletes a listing or touches a
+// review.
+import calls { Edit, Seen }
+import extra/text_order
+import server/backend { Staff }
+import ../share/statuses { Status }
+import ./access
+import ./account
+import ./businesses { Details }
+import ./state { Business, State }
+
+// All that a moderator's decision rests on. It's refused if any of this has changed meanwhile.
+pub data Listing { key id: Text, details: Details, status: Status }
+
+// A listing, and the rest of what a moderator is told about it.
+pub data Overview { listing: Listing, added_by: Text, review_count: Int, is_checked: Bool }
+
+pub fn Listing.new(id: Str, saved: Business) -> Listing {
+  Listing { id, details: saved.details, status: saved.status }
+}
+
+fn overview(db: State, staff: Staff, id: Str, saved: Business) -> Overview {
+  Overview {
+    listing: Listing(id, saved),
+    added_by: account.name_of(db, saved.added_by),
+    review_count: access.review_count(db, staff, id),
+    is_checked: saved.is_checked,
+  }
+}
+
+export query all(staff: Staff, db: State) -> List<Overview> {
+  var overviews = access.listings(db, staff).map(((id, saved)) => overview(db, staff, id, saved))
+  text_order.sort_by(edit overviews, it => it.listing.details.name)
+  overviews
+}
+
+export query one(staff: Staff, db: State, id: Text) -> Overview {
+  overview(db, staff, id, access.listing(db, staff, id))
+}
+
+export mutation update(staff: Staff, edit db: State, id: Text, change: Edit<Details>) -> Details {
+  saved = access.listing(db, staff, id)
+  details = businesses.trimmed(change.over(saved.details))
+  db.businesses.put(id, Business { ..saved, details, is_checked: true })
+  details
+}
+
+export mutation mark_checked(staff: Staff, edit db: State, seen: Seen<Listing>) {
+  db.businesses.put(seen.value.id, Business { ..as_seen(db, staff, seen), is_checked: true })
+}
+
+export mutation set_status(staff: Staff, edit db: State, seen: Seen<Listing>, status: Status) {
+  db.businesses.put(seen.value.id, Business {
+    ..as_seen(db, staff, seen),
+    status,
+    is_checked: true,
+  })
+}
+
+// Returns the saved listing, and fails if it's no longer what the moderator saw.
+pub fn as_seen(db: State, staff: Staff, seen: Seen<Listing>) -> Business {
+  saved = access.listing(db, staff, seen.value.id)
+  seen.check_unchanged(Listing(seen.value.id, saved))
+  saved
+}

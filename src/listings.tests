@@ -1,0 +1,82 @@
+import test_tabs { css }
+import server/scenarios { TestClient, wait }
+import ./account { joined, signed_in }
+import ./businesses { listed }
+import ./main { play }
+import ./people { invited }
+import ./reviews { review, stars_shown }
+
+pub fn seen_now(moderator: TestClient, id: Str) -> Seen<Listing> {
+  Seen.of(moderator.send(Server.listings.one(id)).listing)
+}
+
+test "a moderator passes one new listing and corrects another" with scenarios, test_tabs {
+  play(() => {
+    ann = joined("Ann")
+    review(ann, listed(ann, "drip stpo"), 5)
+    _ = listed(ann, "Able Locks", :locksmith)
+    tab = invited("Mo", :moderator).0.open_tab("/listings")
+    expect tab.texts(css(".waiting a")) == ["Able Locks", "drip stpo"]
+    tab.click("Able Locks looks fine")
+    tab.click("Tidy drip stpo")
+    tab.type("Business name", "Drip Stop")
+    tab.click("Save details")
+    expect tab.is_visible("Added by Ann · 1 review")
+    tab.click("Tidy up")
+    expect tab.is_visible("All tidy. Nothing is waiting for you.")
+    expect tab.texts(css("tbody td"))
+      == ["Able Locks", "Locksmith", "", "Open", "0", "Drip Stop", "Plumber", "", "Open", "1"]
+  })
+}
+
+test "a closed business is found by a search, a removed one isn't, and both come back whole"
+    with scenarios, test_tabs {
+  play(() => {
+    ann = joined("Ann")
+    id = listed(ann, "Drip Stop")
+    review(ann, id, 5)
+    (desk, tab) = (signed_in("admin").open_tab("/listings/{id}"), ann.open_tab("/"))
+    desk.click("Mark as closed")
+    wait(3s)
+    expect not tab.is_visible("Drip Stop")
+    tab.type("Search businesses", "drip")
+    expect tab.is_visible("Closed")
+    tab.click("Drip Stop")
+    expect tab.is_visible("This business has closed.")
+
+    desk.click("Remove")
+    expect ann.open_tab("/?search=drip").is_visible("No businesses yet")
+    expect stars_shown(ann, id) fails e and e.kind is :not_found
+    expect review(joined("Bo"), id, 1) fails e and e.message == "That business isn't listed."
+    desk.click("Put back as open")
+    expect stars_shown(ann, id) == [5]
+  })
+}
+
+test "a neighbor can't tidy a listing, even one that they added" with scenarios, test_tabs {
+  play(() => {
+    ann = joined("Ann")
+    id = listed(ann, "Drip Stop")
+    seen = seen_now(signed_in("admin"), id)
+    renaming = Edit.of(seen.value.details, Details { name: "Mine", trade: :plumber })
+    expect ann.send(Server.listings.update(id, renaming)) fails e and e.kind is :forbidden
+    expect ann.send(Server.listings.set_status(seen, :removed)) fails e and e.kind is :forbidden
+    expect ann.send(Server.listings.mark_checked(seen)) fails e and e.kind is :forbidden
+    expect not ann.open_tab("/businesses/{id}").screen().contains("Tidy")
+  })
+}
+
+test "a moderator can't decide about a listing that another has just changed" with scenarios {
+  play(() => {
+    ((mo, _), admin) = (invited("Mo", :moderator), signed_in("admin"))
+    id = listed(mo, "asdf")
+    seen = seen_now(mo, id)
+    _ = admin.send(Server.listings.update(id, Edit.of(seen.value.details, Details {
+      name: "Drip Stop",
+      trade: :plumber,
+    })))
+
+    expect mo.send(Server.listings.set_status(seen, :removed)) fails e
+      and e.code == "changed_elsewhere"
+  })
+}
