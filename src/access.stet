@@ -62,15 +62,23 @@ pub fn check_may_trust(db: State, user: User, id: Str) {
 
 // The listings that every neighbor may see, each with its id.
 pub fn businesses(db: State) -> List<(Text, Business)> {
-  db.businesses.all().to_list().filter(((_, saved)) => saved.status is not :removed)
+  db.businesses.all().to_list().filter(((_, saved)) => saved.is_shown())
 }
 
-pub fn business(db: State, id: Str) -> Business {
-  if db.businesses.get(id) is some(saved) and saved.status is not :removed { return saved }
+// A duplicate's id leads to the listing that was kept, so this returns the id to use.
+pub fn business(db: State, asked_id: Str) -> (Text, Business) {
+  id = db.businesses.get(asked_id)?.merged_into else Text(asked_id)
+  if db.businesses.get(id) is some(saved) and saved.is_shown() { return (id, saved) }
   fail calls.not_found("That business isn't listed.")
 }
 
-// A moderator also sees the listings that were removed.
+// The names of the duplicates that were merged into a business.
+pub fn other_names(db: State, id: Str) -> List<Text> {
+  duplicates = db.businesses.all_with_key(it => it.merged_into, id).values()
+  duplicates.filter(it => it.status is not :removed).map(it => Text(it.details.name))
+}
+
+// A moderator also sees the listings that were merged or removed.
 pub fn listings(db: State, _staff: Staff) -> List<(Text, Business)> {
   db.businesses.all().to_list()
 }
@@ -83,13 +91,28 @@ pub fn review_count(db: State, _staff: Staff, id: Str) -> Int { reviews_of(db, i
 
 // ## Reviews
 
-// A business's reviews, by their authors' ids.
+// A business's reviews, by their authors' ids. They include those of its duplicates, where only
+// each author's newest is taken.
 pub fn reviews_of(db: State, business_id: Str) -> Map<Text, Review> {
-  Map.of(db.reviews.all().under(business_id).to_list(), ((key, review)) => (key.1, review))
+  var newest = Map<Text, Review>()
+  for listing_id in with_duplicates(db, business_id) {
+    for ((_, author_id), review) in db.reviews.all().under(listing_id).to_list() {
+      if newest.get(author_id) is some(other) and other.written_at >= review.written_at { continue }
+      newest[author_id] = review
+    }
+  }
+
+  newest
 }
 
-// Fails if the business isn't one that the user can review.
-pub fn own_review(db: State, user: User, business_id: Str) -> Review? {
-  _ = business(db, business_id)
-  db.reviews.get((business_id, user.id))
+fn with_duplicates(db: State, id: Str) -> List<Text> {
+  [Text(id)] + db.businesses.all_with_key(it => it.merged_into, id).keys()
+}
+
+// The user's reviews of a business and its duplicates, each with its listing's id. The first is the
+// one that's shown.
+pub fn own_reviews(db: State, user: User, business_id: Str) -> List<(Text, Review)> {
+  with_duplicates(db, business(db, business_id).0)
+    .filter_map(id => db.reviews.get((id, user.id)).map(review => (id, review)))
+    .sorted_by(((_, review)) => -review.written_at.ms())
 }

@@ -1,8 +1,12 @@
+import calls { Edit }
 import server/access_test { Customer }
-import server/scenarios { anonymous }
+import server/scenarios { TestClient, anonymous }
 import server/two_worlds
 import ./account { joined, signed_in }
+import ./businesses { listed }
+import ./listings { seen_now }
 import ./main { play }
+import ./merging { merge_now }
 import ./neighbors { id_of, trust }
 import ./people { invited }
 
@@ -13,7 +17,7 @@ test "each route keeps users apart" with scenarios {
   access_test.run(play, set_up_users, [
     :shared("/_calls/account/join"),
     :shared("/_calls/reset/*"),
-    :shared("/_calls/businesses/page"),
+    :shared("/_calls/businesses/*"),
     :shared("/_calls/directory/list"),
     :shared("/_calls/neighbors/list"),
     :shared_input("/_calls/neighbors/set_trust", "neighbor_id"),
@@ -63,11 +67,23 @@ fn set_up_users(name: Str) -> Customer {
   expect signed_out.post("/_calls/sign_out", "").status() == 204
   ((clerk, _), (leaver, leaver_id)) =
     (invited("clerk-{name}", :moderator), invited("left-{name}", :moderator))
+  tidy_own_listings(admin, name)
   Customer {
     people: [user],
     staff: [copy admin, copy clerk],  // They may see every user's data.
-    staff_only: ["/_calls/people/*", "/_calls/listings/*"],
+    staff_only: ["/_calls/people/*", "/_calls/listings/*", "/_calls/merging/*"],
     refused: [(signed_out, "/_calls/account/my_name"), (clerk, only_for_admins)],
     leavers: [(leaver, admin.new_call(Server.people.set_disabled(leaver_id, true)))],
   }
+}
+
+// Shows the test a call that works for each of the moderators' mutations.
+fn tidy_own_listings(moderator: TestClient, name: Str) {
+  (id, kept_id) = (listed(moderator, "Copy {name.size}"), listed(moderator, "Kept {name.size}"))
+  merge_now(moderator, id, kept_id)
+  moderator.send(Server.merging.separate(seen_now(moderator, id)))
+  seen = seen_now(moderator, id)
+  _ = moderator.send(Server.listings.update(id, Edit.of(seen.value.details, seen.value.details)))
+  moderator.send(Server.listings.mark_checked(seen))
+  moderator.send(Server.listings.set_status(seen, :open))
 }

@@ -12,17 +12,19 @@ pub type Details = state.Details
 pub data BusinessPage {
   id: Text,
   details: Details,
+  other_names: List<Text>,
   is_closed: Bool,
   verdict: Verdict?,
   reviews: List<ShownReview>,
 }
 
 export query page(user: User, db: State, id: Text) -> BusinessPage {
-  business = access.business(db, id)
-  (network, by_author) = (access.network(db, user), access.reviews_of(db, id))
+  (kept_id, business) = access.business(db, id)
+  (network, by_author) = (access.network(db, user), access.reviews_of(db, kept_id))
   BusinessPage {
-    id,
+    id: kept_id,
     details: business.details,
+    other_names: access.other_names(db, kept_id),
     is_closed: business.status is :closed,
     verdict: verdict_on(db, network, by_author),
     reviews: reviews.nearest_first(db, network, by_author),
@@ -41,13 +43,12 @@ pub fn trimmed(details: Details) -> Details {
   Details { ..details, name: unicode.trim(details.name) }
 }
 
-pub fn have_same_name_and_trade(first: Details, second: Details) -> Bool {
-  first.trade == second.trade and unicode.name_key(first.name) == unicode.name_key(second.name)
-}
-
-pub fn check_not_listed(db: State, details: Details) {
-  for (_, other) in access.businesses(db) {
-    if have_same_name_and_trade(other.details, details) {
+fn check_not_listed(db: State, details: Details) {
+  wanted = unicode.name_key(details.name)
+  for (id, other) in access.businesses(db) {
+    if other.details.trade != details.trade { continue }
+    names = access.other_names(db, id) + [Text(other.details.name)]
+    if names.any(name => unicode.name_key(name) == wanted) {
       fail calls.invalid("{other.details.name} is already listed.", field: "name")
     }
   }

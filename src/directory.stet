@@ -10,6 +10,7 @@ import ./verdicts { Verdict, verdict_on }
 pub data Entry {
   key id: Text,
   details: Details,
+  other_names: List<Text>,
   is_closed: Bool,
   verdict: Verdict?,
   review_count: Int,
@@ -23,6 +24,7 @@ export query list(user: User, db: State) -> List<Entry> {
     Entry {
       id,
       details: business.details,
+      other_names: access.other_names(db, id),
       is_closed: business.status is :closed,
       verdict,
       review_count: reviews.size,

@@ -10,13 +10,13 @@ import ./businesses { Details }
 import ./state { Business, State }
 
 // All that a moderator's decision rests on. It's refused if any of this has changed meanwhile.
-pub data Listing { key id: Text, details: Details, status: Status }
+pub data Listing { key id: Text, details: Details, status: Status, merged_into: Text? }
 
 // A listing, and the rest of what a moderator is told about it.
 pub data Overview { listing: Listing, added_by: Text, review_count: Int, is_checked: Bool }
 
 pub fn Listing.new(id: Str, saved: Business) -> Listing {
-  Listing { id, details: saved.details, status: saved.status }
+  Listing { id, details: saved.details, status: saved.status, merged_into: saved.merged_into }
 }
 
 fn overview(db: State, staff: Staff, id: Str, saved: Business) -> Overview {

@@ -34,7 +34,7 @@ export mutation write(
   business_id: Text,
   opinion: Opinion,
 ) {
-  if access.own_review(db, user, business_id) is not none {
+  if not access.own_reviews(db, user, business_id).is_empty() {
     fail calls.invalid("You've already reviewed this business. Update that review instead.")
   }
 
@@ -48,11 +48,12 @@ export mutation update(
   business_id: Text,
   change: Edit<Opinion>,
 ) -> Opinion {
-  saved = access.own_review(db, user, business_id)
-    else fail calls.not_found("You have no review of this business to update.")
+  own = access.own_reviews(db, user, business_id)
+  (listing_id, saved) =
+    own.first() else fail calls.not_found("You have no review of this business to update.")
   opinion = change.over(saved.opinion)
   if opinion != saved.opinion {
-    db.reviews.put((business_id, tx.user_id), Review { opinion, written_at: tx.now })
+    db.reviews.put((listing_id, tx.user_id), Review { opinion, written_at: tx.now })
   }
 
   opinion
@@ -65,8 +66,11 @@ export mutation delete(
   business_id: Text,
   seen: Seen<Opinion>,
 ) {
-  saved = access.own_review(db, user, business_id)
-    else fail calls.not_found("You have no review of this business to delete.")
+  own = access.own_reviews(db, user, business_id)
+  (_, saved) =
+    own.first() else fail calls.not_found("You have no review of this business to delete.")
   seen.check_unchanged(saved.opinion)
-  db.reviews.remove((business_id, tx.user_id))
+
+  // If an older review of a duplicate were left, it would take this one's place.
+  for (listing_id, _) in own { db.reviews.remove((listing_id, tx.user_id)) }
 }

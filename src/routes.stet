@@ -6,6 +6,7 @@ import ./account_mail
 import ./businesses
 import ./directory
 import ./listings
+import ./merging
 import ./neighbors
 import ./people
 import ./reset
@@ -25,6 +26,7 @@ pub fn add(edit router: backend.Router) {
   businesses.add_routes(edit router)
   directory.add_routes(edit router)
   listings.add_routes(edit router)
+  merging.add_routes(edit router)
   neighbors.add_routes(edit router)
   people.add_routes(edit router)
   reset.add_routes(edit router)

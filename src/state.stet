@@ -31,7 +31,18 @@ pub data Business {
   details: Details,
   added_by: Text,
   status: Status = :open,
-  is_checked: Bool = false,  // whether a moderator has looked at it
+  is_checked: Bool = false,   // whether a moderator has looked at it
+  merged_into: Text? = none,  // for a duplicate, the id of the listing that was kept
+}
+
+pub fn Business.is_shown(self) -> Bool { @merged_into is none and @status is not :removed }
+
+pub data BusinessIndexes { merged_into: store.Index<Text> }
+
+pub BusinessIndexes is store.Indexes<Text, Business> {
+  fn add_keys(edit self, _id: Text, business: Business) {
+    if business.merged_into is some(kept_id) { @merged_into.add(kept_id) }
+  }
 }
 
 // The neighbors that one person has ticked.
@@ -50,8 +61,8 @@ pub data Opinion { stars: Stars, job: Job, comment: Comment = "" }
 pub data Review { opinion: Opinion, written_at: Moment }
 
 pub type State {
-  pub profiles: store.Table<Text, Profile> = store.Table(),      // by user id
-  pub businesses: store.Table<Text, Business> = store.Table(),   // by id
+  pub profiles: store.Table<Text, Profile> = store.Table(),  // by user id
+  pub businesses: store.Table<Text, Business, store.InMemory, BusinessIndexes> = store.Table(),
   pub trust: store.Table<Text, Private<Trust>> = store.Table(),  // by the truster's id
 
   // The key is the business's id and then the author's.
@@ -59,6 +70,10 @@ pub type State {
 }
 
 pub State is store.Tables
+
+pub fn State.has_duplicates(self, id: Str) -> Bool {
+  @businesses.count_by(it => it.merged_into, id) > 0
+}
 
 pub const database = saved_state.Database<State>.new()
 
@@ -119,5 +134,20 @@ pub State is saved_state.Stored {
     none_deleted = businesses.all_changes(before.businesses, (_, _, current) => current is not none)
     kept_listings = tx.keeps_rule("a listing is never deleted", none_deleted)
     proved require kept_listings
+  }
+
+  // Merges never form a chain or a loop, in which a listing's reviews would be out of reach.
+  fn invariants(before: State, after: State, edit checks: saved_state.Checks) {
+    are_direct = after.businesses.all_changes(before.businesses, (id, previous, current) => {
+      kept_id = current?.merged_into else return true
+      if previous?.merged_into == kept_id { return true }
+      after.businesses.get(kept_id) is some(kept)
+        and kept.merged_into is none
+        and not after.has_duplicates(id)
+    })
+
+    kept_direct =
+      checks.keeps_rule("a duplicate points straight at a listing that was kept", are_direct)
+    proved require kept_direct
   }
 }

@@ -62,3 +62,21 @@ test "only a moderator can change a listing, and nobody can delete one" {
   expect not is_allowed("ann", current => current.businesses.put("pipes", closed))
   expect not is_allowed("bo", Role.admin.rank(), current => current.businesses.remove("pipes"))
 }
+
+fn force_merge(edit current: State, id: Str, kept_id: Str) {
+  current.businesses.put(id, Business { ..listing("ann"), merged_into: kept_id })
+}
+
+test "a duplicate points straight at a listing that was kept" {
+  role = Role.moderator.rank()
+  expect is_allowed("ann", role, current => force_merge(edit current, "copy", "pipes"))
+  expect not is_allowed(
+    "ann",
+    role,
+    current => force_merge(edit current, "pipes", each("pipes", "nope")),
+  )
+  expect not is_allowed("ann", role, current => {
+    force_merge(edit current, "copy", "pipes")
+    force_merge(edit current, "another", "copy")
+  })
+}

@@ -1,5 +1,6 @@
 // One business, and what the neighbors say about it.
 import icons { Icon }
+import locale
 import ../../share/circles { Circle }
 import ../../src/businesses { Details }
 import ../../src/reviews { ShownReview }
@@ -15,7 +16,7 @@ view BusinessScreen(id: Text) at "/businesses/{id}" in Shell {
   live is_moderator = await Server.account.is_moderator()
 
   <title>{@business.details.name}</title>
-  <Heading details={@business.details}/>
+  <Heading details={@business.details} other_names={@business.other_names}/>
   if @business.is_closed { <p class="alert warning">"This business has closed."</p> }
   <div class="with-aside">
     <aside class="stack">
@@ -63,7 +64,7 @@ view CircleReviews(
   </div>
 }
 
-view Heading(details: Details) {
+view Heading(details: Details, other_names: [Text]) {
   <header class="masthead">
     <span class="trade-tile"><TradeIcon trade={details.trade}/></span>
     <hgroup>
@@ -72,6 +73,7 @@ view Heading(details: Details) {
         {details.trade.label}
         if not details.about.is_blank() { " · {details.about}" }
       </p>
+      if not other_names.is_empty() { <p>"Also known as {locale.list(other_names)}"</p> }
     </hgroup>
     if not details.phone.is_empty() {
       <a class="button" href="tel:{details.phone}"><Icon name={icons.phone}/>{details.phone}</a>

@@ -6,9 +6,12 @@ import ../../share/statuses { Status }
 import ../../src/listings { Listing }
 import ./add_business_screen { DetailsFields }
 import ./layout { Shell }
+import ./merge_card { MergeCard }
 
 view ListingScreen(id: Text) at "/listings/{id}" in Shell {
   live overview = await Server.listings.one(id)
+  live overviews = await Server.listings.all()
+  live others = @overviews.map(it => it.listing).filter(other => other.id != id)
   live listing = @overview.listing
 
   <title>"Tidy {@listing.details.name}"</title>
@@ -25,7 +28,8 @@ view ListingScreen(id: Text) at "/listings/{id}" in Shell {
   </header>
   <div class="with-aside">
     <aside class="stack">
-      <StatusCard listing={@listing}/>
+      if @listing.merged_into is none { <StatusCard listing={@listing}/> }
+      <MergeCard listing={@listing} others={@others}/>
     </aside>
     <DetailsEditor listing={@listing}/>
   </div>

@@ -62,7 +62,7 @@ fn Row.new(overview: Overview) -> Row {
     name: listing.details.name,
     trade: listing.details.trade.label,
     phone: listing.details.phone,
-    status: listing.status.label,
+    status: if listing.merged_into is none { listing.status.label } else { "Merged" },
     reviews: overview.review_count,
   }
 }

@@ -1,0 +1,59 @@
+// Merging a duplicate listing into another, and undoing that.
+import calls
+import text_search
+import widgets/combobox { Option, SearchableSelect }
+import ../../src/listings { Listing }
+import ../../src/merging
+
+// `others` are all the other listings.
+pub view MergeCard(listing: Listing, others: [Listing]) {
+  live decision = calls.deciding_on(listing)
+  live duplicates = others.filter(other => other.merged_into == listing.id)
+
+  <div class="card stack merge">
+    if others.first_where(other => listing.merged_into == other.id) is some(kept) {
+      <h2>"Merged"</h2>
+      <p>"Its reviews and links now go to " <ListingLink listing={kept}/> "."</p>
+      <div class="row">
+        <button on.click={await Server.merging.separate(@decision.seen)}>"Separate them"</button>
+      </div>
+    } else if @duplicates.is_empty() {
+      <h2>"Is it a duplicate?"</h2>
+      <p class="muted">
+        "Its reviews will join those of the listing that you keep. You can undo this."
+      </p>
+      <MergeForm listing={listing} others={others}/>
+    } else {
+      <h2>"Merged into this one"</h2>
+      for duplicate in @duplicates { <ListingLink listing={duplicate}/> }
+    }
+  </div>
+}
+
+view ListingLink(listing: Listing) {
+  <a href="/listings/{listing.id}">{listing.details.name}</a>
+}
+
+view MergeForm(listing: Listing, others: [Listing]) {
+  live decision = calls.deciding_on(listing)
+  var search = ""
+  live options = others
+    .filter(other => other.merged_into is none and other.status is not :removed)
+    .map(other => Option {
+      value: other.id,
+      label: "{other.details.name} ({other.details.trade.label})",
+    })
+    .filter(option => text_search.contains(option.label, @search))
+
+  <form on.submit={await Server.merging.merge(@decision.seen, form)}>
+    <SearchableSelect
+      name="kept_id"
+      aria-label="Listing to keep"
+      placeholder="Listing to keep"
+      options={@options}
+      on.search={@search = value}
+      required
+    />
+    <div class="row"><button>"Merge"</button></div>
+  </form>
+}

@@ -1,0 +1,94 @@
+import calls { Edit }
+import tasks
+import test_tabs { css }
+import server/scenarios { TestClient, wait }
+import ./account { joined, signed_in }
+import ./businesses { listed }
+import ./directory
+import ./listings { seen_now }
+import ./main { play }
+import ./neighbors { trust }
+import ./people { invited }
+import ./reviews { opinion, review, stars_shown }
+
+pub fn merge_now(moderator: TestClient, id: Str, kept_id: Str) {
+  moderator.send(Server.merging.merge(seen_now(moderator, id), kept_id))
+}
+
+test "someone who reviewed both listings counts once after a merge, which can be undone"
+    with scenarios, test_tabs {
+  play(() => {
+    (ann, bo, cy) = (joined("Ann"), joined("Bo"), joined("Cy"))
+    for name in ["Bo", "Cy"] { trust(ann, name) }
+    (kept, duplicate) = (listed(bo, "Drip Stop"), listed(cy, "Joe the Plumber"))
+    for (author, id, stars) in [
+      (copy bo, copy kept, 1),
+      (copy cy, copy duplicate, 2),
+      (bo, copy duplicate, 5),
+      (cy, copy kept, 4),
+    ] {
+      review(author, id, stars)
+      wait(1m)
+    }
+
+    desk = signed_in("admin").open_tab("/listings/{duplicate}")
+    desk.type("Listing to keep", "drip")
+    desk.click("Drip Stop (Plumber)")
+    desk.click("Merge")
+    tab = ann.open_tab("/?search=joe")
+    expect tab.texts(css("h3")) == ["Drip Stop"] and tab.texts(css(".score")) == ["4.5"]
+    tab.visit("/businesses/{duplicate}")
+    expect tab.title() == "Drip Stop" and tab.is_visible("Also known as Joe the Plumber")
+    expect listed(ann, "joe the plumber") fails e and e.message == "Drip Stop is already listed."
+
+    desk.click("Separate them")
+    expect stars_shown(ann, kept) == [4, 1] and stars_shown(ann, duplicate) == [5, 2]
+  })
+}
+
+test "a page that was open before a merge can still write, update and delete a review"
+    with scenarios {
+  play(() => {
+    (ann, bo) = (joined("Ann"), joined("Bo"))
+    (kept, duplicate) = (listed(ann, "Drip Stop"), listed(ann, "Dripstop"))
+    review(ann, kept, 1)
+    wait(1m)
+    review(ann, duplicate, 2)
+    merge_now(signed_in("admin"), duplicate, kept)
+
+    id = each(copy kept, copy duplicate)
+    _ = ann.send(Server.reviews.update(id, Edit.of(opinion(2), opinion(3))))
+    wait(1m)
+    review(bo, id, 5)
+    expect review(bo, each(copy kept, copy duplicate), 5) fails _
+    expect stars_shown(bo, kept) == [5, 3]
+    ann.send(Server.reviews.delete(id, Seen.of(opinion(3))))
+    expect stars_shown(bo, kept) == [5]  // Ann's older review doesn't come back.
+  })
+}
+
+test "if two moderators merge a pair in opposite directions at once, one listing is left"
+    with scenarios {
+  play(() => {
+    moderators = [signed_in("admin"), invited("Mo", :moderator).0]
+    ids = [listed(moderators[0], "Drip Stop"), listed(moderators[0], "Dripstop")]
+    merges = [0, 1].map(i => Server.merging.merge(seen_now(moderators[i], ids[i]), ids[1 - i]))
+    replies = tasks.map_index(2, i => moderators[i].post_call(merges[i]))
+    expect replies.count(reply => reply.contains("has been merged or removed")) == 1
+    expect moderators[0].send(Server.directory.list()).size == 1
+  })
+}
+
+test "a merge that would strand reviews is refused, and so is a neighbor's" with scenarios {
+  play(() => {
+    (ann, admin) = (joined("Ann"), signed_in("admin"))
+    (a, b, c) = (listed(ann, "A"), listed(ann, "B"), listed(ann, "C"))
+    merge_now(admin, a, b)
+    expect merge_now(admin, b, c) fails e and e.message.contains("Other listings are merged")
+    expect merge_now(admin, c, c) fails e and e.message.contains("into itself")
+    admin.send(Server.listings.set_status(seen_now(admin, b), :removed))
+    expect merge_now(admin, c, b) fails e and e.message.contains("merged or removed")
+    expect ann.send(Server.merging.merge(seen_now(admin, c), b)) fails e and e.kind is :forbidden
+    expect ann.send(Server.merging.separate(seen_now(admin, a))) fails e and e.kind is :forbidden
+  })
+}
