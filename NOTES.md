@@ -35,3 +35,4 @@ The brief is silent on these. Each says what the app does today.
 - A closed business is only found by a search, and can still be reviewed. A removed one is hidden, along with its reviews, until a moderator puts it back or merges it into another.
 - After a merge, the listing that's kept has both sets of reviews, and is found by both names. If someone reviewed both, only their newer review shows and counts, and deleting it deletes both.
 - A merge can be undone. A listing that has duplicates can't itself be merged until they're separated.
+- Only moderators read a correction. A neighbor can have one waiting for each business.

@@ -4,7 +4,7 @@ import calls
 import server/backend { Staff, User }
 import server/private_rows
 import ./networks { Network }
-import ./state { Business, Profile, Review, State, Trust }
+import ./state { Business, Correction, Profile, Review, State, Trust }
 
 // ## Neighbors
 
@@ -115,4 +115,17 @@ pub fn own_reviews(db: State, user: User, business_id: Str) -> List<(Text, Revie
   with_duplicates(db, business(db, business_id).0)
     .filter_map(id => db.reviews.get((id, user.id)).map(review => (id, review)))
     .sorted_by(((_, review)) => -review.written_at.ms())
+}
+
+// ## Corrections
+
+// Only moderators may read these. They're by the ids of the business and the author.
+pub fn corrections(db: State, _staff: Staff) -> Map<(Text, Text), Correction> {
+  var found = Map<(Text, Text), Correction>()
+  for (key, stored) in db.corrections.all().to_list() {
+    found[key] =
+      stored.read(private_rows.read_as(stored.owner)) else panic("it's read as its owner")
+  }
+
+  found
 }

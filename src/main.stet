@@ -17,8 +17,8 @@ import ./people
 import ./routes
 import ./state { database }
 
-// Nothing else can look at whom someone trusts.
-claim never uses private_rows.read_as except [access.own_trust, access.network]
+// Nothing else can look at whom someone trusts, or at a correction.
+claim never uses private_rows.read_as except [access.own_trust, access.network, access.corrections]
 
 fn main() {
   system.private_file_modes()  // so that this machine's other users can't read what it saves

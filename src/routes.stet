@@ -4,6 +4,7 @@ import server/http
 import ./account
 import ./account_mail
 import ./businesses
+import ./corrections
 import ./directory
 import ./listings
 import ./merging
@@ -24,6 +25,7 @@ pub fn config() -> http.Config {
 pub fn add(edit router: backend.Router) {
   account.add_routes(edit router)
   businesses.add_routes(edit router)
+  corrections.add_routes(edit router)
   directory.add_routes(edit router)
   listings.add_routes(edit router)
   merging.add_routes(edit router)

@@ -60,13 +60,19 @@ pub data Opinion { stars: Stars, job: Job, comment: Comment = "" }
 // `written_at` moves with each update.
 pub data Review { opinion: Opinion, written_at: Moment }
 
+pub type CorrectionText = Text
+  where not it.is_blank() and it.char_count() <= 500, "Say what's wrong, in up to 500 characters."
+
+pub data Correction { text: CorrectionText }
+
 pub type State {
   pub profiles: store.Table<Text, Profile> = store.Table(),  // by user id
   pub businesses: store.Table<Text, Business, store.InMemory, BusinessIndexes> = store.Table(),
   pub trust: store.Table<Text, Private<Trust>> = store.Table(),  // by the truster's id
 
-  // The key is the business's id and then the author's.
+  // The key of each of these is the business's id and then the author's.
   pub reviews: store.Table<(Text, Text), Review> = store.Table(),
+  pub corrections: store.Table<(Text, Text), Private<Correction>> = store.Table(),
 }
 
 pub State is store.Tables
@@ -97,7 +103,7 @@ pub State is saved_state.Stored {
   // nothing is saved. To add a rule, copy one of these, and test it in state.tests.
   fn rules(before: State, after: State, edit tx: saved_state.Tx) {
     // A new table won't compile until it's listed here. Give it a rule, or write `name: _`.
-    State { profiles, businesses, trust, reviews } = after
+    State { profiles, businesses, trust, reviews, corrections } = after
     is_moderator = tx.role >= Role.moderator.rank()
 
     only_own_profile = profiles.all_changes(before.profiles, (id, _, _) => id == tx.user_id)
@@ -134,6 +140,18 @@ pub State is saved_state.Stored {
     none_deleted = businesses.all_changes(before.businesses, (_, _, current) => current is not none)
     kept_listings = tx.keeps_rule("a listing is never deleted", none_deleted)
     proved require kept_listings
+
+    is_sent_or_resolved = corrections.all_changes(
+      before.corrections,
+      ((_, author_id), _, current) => {
+        if current is none { is_moderator } else { author_id == tx.user_id }
+      },
+    )
+    kept_corrections = tx.keeps_rule(
+      "only you can send your correction, and only a moderator can clear it",
+      is_sent_or_resolved,
+    )
+    proved require kept_corrections
   }
 
   // Merges never form a chain or a loop, in which a listing's reviews would be out of reach.

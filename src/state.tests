@@ -9,12 +9,13 @@ fn review(stars: Int) -> Review {
   Review { opinion: Opinion { stars, job: "A leak" }, written_at: Moment.epoch() }
 }
 
-// Ann has listed and reviewed a plumber, and trusts Cy.
+// Ann has listed, reviewed and corrected a plumber, and trusts Cy.
 fn sample_state() -> State {
   var sample = State {}
   sample.businesses.insert("pipes", listing("ann"))
   sample.trust.insert("ann", Private("ann", Trust { ids: Set.of(["cy"]) }))
   sample.reviews.insert(("pipes", "ann"), review(5))
+  sample.corrections.insert(("pipes", "ann"), Private("ann", Correction { text: "Closed" }))
   sample
 }
 
@@ -79,4 +80,13 @@ test "a duplicate points straight at a listing that was kept" {
     force_merge(edit current, "copy", "pipes")
     force_merge(edit current, "another", "copy")
   })
+}
+
+test "only you can send your correction, and only a moderator can clear it" {
+  key = ("pipes", "ann")
+  row = Private("ann", Correction { text: "Moved" })
+  expect is_allowed("ann", current => current.corrections.put(key, row))
+  expect not is_allowed("bo", Role.admin.rank(), current => current.corrections.put(key, row))
+  expect is_allowed("bo", Role.moderator.rank(), current => current.corrections.remove(key))
+  expect not is_allowed("bo", current => current.corrections.remove(key))
 }

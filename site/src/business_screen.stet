@@ -5,6 +5,7 @@ import ../../share/circles { Circle }
 import ../../src/businesses { Details }
 import ../../src/reviews { ShownReview }
 import ./circle_words
+import ./correction_views { CorrectionButton }
 import ./layout { Shell }
 import ./review_cards { OwnReview, ReviewCard }
 import ./trade_icon { TradeIcon }
@@ -23,6 +24,8 @@ view BusinessScreen(id: Text) at "/businesses/{id}" in Shell {
       <VerdictCard verdict={@business.verdict}/>
       if @is_moderator {
         <a class="button" href="/listings/{@business.id}">"Tidy this listing"</a>
+      } else {
+        <CorrectionButton business_id={@business.id}/>
       }
     </aside>
     <div class="stack circles">

@@ -3,11 +3,14 @@ import calls
 import fields
 import extra/data_table { DataTable }
 import ../../src/listings { Overview }
+import ./correction_views { CorrectionRow }
 import ./layout { Shell }
 import ./trade_icon { TradeIcon }
+import ../../src/corrections
 
 view ListingsScreen() at "/listings" in Shell {
   live overviews = await Server.listings.all()
+  live sent = await Server.corrections.waiting()
   live waiting = @overviews.filter(overview => not overview.is_checked)
 
   <title>"Tidy up"</title>
@@ -17,8 +20,15 @@ view ListingsScreen() at "/listings" in Shell {
   </hgroup>
   <section>
     <h2>"Needs a look"</h2>
-    if @waiting.is_empty() { <p class="empty">"All tidy. Nothing is waiting for you."</p> }
+    if @sent.is_empty() and @waiting.is_empty() {
+      <p class="empty">"All tidy. Nothing is waiting for you."</p>
+    }
     <ul class="list waiting">
+      for signed in @sent key (signed.correction.business_id, signed.correction.author_id) {
+        subject =
+          @overviews.first_where(it => it.listing.id == signed.correction.business_id) else continue
+        <CorrectionRow signed={signed} business_name={subject.listing.details.name}/>
+      }
       for overview in @waiting key overview.listing.id { <WaitingRow overview={overview}/> }
     </ul>
   </section>
