@@ -80,3 +80,18 @@ test "a moderator can't decide about a listing that another has just changed" wi
       and e.code == "changed_elsewhere"
   })
 }
+
+test "a likely duplicate is pointed out as it's typed, and again to the moderators"
+    with scenarios, test_tabs {
+  play(() => {
+    ann = joined("Ann")
+    for name in ["Drip Stop", "Able Locks"] { _ = listed(ann, name) }
+    tab = ann.open_tab("/add")
+    tab.type("Business name", "Dripstop Inc")
+    expect tab.texts(css(".similar a")) == ["Drip Stop"]
+    tab.type("Trade", "Plumber")
+    tab.click("Add business")
+    expect signed_in("admin").open_tab("/listings").texts(css(".waiting .warning"))
+      == ["May be the same as Dripstop Inc", "May be the same as Drip Stop"]
+  })
+}

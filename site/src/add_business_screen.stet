@@ -3,10 +3,15 @@ import editing { Draft }
 import router
 import ../../share/trades { Trade }
 import ../../src/businesses { Details }
+import ../../src/directory
 import ./layout { Field, Shell }
+import ./lookalikes { look_alike }
 
 view AddBusinessScreen() at "/add" in Shell {
+  live entries = await Server.directory.list()
   var draft = Draft<Details>.blank()
+  live similar =
+    @entries.filter(entry => look_alike(@draft.name.text(), @draft.phone.text(), entry.details))
 
   <title>"Add a business"</title>
   <hgroup>
@@ -23,6 +28,14 @@ view AddBusinessScreen() at "/add" in Shell {
     }
   >
     <DetailsFields details={edit @draft}/>
+    if not @similar.is_empty() {
+      <div class="alert similar" role="status">
+        <div class="row">
+          "Is it already listed?"
+          for entry in @similar { <a href="/businesses/{entry.id}">{entry.details.name}</a> }
+        </div>
+      </div>
+    }
     <footer>
       <button type="button" on.click={router.push("/")}>"Cancel"</button>
       <button class="primary">"Add business"</button>

@@ -2,9 +2,11 @@
 import calls
 import fields
 import extra/data_table { DataTable }
-import ../../src/listings { Overview }
+import ../../src/listings { Listing, Overview }
 import ./correction_views { CorrectionRow }
 import ./layout { Shell }
+import ./lookalikes { look_alike }
+import ./merge_card { can_be_kept }
 import ./trade_icon { TradeIcon }
 import ../../src/corrections
 
@@ -29,7 +31,9 @@ view ListingsScreen() at "/listings" in Shell {
           @overviews.first_where(it => it.listing.id == signed.correction.business_id) else continue
         <CorrectionRow signed={signed} business_name={subject.listing.details.name}/>
       }
-      for overview in @waiting key overview.listing.id { <WaitingRow overview={overview}/> }
+      for overview in @waiting key overview.listing.id {
+        <WaitingRow overview={overview} all={@overviews}/>
+      }
     </ul>
   </section>
   <section>
@@ -38,9 +42,10 @@ view ListingsScreen() at "/listings" in Shell {
   </section>
 }
 
-view WaitingRow(overview: Overview) {
+view WaitingRow(overview: Overview, all: [Overview]) {
   live details = overview.listing.details
   live decision = calls.deciding_on(overview.listing)
+  live twin = all.first_where(other => is_twin(overview.listing, other.listing))
 
   <li>
     <span class="trade-tile wide-only"><TradeIcon trade={@details.trade}/></span>
@@ -49,16 +54,23 @@ view WaitingRow(overview: Overview) {
         {@details.name}
       </a>
       <small>"{@details.trade.label} · added by {overview.added_by}"</small>
+      if @twin is some(other) {
+        <small class="warning">"May be the same as {other.listing.details.name}"</small>
+      }
     </div>
-    if not overview.is_checked {
-      <button
-        aria-label="{@details.name} looks fine"
-        on.click={await Server.listings.mark_checked(@decision.seen)}
-      >
-        "Looks fine"
-      </button>
-    }
+    <button
+      aria-label="{@details.name} looks fine"
+      on.click={await Server.listings.mark_checked(@decision.seen)}
+    >
+      "Looks fine"
+    </button>
   </li>
+}
+
+fn is_twin(listing: Listing, other: Listing) -> Bool {
+  other.id != listing.id
+    and can_be_kept(other)
+    and look_alike(listing.details.name, listing.details.phone, other.details)
 }
 
 data Row { id: Text, name: Text, trade: Text, phone: Text, status: Text, reviews: Int }

@@ -30,6 +30,10 @@ pub view MergeCard(listing: Listing, others: [Listing]) {
   </div>
 }
 
+pub fn can_be_kept(listing: Listing) -> Bool {
+  listing.merged_into is none and listing.status is not :removed
+}
+
 view ListingLink(listing: Listing) {
   <a href="/listings/{listing.id}">{listing.details.name}</a>
 }
@@ -38,7 +42,7 @@ view MergeForm(listing: Listing, others: [Listing]) {
   live decision = calls.deciding_on(listing)
   var search = ""
   live options = others
-    .filter(other => other.merged_into is none and other.status is not :removed)
+    .filter(other => can_be_kept(other))
     .map(other => Option {
       value: other.id,
       label: "{other.details.name} ({other.details.trade.label})",
