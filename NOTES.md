@@ -36,3 +36,5 @@ The brief is silent on these. Each says what the app does today.
 - After a merge, the listing that's kept has both sets of reviews, and is found by both names. If someone reviewed both, only their newer review shows and counts, and deleting it deletes both.
 - A merge can be undone. A listing that has duplicates can't itself be merged until they're separated.
 - Only moderators read a correction. A neighbor can have one waiting for each business.
+- A neighbor can change their name and add their street, and every neighbor sees both. Names needn't be unique.
+- Someone who was invited isn't listed, and can't be trusted, until they accept.

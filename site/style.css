@@ -44,7 +44,16 @@ main > .circles, main > .with-aside { padding-top: 1rem }
 
 .masthead { display: flex; flex-wrap: wrap; align-items: center; gap: 1rem }
 .masthead hgroup { flex: 1 1 14rem; min-width: 0; overflow-wrap: anywhere }
+.masthead .portrait { width: 4rem; height: 4rem; font-size: 1.5rem }
 .masthead .trade-tile { font-size: 1.5rem }
+
+.review { display: grid; gap: 0.6rem; padding: 1rem 1.25rem; overflow-wrap: anywhere }
+.review > * { margin: 0 }
+.byline { display: flex; align-items: center; gap: 0.6rem }
+.byline small { flex: none }
+.verdict { display: flex; flex-wrap: wrap; align-items: center; gap: 0.25rem 0.6rem }
+.comment { max-width: 65ch; white-space: pre-line }
+.byline a:not(:hover) { text-decoration: none }
 
 .trade-tile {
   display: grid;

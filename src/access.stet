@@ -13,6 +13,15 @@ pub fn neighbors(db: State, user: User) -> List<(Text, Profile)> {
   db.profiles.all().to_list().filter(((id, profile)) => id != user.id and not profile.is_invited)
 }
 
+pub fn profile(db: State, id: Str) -> Profile {
+  if db.profiles.get(id) is some(saved) and not saved.is_invited { return saved }
+  fail calls.not_found("That neighbor isn't here.")
+}
+
+pub fn own_profile(db: State, user: User) -> Profile {
+  db.profiles.get(user.id) else panic("every account has a profile")
+}
+
 // ## Trust
 
 pub fn own_trust(db: State, user: User) -> Trust { trust_of(db, user.id) }
@@ -53,9 +62,7 @@ fn trust_of(db: State, truster_id: Str) -> Trust {
 
 pub fn check_may_trust(db: State, user: User, id: Str) {
   if id == user.id { fail calls.invalid("Your own reviews already come first.") }
-  if not neighbors(db, user).any(((other_id, _)) => other_id == id) {
-    fail calls.not_found("That neighbor isn't here.")
-  }
+  _ = profile(db, id)
 }
 
 // ## Businesses

@@ -22,6 +22,7 @@ test "each route keeps users apart" with scenarios {
     :shared("/_calls/businesses/*"),
     :shared("/_calls/directory/list"),
     :shared("/_calls/neighbors/list"),
+    :shared("/_calls/profiles/page"),
     :shared_input("/_calls/neighbors/set_trust", "neighbor_id"),
     :shared_input("/_calls/reviews/*", "business_id"),
     :shared_input("/_calls/corrections/send", "business_id"),
@@ -83,6 +84,7 @@ fn set_up_users(name: Str) -> Customer {
   expect signed_out.post("/_calls/sign_out", "").status() == 204
   ((clerk, _), (leaver, leaver_id)) =
     (invited("clerk-{name}", :moderator), invited("left-{name}", :moderator))
+  withdraw_invitation(admin)
   tidy_own_listings(admin, name)
   use_reviews(user, listed(user, "Used {name.first_bytes(1)}"))
   Customer {
@@ -117,4 +119,10 @@ fn use_reviews(author: TestClient, business_id: Str) {
   author.send(Server.reviews.delete(business_id, Seen.of(opinion(3))))
   review(author, business_id, 3)
   _ = author.send(Server.reviews.update(business_id, Edit.of(opinion(3), opinion(3))))
+}
+
+fn withdraw_invitation(admin: TestClient) {
+  admin.send(Server.people.invite("Guest", "guest@example.com", :neighbor))
+  invitee = admin.send(Server.people.list()).first_where(it => it.is_invited) else never
+  admin.send(Server.people.withdraw(invitee.id))
 }

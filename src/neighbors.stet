@@ -6,16 +6,39 @@ import server/private_rows { Private }
 import ./access
 import ./account
 import ./chains { Chain, chain_to }
-import ./state { State }
+import ./networks { Network }
+import ./state { Profile, State }
 
-pub data Neighbor { chain: Chain }
+pub data Neighbor { chain: Chain, street: Text, review_count: Int }
+
+pub fn Neighbor.new(
+  db: State,
+  network: Network,
+  id: Str,
+  profile: Profile,
+  review_count: Int,
+) -> Neighbor {
+  Neighbor { chain: chain_to(db, network, id), street: profile.street, review_count }
+}
 
 export query list(user: User, db: State) -> List<Neighbor> {
-  network = access.network(db, user)
-  var neighbors =
-    access.neighbors(db, user).map(((id, _)) => Neighbor { chain: chain_to(db, network, id) })
+  (network, counts) = (access.network(db, user), review_counts(db))
+  var neighbors = access.neighbors(db, user)
+    .map(((id, profile)) => Neighbor(db, network, id, profile, counts.get(id) else 0))
   text_order.sort_by(edit neighbors, neighbor => neighbor.chain.name)
   neighbors
+}
+
+// How many of the listed businesses each person has reviewed, by their id.
+fn review_counts(db: State) -> Map<Text, Int> {
+  var counts = Map<Text, Int>()
+  for (business_id, _) in access.businesses(db) {
+    for author_id, _ in access.reviews_of(db, business_id) {
+      counts.get_or_insert(author_id, 0) += 1
+    }
+  }
+
+  counts
 }
 
 // This takes one tick's new value, so a screen that's out of date can't undo any other tick.

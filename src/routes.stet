@@ -10,6 +10,7 @@ import ./listings
 import ./merging
 import ./neighbors
 import ./people
+import ./profiles
 import ./reset
 import ./reviews
 import ./state { database }
@@ -31,6 +32,7 @@ pub fn add(edit router: backend.Router) {
   merging.add_routes(edit router)
   neighbors.add_routes(edit router)
   people.add_routes(edit router)
+  profiles.add_routes(edit router)
   reset.add_routes(edit router)
   reviews.add_routes(edit router)
   backend.add_sign_out(edit router, database)

@@ -12,8 +12,10 @@ import ./roles { Role }
 pub type UserName = Text
   where not it.is_blank() and it.char_count() <= 100, "Enter a name of up to 100 characters."
 
+pub type Street = Text where it.char_count() <= 60, "Keep it to 60 characters."
+
 // What the neighbors know of an account. They never see its email address.
-pub data Profile { name: UserName, is_invited: Bool = false }
+pub data Profile { name: UserName, street: Street = "", is_invited: Bool = false }
 
 pub type BusinessName = Text
   where not it.is_blank() and it.char_count() <= 80, "Enter a name of up to 80 characters."

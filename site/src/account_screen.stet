@@ -1,17 +1,44 @@
 // A user's own account.
+import editing { Draft }
+import widgets/toasts
 import ../../src/account
+import ../../src/profiles { Introduction }
 import ./layout { Field, Shell }
 
 view AccountScreen() at "/account" in Shell {
-  live is_moderator = await Server.account.is_moderator()
-  var is_changed = false
+  live introduction = await Server.profiles.introduction()
 
   <title>"Your account"</title>
-  <nav class="row">
-    <a href="/">"Back"</a>
-    if @is_moderator { <a href="/people">"People"</a> }
-  </nav>
   <h1>"Your account"</h1>
+  <div class="columns">
+    <IntroductionForm introduction={@introduction}/>
+    <PasswordForm/>
+  </div>
+}
+
+view IntroductionForm(introduction: Introduction) {
+  var draft = Draft.of(introduction)
+
+  <form
+    class="card"
+    edits={edit @draft}
+    key={1}
+    on.submit={
+      await Server.profiles.introduce(form)
+      toasts.show("Your profile is saved.", kind: :success)
+    }
+  >
+    <h2>"How neighbors know you"</h2>
+    <Field label="Your name" value={edit @draft.name} required autocomplete="name"/>
+    <Field label="Your street (optional)" value={edit @draft.street}/>
+    <p class="muted">"Everyone who joins can see these, so leave out your house number."</p>
+    <button class="primary">"Save"</button>
+  </form>
+}
+
+view PasswordForm() {
+  var is_changed = false
+
   <form
     class="card"
     on.submit={
@@ -21,6 +48,7 @@ view AccountScreen() at "/account" in Shell {
       @is_changed = true
     }
   >
+    <h2>"Password"</h2>
     <Field
       label="Current password"
       name="old_password"
@@ -35,7 +63,7 @@ view AccountScreen() at "/account" in Shell {
       required
       autocomplete="new-password"
     />
-    <button class="primary">"Change password"</button>
+    <button>"Change password"</button>
     <p role="status">
       if @is_changed { "Your password has been changed." }
     </p>

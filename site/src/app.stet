@@ -11,6 +11,7 @@ import ./listing_screen
 import ./listings_screen
 import ./neighbors_screen
 import ./people_screen
+import ./profile_screens
 import ./reset_screens
 import ./sign_in { SignInForm }
 

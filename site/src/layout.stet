@@ -69,6 +69,7 @@ view AccountMenu(name: Str) {
       <Avatar name={name}/>
       <span class="wide-only own-name">{name}</span>
     }
+    <menus.MenuLink href="/your-reviews">"Your reviews"</menus.MenuLink>
     <menus.MenuLink href="/account">"Your account"</menus.MenuLink>
     // This waits for unfinished saves itself, and holds even if the tab is closed meanwhile.
     <menus.MenuItem on.click={Server.sign_out("/")}>"Sign out"</menus.MenuItem>

@@ -7,8 +7,9 @@ import ./layout { Shell }
 
 view NeighborsScreen(edit search: Text = "") at "/neighbors" in Shell {
   live everyone = await Server.neighbors.list()
-  live shown =
-    @everyone.filter(neighbor => text_search.contains(neighbor.chain.name, @search.trim()))
+  live shown = @everyone.filter(
+    neighbor => text_search.contains("{neighbor.chain.name} {neighbor.street}", @search.trim())
+  )
 
   <title>"Neighbors"</title>
   <hgroup>
@@ -21,7 +22,7 @@ view NeighborsScreen(edit search: Text = "") at "/neighbors" in Shell {
     <input
       type="search"
       aria-label="Find a neighbor"
-      placeholder="Find a neighbor"
+      placeholder="Search by name or street"
       value={edit @search}
     />
     if @everyone.is_empty() {
@@ -39,13 +40,19 @@ view NeighborRow(neighbor: Neighbor) {
   <li>
     <Avatar name={neighbor.chain.name}/>
     <div>
-      <span class="name">{neighbor.chain.name}</span>
+      <a class="name" href="/neighbors/{neighbor.chain.id}">{neighbor.chain.name}</a>
+      <small>{summary(neighbor)}</small>
       if neighbor.chain.circle is not :outside {
         <small><ChainLine chain={neighbor.chain}/></small>
       }
     </div>
     <TrustBox neighbor={neighbor}/>
   </li>
+}
+
+pub fn summary(neighbor: Neighbor) -> Text {
+  reviews = neighbor.review_count.with_noun("review", "reviews")
+  if neighbor.street.is_blank() { reviews } else { "{neighbor.street} · {reviews}" }
 }
 
 // The tick shows at once, and goes back if it can't be saved.

@@ -13,7 +13,7 @@ pub view ReviewCard(review: ShownReview, children: view()) {
   <article class="card review">
     <div class="byline">
       <Avatar name={review.author.name}/>
-      <ChainLine chain={review.author}/>
+      <a href="/neighbors/{review.author.id}"><ChainLine chain={review.author}/></a>
       <small class="muted end">{locale.moment_date(review.written_at)}</small>
     </div>
     <OpinionText opinion={review.opinion}/>
@@ -21,7 +21,7 @@ pub view ReviewCard(review: ShownReview, children: view()) {
   </article>
 }
 
-view OpinionText(opinion: Opinion) {
+pub view OpinionText(opinion: Opinion) {
   <p class="verdict"><Stars count={opinion.stars}/> <strong class="job">{opinion.job}</strong></p>
   if not opinion.comment.is_blank() { <p class="comment">{opinion.comment}</p> }
 }

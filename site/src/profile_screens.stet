@@ -1,0 +1,58 @@
+// A neighbor's reviews, and the reader's own.
+import avatar { Avatar }
+import locale
+import ../../src/profiles { Experience }
+import ./chain_line { ChainLine }
+import ./layout { Shell }
+import ./neighbors_screen { TrustBox, summary }
+import ./review_cards { OpinionText }
+import ./trade_icon { TradeIcon }
+
+view ProfileScreen(id: Text) at "/neighbors/{id}" in Shell {
+  live profile = await Server.profiles.page(id)
+  live chain = @profile.neighbor.chain
+
+  <title>{@chain.name}</title>
+  <header class="masthead">
+    <Avatar name={@chain.name} class="portrait"/>
+    <hgroup>
+      <h1>{@chain.name}</h1>
+      <p>{summary(@profile.neighbor)}</p>
+      if @chain.circle is :trusted | :trusted_by_friends { <p><ChainLine chain={@chain}/></p> }
+    </hgroup>
+    if @chain.circle is not :you { <TrustBox neighbor={@profile.neighbor}/> }
+  </header>
+  if @profile.experiences.is_empty() {
+    <p class="empty">"{@chain.name} hasn't reviewed anyone yet."</p>
+  }
+  for experience in @profile.experiences {
+    <ExperienceCard experience={experience} is_own={@chain.circle is :you}/>
+  }
+}
+
+view OwnReviewsScreen() at "/your-reviews" in Shell {
+  live profile = await Server.profiles.page(none)
+
+  <title>"Your reviews"</title>
+  <h1>"Your reviews"</h1>
+  if @profile.experiences.is_empty() {
+    <p class="empty">
+      "You haven't reviewed anyone yet." <a href="/">"Find a business that you've used"</a>
+    </p>
+  }
+  for experience in @profile.experiences { <ExperienceCard experience={experience} is_own={true}/> }
+}
+
+view ExperienceCard(experience: Experience, is_own: Bool) {
+  <article class="card review">
+    <div class="byline">
+      <span class="trade-tile"><TradeIcon trade={experience.business.trade}/></span>
+      <a href="/businesses/{experience.business_id}"><strong>{experience.business.name}</strong></a>
+      <small class="muted end">{locale.moment_date(experience.written_at)}</small>
+    </div>
+    <OpinionText opinion={experience.opinion}/>
+    if not is_own and experience.readers_stars is some(stars) {
+      <p><span class="badge">"You gave them {stars.with_noun("star", "stars")}"</span></p>
+    }
+  </article>
+}

@@ -1,0 +1,58 @@
+// A neighbor's page, which helps a reader decide whether to trust them.
+import calls { Edit }
+import server/backend { User }
+import ./access
+import ./neighbors { Neighbor }
+import ./state { Opinion, Profile, State, Street, UserName }
+
+pub data Experience {
+  key business_id: Text,
+  business: state.Details,
+  opinion: Opinion,
+  written_at: Moment,
+  readers_stars: Int?,  // what the reader gave the same business, to compare
+}
+
+pub data ProfilePage { neighbor: Neighbor, experiences: List<Experience> }
+
+// With no id, it's the reader's own page.
+export query page(user: User, db: State, id: Text?) -> ProfilePage {
+  person_id = id else user.id
+  network = access.network(db, user)
+  profile = access.profile(db, person_id)
+  experiences = experiences_of(db, person_id, user.id)
+  ProfilePage { neighbor: Neighbor(db, network, person_id, profile, experiences.size), experiences }
+}
+
+// The newest comes first.
+fn experiences_of(db: State, author_id: Str, reader_id: Str) -> List<Experience> {
+  var experiences = List<Experience>()
+  for (business_id, business) in access.businesses(db) {
+    reviews = access.reviews_of(db, business_id)
+    review = reviews.get(author_id) else continue
+    experiences.push(Experience {
+      business_id,
+      business: business.details,
+      opinion: review.opinion,
+      written_at: review.written_at,
+      readers_stars: reviews.get(reader_id)?.opinion.stars,
+    })
+  }
+
+  experiences.sorted_by(experience => -experience.written_at.ms())
+}
+
+// The parts of a profile that its owner may edit.
+pub data Introduction { name: UserName, street: Street }
+
+export query introduction(user: User, db: State) -> Introduction {
+  profile = access.own_profile(db, user)
+  Introduction { name: profile.name, street: profile.street }
+}
+
+export mutation introduce(user: User, edit db: State, change: Edit<Introduction>) -> Introduction {
+  saved = access.own_profile(db, user)
+  typed = change.over(Introduction { name: saved.name, street: saved.street })
+  db.profiles.put(user.id, Profile { ..saved, name: typed.name, street: typed.street })
+  typed
+}
