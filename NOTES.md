@@ -38,3 +38,4 @@ The brief is silent on these. Each says what the app does today.
 - Only moderators read a correction. A neighbor can have one waiting for each business.
 - A neighbor can change their name and add their street, and every neighbor sees both. Names needn't be unique.
 - Someone who was invited isn't listed, and can't be trusted, until they accept.
+- A disabled neighbor's ticks and reviews stay. Readers whose circles include them see no change, and everyone else no longer sees them or their reviews.

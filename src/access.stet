@@ -8,13 +8,22 @@ import ./state { Business, Correction, Profile, Review, State, Trust }
 
 // ## Neighbors
 
-// Everyone else who has joined. An invitation doesn't show until it's accepted.
-pub fn neighbors(db: State, user: User) -> List<(Text, Profile)> {
-  db.profiles.all().to_list().filter(((id, profile)) => id != user.id and not profile.is_invited)
+// An invitation doesn't show until it's accepted. A disabled account only shows inside the reader's
+// circles, so a moderator can silence a spammer but can't change anyone's ratings that way.
+fn may_see(network: Network, id: Str, person: Profile) -> Bool {
+  claim if network.circle_of(id) is not :outside { result }
+
+  not (person.is_invited or person.is_disabled) or network.circle_of(id) is not :outside
 }
 
-pub fn profile(db: State, id: Str) -> Profile {
-  if db.profiles.get(id) is some(saved) and not saved.is_invited { return saved }
+pub fn neighbors(db: State, network: Network) -> List<(Text, Profile)> {
+  db.profiles.all()
+    .to_list()
+    .filter(((id, saved)) => id != network.reader and may_see(network, id, saved))
+}
+
+pub fn profile(db: State, network: Network, id: Str) -> Profile {
+  if db.profiles.get(id) is some(saved) and may_see(network, id, saved) { return saved }
   fail calls.not_found("That neighbor isn't here.")
 }
 
@@ -27,7 +36,7 @@ pub fn own_profile(db: State, user: User) -> Profile {
 pub fn own_trust(db: State, user: User) -> Trust { trust_of(db, user.id) }
 
 // A reader may know whom they trust, and whom those neighbors trust.
-pub fn network(db: State, user: User) -> Network {
+pub fn network_of(db: State, user: User) -> Network {
   claim result.reader == user.id
   claim every id: Text { result.friends.has(id) == trusts(db, user.id, id) }
   claim every id, theirs in result.friends { identical(theirs, trust_of(db, id).ids) }
@@ -40,7 +49,7 @@ spec fn trusts(db: State, truster_id: Str, id: Str) -> Bool { trust_of(db, trust
 
 // Everyone is put at their shortest distance from the reader, going by the saved ticks.
 pub proof fn circles_are_shortest_distances(db: State, user: User, id: Text) {
-  spec distance = network(db, user).circle_of(id).distance
+  spec distance = network_of(db, user).circle_of(id).distance
   spec within_one_step = id == user.id or trusts(db, user.id, id)
   spec has_two_steps = any friend: Text { trusts(db, user.id, friend) and trusts(db, friend, id) }
   claim (distance == 0) == (id == user.id)
@@ -50,7 +59,7 @@ pub proof fn circles_are_shortest_distances(db: State, user: User, id: Text) {
 
 // No link is made up, and none is left out.
 pub proof fn links_are_real(db: State, user: User, friend: Text, id: Text) {
-  claim network(db, user).friends_who_trust(id).has(friend)
+  claim network_of(db, user).friends_who_trust(id).has(friend)
     == (trusts(db, user.id, friend) and trusts(db, friend, id))
 }
 
@@ -62,7 +71,7 @@ fn trust_of(db: State, truster_id: Str) -> Trust {
 
 pub fn check_may_trust(db: State, user: User, id: Str) {
   if id == user.id { fail calls.invalid("Your own reviews already come first.") }
-  _ = profile(db, id)
+  _ = profile(db, network_of(db, user), id)
 }
 
 // ## Businesses
@@ -94,13 +103,19 @@ pub fn listing(db: State, _staff: Staff, id: Str) -> Business {
   db.businesses.get(id) else fail calls.not_found("There's no such listing.")
 }
 
-pub fn review_count(db: State, _staff: Staff, id: Str) -> Int { reviews_of(db, id).size }
+pub fn review_count(db: State, _staff: Staff, id: Str) -> Int { newest_reviews(db, id).size }
 
 // ## Reviews
 
-// A business's reviews, by their authors' ids. They include those of its duplicates, where only
-// each author's newest is taken.
-pub fn reviews_of(db: State, business_id: Str) -> Map<Text, Review> {
+// The reviews of a business that this reader may see, by their authors' ids.
+pub fn reviews_of(db: State, network: Network, business_id: Str) -> Map<Text, Review> {
+  var reviews = newest_reviews(db, business_id)
+  reviews.retain((id, _) => db.profiles.get(id) is some(author) and may_see(network, id, author))
+  reviews
+}
+
+// Someone may have reviewed both a business and its duplicate, so this takes each author's newest.
+fn newest_reviews(db: State, business_id: Str) -> Map<Text, Review> {
   var newest = Map<Text, Review>()
   for listing_id in with_duplicates(db, business_id) {
     for ((_, author_id), review) in db.reviews.all().under(listing_id).to_list() {

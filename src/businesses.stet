@@ -20,7 +20,8 @@ pub data BusinessPage {
 
 export query page(user: User, db: State, id: Text) -> BusinessPage {
   (kept_id, business) = access.business(db, id)
-  (network, by_author) = (access.network(db, user), access.reviews_of(db, kept_id))
+  network = access.network_of(db, user)
+  by_author = access.reviews_of(db, network, kept_id)
   BusinessPage {
     id: kept_id,
     details: business.details,

@@ -17,9 +17,9 @@ pub data Entry {
 }
 
 export query list(user: User, db: State) -> List<Entry> {
-  network = access.network(db, user)
+  network = access.network_of(db, user)
   var entries = access.businesses(db).map(((id, business)) => {
-    reviews = access.reviews_of(db, id)
+    reviews = access.reviews_of(db, network, id)
     verdict = verdict_on(db, network, reviews)
     Entry {
       id,

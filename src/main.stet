@@ -18,7 +18,11 @@ import ./routes
 import ./state { database }
 
 // Nothing else can look at whom someone trusts, or at a correction.
-claim never uses private_rows.read_as except [access.own_trust, access.network, access.corrections]
+claim never uses private_rows.read_as except [
+  access.own_trust,
+  access.network_of,
+  access.corrections,
+]
 
 fn main() {
   system.private_file_modes()  // so that this machine's other users can't read what it saves

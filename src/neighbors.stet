@@ -22,18 +22,19 @@ pub fn Neighbor.new(
 }
 
 export query list(user: User, db: State) -> List<Neighbor> {
-  (network, counts) = (access.network(db, user), review_counts(db))
-  var neighbors = access.neighbors(db, user)
+  network = access.network_of(db, user)
+  counts = review_counts(db, network)
+  var neighbors = access.neighbors(db, network)
     .map(((id, profile)) => Neighbor(db, network, id, profile, counts.get(id) else 0))
   text_order.sort_by(edit neighbors, neighbor => neighbor.chain.name)
   neighbors
 }
 
 // How many of the listed businesses each person has reviewed, by their id.
-fn review_counts(db: State) -> Map<Text, Int> {
+fn review_counts(db: State, network: Network) -> Map<Text, Int> {
   var counts = Map<Text, Int>()
   for (business_id, _) in access.businesses(db) {
-    for author_id, _ in access.reviews_of(db, business_id) {
+    for author_id, _ in access.reviews_of(db, network, business_id) {
       counts.get_or_insert(author_id, 0) += 1
     }
   }

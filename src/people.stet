@@ -66,7 +66,11 @@ Invitation is backend.Change {
     if @role is not :neighbor { roles.check_at_least(staff.role, :admin) }
     member = password_reset.invite(edit tx, @email, members.as_staff(staff), database)
     members.set_role(edit tx, member.id, @role.rank(), members.as_staff(staff), database)
-    db.profiles.put(member.id, Profile { name: @name, is_invited: member.invited })
+    db.profiles.put(member.id, Profile {
+      name: @name,
+      is_invited: member.invited,
+      is_disabled: member.disabled,
+    })
   }
 }
 
@@ -81,10 +85,11 @@ export mutation set_role(staff: Staff, edit _db: State, edit tx: Tx, id: Text, r
   members.set_role(edit tx, id, role.rank(), members.as_staff(staff), database)
 }
 
-// For someone who has left. They're signed out and can't sign in, and their rows stay.
+// For someone who has left or misbehaved. They're signed out and can't sign in. Their rows stay,
+// but only those whose circles include them still see those.
 export mutation set_disabled(
   staff: Staff,
-  edit _db: State,
+  edit db: State,
   edit tx: Tx,
   id: Text,
   is_disabled: Bool,
@@ -94,4 +99,6 @@ export mutation set_disabled(
   } else {
     members.enable(edit tx, id, members.as_staff(staff), database)
   }
+
+  _ = db.profiles.update(id, profile => { profile.is_disabled = is_disabled })
 }

@@ -3,6 +3,7 @@ import calls { Edit }
 import server/backend { User }
 import ./access
 import ./neighbors { Neighbor }
+import ./networks { Network }
 import ./state { Opinion, Profile, State, Street, UserName }
 
 pub data Experience {
@@ -18,24 +19,24 @@ pub data ProfilePage { neighbor: Neighbor, experiences: List<Experience> }
 // With no id, it's the reader's own page.
 export query page(user: User, db: State, id: Text?) -> ProfilePage {
   person_id = id else user.id
-  network = access.network(db, user)
-  profile = access.profile(db, person_id)
-  experiences = experiences_of(db, person_id, user.id)
+  network = access.network_of(db, user)
+  profile = access.profile(db, network, person_id)
+  experiences = experiences_of(db, network, person_id)
   ProfilePage { neighbor: Neighbor(db, network, person_id, profile, experiences.size), experiences }
 }
 
 // The newest comes first.
-fn experiences_of(db: State, author_id: Str, reader_id: Str) -> List<Experience> {
+fn experiences_of(db: State, network: Network, author_id: Str) -> List<Experience> {
   var experiences = List<Experience>()
   for (business_id, business) in access.businesses(db) {
-    reviews = access.reviews_of(db, business_id)
+    reviews = access.reviews_of(db, network, business_id)
     review = reviews.get(author_id) else continue
     experiences.push(Experience {
       business_id,
       business: business.details,
       opinion: review.opinion,
       written_at: review.written_at,
-      readers_stars: reviews.get(reader_id)?.opinion.stars,
+      readers_stars: reviews.get(network.reader)?.opinion.stars,
     })
   }
 

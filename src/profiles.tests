@@ -1,8 +1,12 @@
 import test_tabs { css }
 import server/scenarios
-import ./account { joined }
+import ./account { joined, signed_in }
 import ./main { play }
 import ./neighborhood { elm_street }
+import ./neighbors { id_of }
+import ./reviews { stars_shown }
+import ./directory
+import ./people
 
 test "a reviewer's page has their reviews, beside what the reader gave" with scenarios, test_tabs {
   play(() => {
@@ -31,5 +35,24 @@ test "a neighbor gives their full name and street, and is found by them" with sc
     tab = joined("Ann").open_tab("/neighbors?search=elm")
     expect tab.texts(css(".neighbors .name")) == ["Sam Okafor"]
     expect tab.is_visible("Elm Street · 0 reviews")
+  })
+}
+
+test "a disabled account is hidden from strangers, and nobody's rating changes" with scenarios {
+  play(() => {
+    (street, admin) = (elm_street(), signed_in("admin"))
+    (ann, ben) = (street.people["Ann"], street.people["Ben"])
+    (hugo_id, rooter_id) = (id_of(ann, "Hugo"), street.business_ids["Rapid Rooter"])
+    bens_directory = ben.send(Server.directory.list())  // Ben reaches Hugo through Ellen.
+
+    admin.send(Server.people.set_disabled(hugo_id, true))
+    expect ben.send(Server.directory.list()) == bens_directory
+    expect stars_shown(ann, rooter_id) == [1]
+    expect ann.send(Server.neighbors.list()).all(it => it.chain.id != hugo_id)
+    expect ann.send(Server.profiles.page(hugo_id)) fails e and e.kind is :not_found
+    expect ann.send(Server.neighbors.set_trust(hugo_id, true)) fails e and e.kind is :not_found
+
+    admin.send(Server.people.set_disabled(hugo_id, false))
+    expect stars_shown(ann, rooter_id) == [1, 5]
   })
 }

@@ -15,7 +15,12 @@ pub type UserName = Text
 pub type Street = Text where it.char_count() <= 60, "Keep it to 60 characters."
 
 // What the neighbors know of an account. They never see its email address.
-pub data Profile { name: UserName, street: Street = "", is_invited: Bool = false }
+pub data Profile {
+  name: UserName,
+  street: Street = "",
+  is_invited: Bool = false,
+  is_disabled: Bool = false,
+}
 
 pub type BusinessName = Text
   where not it.is_blank() and it.char_count() <= 80, "Enter a name of up to 80 characters."
