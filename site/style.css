@@ -40,6 +40,7 @@ main > .circles, main > .with-aside { padding-top: 1rem }
 @media (min-width: 56rem) {
   .with-aside { grid-template-columns: minmax(0, 1fr) var(--aside-width, 23rem) }
   .with-aside > aside { order: 1 }
+  .with-aside > aside:has(.map) { position: sticky; top: 5rem }
 }
 
 .masthead { display: flex; flex-wrap: wrap; align-items: center; gap: 1rem }

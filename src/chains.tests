@@ -1,7 +1,8 @@
-import test_tabs { css }
+import test_tabs { BrowserTab, css }
 import server/scenarios { becomes_true }
 import ./account { joined }
 import ./main { play }
+import ./neighborhood { elm_street }
 import ./neighbors { trust }
 
 test "each neighbor is shown at their shortest distance, as trust changes"
@@ -21,5 +22,31 @@ test "each neighbor is shown at their shortest distance, as trust changes"
     expect tab.texts(chain) == ["You → Bo", "You → Bo → Cy", "You → Bo → Di"]
     trust(bo, "Di", is_trusted: false)
     expect becomes_true(5s, () => tab.texts(chain) == ["You → Bo", "You → Bo → Cy"])
+  })
+}
+
+// Where a name is on the map. The reader is in the middle.
+fn position(tab: BrowserTab, name: Str) -> (Text, Text) {
+  if name == "You" { return ("0", "0") }
+  label = css(".map [data-tip={name}] text")
+  (tab.attribute(label, "x") else never, tab.attribute(label, "y") else never)
+}
+
+test "the map has each person on their ring, and a line for each link" with scenarios, test_tabs {
+  play(() => {
+    tab = elm_street().people["Ann"].open_tab("/neighbors")
+    tab.click("I trust Grace")
+    expect tab.texts(css(".map .circle-trusted text")) == ["Ben", "Carla", "Dev", "Grace"]
+    expect tab.texts(css(".map .circle-trusted_by_friends text")) == ["Ellen", "Femi"]
+    expect tab.texts(css(".legend strong")) == ["4", "2"] and tab.count(css(".map line")) == 7
+    for (truster, trusted) in [
+      ("You", "Grace"), ("Ben", "Ellen"), ("Ben", "Femi"), ("Carla", "Femi"),
+    ] {
+      ((x1, y1), (x2, y2)) = (position(tab, truster), position(tab, trusted))
+      expect tab.count(css(".map line[x1='{x1}'][y1='{y1}'][x2='{x2}'][y2='{y2}']")) == 1
+    }
+
+    tab.type("Find a neighbor", "hugo")
+    expect tab.texts(css(".neighbors small")) == ["3 reviews"]
   })
 }

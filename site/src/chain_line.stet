@@ -5,7 +5,9 @@ import ../../src/chains { Chain }
 pub view ChainLine(chain: Chain) {
   <span class="chain circle-{chain.circle.name}">
     if chain.circle is :trusted | :trusted_by_friends { "You" <Arrow/> }
-    if not chain.through.is_empty() { {locale.list(chain.through, :disjunction)} <Arrow/> }
+    if not chain.through.is_empty() {
+      {locale.list(chain.through.map(link => link.name), :disjunction)} <Arrow/>
+    }
     <strong>
       if chain.circle is :you { "You" } else { {chain.name} }
     </strong>

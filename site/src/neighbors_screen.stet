@@ -3,13 +3,11 @@ import avatar { Avatar }
 import text_search
 import ../../src/neighbors { Neighbor }
 import ./chain_line { ChainLine }
+import ./circle_map { CircleMap }
 import ./layout { Shell }
 
 view NeighborsScreen(edit search: Text = "") at "/neighbors" in Shell {
   live everyone = await Server.neighbors.list()
-  live shown = @everyone.filter(
-    neighbor => text_search.contains("{neighbor.chain.name} {neighbor.street}", @search.trim())
-  )
 
   <title>"Neighbors"</title>
   <hgroup>
@@ -18,6 +16,17 @@ view NeighborsScreen(edit search: Text = "") at "/neighbors" in Shell {
       "They aren't told, and it doesn't make them trust you. Anyone who ticks you can see whom you've ticked."
     </p>
   </hgroup>
+  <div class="with-aside">
+    <aside><CircleMap chains={@everyone.map(neighbor => neighbor.chain)}/></aside>
+    <NeighborList everyone={@everyone} search={edit @search}/>
+  </div>
+}
+
+view NeighborList(everyone: [Neighbor], edit search: Text) {
+  live shown = everyone.filter(
+    neighbor => text_search.contains("{neighbor.chain.name} {neighbor.street}", @search.trim())
+  )
+
   <div class="stack">
     <input
       type="search"
@@ -25,7 +34,7 @@ view NeighborsScreen(edit search: Text = "") at "/neighbors" in Shell {
       placeholder="Search by name or street"
       value={edit @search}
     />
-    if @everyone.is_empty() {
+    if everyone.is_empty() {
       <p class="empty">"You're the first one here. Send your neighbors this site's address."</p>
     } else if @shown.is_empty() {
       <p class="empty">"No neighbor matches that."</p>
