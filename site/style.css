@@ -28,13 +28,15 @@
 }
 
 .own-name { max-width: 10rem; overflow: hidden; text-overflow: ellipsis }
+.list small { white-space: normal; overflow-wrap: anywhere }
+.columns > form { align-content: start }
 .short-form { max-width: 36rem }
 h1 { font-size: 2rem; overflow-wrap: anywhere }
 
 .circles { gap: 2rem }
 main > .circles, main > .with-aside { padding-top: 1rem }
 
-/* The aside comes first on a phone, and goes at the side where there's room. */
+/* The aside keeps its place on a phone, and goes to the side where there's room. */
 .with-aside { display: grid; grid-template-columns: minmax(0, 1fr); gap: 2rem; align-items: start }
 
 @media (min-width: 56rem) {

@@ -25,7 +25,9 @@ test "a correction reaches the moderators, and only they can clear it" with scen
     desk.click("Drip Stop looks fine")
     expect desk.is_visible("Ann says: “Joe has retired.”")
       and not desk.screen().contains("All tidy")
+    desk.visit("/listings/{id}")
     desk.click("Done with Ann's correction to Drip Stop")
+    desk.click("Tidy up")
     expect desk.screen().contains("All tidy")
 
     // A moderator whose screen still has the first correction can't clear the second unread.

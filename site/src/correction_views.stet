@@ -42,7 +42,7 @@ pub view CorrectionRow(signed: SignedCorrection, business_name: Str) {
   live decision = calls.deciding_on(signed.correction)
 
   <li>
-    <span class="trade-tile wide-only"><Icon name={icons.flag}/></span>
+    <span class="trade-tile"><Icon name={icons.flag}/></span>
     <div>
       <a href="/listings/{signed.correction.business_id}">{business_name}</a>
       <small>"{signed.author} says: “{signed.correction.text}”"</small>

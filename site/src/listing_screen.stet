@@ -3,14 +3,18 @@ import calls
 import editing { Draft }
 import widgets/toasts
 import ../../share/statuses { Status }
+import ../../src/corrections
 import ../../src/listings { Listing }
 import ./add_business_screen { DetailsFields }
+import ./correction_views { CorrectionRow }
 import ./layout { Shell }
 import ./merge_card { MergeCard }
 
 view ListingScreen(id: Text) at "/listings/{id}" in Shell {
   live overview = await Server.listings.one(id)
   live overviews = await Server.listings.all()
+  live sent = await Server.corrections.waiting()
+  live to_fix = @sent.filter(signed => signed.correction.business_id == id)
   live others = @overviews.map(it => it.listing).filter(other => other.id != id)
   live listing = @overview.listing
 
@@ -26,6 +30,13 @@ view ListingScreen(id: Text) at "/listings/{id}" in Shell {
       <a class="button" href="/businesses/{id}">"See its page"</a>
     }
   </header>
+  if not @to_fix.is_empty() {
+    <ul class="list">
+      for signed in @to_fix key signed.correction.author_id {
+        <CorrectionRow signed={signed} business_name={@listing.details.name}/>
+      }
+    </ul>
+  }
   <div class="with-aside">
     <aside class="stack">
       if @listing.merged_into is none { <StatusCard listing={@listing}/> }

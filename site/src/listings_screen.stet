@@ -48,14 +48,16 @@ view WaitingRow(overview: Overview, all: [Overview]) {
   live twin = all.first_where(other => is_twin(overview.listing, other.listing))
 
   <li>
-    <span class="trade-tile wide-only"><TradeIcon trade={@details.trade}/></span>
+    <span class="trade-tile"><TradeIcon trade={@details.trade}/></span>
     <div>
       <a href="/listings/{overview.listing.id}" aria-label="Tidy {@details.name}">
         {@details.name}
       </a>
-      <small>"{@details.trade.label} · added by {overview.added_by}"</small>
+      <small>{summary(overview)}</small>
       if @twin is some(other) {
-        <small class="warning">"May be the same as {other.listing.details.name}"</small>
+        <small>
+          <strong class="warning">"May be the same as {other.listing.details.name}"</strong>
+        </small>
       }
     </div>
     <button
@@ -65,6 +67,17 @@ view WaitingRow(overview: Overview, all: [Overview]) {
       "Looks fine"
     </button>
   </li>
+}
+
+fn summary(overview: Overview) -> Text {
+  details = overview.listing.details
+  parts: List<Text> = [
+    details.trade.label,
+    details.phone,
+    details.about,
+    "Added by {overview.added_by}",
+  ]
+  parts.filter(part => not part.is_blank()).join(" · ")
 }
 
 fn is_twin(listing: Listing, other: Listing) -> Bool {

@@ -13,12 +13,12 @@ view NeighborsScreen(edit search: Text = "") at "/neighbors" in Shell {
   <hgroup>
     <h1>"Whose judgment do you trust?"</h1>
     <p>
-      "They aren't told, and it doesn't make them trust you. Anyone who ticks you can see whom you've ticked."
+      "They aren't told, and it doesn't make them trust you. Anyone who ticks you can see whom else you've ticked."
     </p>
   </hgroup>
   <div class="with-aside">
-    <aside><CircleMap chains={@everyone.map(neighbor => neighbor.chain)}/></aside>
     <NeighborList everyone={@everyone} search={edit @search}/>
+    <aside><CircleMap chains={@everyone.map(neighbor => neighbor.chain)}/></aside>
   </div>
 }
 
