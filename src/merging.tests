@@ -92,3 +92,19 @@ test "a merge that would strand reviews is refused, and so is a neighbor's" with
     expect ann.send(Server.merging.separate(seen_now(admin, a))) fails e and e.kind is :forbidden
   })
 }
+
+test "a review that's being typed survives a merge" with scenarios, test_tabs {
+  play(() => {
+    ann = joined("Ann")
+    (kept, duplicate) = (listed(ann, "Drip Stop"), listed(ann, "Dripstop"))
+    tab = ann.open_tab("/businesses/{duplicate}")
+    tab.click("Write a review")
+    tab.click("4 stars")
+    tab.type("What was the job?", "Fixed a leak")
+    merge_now(signed_in("admin"), duplicate, kept)
+    wait(3s)
+    expect tab.title() == "Drip Stop" and tab.value("What was the job?") == "Fixed a leak"
+    tab.click("Post review")
+    expect stars_shown(ann, kept) == [4]
+  })
+}
