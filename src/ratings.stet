@@ -97,6 +97,8 @@ pub fn farther_review_changes_nothing(
   nearest = before?.circle else :trusted_by_friends
   if network.circle_of(author).distance <= nearest.distance { return true }
   reviews[author] = review
+
+  // Every other circle has the same reviewers as before, and so the same votes.
   prove every circle: Circle {
     if circle != network.circle_of(author) {
       identical(reviewers_in(circle, network, reviews), reviewers_in(circle, network, old reviews))
