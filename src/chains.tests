@@ -32,6 +32,12 @@ fn position(tab: BrowserTab, name: Str) -> (Text, Text) {
   (tab.attribute(label, "x") else never, tab.attribute(label, "y") else never)
 }
 
+fn distance_from_middle(tab: BrowserTab, name: Str) -> F64 {
+  spot = position(tab, name)
+  (x, y) = (spot.0.to_float() else never, spot.1.to_float() else never)
+  (x * x + y * y).sqrt()
+}
+
 test "the map has each person on their ring, and a line for each link" with scenarios, test_tabs {
   play(() => {
     tab = elm_street().people["Ann"].open_tab("/neighbors")
@@ -44,6 +50,11 @@ test "the map has each person on their ring, and a line for each link" with scen
     ] {
       ((x1, y1), (x2, y2)) = (position(tab, truster), position(tab, trusted))
       expect tab.count(css(".map line[x1='{x1}'][y1='{y1}'][x2='{x2}'][y2='{y2}']")) == 1
+    }
+
+    for (name, ring) in [("Grace", "trusted"), ("Femi", "trusted_by_friends")] {
+      radius = tab.attribute(css(".ring.circle-{ring}"), "r") else never
+      expect (distance_from_middle(tab, name) - (radius.to_float() else never)).abs() < 0.01
     }
 
     tab.type("Find a neighbor", "hugo")

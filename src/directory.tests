@@ -2,8 +2,10 @@ import test_tabs { css, open_tab }
 import server/scenarios { anonymous, wait }
 import ./account { join_by_form, joined }
 import ./neighborhood { elm_street }
+import ./businesses { listed }
 import ./main { play }
 import ./neighbors { trust }
+import ./reviews { review }
 
 test "the directory is for those who have joined, and a sign-out clears every tab"
     with scenarios, test_tabs {
@@ -65,5 +67,17 @@ test "a newcomer has no ratings until they trust someone" with scenarios, test_t
     wait(3s)
     expect tab.texts(css(".score")) == ["3.4"] and tab.is_visible("And 2 more in this circle")
     expect not tab.is_visible("Choose whom you trust")
+  })
+}
+
+test "of equal ratings, the one with more reviewers comes first" with scenarios {
+  play(() => {
+    (ann, bo, cy) = (joined("Ann"), joined("Bo"), joined("Cy"))
+    for name in ["Bo", "Cy"] { trust(ann, name) }
+    ids = ["Zed", "Best", "able"].map(name => listed(bo, name))
+    for id in ids { review(bo, id, 4) }
+    review(cy, ids[0], 4)
+    expect ann.send(Server.directory.list()).map(it => Text(it.details.name))
+      == ["Zed", "able", "Best"]
   })
 }

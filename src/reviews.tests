@@ -28,11 +28,15 @@ test "a neighbor writes, updates and deletes a review" with scenarios, test_tabs
     tab.click("Post review")
     expect tab.count(css(".review .star.lit")) == 4 and tab.is_visible("Mar 1, 2027")
 
+    tab.hide()
+    wait(24h)
+    tab.show()
     tab.click("Update review")
     tab.click("2 stars")
     tab.type("What should neighbors know? (optional)", "It leaks again.")
     tab.click("Save review")
     expect tab.count(css(".review .star.lit")) == 2 and tab.is_visible("It leaks again.")
+    expect tab.is_visible("Mar 2, 2027")
 
     tab.click("Delete review")
     tab.click("Delete it")

@@ -35,6 +35,8 @@ test "each nearer circle takes over the rating, on a page that's already open"
       "You → Bo or Cy → Di",
       "You → Cy → Ed",
     ]
+    expect tab.count(css(".voices li:first-child .lit")) == 5
+    expect tab.count(css(".voices li:last-child .lit")) == 2
 
     review(cy, id, 1)
     expect verdict_in(tab) == ["1.0", "From 1 neighbor you trust.", "You → Cy"]
