@@ -28,7 +28,7 @@ Of the functions that work out a rating:
 - That a tick or a review is saved and read back as it was made.
 - Finding a business's reviews, including after a merge or when an account is disabled.
 - Putting names to a chain, the order of each list, and all that the page shows.
-- That no reply tells you who trusts you, or shows a neighbor someone's email address or correction.
+- That no reply tells you who trusts you, or shows a neighbor someone's email address or correction. Those tests leave out the replies to updating a review, setting a password and withdrawing an invitation.
 - Accounts, screens that are out of date, people acting at once, lost replies, crashes and restarts.
 
 The lists of businesses and neighbors are sent whole, which suits a neighborhood and not a city.
