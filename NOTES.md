@@ -24,6 +24,8 @@ The brief is silent on these. Each says what the app does today.
 8. Only a moderator can change a listing once it's added.
 9. Tidying never destroys a listing or a review.
 10. Nobody is shown who trusts them.
+11. Once I've joined, only I can change my name and street.
+12. Only a moderator can disable or enable an account.
 
 ## Other rules
 - A rating is the plain average of its circle's stars, from 1 to 5, to one decimal place. A half rounds up.

@@ -27,8 +27,8 @@ pub fn profile(db: State, network: Network, id: Str) -> Profile {
   fail calls.not_found("That neighbor isn't here.")
 }
 
-pub fn own_profile(db: State, user: User) -> Profile {
-  db.profiles.get(user.id) else panic("every account has a profile")
+pub fn own_profile(db: State, user_id: Str) -> Profile {
+  db.profiles.get(user_id) else panic("every account has a profile")
 }
 
 // ## Trust

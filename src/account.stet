@@ -30,8 +30,8 @@ export mutation join(
 
   if not anyone_may_join { fail calls.forbidden("You need an invitation to join.") }
   account_mail.check_can_send()
-  backend.sign_up_with_code(edit session, email, password, code, database, (draft, user) => {
-    draft.state.profiles.put(user.id, Profile { name })
+  backend.sign_up_with_code(edit session, email, password, code, database, (draft, _) => {
+    draft.state.profiles.insert(draft.tx.user_id, Profile { name })
   })
 }
 

@@ -22,8 +22,8 @@ pub fn add_first_admin() {
     "ADMIN_PASSWORD",
     database,
     Role.admin.rank(),
-    (draft, admin) => {
-      draft.state.profiles.insert(admin.id, Profile { name: "Admin" })
+    (draft, _) => {
+      draft.state.profiles.insert(draft.tx.user_id, Profile { name: "Admin" })
     },
   )
 }
@@ -66,6 +66,7 @@ Invitation is backend.Change {
     if @role is not :neighbor { roles.check_at_least(staff.role, :admin) }
     member = password_reset.invite(edit tx, @email, members.as_staff(staff), database)
     members.set_role(edit tx, member.id, @role.rank(), members.as_staff(staff), database)
+    assert_not_joined(db, member.id)
     db.profiles.put(member.id, Profile {
       name: @name,
       is_invited: member.invited,
@@ -77,7 +78,15 @@ Invitation is backend.Change {
 // Removes someone who hasn't accepted, which ends their link and frees their address.
 export mutation withdraw(staff: Staff, edit db: State, edit tx: Tx, id: Text) {
   members.withdraw_invitation(edit tx, id, members.as_staff(staff), database)
+  assert_not_joined(db, id)
   db.profiles.remove(id)
+}
+
+// Stet's accounts have already refused anyone who has joined, but the rules go by the profile.
+fn assert_not_joined(db: State, id: Str) {
+  if db.profiles.get(id)?.is_invited == false {
+    panic("an invitee's profile says that they joined")
+  }
 }
 
 export mutation set_role(staff: Staff, edit _db: State, edit tx: Tx, id: Text, role: Role) {

@@ -1,5 +1,5 @@
 import test_tabs { open_tab }
-import server/scenarios { TestClient, anonymous, checkpoint }
+import server/scenarios { TestClient, anonymous, checkpoint, wait }
 import ./account { mailed_code, signed_in }
 import ./main { play }
 import ./people
@@ -59,5 +59,17 @@ test "an admin can disable another, even the first, but not themselves" with sce
     ann.send(Server.people.set_disabled(id_of(ann, "admin"), true))
     expect first.send(Server.people.list()) fails e and e.kind is :signed_out
     expect ann.send(Server.people.set_disabled(ann_id, true)) fails e and e.kind is :forbidden
+  })
+}
+
+test "inviting someone again corrects their name, but only until they've joined" with scenarios {
+  play(() => {
+    admin = signed_in("admin")
+    admin.send(Server.people.invite("Bob", "bo@example.com", :neighbor))
+    wait(1m)
+    (bo, bo_id) = invited("Bo")
+    expect admin.post_call(Server.people.invite("Mal", "bo@example.com", :neighbor)).status() == 409
+    expect admin.post_call(Server.people.withdraw(bo_id)).status() == 409
+    expect bo.send(Server.account.my_name()) == "Bo"
   })
 }

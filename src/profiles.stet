@@ -1,6 +1,6 @@
 // A neighbor's page, which helps a reader decide whether to trust them.
 import calls { Edit }
-import server/backend { User }
+import server/backend { Tx, User }
 import ./access
 import ./neighbors { Neighbor }
 import ./networks { Network }
@@ -47,13 +47,13 @@ fn experiences_of(db: State, network: Network, author_id: Str) -> List<Experienc
 pub data Introduction { name: UserName, street: Street }
 
 export query introduction(user: User, db: State) -> Introduction {
-  profile = access.own_profile(db, user)
+  profile = access.own_profile(db, user.id)
   Introduction { name: profile.name, street: profile.street }
 }
 
-export mutation introduce(user: User, edit db: State, change: Edit<Introduction>) -> Introduction {
-  saved = access.own_profile(db, user)
+export mutation introduce(edit db: State, edit tx: Tx, change: Edit<Introduction>) -> Introduction {
+  saved = access.own_profile(db, tx.user_id)
   typed = change.over(Introduction { name: saved.name, street: saved.street })
-  db.profiles.put(user.id, Profile { ..saved, name: typed.name, street: typed.street })
+  db.profiles.put(tx.user_id, Profile { ..saved, name: typed.name, street: typed.street })
   typed
 }

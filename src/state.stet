@@ -114,10 +114,34 @@ pub State is saved_state.Stored {
     is_moderator = tx.role >= Role.moderator.rank()
 
     only_own_profile = profiles.all_changes(before.profiles, (id, _, _) => id == tx.user_id)
-    tx.guard_rule(
+    kept_own_profile = tx.keeps_rule(
       "only a moderator can change someone else's profile",
       only_own_profile or is_moderator,
     )
+    proved require kept_own_profile
+
+    // Removing a profile, or making it an invitation again, would be a way around this.
+    only_own_name = profiles.all_changes(before.profiles, (id, previous, current) => {
+      was = previous else return true
+      if was.is_invited { return true }
+      current is some(now)
+        and not now.is_invited
+        and (id == tx.user_id or (now.name == was.name and now.street == was.street))
+    })
+
+    kept_own_name =
+      tx.keeps_rule("once you've joined, only you can change your name and street", only_own_name)
+    proved require kept_own_name
+
+    none_disabled_or_enabled = profiles.all_changes(before.profiles, (_, previous, current) => {
+      (previous?.is_disabled else false) == (current?.is_disabled else false)
+    })
+
+    kept_disabling = tx.keeps_rule(
+      "only a moderator can disable or enable a profile",
+      none_disabled_or_enabled or is_moderator,
+    )
+    proved require kept_disabling
 
     // Trusting someone can't make them trust you, since that would change their row.
     only_own_trust = trust.all_changes(before.trust, (truster_id, _, _) => truster_id == tx.user_id)

@@ -9,9 +9,12 @@ fn review(stars: Int) -> Review {
   Review { opinion: Opinion { stars, job: "A leak" }, written_at: Moment.epoch() }
 }
 
-// Ann has listed, reviewed and corrected a plumber, and trusts Cy.
+// Ann has listed, reviewed and corrected a plumber, and trusts Cy. Di is invited, and Ed disabled.
 fn sample_state() -> State {
   var sample = State {}
+  sample.profiles.insert("cy", Profile { name: "Cy" })
+  sample.profiles.insert("di", Profile { name: "Di", is_invited: true })
+  sample.profiles.insert("ed", Profile { name: "Ed", is_disabled: true })
   sample.businesses.insert("pipes", listing("ann"))
   sample.trust.insert("ann", Private("ann", Trust { ids: Set.of(["cy"]) }))
   sample.reviews.insert(("pipes", "ann"), review(5))
@@ -33,6 +36,28 @@ test "only a moderator can change someone else's profile" {
   expect is_allowed("ann", current => current.profiles.put("ann", profile))
   expect not is_allowed("bo", current => current.profiles.put("ann", profile))
   expect is_allowed("bo", Role.moderator.rank(), current => current.profiles.put("ann", profile))
+}
+
+test "once you've joined, only you can change your name and street, whatever anyone's role" {
+  role = each(Role.all).rank()
+  changed = each(Profile { name: "Mal" }, Profile { name: "Cy", street: "Elm Street" })
+  expect is_allowed("cy", role, current => current.profiles.put("cy", changed))
+  expect not is_allowed("bo", role, current => current.profiles.put("cy", changed))
+}
+
+test "an invitation can be renamed or withdrawn, but a neighbor can't become one again" {
+  (role, invitee) = (Role.admin.rank(), Profile { name: "Cy", is_invited: true })
+  expect is_allowed("bo", role, current => current.profiles.put("di", invitee))
+  expect is_allowed("bo", role, current => current.profiles.remove("di"))
+  expect not is_allowed("bo", role, current => current.profiles.put("cy", invitee))
+  expect not is_allowed("bo", role, current => current.profiles.remove("cy"))
+}
+
+test "only a moderator can disable or enable a profile" {
+  (id, changed) =
+    each(("cy", Profile { name: "Cy", is_disabled: true }), ("ed", Profile { name: "Ed" }))
+  expect is_allowed("bo", Role.moderator.rank(), current => current.profiles.put(id, changed))
+  expect not is_allowed(id, current => current.profiles.put(id, changed))
 }
 
 test "nobody can add a business in someone else's name" {
