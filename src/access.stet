@@ -5,6 +5,7 @@ import server/backend { Staff, User }
 import server/private_rows
 import ./networks { Network }
 import ./state { Business, Correction, Profile, Review, State, Trust }
+import ./terms { trusts }
 
 // ## Neighbors
 
@@ -37,15 +38,11 @@ pub fn own_trust(db: State, user: User) -> Trust { trust_of(db, user.id) }
 
 // A reader may know whom they trust, and whom those neighbors trust.
 pub fn network_of(db: State, user: User) -> Network {
-  claim result.reader == user.id
-  claim every id: Text { result.friends.has(id) == trusts(db, user.id, id) }
-  claim every id, theirs in result.friends { identical(theirs, trust_of(db, id).ids) }
+  claim result.reader == user.id and result.matches(db)
 
   friend_ids = trust_of(db, user.id).ids.keys()
   Network { reader: user.id, friends: Map.of(friend_ids, id => (id, trust_of(db, id).ids)) }
 }
-
-spec fn trusts(db: State, truster_id: Str, id: Str) -> Bool { trust_of(db, truster_id).ids.has(id) }
 
 // Everyone is put at their shortest distance from the reader, going by the saved ticks.
 pub proof fn circles_are_shortest_distances(db: State, user: User, id: Text) {

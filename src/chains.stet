@@ -4,6 +4,7 @@ import ../share/circles { Circle }
 import ./account
 import ./networks { Network }
 import ./state { State }
+import ./terms { distance, is_name_of, trusts }
 
 pub data Link { id: Text, name: Text }
 
@@ -11,15 +12,42 @@ pub data Link { id: Text, name: Text }
 // steps away, since only the shortest chains are shown.
 pub data Chain { key id: Text, name: Text, circle: Circle, through: List<Link> }
 
+// Whether it's the shortest way from the reader, with the right names. Each person in it trusts the
+// next, and every friend who links the two is there, once.
+pub spec fn Chain.is_real(self, db: State, reader: Str) -> Bool {
+  @circle.distance == distance(db, reader, @id)
+    and is_name_of(db, @id, @name)
+    and every link in @through { is_name_of(db, link.id, link.name) }
+    and @through.all_distinct(link => link.id)
+    and every friend: Text {
+      @through.any(link => link.id == friend)
+        == (@circle is :trusted_by_friends
+          and trusts(db, reader, friend)
+          and trusts(db, friend, @id))
+    }
+}
+
 pub fn chain_to(db: State, network: Network, id: Str) -> Chain {
+  proved require network.matches(db)
+
   claim result.id == id and result.circle == network.circle_of(id)
+  claim result.is_real(db, network.reader)
 
   circle = network.circle_of(id)
   var through = List<Link>()
   if circle is :trusted_by_friends {
     through = network.friends_who_trust(id)
       .map(friend => Link { id: friend, name: account.name_of(db, friend) })
+    prove every link in through { is_name_of(db, link.id, link.name) }
+    prove through.all_distinct(link => link.id)
+    prove every friend: Text {
+      through.any(link => link.id == friend)
+        == (trusts(db, network.reader, friend) and trusts(db, friend, id))
+    }
+
+    spec unsorted = through
     text_order.sort_by(edit through, link => link.name)
+    prove is_permutation(through, unsorted)
   }
 
   Chain { id, name: account.name_of(db, id), circle, through }

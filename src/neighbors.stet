@@ -18,10 +18,14 @@ pub fn Neighbor.new(
   profile: Profile,
   review_count: Int,
 ) -> Neighbor {
+  proved require network.matches(db)
+
   Neighbor { chain: chain_to(db, network, id), street: profile.street, review_count }
 }
 
 export query list(user: User, db: State) -> List<Neighbor> {
+  claim succeeds and every neighbor in result { neighbor.chain.is_real(db, user.id) }
+
   network = access.network_of(db, user)
   counts = review_counts(db, network)
   var neighbors = access.neighbors(db, network)

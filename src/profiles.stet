@@ -18,6 +18,10 @@ pub data ProfilePage { neighbor: Neighbor, experiences: List<Experience> }
 
 // With no id, it's the reader's own page.
 export query page(user: User, db: State, id: Text?) -> ProfilePage {
+  claim if succeeds {
+    result.neighbor.chain.id == (id else user.id) and result.neighbor.chain.is_real(db, user.id)
+  }
+
   person_id = id else user.id
   network = access.network_of(db, user)
   profile = access.profile(db, network, person_id)

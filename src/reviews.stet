@@ -17,6 +17,8 @@ pub fn nearest_first(
   network: Network,
   by_author: Map<Text, Review>,
 ) -> List<ShownReview> {
+  proved require network.matches(db)
+
   var shown = by_author.map((author_id, review) => ShownReview {
     author: chain_to(db, network, author_id),
     opinion: review.opinion,

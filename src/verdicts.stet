@@ -10,6 +10,8 @@ pub data Voice { chain: Chain, stars: Int }
 pub data Verdict { circle: Circle, tenths: Int, voices: List<Voice> }
 
 pub fn verdict_on(db: State, network: Network, reviews: Map<Text, Review>) -> Verdict? {
+  proved require network.matches(db)
+
   rating = try ratings.rate(network, reviews)
   var voices = rating.votes.map(vote => Voice {
     chain: chain_to(db, network, vote.reviewer),
