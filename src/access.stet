@@ -1,11 +1,13 @@
 // Who may see and do what. Queries and mutations get their rows from these functions, and don't
 // test the user themselves.
+part gathering
+
 import calls
 import server/backend { Staff, User }
 import server/private_rows
 import ./networks { Network }
 import ./state { Business, Correction, Profile, Review, State, Trust }
-import ./terms { trusts }
+import ./terms { are_reviews_for, has_reviewed, is_listing_of, is_newest_review, trusts }
 
 // ## Neighbors
 
@@ -106,26 +108,14 @@ pub fn review_count(db: State, _staff: Staff, id: Str) -> Int { newest_reviews(d
 
 // The reviews of a business that this reader may see, by their authors' ids.
 pub fn reviews_of(db: State, network: Network, business_id: Str) -> Map<Text, Review> {
+  proved require network.matches(db)
+
+  claim are_reviews_for(db, network.reader, business_id, result)
+
+  proof networks.circle_is_distance(db, network)
   var reviews = newest_reviews(db, business_id)
   reviews.retain((id, _) => db.profiles.get(id) is some(author) and may_see(network, id, author))
   reviews
-}
-
-// Someone may have reviewed both a business and its duplicate, so this takes each author's newest.
-fn newest_reviews(db: State, business_id: Str) -> Map<Text, Review> {
-  var newest = Map<Text, Review>()
-  for listing_id in with_duplicates(db, business_id) {
-    for ((_, author_id), review) in db.reviews.all().under(listing_id).to_list() {
-      if newest.get(author_id) is some(other) and other.written_at >= review.written_at { continue }
-      newest[author_id] = review
-    }
-  }
-
-  newest
-}
-
-fn with_duplicates(db: State, id: Str) -> List<Text> {
-  [Text(id)] + db.businesses.all_with_key(it => it.merged_into, id).keys()
 }
 
 // The user's reviews of a business and its duplicates, each with its listing's id. The first is the

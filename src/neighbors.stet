@@ -36,6 +36,8 @@ export query list(user: User, db: State) -> List<Neighbor> {
 
 // How many of the listed businesses each person has reviewed, by their id.
 fn review_counts(db: State, network: Network) -> Map<Text, Int> {
+  proved require network.matches(db)
+
   var counts = Map<Text, Int>()
   for (business_id, _) in access.businesses(db) {
     for author_id, _ in access.reviews_of(db, network, business_id) {

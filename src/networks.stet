@@ -2,7 +2,7 @@
 // whom they trust.
 import ../share/circles { Circle }
 import ./state { State }
-import ./terms { trusts }
+import ./terms { distance, trusts }
 
 // All the trust that matters to one reader. `friends` has the ids that each friend trusts in turn.
 pub data Network { reader: Text, friends: Map<Text, Set<Text>> = Map() }
@@ -20,6 +20,14 @@ pub fn Network.circle_of(self, person: Str) -> Circle {
   if @friends.has(person) { return :trusted }
   if @friends.any((_, trusted) => trusted.has(person)) { return :trusted_by_friends }
   :outside
+}
+
+pub proof fn circle_is_distance(db: State, network: Network) {
+  require network.matches(db)
+
+  claim every id: Text {
+    network.circle_of(id).distance == distance(db, network.reader, id)
+  }
 }
 
 pub fn Network.friends_who_trust(self, person: Str) -> List<Text> {

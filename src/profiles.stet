@@ -31,6 +31,8 @@ export query page(user: User, db: State, id: Text?) -> ProfilePage {
 
 // The newest comes first.
 fn experiences_of(db: State, network: Network, author_id: Str) -> List<Experience> {
+  proved require network.matches(db)
+
   var experiences = List<Experience>()
   for (business_id, business) in access.businesses(db) {
     reviews = access.reviews_of(db, network, business_id)

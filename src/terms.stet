@@ -1,7 +1,7 @@
 // The words that the rules use, defined on the saved rows. Only claims use these. They call none of
 // the code that they judge, so that one slip can't change both.
 import server/private_rows
-import ./state { State }
+import ./state { Review, State }
 
 // ## Trust
 
@@ -21,4 +21,51 @@ pub spec fn distance(db: State, reader: Str, id: Str) -> Int {
 
 pub spec fn is_name_of(db: State, id: Str, name: Str) -> Bool {
   name == (db.profiles.row(id)?.name else "")
+}
+
+// Anyone in the reader's circles is shown, and so is anyone else who has joined and isn't disabled.
+pub spec fn is_shown_to(db: State, reader: Str, id: Str) -> Bool {
+  db.profiles.row(id) is some(person)
+    and (distance(db, reader, id) <= 2 or not (person.is_invited or person.is_disabled))
+}
+
+// ## Businesses and reviews
+
+// A business's listings are its own, and those that were merged into it.
+pub spec fn is_listing_of(db: State, business_id: Str, listing_id: Str) -> Bool {
+  listing_id == business_id or db.businesses.row(listing_id)?.merged_into == business_id
+}
+
+pub spec fn has_reviewed(db: State, business_id: Str, author: Text) -> Bool {
+  any listing_id: Text {
+    is_listing_of(db, business_id, listing_id) and db.reviews.row((listing_id, author)) is not none
+  }
+}
+
+// Whether the author wrote this of one of the business's listings, and nothing later of another.
+pub spec fn is_newest_review(db: State, business_id: Str, author: Text, review: Review) -> Bool {
+  is_theirs = any listing_id: Text {
+    is_listing_of(db, business_id, listing_id) and db.reviews.row((listing_id, author)) == review
+  }
+
+  is_theirs and every listing_id: Text {
+    if is_listing_of(db, business_id, listing_id)
+        and db.reviews.row((listing_id, author)) is some(other) {
+      other.written_at <= review.written_at
+    }
+  }
+}
+
+// Whether `reviews` has the newest review by each author who is shown to the reader, and no others.
+pub spec fn are_reviews_for(
+  db: State,
+  reader: Str,
+  business_id: Str,
+  reviews: Map<Text, Review>,
+) -> Bool {
+  every author, review in reviews { is_newest_review(db, business_id, author, review) }
+    and every author: Text {
+      reviews.has(author)
+        == (has_reviewed(db, business_id, author) and is_shown_to(db, reader, author))
+    }
 }
