@@ -7,7 +7,7 @@ import server/backend { Staff, User }
 import server/private_rows
 import ./networks { Network }
 import ./state { Business, Correction, Profile, Review, State, Trust }
-import ./terms { are_reviews_for, has_reviewed, is_listing_of, is_newest_review, trusts }
+import ./terms { are_reviews_for, has_reviewed, is_listed, is_listing_of, is_newest_review, trusts }
 
 // ## Neighbors
 
@@ -77,6 +77,10 @@ pub fn check_may_trust(db: State, user: User, id: Str) {
 
 // The listings that every neighbor may see, each with its id.
 pub fn businesses(db: State) -> List<(Text, Business)> {
+  claim every id: Text { result.any(row => row.0 == id) == is_listed(db, id) }
+  claim result.all_distinct(row => row.0)
+  claim every (id, saved) in result { db.businesses.row(id) == saved }
+
   db.businesses.all().to_list().filter(((_, saved)) => saved.is_shown())
 }
 

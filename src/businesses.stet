@@ -5,6 +5,7 @@ import server/backend { Tx, User }
 import ./access
 import ./reviews { ShownReview }
 import ./state { Business, State }
+import ./terms { business_of, has_reviewed, is_listed, is_newest_review, is_shown_to }
 import ./verdicts { Verdict, verdict_on }
 
 pub type Details = state.Details
@@ -19,6 +20,33 @@ pub data BusinessPage {
 }
 
 export query page(user: User, db: State, id: Text) -> BusinessPage {
+  claim succeeds == is_listed(db, business_of(db, id))
+  claim if succeeds {
+    result.id == business_of(db, id)
+      and db.businesses.row(result.id)?.details == result.details
+      and verdicts.is_right(result.verdict, db, user.id, result.id)
+  }
+
+  // It has one review by each author whom the reader may see, which is their newest.
+  claim if succeeds {
+    every author: Text {
+      result.reviews.any(shown => shown.author.id == author)
+        == (has_reviewed(db, result.id, author) and is_shown_to(db, user.id, author))
+    }
+  }
+
+  claim if succeeds {
+    every shown in result.reviews {
+      shown.author.is_real(db, user.id)
+        and is_newest_review(db, result.id, shown.author.id, shown.as_saved())
+    }
+  }
+
+  claim if succeeds {
+    result.reviews.all_distinct(shown => shown.author.id)
+      and reviews.are_nearest_first(result.reviews)
+  }
+
   (kept_id, business) = access.business(db, id)
   network = access.network_of(db, user)
   by_author = access.reviews_of(db, network, kept_id)

@@ -3,7 +3,9 @@ import extra/text_order
 import server/backend { User }
 import ../share/circles { Circle }
 import ./access
-import ./state { Details, State }
+import ./networks { Network }
+import ./state { Business, Details, State }
+import ./terms { is_listed }
 import ./verdicts { Verdict, verdict_on }
 
 // `review_count` includes the reviews that don't count for this reader.
@@ -16,24 +18,61 @@ pub data Entry {
   review_count: Int,
 }
 
-export query list(user: User, db: State) -> List<Entry> {
-  network = access.network_of(db, user)
-  var entries = access.businesses(db).map(((id, business)) => {
-    reviews = access.reviews_of(db, network, id)
-    verdict = verdict_on(db, network, reviews)
-    Entry {
-      id,
-      details: business.details,
-      other_names: access.other_names(db, id),
-      is_closed: business.status is :closed,
-      verdict,
-      review_count: reviews.size,
+spec fn Entry.is_right(self, db: State, reader: Str) -> Bool {
+  db.businesses.row(@id)?.details == @details and verdicts.is_right(@verdict, db, reader, @id)
+}
+
+// A nearer circle's rating comes first, and then a better one. A business with none comes last.
+spec fn are_best_first(entries: [Entry]) -> Bool {
+  every i in 1..entries.size {
+    if entries[i].verdict is some(later) {
+      entries[i - 1].verdict is some(earlier)
+        and earlier.circle.distance <= later.circle.distance
+        and if earlier.circle == later.circle { earlier.tenths >= later.tenths }
     }
-  })
+  }
+}
+
+export query list(user: User, db: State) -> List<Entry> {
+  claim succeeds and every id: Text { result.any(entry => entry.id == id) == is_listed(db, id) }
+  claim succeeds and every entry in result { entry.is_right(db, user.id) }
+  claim succeeds and result.all_distinct(entry => entry.id) and are_best_first(result)
+
+  network = access.network_of(db, user)
+  var entries = access.businesses(db).map(((id, business)) => Entry(db, network, id, business))
+  sort(edit entries)
+  entries
+}
+
+fn Entry.new(db: State, network: Network, id: Text, business: Business) -> Entry {
+  proved require network.matches(db)
+
+  claim result.id == id and result.details == business.details
+  claim verdicts.is_right(result.verdict, db, network.reader, id)
+  claim result.verdict?.circle != Circle.outside
+
+  reviews = access.reviews_of(db, network, id)
+  Entry {
+    id,
+    details: business.details,
+    other_names: access.other_names(db, id),
+    is_closed: business.status is :closed,
+    verdict: verdict_on(db, network, reviews),
+    review_count: reviews.size,
+  }
+}
+
+fn sort(edit entries: List<Entry>) {
+  proved require every entry in entries { entry.verdict?.circle != Circle.outside }
+
+  claim is_permutation(entries, old entries)
+  claim are_best_first(entries)
 
   text_order.sort_by(edit entries, entry => entry.details.name)
+  prove is_permutation(entries, old entries)
   entries.sort_by(entry => rank(entry.verdict))
-  entries
+  prove every i in 1..entries.size { rank(entries[i - 1].verdict) <= rank(entries[i].verdict) }
+  prove every entry in entries { entry.verdict?.circle != Circle.outside }
 }
 
 // The nearest circle comes first, then the best rating, and then the most reviewers.

@@ -11,6 +11,16 @@ pub type Opinion = state.Opinion
 // A review as one reader is shown it.
 pub data ShownReview { author: Chain, opinion: Opinion, written_at: Moment }
 
+pub spec fn ShownReview.as_saved(self) -> Review {
+  Review { opinion: @opinion, written_at: @written_at }
+}
+
+pub spec fn are_nearest_first(shown: [ShownReview]) -> Bool {
+  every i in 1..shown.size {
+    shown[i - 1].author.circle.distance <= shown[i].author.circle.distance
+  }
+}
+
 // The nearest circle comes first, and within a circle, the newest review.
 pub fn nearest_first(
   db: State,
@@ -18,6 +28,17 @@ pub fn nearest_first(
   by_author: Map<Text, Review>,
 ) -> List<ShownReview> {
   proved require network.matches(db)
+
+  claim every id: Text {
+    result.any(review => review.author.id == id) == by_author.has(id)
+  }
+
+  claim every review in result {
+    review.author.is_real(db, network.reader)
+      and by_author.get(review.author.id) == review.as_saved()
+  }
+
+  claim result.all_distinct(review => review.author.id) and are_nearest_first(result)
 
   var shown = by_author.map((author_id, review) => ShownReview {
     author: chain_to(db, network, author_id),

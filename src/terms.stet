@@ -31,6 +31,18 @@ pub spec fn is_shown_to(db: State, reader: Str, id: Str) -> Bool {
 
 // ## Businesses and reviews
 
+// Whether the neighbors see this listing as a business of its own.
+pub spec fn is_listed(db: State, id: Str) -> Bool {
+  db.businesses.row(id) is some(saved)
+    and saved.merged_into is none
+    and saved.status is not :removed
+}
+
+// The business that a listing's id leads to.
+pub spec fn business_of(db: State, listing_id: Text) -> Text {
+  db.businesses.row(listing_id)?.merged_into else listing_id
+}
+
 // A business's listings are its own, and those that were merged into it.
 pub spec fn is_listing_of(db: State, business_id: Str, listing_id: Str) -> Bool {
   listing_id == business_id or db.businesses.row(listing_id)?.merged_into == business_id
@@ -68,4 +80,20 @@ pub spec fn are_reviews_for(
       reviews.has(author)
         == (has_reviewed(db, business_id, author) and is_shown_to(db, reader, author))
     }
+}
+
+// ## Ratings
+
+// Whether the author is in the nearest of the reader's circles that has reviewed the business. It
+// makes no difference who is disabled.
+pub spec fn counts(db: State, reader: Str, business_id: Str, author: Text) -> Bool {
+  is_reviewer(db, business_id, author) and distance(db, reader, author) <= 2 and every other: Text {
+    if is_reviewer(db, business_id, other) {
+      distance(db, reader, author) <= distance(db, reader, other)
+    }
+  }
+}
+
+pub spec fn is_reviewer(db: State, business_id: Str, id: Text) -> Bool {
+  db.profiles.row(id) is not none and has_reviewed(db, business_id, id)
 }
