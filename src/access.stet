@@ -3,7 +3,7 @@
 part gathering
 
 import calls
-import server/backend { Staff, User }
+import server/backend { Staff, Tx, User }
 import server/private_rows
 import ./networks { Network }
 import ./state { Business, Correction, Profile, Review, State, Trust }
@@ -36,7 +36,7 @@ pub fn own_profile(db: State, user_id: Str) -> Profile {
 
 // ## Trust
 
-pub fn own_trust(db: State, user: User) -> Trust { trust_of(db, user.id) }
+pub fn own_trust(db: State, tx: Tx) -> Trust { trust_of(db, tx.user_id) }
 
 // A reader may know whom they trust, and whom those neighbors trust.
 pub fn network_of(db: State, user: User) -> Network {

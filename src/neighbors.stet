@@ -8,6 +8,7 @@ import ./account
 import ./chains { Chain, chain_to }
 import ./networks { Network }
 import ./state { Profile, State }
+import ./terms { is_shown_to, trusts }
 
 pub data Neighbor { chain: Chain, street: Text, review_count: Int }
 
@@ -56,7 +57,17 @@ export mutation set_trust(
   neighbor_id: Text,
   is_trusted: Bool,
 ) {
-  var trust = access.own_trust(db, user)
+  claim succeeds
+    == (not is_trusted or (neighbor_id != user.id and is_shown_to(old db, user.id, neighbor_id)))
+  claim identical(db, State { ..old db, trust: db.trust })
+  claim every truster: Text {
+    every id: Text {
+      is_the_tick = succeeds and truster == tx.user_id and id == neighbor_id
+      trusts(db, truster, id) == if is_the_tick { is_trusted } else { trusts(old db, truster, id) }
+    }
+  }
+
+  var trust = access.own_trust(db, tx)
   if is_trusted {
     access.check_may_trust(db, user, neighbor_id)
     trust.ids.add(neighbor_id)
