@@ -1,7 +1,7 @@
 import calls { Edit }
 import tasks
 import test_tabs { css }
-import server/scenarios { TestClient, wait }
+import server/scenarios { TestClient, move_clock, wait }
 import ./account { joined, signed_in }
 import ./businesses { listed }
 import ./directory
@@ -64,6 +64,23 @@ test "a page that was open before a merge can still write, update and delete a r
     expect stars_shown(bo, kept) == [5, 3]
     ann.send(Server.reviews.delete(id, Seen.of(opinion(3))))
     expect stars_shown(bo, kept) == [5]  // Ann's older review doesn't come back.
+  })
+}
+
+test "an update still hides an older review of a duplicate, after the clock is set back"
+    with scenarios {
+  play(() => {
+    ann = joined("Ann")
+    (kept, duplicate) = (listed(ann, "Drip Stop"), listed(ann, "Dripstop"))
+    move_clock(1h)
+    review(ann, kept, 1)
+    wait(1m)
+    review(ann, duplicate, 2)
+    merge_now(signed_in("admin"), duplicate, kept)
+
+    move_clock(-1h)
+    _ = ann.send(Server.reviews.update(kept, Edit.of(opinion(2), opinion(5))))
+    expect stars_shown(ann, kept) == [5]
   })
 }
 

@@ -76,7 +76,9 @@ export mutation update(
     own.first() else fail calls.not_found("You have no review of this business to update.")
   opinion = change.over(saved.opinion)
   if opinion != saved.opinion {
-    db.reviews.put((listing_id, tx.user_id), Review { opinion, written_at: tx.now })
+    // If the date followed a clock that was set back, an older review of a duplicate would show.
+    written_at = max(tx.now, saved.written_at)
+    db.reviews.put((listing_id, tx.user_id), Review { opinion, written_at })
   }
 
   opinion
