@@ -1,10 +1,11 @@
 // Writing, changing and deleting your own review of a business.
 import calls { Edit, Seen }
-import server/backend { Tx, User }
+import server/backend { Tx }
 import ./access
 import ./chains { Chain, chain_to }
 import ./networks { Network }
 import ./state { Review, State }
+import ./terms { business_of, has_reviewed, is_listed, is_listing_of, is_newest_review }
 
 pub type Opinion = state.Opinion
 
@@ -50,14 +51,25 @@ pub fn nearest_first(
   shown
 }
 
-export mutation write(
-  user: User,
-  edit db: State,
-  edit tx: Tx,
-  business_id: Text,
-  opinion: Opinion,
-) {
-  if not access.own_reviews(db, user, business_id).is_empty() {
+// Whether everything is as it was, apart from this author's reviews of this business.
+spec fn leaves_the_rest(before: State, after: State, business_id: Str, author: Str) -> Bool {
+  identical(after, State { ..before, reviews: after.reviews }) and every key: (Text, Text) {
+    after.reviews.row(key) == before.reviews.row(key)
+      or (key.1 == author and is_listing_of(before, business_id, key.0))
+  }
+}
+
+export mutation write(edit db: State, edit tx: Tx, business_id: Text, opinion: Opinion) {
+  spec kept_id = business_of(old db, business_id)
+  spec author = (old tx).user_id
+  claim succeeds == (is_listed(old db, kept_id) and not has_reviewed(old db, kept_id, author))
+  claim if succeeds {
+    is_newest_review(db, kept_id, author, Review { opinion, written_at: tx.now })
+  }
+
+  claim leaves_the_rest(old db, db, kept_id, author)
+
+  if not access.own_reviews(db, tx, business_id).is_empty() {
     fail calls.invalid("You've already reviewed this business. Update that review instead.")
   }
 
@@ -65,13 +77,38 @@ export mutation write(
 }
 
 export mutation update(
-  user: User,
   edit db: State,
   edit tx: Tx,
   business_id: Text,
   change: Edit<Opinion>,
 ) -> Opinion {
-  own = access.own_reviews(db, user, business_id)
+  spec kept_id = business_of(old db, business_id)
+  spec author = (old tx).user_id
+  spec is_up_to_date = every was: Review {
+    if is_newest_review(old db, kept_id, author, was) { change.over(was.opinion) returns _ }
+  }
+
+  claim if is_listed(old db, kept_id) and has_reviewed(old db, kept_id, author) and is_up_to_date {
+    succeeds
+  }
+
+  claim if succeeds {
+    any was: Review {
+      is_newest_review(old db, kept_id, author, was)
+        and change.over(was.opinion) returns typed
+        and result == typed
+    }
+  }
+
+  claim if succeeds {
+    any now: Review {
+      is_newest_review(db, kept_id, author, now) and now.opinion == result
+    }
+  }
+
+  claim leaves_the_rest(old db, db, kept_id, author)
+
+  own = access.own_reviews(db, tx, business_id)
   (listing_id, saved) =
     own.first() else fail calls.not_found("You have no review of this business to update.")
   opinion = change.over(saved.opinion)
@@ -84,14 +121,21 @@ export mutation update(
   opinion
 }
 
-export mutation delete(
-  user: User,
-  edit db: State,
-  edit tx: Tx,
-  business_id: Text,
-  seen: Seen<Opinion>,
-) {
-  own = access.own_reviews(db, user, business_id)
+export mutation delete(edit db: State, edit tx: Tx, business_id: Text, seen: Seen<Opinion>) {
+  spec kept_id = business_of(old db, business_id)
+  spec author = (old tx).user_id
+  spec is_up_to_date = every was: Review {
+    if is_newest_review(old db, kept_id, author, was) { was.opinion == seen.value }
+  }
+
+  claim if is_listed(old db, kept_id) and has_reviewed(old db, kept_id, author) and is_up_to_date {
+    succeeds
+  }
+
+  claim if succeeds { not has_reviewed(db, kept_id, author) }
+  claim leaves_the_rest(old db, db, kept_id, author)
+
+  own = access.own_reviews(db, tx, business_id)
   (_, saved) =
     own.first() else fail calls.not_found("You have no review of this business to delete.")
   seen.check_unchanged(saved.opinion)
