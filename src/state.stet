@@ -172,6 +172,11 @@ pub State is saved_state.Stored {
     kept_listings = tx.keeps_rule("a listing is never deleted", none_deleted)
     proved require kept_listings
 
+    // The rule on reviews would still let a moderator's tidying take their own.
+    same_reviews = reviews.all_changes(before.reviews, (_, _, _) => false)
+    kept_reviews = tx.keeps_rule("tidying a listing changes no review", only_adds or same_reviews)
+    proved require kept_reviews
+
     is_sent_or_resolved = corrections.all_changes(
       before.corrections,
       ((_, author_id), _, current) => {

@@ -89,6 +89,13 @@ test "only a moderator can change a listing, and nobody can delete one" {
   expect not is_allowed("bo", Role.admin.rank(), current => current.businesses.remove("pipes"))
 }
 
+test "tidying a listing changes no review, even the moderator's own" {
+  expect not is_allowed("ann", Role.moderator.rank(), current => {
+    current.businesses.put("pipes", Business { ..listing("ann"), status: :removed })
+    current.reviews.remove(("pipes", "ann"))
+  })
+}
+
 fn force_merge(edit current: State, id: Str, kept_id: Str) {
   current.businesses.put(id, Business { ..listing("ann"), merged_into: kept_id })
 }
