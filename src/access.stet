@@ -40,12 +40,22 @@ pub fn own_profile(db: State, user_id: Str) -> Profile {
 
 pub fn own_trust(db: State, tx: Tx) -> Trust { trust_of(db, tx.user_id) }
 
-// A reader may know whom they trust, and whom those neighbors trust.
+// A reader may know whom they trust, and whom else those neighbors trust.
 pub fn network_of(db: State, user: User) -> Network {
   claim result.reader == user.id and result.matches(db)
 
   friend_ids = trust_of(db, user.id).ids.keys()
-  Network { reader: user.id, friends: Map.of(friend_ids, id => (id, trust_of(db, id).ids)) }
+  Network {
+    reader: user.id,
+    friends: Map.of(friend_ids, id => (id, others_trusted_by(db, id, user))),
+  }
+}
+
+// No rating needs to know who trusts the reader, and a query can't show what it's never given.
+fn others_trusted_by(db: State, friend_id: Str, reader: User) -> Set<Text> {
+  var ids = trust_of(db, friend_id).ids
+  ids.swap_remove(reader.id)
+  ids
 }
 
 // Everyone is put at their shortest distance from the reader, going by the saved ticks.
@@ -58,10 +68,22 @@ pub proof fn circles_are_shortest_distances(db: State, user: User, id: Text) {
   claim (distance <= 2) == (within_one_step or has_two_steps)
 }
 
-// No link is made up, and none is left out.
+// If two neighborhoods differ only in who trusts the reader, the reader's network is the same.
+pub proof fn being_trusted_changes_no_network(one: State, other: State, reader: User) {
+  require every truster: Text {
+    every id: Text {
+      is_secret = id == reader.id and truster != reader.id
+      is_secret or trusts(one, truster, id) == trusts(other, truster, id)
+    }
+  }
+
+  claim network_of(one, reader) == network_of(other, reader)
+}
+
+// No link to someone else is made up, and none is left out.
 pub proof fn links_are_real(db: State, user: User, friend: Text, id: Text) {
   claim network_of(db, user).friends_who_trust(id).has(friend)
-    == (trusts(db, user.id, friend) and trusts(db, friend, id))
+    == (id != user.id and trusts(db, user.id, friend) and trusts(db, friend, id))
 }
 
 // This is the only way into a saved Trust. It isn't `pub`, so no query can ask for just anyone's.

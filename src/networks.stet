@@ -7,11 +7,11 @@ import ./terms { distance, trusts }
 // All the trust that matters to one reader. `friends` has the ids that each friend trusts in turn.
 pub data Network { reader: Text, friends: Map<Text, Set<Text>> = Map() }
 
-// Whether it has just the ticks that are saved.
+// Whether it has just the ticks that are saved, apart from those that point at the reader.
 pub spec fn Network.matches(self, db: State) -> Bool {
   every id: Text { @friends.has(id) == trusts(db, @reader, id) }
     and every friend, theirs in @friends {
-      every id: Text { theirs.has(id) == trusts(db, friend, id) }
+      every id: Text { theirs.has(id) == (id != @reader and trusts(db, friend, id)) }
     }
 }
 
