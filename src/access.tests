@@ -1,8 +1,8 @@
 import calls { Edit, Seen }
 import server/access_test { Customer }
-import server/scenarios { TestClient, anonymous }
+import server/scenarios { TestClient, anonymous, checkpoint }
 import server/two_worlds
-import ./account { joined, signed_in }
+import ./account { joined, mailed_code, signed_in }
 import ./businesses { listed }
 import ./listings { seen_now }
 import ./main { play }
@@ -11,6 +11,7 @@ import ./neighbors { id_of, trust }
 import ./people { invited }
 import ./reviews { opinion, review }
 import ./corrections
+import ./reset
 
 // This fails if a user can see or change what's another's, or use what's only for staff. It finds
 // each export by itself. What the app is meant to share is listed here.
@@ -34,41 +35,99 @@ test "each route keeps users apart" with scenarios {
 test "only a moderator can tell what a member's email address is" with scenarios {
   set_time_limit(5m)
   two_worlds.run(play, worlds => {
-    (admin, (bo, _)) = (signed_in("admin"), invited("bo"))
+    street = busy_street()
+    (admin, outsiders) = (street.admin, [copy street.bo, anonymous()])
     _ = worlds.secretly_either(
       owner: admin,
-      outsiders: [bo, anonymous()],
-      () => admin.post_call(Server.people.invite("Ann", "ann@example.com", :neighbor)),
-      () => admin.post_call(Server.people.invite("Ann", "amy@example.com", :neighbor)),
+      outsiders: outsiders,
+      () => admin.post_call(Server.people.invite("Eve", "eve@example.com", :neighbor)),
+      () => admin.post_call(Server.people.invite("Eve", "eva@example.com", :neighbor)),
     )
+    street.send_unguessable_writes(outsiders)
   })
 }
 
 test "nobody can tell that they're trusted, not even an admin who trusts you" with scenarios {
   set_time_limit(5m)
   two_worlds.run(play, worlds => {
-    (ann, bo, admin) = (joined("Ann"), joined("Bo"), signed_in("admin"))
-    trust(admin, "Ann")
-    trusting = Server.neighbors.set_trust(id_of(ann, "Admin"), true)
-    _ = worlds.secretly(
-      owner: ann,
-      outsiders: [admin, bo, anonymous()],
-      () => ann.post_call(trusting),
-    )
+    // It's Eve's first tick, so only one world has a row for her trust.
+    (street, eve) = (busy_street(), joined("Eve"))
+    trust(street.admin, "Eve")
+    outsiders = [copy street.admin, copy street.bo, anonymous()]
+    trusting = Server.neighbors.set_trust(id_of(eve, "Admin"), true)
+    _ = worlds.secretly(owner: eve, outsiders: outsiders, () => eve.post_call(trusting))
+    street.send_unguessable_writes(outsiders)
+  })
+}
+
+// From Bo, Ann is one step away, Cy is two, and the admin is outside his circles.
+test "nobody can tell that a reviewer in any circle has ticked or unticked them" with scenarios {
+  set_time_limit(5m)
+  (position, is_trusted) = each((0, false), (1, true), (2, true))
+  two_worlds.run(play, worlds => {
+    street = busy_street()
+    truster = [copy street.ann, copy street.cy, copy street.admin][position]
+    ticking = Server.neighbors.set_trust(id_of(truster, "Bo"), is_trusted)
+    outsiders = [copy street.bo]
+    _ = worlds.secretly(owner: truster, outsiders: outsiders, () => truster.post_call(ticking))
+    street.send_unguessable_writes(outsiders)
   })
 }
 
 test "only moderators can tell that a correction was sent" with scenarios {
   set_time_limit(5m)
   two_worlds.run(play, worlds => {
-    (ann, bo) = (joined("Ann"), joined("Bo"))
-    sending = Server.corrections.send(listed(bo, "Drip Stop"), "It's Bo's own firm.")
+    street = busy_street()
+    outsiders = [copy street.bo, anonymous()]
+    sending = Server.corrections.send(street.business_id, "It's Bo's own firm.")
     _ = worlds.secretly(
-      owner: signed_in("admin"),
-      outsiders: [bo, anonymous()],
-      () => ann.post_call(sending),
+      owner: street.admin,
+      outsiders: outsiders,
+      () => street.ann.post_call(sending),
     )
+    street.send_unguessable_writes(outsiders)
   })
+}
+
+data BusyStreet {
+  admin: TestClient,
+  ann: TestClient,
+  bo: TestClient,
+  cy: TestClient,
+  business_id: Text,
+}
+
+// Gives a secret every way to leak: through a rating, a chain, a merge or a disabled account.
+fn busy_street() -> BusyStreet {
+  (admin, ann, bo, cy, di) =
+    (signed_in("admin"), joined("Ann"), joined("Bo"), joined("Cy"), joined("Di"))
+  trust(bo, "Ann")
+  for name in ["Bo", "Cy"] { trust(ann, name) }
+  trust(cy, "Di")
+  trust(admin, "Cy")
+
+  (business_id, duplicate_id) = (listed(bo, "Drip"), listed(bo, "Drop"))
+  for author in [copy admin, copy ann, copy bo] { review(author, business_id, 3) }
+  review(cy, duplicate_id, 4)
+  merge_now(admin, duplicate_id, business_id)
+  other_id = listed(bo, "Pipes")
+  for stars, author in [copy admin, copy cy, di] { review(author, other_id, stars + 3) }
+  admin.send(Server.people.set_disabled(id_of(admin, "Di"), true))
+  BusyStreet { admin, ann, bo, cy, business_id }
+}
+
+// two_worlds can't make up a review as it was seen, a mailed code or an invitee's id.
+fn BusyStreet.send_unguessable_writes(self, outsiders: [TestClient]) {
+  for i, outsider in outsiders {
+    is_signed_in = outsider.post_call(Server.account.my_name()).status() == 200
+    updating = Server.reviews.update(@business_id, Edit.of(opinion(3), opinion(5)))
+    expect outsider.post_call(updating).status() == if is_signed_in { 200 } else { 401 }
+
+    since = checkpoint()
+    @admin.send(Server.people.invite("Guest", "guest{i}@example.com", :neighbor))
+    outsider.send(Server.reset.set_password(mailed_code("guest{i}", since), "a-password"))
+    _ = outsider.post_call(Server.people.withdraw(invitee_id(@admin, "late{i}@example.com")))
+  }
 }
 
 // List what a lower role may use after `except`, so that a route that's added later is refused too.
@@ -84,7 +143,7 @@ fn set_up_users(name: Str) -> Customer {
   expect signed_out.post("/_calls/sign_out", "").status() == 204
   ((clerk, _), (leaver, leaver_id)) =
     (invited("clerk-{name}", :moderator), invited("left-{name}", :moderator))
-  withdraw_invitation(admin)
+  admin.send(Server.people.withdraw(invitee_id(admin, "guest@example.com")))
   tidy_own_listings(admin, name)
   use_reviews(user, listed(user, "Used {name.first_bytes(1)}"))
   Customer {
@@ -121,8 +180,8 @@ fn use_reviews(author: TestClient, business_id: Str) {
   _ = author.send(Server.reviews.update(business_id, Edit.of(opinion(3), opinion(3))))
 }
 
-fn withdraw_invitation(admin: TestClient) {
-  admin.send(Server.people.invite("Guest", "guest@example.com", :neighbor))
-  invitee = admin.send(Server.people.list()).first_where(it => it.is_invited) else never
-  admin.send(Server.people.withdraw(invitee.id))
+// Invites someone who hasn't accepted yet, and returns their id.
+fn invitee_id(admin: TestClient, email: Str) -> Text {
+  admin.send(Server.people.invite("Guest", email, :neighbor))
+  admin.send(Server.people.list()).first_where(it => it.email == email)?.id else never
 }
