@@ -1,0 +1,208 @@
+// Plays drawn histories on the real server and on model.tests, and compares what each reader sees.
+import calls { Edit, Seen }
+import server/scenarios { TestClient, kill, start, wait }
+import ../share/circles { Circle }
+import ./account { joined, signed_in }
+import ./businesses { Details, listed }
+import ./chains { Chain, Link }
+import ./directory { Entry }
+import ./listings { seen_now }
+import ./main { play }
+import ./merging { merge_now }
+import ./model { Firm, Model, Person, Step }
+import ./neighbors { id_of }
+import ./people
+import ./profiles
+import ./reviews { opinion, review }
+import ./verdicts { Verdict, Voice }
+
+type History = List<Step> where it.size <= 30
+
+// From an empty neighborhood, few drawn histories would get as far as a chain or a shared reviewer.
+const opening: List<Step> = [
+  :trust(:ann, :bo), :trust(:ann, :cy), :trust(:bo, :di), :trust(:cy, :di), :trust(:di, :ed),
+  :trust(:ed, :ann), :write(:bo, :able, 1), :write(:cy, :best, 2), :write(:bo, :best, 5),
+  :write(:cy, :able, 4), :write(:di, :drip, 3), :write(:di, :zed, 4), :write(:ed, :drip, 5),
+  :write(:ed, :able, 2), :write(:ann, :zed, 1), :merge(:zed, :drip),
+]
+
+test "every reader sees what a plain model says, after each step of any history" (history: History)
+    with scenarios {
+  set_time_limit(5m)
+  play_and_compare(history)
+}
+
+test "a removed duplicate is merged, moved and separated while its reviewers come and go"
+    with scenarios {
+  play_and_compare([
+    :set_status(:best, :removed), :merge(:best, :able), :disable(:bo), :update(:cy, :best, 3),
+    :write(:di, :best, 1), :set_status(:able, :removed), :restart, :merge(:best, :drip),
+    :delete(:di, :zed), :distrust(:ann, :bo), :trust(:ann, :bo), :enable(:bo), :separate(:best),
+    :set_status(:best, :closed), :set_status(:able, :open), :separate(:zed),
+  ])
+}
+
+data Street {
+  admin: TestClient,
+  clients: Map<Person, TestClient>,
+  ids: Map<Person, Text>,
+  firm_ids: Map<Firm, Text>,
+  model: Model = Model {},
+}
+
+fn play_and_compare(history: [Step]) {
+  play(() => {
+    (admin, clients) = (signed_in("admin"), Map.of(Person.all, it => (it, joined(it.name))))
+    ids = Map.of(Person.all, it => (it, id_of(admin, it.name)))
+    firm_ids = Map.of(Firm.all.reversed(), it => (it, listed(admin, it.name)))
+    var street = Street { admin, clients, ids, firm_ids }
+    for step in opening { street.apply(step) }
+    for step in history {
+      street.apply(step)
+      for reader in Person.all.filter(it => not street.model.disabled.has(it)) {
+        street.compare_directory(reader)
+        street.compare_businesses(reader)
+        street.compare_neighbors(reader)
+      }
+    }
+  })
+}
+
+// ## Taking a step
+
+fn Street.apply(edit self, step: Step) {
+  var is_accepted = true
+  @send(step) catch refusal {
+    expect refusal.kind is :invalid | :not_found | :signed_out
+    is_accepted = false
+  }
+
+  expect @model.apply(step) == is_accepted
+  wait(1s)
+}
+
+fn Street.send(edit self, step: Step) {
+  match step {
+    :trust(truster, other) => @clients[truster].send(Server.neighbors.set_trust(@ids[other], true))
+    :distrust(truster, other) =>
+      @clients[truster].send(Server.neighbors.set_trust(@ids[other], false))
+    :write(author, firm, stars) => review(@clients[author], @firm_ids[firm], stars)
+    :update(author, firm, stars) => {
+      change = Edit.of(@opinion_by(author, firm), opinion(stars))
+      _ = @clients[author].send(Server.reviews.update(@firm_ids[firm], change))
+    }
+    :delete(author, firm) => {
+      seen = Seen.of(@opinion_by(author, firm))
+      @clients[author].send(Server.reviews.delete(@firm_ids[firm], seen))
+    }
+    :merge(duplicate, kept) => merge_now(@admin, @firm_ids[duplicate], @firm_ids[kept])
+    :separate(firm) => @admin.send(Server.merging.separate(seen_now(@admin, @firm_ids[firm])))
+    :set_status(firm, status) =>
+      @admin.send(Server.listings.set_status(seen_now(@admin, @firm_ids[firm]), status))
+    :disable(person) => @admin.send(Server.people.set_disabled(@ids[person], true))
+    :enable(person) => {
+      @admin.send(Server.people.set_disabled(@ids[person], false))
+      if @model.disabled.has(person) { @clients[person] = signed_in(person.name) }
+    }
+    :restart => {
+      kill()
+      start([])
+    }
+  }
+}
+
+// Someone with no review sends a made-up one, and has to be refused.
+fn Street.opinion_by(self, author: Person, firm: Firm) -> reviews.Opinion {
+  opinion(@model.review_by(author, firm)?.stars else 3)
+}
+
+// ## Comparing what's shown
+
+fn Street.compare_directory(self, reader: Person) {
+  entries = Firm.all.filter(firm => @model.is_listed(firm)).map(firm => Entry {
+    id: @firm_ids[firm],
+    details: Details { name: firm.name, trade: :plumber },
+    other_names: @other_names(firm),
+    is_closed: @model.status(firm) is :closed,
+    verdict: @verdict(reader, firm),
+    review_count: @model.shown(reader, firm).size,
+  })
+
+  expect @clients[reader].send(Server.directory.list())
+    == entries.sorted_by(entry => match entry.verdict {
+      some(it) => (it.circle.distance, -it.tenths, -it.voices.size)
+      none => (9, 0, 0)
+    })
+}
+
+fn Street.compare_businesses(self, reader: Person) {
+  for firm in Firm.all {
+    (asking, kept) = (Server.businesses.page(@firm_ids[firm]), @model.kept(firm))
+    if not @model.is_listed(kept) {
+      expect @clients[reader].send(asking) fails e and e.kind is :not_found
+      continue
+    }
+
+    page = @clients[reader].send(asking)
+    expect page.id == @firm_ids[kept] and page.verdict == @verdict(reader, kept)
+    expect page.other_names == @other_names(kept)
+      and page.is_closed == (@model.status(kept) is :closed)
+    expect page.reviews.map(it => (it.author, it.opinion))
+      == @model.shown(reader, kept).map(it => (@chain(reader, it.author), opinion(it.stars)))
+  }
+}
+
+fn Street.compare_neighbors(self, reader: Person) {
+  listed_neighbors = @clients[reader].send(Server.neighbors.list())
+  for person in Person.all {
+    asking = Server.profiles.page(@ids[person])
+    rows = listed_neighbors.filter(it => it.chain.id == @ids[person])
+    if not @model.sees(reader, person) {
+      expect rows.is_empty()
+      expect @clients[reader].send(asking) fails e and e.kind is :not_found
+      continue
+    }
+
+    page = @clients[reader].send(asking)
+    written = @model.reviews.reversed().filter(
+      it => @model.review_by(person, it.firm) == it and @model.is_listed(@model.kept(it.firm))
+    )
+    expect page.neighbor.chain == @chain(reader, person)
+      and page.neighbor.review_count == written.size
+    expect if person == reader { rows.is_empty() } else { rows == [page.neighbor] }
+    expect page.experiences.map(it => (it.business_id, it.opinion, it.readers_stars))
+      == written.map(
+        it => (
+          @firm_ids[@model.kept(it.firm)],
+          opinion(it.stars),
+          @model.review_by(reader, it.firm)?.stars,
+        )
+      )
+  }
+}
+
+// They're in the order that they were listed.
+fn Street.other_names(self, kept: Firm) -> List<Text> {
+  Firm.all.reversed()
+    .filter(it => @model.merged_into.get(it) == kept and @model.status(it) is not :removed)
+    .map(it => Text(it.name))
+}
+
+fn Street.verdict(self, reader: Person, firm: Firm) -> Verdict? {
+  voices = @model.counted(reader, firm)
+    .map(it => Voice { chain: @chain(reader, it.author), stars: it.stars })
+  circle = try voices.first()?.chain.circle
+  tenths = (10.0 * F64(voices.sum(it => it.stars)) / F64(voices.size)).round().to_int() else never
+  Verdict { circle, tenths, voices }
+}
+
+fn Street.chain(self, reader: Person, person: Person) -> Chain {
+  distance = @model.distance(reader, person)
+  links: List<Person> = if distance == 2 { @model.links(reader, person) } else { [] }
+  Chain {
+    id: @ids[person],
+    name: person.name,
+    circle: [Circle.you, :trusted, :trusted_by_friends, :outside][distance],
+    through: links.map(it => Link { id: @ids[it], name: it.name }),
+  }
+}
