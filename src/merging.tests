@@ -96,6 +96,27 @@ test "if two moderators merge a pair in opposite directions at once, one listing
   })
 }
 
+test "someone who reviews both listings just as they're merged counts once" with scenarios {
+  play(() => {
+    (ann, admin) = (joined("Ann"), signed_in("admin"))
+    ids = [listed(ann, "Drip Stop"), listed(ann, "Dripstop")]
+    racing = [
+      ann.new_call(Server.reviews.write(ids[0], opinion(1))),
+      ann.new_call(Server.reviews.write(ids[1], opinion(2))),
+      admin.new_call(Server.merging.merge(seen_now(admin, ids[1]), ids[0])),
+    ]
+    replies = simulate(only: [], () => tasks.map_index(racing.size, i => racing[i].send()))
+    expect replies.all(it => it.status() == 200 or it.contains("You've already reviewed"))
+    expect stars_shown(ann, ids[0]) is [stars] and replies[stars - 1].status() == 200
+
+    // Just the reviews that were accepted are saved.
+    admin.send(Server.merging.separate(seen_now(admin, ids[1])))
+    for i, id in ids {
+      expect stars_shown(ann, id).has(i + 1) == (replies[i].status() == 200)
+    }
+  })
+}
+
 test "a merge that would strand reviews is refused, and so is a neighbor's" with scenarios {
   play(() => {
     (ann, admin) = (joined("Ann"), signed_in("admin"))

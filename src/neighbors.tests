@@ -54,7 +54,8 @@ test "ticks that are made at once, by several people and devices, are all kept" 
   play(() => {
     (ann, bo, _) = (joined("Ann"), joined("Bo"), joined("Cy"))
     ticks = [(copy ann, "Bo"), (copy ann, "Cy"), (copy ann, "Bo"), (copy bo, "Cy")]
-    _ = simulate(only: [], () => tasks.map_index(ticks.size, i => trust(ticks[i].0, ticks[i].1)))
+    ticking = ticks.map(((truster, name)) => Server.neighbors.set_trust(id_of(truster, name), true))
+    _ = simulate(only: [], () => tasks.map_index(ticks.size, i => ticks[i].0.send(ticking[i])))
     expect trusted_names(ann) == ["Bo", "Cy"] and trusted_names(bo) == ["Cy"]
   })
 }

@@ -1,9 +1,11 @@
 import test_tabs { css }
+import server/saved_state
 import server/scenarios { TestClient, wait }
 import ./account { joined, signed_in }
 import ./businesses { listed }
 import ./main { play }
 import ./neighbors { trust }
+import ./state { Business, Details, Profile }
 
 pub fn opinion(stars: Int) -> Opinion { Opinion { stars, job: "A small job" } }
 
@@ -102,4 +104,22 @@ test "a review is saved once, even if the server crashes or its disk fails" with
     review(same_call, id, 5)
     expect stars_shown(ann, id) == [5]
   })
+}
+
+// The claims allow either one to be the newest.
+test "of two reviews from the same instant, the one that's shown is the one that's updated" {
+  var db = State {}, tx = saved_state.fake_tx("ann", Moment.epoch())
+  (kept, duplicate) = each(("a", "b"), ("b", "a"))
+  listing = Business { details: Details { name: "Drip Stop", trade: :plumber }, added_by: "ann" }
+  db.profiles.put("ann", Profile { name: "Ann" })
+  for (id, stars) in [(kept, 1), (duplicate, 2)] {
+    db.businesses.put(id, listing)
+    write(edit db, edit tx, id, opinion(stars))
+  }
+
+  db.businesses.put(duplicate, Business { ..listing, merged_into: kept })
+  network = Network { reader: "ann" }
+  shown = access.reviews_of(db, network, kept)["ann"].opinion
+  _ = update(edit db, edit tx, kept, Edit.of(shown, opinion(5)))
+  expect access.reviews_of(db, network, kept)["ann"].opinion == opinion(5)
 }
