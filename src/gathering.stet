@@ -37,17 +37,17 @@ fn rows_under(db: State, listing_id: Text) -> List<ReviewRow> {
   db.reviews.all().under(listing_id).to_list()
 }
 
-fn newest_by_author(rows: [ReviewRow]) -> Map<Text, Review> {
+fn newest_by_author(take rows: List<ReviewRow>) -> Map<Text, Review> {
   claim every author, review in result {
-    any (key, saved) in rows { key.1 == author and saved == review }
+    any (key, saved) in old rows { key.1 == author and saved == review }
   }
 
-  claim every (key, saved) in rows {
+  claim every (key, saved) in old rows {
     result.get(key.1) is some(review) and saved.written_at <= review.written_at
   }
 
   var newest = Map<Text, Review>()
-  for ((_, author_id), review) in rows {
+  for ((_, author_id), review) in take rows {
     if newest.get(author_id) is some(other) and other.written_at >= review.written_at { continue }
     newest[author_id] = review
   }
