@@ -114,6 +114,17 @@ test "a duplicate points straight at a listing that was kept" {
   })
 }
 
+test "a listing that has a duplicate can't itself be merged" {
+  var before = sample_state(), tx = saved_state.fake_tx("ann", Moment.epoch(), Role.admin.rank())
+  before.businesses.put("other", listing("ann"))
+  has_duplicate = each(false, true)
+  if has_duplicate { force_merge(edit before, "copy", "pipes") }
+  var after = copy before
+  force_merge(edit after, "pipes", "other")
+  saved_state.run_rules(before, after, edit tx)
+  expect (tx.broken_rule is not none) == has_duplicate
+}
+
 test "only you can send your correction, and only a moderator can clear it" {
   key = ("pipes", "ann")
   row = Private("ann", Correction { text: "Moved" })
