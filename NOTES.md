@@ -39,5 +39,5 @@ The brief is silent on these. Each says what the app does today.
 - A merge can be undone. A listing that has duplicates can't itself be merged until they're separated.
 - Only moderators read a correction. A neighbor can have one waiting for each business.
 - A neighbor can change their name and add their street, and every neighbor sees both. Names needn't be unique.
-- Someone who was invited isn't listed, and can't be trusted, until they accept.
+- Someone who was invited isn't listed, and can't be trusted, until they accept. Until then, inviting them again can correct their name.
 - A disabled neighbor's ticks and reviews stay. Readers whose circles include them see no change, and everyone else no longer sees them or their reviews.

@@ -9,27 +9,39 @@ Then open http://127.0.0.1:8081. The settings add an admin, who makes moderators
 NOTES.md has the rules and the open questions. In the code, start with src/ratings.stet, then src/state.stet for the data and its rules, and src/access.stet for who may see what. The page is in site/src/.
 
 ## What's proved
-`stet prove --thorough` proves these, taking Stet's store on trust.
+`stet prove --thorough` proves these. It takes Stet's store on trust, and that sign-in finds the right person. The proofs stop at what a query or a mutation returns, so they don't cover the page, or a call that panics. src/terms.stet defines the words that the claims use.
 
-Of every change that the server can make:
+Of every change that the server can make, and checked again as each one is saved:
 - Only you can change whom you trust, so trusting someone never makes them trust you.
-- Only you can write, change or delete your review.
+- Only you can write, change or delete your review, and tidying a listing changes no review.
+- Once you've joined, only you can change your name and street, and nobody can remove your profile. Only a moderator can change anything else in someone else's profile, or mark one as disabled or enabled.
 - Only a moderator can change a listing or clear a correction, and nobody can delete a listing.
 - A listing is only merged into one that exists and isn't itself merged.
 
-Of the functions that work out a rating:
-- Everyone is put at their shortest distance from you, going by the ticks that were read. The friends who are found to link you to someone are exactly those who do.
-- Of the reviews that were found, those from the nearest circle all count, once each, and no others do. There's no rating just when none is from your circles.
-- The rating is their average, to the nearest tenth. If you've reviewed the business, it's your own stars.
-- Adding or changing a review from a farther circle leaves the rating as it was.
+Of what a reader is sent, starting from the saved ticks and reviews:
+- In the directory and on a business's page, the reviewers in your nearest circle all count, once each, and no others do. There's no rating just when nobody in your circles has reviewed the business. So neither a farther circle nor disabling an account can move a rating.
+- Each of them counts with their newest review, of the business or of a listing that was merged into it. The rating is their average, to the nearest tenth. If you've reviewed the business, it's your own stars.
+- Every chain is the shortest one, has the saved names, and has exactly the friends who link you to that person. That covers ratings, reviews, the list of neighbors and a neighbor's page.
+- The directory has each business that isn't merged or removed, once, in order of circle and then of rating. Each has a page, with the newest review by every author whom you may see, nearest first.
+- The ticks that are read for you leave out who trusts you, and no query has another way to open someone's ticks. That no reply gives it away by some other means is only tested.
+
+Of what a neighbor or a moderator asks for:
+- A tick or an untick changes just that one tick. It's only refused if you tick yourself or someone you can't see.
+- Writing or updating a review makes what you typed your newest review of that business, and deleting leaves you with none. Nothing else changes, including your reviews of other businesses. For a listed business, a first review is accepted, and so is an update or a deletion from a screen that's up to date.
+- After a merge, the listing that's kept has the reviewers of both. Merging and separating change no listing's details or status. That a valid merge is accepted is only tested.
+
+## What's only checked at run time
+- The limits on names, stars and texts, as each request is read.
+- That someone whose invitation is sent again or withdrawn doesn't have a joined neighbor's profile. The call would panic and save nothing, and the proof about names rests on that.
 
 ## What's only tested
 `stet test --thorough --scripts` covers the rest.
-- That a tick or a review is saved and read back as it was made.
-- Finding a business's reviews, including after a merge or when an account is disabled.
-- Putting names to a chain, the order of each list, and all that the page shows.
-- That no reply tells you who trusts you, or shows a neighbor someone's email address or correction. Those tests leave out the replies to updating a review, setting a password and withdrawing an invitation.
-- Accounts, screens that are out of date, people acting at once, lost replies, crashes and restarts.
+- That a profile agrees with its account, about who has joined and who is disabled. The proofs go by the profiles, and leave out a reviewer who has none.
+- Who is in the list of neighbors, the reviews on a neighbor's page, the counts of reviews, a business's other names, whether it shows as closed, and the rest of each list's order. src/histories.tests compares those and the ratings with a plain model, on drawn histories of ticks, reviews, tidying, disabling and restarts.
+- Which review counts, if someone reviewed a business and its duplicate at the same instant.
+- That no reply tells you who trusts you, or shows a neighbor someone's email address or correction. src/access.tests tries every query and mutation, with the secret and without it. It doesn't compare how long they take.
+- All that the page shows.
+- Accounts and roles, screens that are out of date, people acting at once, lost replies, crashes and restarts.
 
 The lists of businesses and neighbors are sent whole, which suits a neighborhood and not a city.
 
