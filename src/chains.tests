@@ -1,9 +1,13 @@
+import calls { Edit }
 import test_tabs { BrowserTab, css }
-import server/scenarios { becomes_true }
+import server/scenarios { TestClient, becomes_true, wait }
 import ./account { joined }
+import ./businesses { listed }
 import ./main { play }
 import ./neighborhood { elm_street }
 import ./neighbors { trust }
+import ./profiles { Introduction }
+import ./reviews { review }
 
 test "each neighbor is shown at their shortest distance, as trust changes"
     with scenarios, test_tabs {
@@ -59,5 +63,30 @@ test "the map has each person on their ring, and a line for each link" with scen
 
     tab.type("Find a neighbor", "hugo")
     expect tab.texts(css(".neighbors small")) == ["3 reviews"]
+  })
+}
+
+fn introduce(neighbor: TestClient, name: Text, street: Text = "") {
+  change = Edit.of(neighbor.send(Server.profiles.introduction()), Introduction { name, street })
+  _ = neighbor.send(Server.profiles.introduce(change))
+}
+
+// Whether the rating's one chain is drawn as an arrow, a friend, an arrow and the reviewer.
+fn reads_left_to_right(tab: BrowserTab) -> Bool {
+  [first, second] = tab.bounding_boxes(css(".voices .arrow")) else return false
+  reviewer = tab.bounding_box(css(".voices strong"))
+  first.x + first.width + 1.0 < second.x and (second.x + second.width - reviewer.x).abs() < 1.0
+}
+
+test "a chain of Hebrew names still leads from the reader to the reviewer"
+    with scenarios, test_tabs {
+  play(() => {
+    (ann, bo, cy) = (joined("Ann"), joined("Bo"), joined("Cy"))
+    trust(ann, "Bo")
+    trust(bo, "Cy")
+    review(cy, listed(cy, "Drip Stop"), 5)
+    introduce(bo, "אבי")
+    introduce(cy, "דנה")
+    expect reads_left_to_right(ann.open_tab("/"))
   })
 }
