@@ -90,3 +90,37 @@ test "a chain of Hebrew names still leads from the reader to the reviewer"
     expect reads_left_to_right(ann.open_tab("/"))
   })
 }
+
+// There's one for each way that text sets its direction. The last two force it, and the very last
+// first closes the isolation that a <bdi> would give it.
+const directed_names: [Str] = [
+  "Bo",
+  "אבי",
+  "علي",
+  "12",
+  "Bo אבי",
+  "\u{202e}Bo",
+  "\u{2069}\u{202e}Bo",
+]
+
+test "no two names can change the order of a chain" with scenarios, test_tabs {
+  set_time_limit(2m)
+  play(() => {
+    (ann, bo, cy) = (joined("Ann"), joined("Bo"), joined("Cy"))
+    trust(ann, "Bo")
+    trust(bo, "Cy")
+    review(cy, listed(cy, "Drip Stop"), 5)
+    tab = ann.open_tab("/")
+    var misread = List<(Str, Str)>()
+    for friend in directed_names {
+      introduce(bo, friend)
+      for reviewer in directed_names {
+        introduce(cy, reviewer)
+        expect becomes_true(5s, () => tab.texts(css(".chain")) == ["You → {friend} → {reviewer}"])
+        if not reads_left_to_right(tab) { misread.push((friend, reviewer)) }
+      }
+    }
+
+    expect misread.is_empty()
+  })
+}
