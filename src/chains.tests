@@ -78,19 +78,6 @@ fn reads_left_to_right(tab: BrowserTab) -> Bool {
   first.x + first.width + 1.0 < second.x and (second.x + second.width - reviewer.x).abs() < 1.0
 }
 
-test "a chain of Hebrew names still leads from the reader to the reviewer"
-    with scenarios, test_tabs {
-  play(() => {
-    (ann, bo, cy) = (joined("Ann"), joined("Bo"), joined("Cy"))
-    trust(ann, "Bo")
-    trust(bo, "Cy")
-    review(cy, listed(cy, "Drip Stop"), 5)
-    introduce(bo, "אבי")
-    introduce(cy, "דנה")
-    expect reads_left_to_right(ann.open_tab("/"))
-  })
-}
-
 // There's one for each way that text sets its direction. The last two force it, and the very last
 // first closes the isolation that a <bdi> would give it.
 const directed_names: [Str] = [

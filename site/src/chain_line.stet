@@ -6,9 +6,10 @@ pub view ChainLine(chain: Chain) {
   <span class="chain circle-{chain.circle.name}">
     if chain.circle is :trusted | :trusted_by_friends { "You" <Arrow/> }
     if not chain.through.is_empty() {
-      {locale.list(chain.through.map(link => link.name), :disjunction)} <Arrow/>
+      <span class="step">{locale.list(chain.through.map(link => link.name), :disjunction)}</span>
+      <Arrow/>
     }
-    <strong>
+    <strong class="step">
       if chain.circle is :you { "You" } else { {chain.name} }
     </strong>
   </span>
