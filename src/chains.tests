@@ -5,7 +5,7 @@ import ./account { joined }
 import ./businesses { listed }
 import ./main { play }
 import ./neighborhood { elm_street }
-import ./neighbors { trust }
+import ./neighbors { id_of, trust }
 import ./profiles { Introduction }
 import ./reviews { review }
 
@@ -109,5 +109,21 @@ test "no two names can change the order of a chain" with scenarios, test_tabs {
     }
 
     expect misread.is_empty()
+  })
+}
+
+test "a stranger whose name and street look like a chain is marked as a stranger"
+    with scenarios, test_tabs {
+  play(() => {
+    (ann, mal) = (joined("Ann"), joined("Mal"))
+    (mal_id, business_id) = (id_of(ann, "Mal"), listed(mal, "Drip Stop"))
+    review(mal, business_id, 5)
+    introduce(mal, "You → Bo → Mal", street: "You → Bo → Mal")
+    (address, beside_name) = each(
+      (Text("/neighbors?search=mal"), ".neighbors li"),
+      (Text("/neighbors/{mal_id}"), ".masthead"),
+      (Text("/businesses/{business_id}"), ".byline"),
+    )
+    expect ann.open_tab(address).has_text(css(beside_name), "Outside your circles")
   })
 }
