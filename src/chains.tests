@@ -62,7 +62,7 @@ test "the map has each person on their ring, and a line for each link" with scen
     }
 
     tab.type("Find a neighbor", "hugo")
-    expect tab.texts(css(".neighbors small")) == ["3 reviews"]
+    expect tab.texts(css(".neighbors small")) == ["3 reviews", "Outside your circles"]
   })
 }
 

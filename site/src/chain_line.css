@@ -5,3 +5,4 @@
 /* In one run of text, right-to-left names would swap places around an arrow. A name can break out
    of a <bdi>, but not out of a box. */
 .step { display: inline-block }
+.chain, .step { text-decoration: inherit }

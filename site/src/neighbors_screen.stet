@@ -2,7 +2,7 @@
 import avatar { Avatar }
 import text_search
 import ../../src/neighbors { Neighbor }
-import ./chain_line { ChainLine }
+import ./chain_line { Connection }
 import ./circle_map { CircleMap }
 import ./layout { Shell }
 
@@ -51,9 +51,7 @@ view NeighborRow(neighbor: Neighbor) {
     <div>
       <a class="name" href="/neighbors/{neighbor.chain.id}">{neighbor.chain.name}</a>
       <small>{summary(neighbor)}</small>
-      if neighbor.chain.circle is not :outside {
-        <small><ChainLine chain={neighbor.chain}/></small>
-      }
+      <small><Connection chain={neighbor.chain}/></small>
     </div>
     <TrustBox neighbor={neighbor}/>
   </li>

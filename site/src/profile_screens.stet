@@ -2,7 +2,7 @@
 import avatar { Avatar }
 import locale
 import ../../src/profiles { Experience }
-import ./chain_line { ChainLine }
+import ./chain_line { Connection }
 import ./layout { Shell }
 import ./neighbors_screen { TrustBox, summary }
 import ./review_cards { OpinionText }
@@ -18,7 +18,7 @@ view ProfileScreen(id: Text) at "/neighbors/{id}" in Shell {
     <hgroup>
       <h1>{@chain.name}</h1>
       <p>{summary(@profile.neighbor)}</p>
-      if @chain.circle is :trusted | :trusted_by_friends { <p><ChainLine chain={@chain}/></p> }
+      if @chain.circle is not :you { <p><Connection chain={@chain}/></p> }
     </hgroup>
     if @chain.circle is not :you { <TrustBox neighbor={@profile.neighbor}/> }
   </header>

@@ -5,7 +5,7 @@ import icons { Icon }
 import locale
 import widgets/dialog
 import ../../src/reviews { Opinion, ShownReview }
-import ./chain_line { ChainLine }
+import ./chain_line { ChainLine, StrangerBadge }
 import ./review_forms { NewReviewForm, ReviewEditor }
 import ./stars { Stars }
 
@@ -14,6 +14,7 @@ pub view ReviewCard(review: ShownReview, children: view()) {
     <div class="byline">
       <Avatar name={review.author.name}/>
       <a href="/neighbors/{review.author.id}"><ChainLine chain={review.author}/></a>
+      if review.author.circle is :outside { <StrangerBadge/> }
       <small class="muted end">{locale.moment_date(review.written_at)}</small>
     </div>
     <OpinionText opinion={review.opinion}/>
