@@ -146,3 +146,27 @@ test "a review that's being typed survives a merge" with scenarios, test_tabs {
     expect stars_shown(ann, kept) == [4]
   })
 }
+
+// Ann has given one plumber 1 star, and then another 5. A moderator is about to confuse the two.
+fn two_plumbers(ann: TestClient) -> (Text, Text) {
+  (able, best) = (listed(ann, "Able"), listed(ann, "Best"))
+  review(ann, able, 1)
+  wait(1m)
+  review(ann, best, 5)
+  (able, best)
+}
+
+test "a merge can't make someone delete a review that they weren't asked about"
+    with scenarios, test_tabs {
+  play(() => {
+    (ann, admin) = (joined("Ann"), signed_in("admin"))
+    (able, best) = two_plumbers(ann)
+    tab = ann.open_tab("/businesses/{best}")
+    tab.click("Delete review")
+    merge_now(admin, best, able)
+    wait(3s)
+    tab.click("Delete it")
+    admin.send(Server.merging.separate(seen_now(admin, best)))
+    expect stars_shown(ann, able) == [1]
+  })
+}
