@@ -135,6 +135,13 @@ export mutation delete(edit db: State, edit tx: Tx, business_id: Text, seen: See
   claim if succeeds { not has_reviewed(db, kept_id, author) }
   claim leaves_the_rest(old db, db, kept_id, author)
 
+  // Nobody loses a review that they weren't shown as they decided.
+  claim every key: (Text, Text) {
+    if (old db).reviews.row(key) is some(was) and db.reviews.row(key) != was {
+      seen.value == was.opinion
+    }
+  }
+
   own = access.own_reviews(db, tx, business_id)
   (_, saved) =
     own.first() else fail calls.not_found("You have no review of this business to delete.")
