@@ -35,7 +35,7 @@ The brief is silent on these. Each says what the app does today.
 - A business has one trade, and a name that's already listed in that trade can't be added again, whatever its capitals.
 - A new listing shows at once, and is in the moderators' queue until one of them passes or changes it.
 - A closed business is only found by a search, and can still be reviewed. A removed one is hidden, along with its reviews, until a moderator puts it back or merges it into another.
-- After a merge, the listing that's kept has both sets of reviews, and is found by both names. If someone reviewed both, only their newer review shows and counts, and deleting it deletes both.
+- After a merge, the listing that's kept has both sets of reviews, and is found by both names. If someone reviewed both, only their newer review shows and counts, and deleting it deletes both, which they're told first.
 - A merge can be undone. A listing that has duplicates can't itself be merged until they're separated.
 - Only moderators read a correction. A neighbor can have one waiting for each business.
 - A neighbor can change their name and add their street, and every neighbor sees both. Names needn't be unique.

@@ -148,24 +148,24 @@ pub fn reviews_of(db: State, network: Network, business_id: Str) -> Map<Text, Re
 
 // The user's reviews of a business and its duplicates, each with its listing's id. The first is the
 // one that's shown.
-pub fn own_reviews(db: State, tx: Tx, business_id: Text) -> List<(Text, Review)> {
+pub fn own_reviews(db: State, user_id: Text, business_id: Text) -> List<(Text, Review)> {
   spec kept_id = business_of(db, business_id)
   claim succeeds == is_listed(db, kept_id)
   claim if succeeds {
     every id: Text {
       result.any(own => own.0 == id)
-        == (is_listing_of(db, kept_id, id) and db.reviews.row((id, tx.user_id)) is not none)
+        == (is_listing_of(db, kept_id, id) and db.reviews.row((id, user_id)) is not none)
     }
   }
 
   claim if succeeds {
     every (id, review) in result {
-      db.reviews.row((id, tx.user_id)) == review and review.written_at <= result[0].1.written_at
+      db.reviews.row((id, user_id)) == review and review.written_at <= result[0].1.written_at
     }
   }
 
   with_duplicates(db, business(db, business_id).0)
-    .filter_map(id => db.reviews.get((id, tx.user_id)).map(review => (id, review)))
+    .filter_map(id => db.reviews.get((id, user_id)).map(review => (id, review)))
     .sorted_by(((_, review)) => -review.written_at.micros())
 }
 

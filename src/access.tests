@@ -1,4 +1,4 @@
-import calls { Edit, Seen }
+import calls { Edit }
 import server/access_test { Customer }
 import server/scenarios { TestClient, anonymous, checkpoint }
 import server/two_worlds
@@ -9,7 +9,7 @@ import ./main { play }
 import ./merging { merge_now }
 import ./neighbors { id_of, trust }
 import ./people { invited }
-import ./reviews { opinion, review }
+import ./reviews { opinion, own_seen_now, review }
 import ./corrections
 import ./reset
 
@@ -175,7 +175,7 @@ fn tidy_own_listings(moderator: TestClient, name: Str) {
 // The same for a neighbor's review.
 fn use_reviews(author: TestClient, business_id: Str) {
   review(author, business_id, 3)
-  author.send(Server.reviews.delete(business_id, Seen.of(opinion(3))))
+  author.send(Server.reviews.delete(business_id, own_seen_now(author, business_id)))
   review(author, business_id, 3)
   _ = author.send(Server.reviews.update(business_id, Edit.of(opinion(3), opinion(3))))
 }

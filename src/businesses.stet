@@ -3,7 +3,7 @@ import calls
 import unicode
 import server/backend { Tx, User }
 import ./access
-import ./reviews { ShownReview }
+import ./reviews { OwnReview, ShownReview }
 import ./state { Business, State }
 import ./terms { business_of, has_reviewed, is_listed, is_newest_review, is_shown_to }
 import ./verdicts { Verdict, verdict_on }
@@ -17,6 +17,7 @@ pub data BusinessPage {
   is_closed: Bool,
   verdict: Verdict?,
   reviews: List<ShownReview>,
+  own_reviews: List<OwnReview>,
 }
 
 export query page(user: User, db: State, id: Text) -> BusinessPage {
@@ -47,6 +48,9 @@ export query page(user: User, db: State, id: Text) -> BusinessPage {
       and reviews.are_nearest_first(result.reviews)
   }
 
+  // It has what `reviews.delete` will accept.
+  claim if succeeds { reviews.own(db, user.id, id) returns own and result.own_reviews == own }
+
   (kept_id, business) = access.business(db, id)
   network = access.network_of(db, user)
   by_author = access.reviews_of(db, network, kept_id)
@@ -57,6 +61,7 @@ export query page(user: User, db: State, id: Text) -> BusinessPage {
     is_closed: business.status is :closed,
     verdict: verdict_on(db, network, by_author),
     reviews: reviews.nearest_first(db, network, by_author),
+    own_reviews: reviews.own(db, user.id, id),
   }
 }
 

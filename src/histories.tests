@@ -13,7 +13,7 @@ import ./model { Firm, Model, Person, Step }
 import ./neighbors { id_of }
 import ./people
 import ./profiles
-import ./reviews { opinion, review }
+import ./reviews { OwnReview, opinion, review }
 import ./verdicts { Verdict, Voice }
 
 type History = List<Step> where it.size <= 30
@@ -92,7 +92,7 @@ fn Street.send(edit self, step: Step) {
       _ = @clients[author].send(Server.reviews.update(@firm_ids[firm], change))
     }
     :delete(author, firm) => {
-      seen = Seen.of(@opinion_by(author, firm))
+      seen = Seen.of(@own_reviews(author, firm))
       @clients[author].send(Server.reviews.delete(@firm_ids[firm], seen))
     }
     :merge(duplicate, kept) => merge_now(@admin, @firm_ids[duplicate], @firm_ids[kept])
@@ -145,6 +145,7 @@ fn Street.compare_businesses(self, reader: Person) {
 
     page = @clients[reader].send(asking)
     expect page.id == @firm_ids[kept] and page.verdict == @verdict(reader, kept)
+    expect page.own_reviews == @own_reviews(reader, firm)
     expect page.other_names == @other_names(kept)
       and page.is_closed == (@model.status(kept) is :closed)
     expect page.reviews.map(it => (it.author, it.opinion))
@@ -179,6 +180,12 @@ fn Street.compare_neighbors(self, reader: Person) {
         )
       )
   }
+}
+
+fn Street.own_reviews(self, author: Person, firm: Firm) -> List<OwnReview> {
+  @model.reviews.reversed()
+    .filter(it => it.author == author and @model.kept(it.firm) == @model.kept(firm))
+    .map(it => OwnReview { listing_id: @firm_ids[it.firm], opinion: opinion(it.stars) })
 }
 
 // They're in the order that they were listed.

@@ -9,7 +9,7 @@ import ./listings { seen_now }
 import ./main { play }
 import ./neighbors { trust }
 import ./people { invited }
-import ./reviews { opinion, review, stars_shown }
+import ./reviews { Opinion, opinion, own_seen_now, review, stars_shown }
 
 pub fn merge_now(moderator: TestClient, id: Str, kept_id: Str) {
   moderator.send(Server.merging.merge(seen_now(moderator, id), kept_id))
@@ -62,7 +62,7 @@ test "a page that was open before a merge can still write, update and delete a r
     review(bo, id, 5)
     expect review(bo, each(copy kept, copy duplicate), 5) fails _
     expect stars_shown(bo, kept) == [5, 3]
-    ann.send(Server.reviews.delete(id, Seen.of(opinion(3))))
+    ann.send(Server.reviews.delete(id, own_seen_now(ann, id)))
     expect stars_shown(bo, kept) == [5]  // Ann's older review doesn't come back.
   })
 }
@@ -150,7 +150,7 @@ test "a review that's being typed survives a merge" with scenarios, test_tabs {
 // Ann has given one plumber 1 star, and then another 5. A moderator is about to confuse the two.
 fn two_plumbers(ann: TestClient) -> (Text, Text) {
   (able, best) = (listed(ann, "Able"), listed(ann, "Best"))
-  review(ann, able, 1)
+  ann.send(Server.reviews.write(able, Opinion { stars: 1, job: "A flood" }))
   wait(1m)
   review(ann, best, 5)
   (able, best)
@@ -163,10 +163,25 @@ test "a merge can't make someone delete a review that they weren't asked about"
     (able, best) = two_plumbers(ann)
     tab = ann.open_tab("/businesses/{best}")
     tab.click("Delete review")
+    deleting = Server.reviews.delete(best, own_seen_now(ann, best))
     merge_now(admin, best, able)
     wait(3s)
     tab.click("Delete it")
+    expect ann.send(deleting) fails e and e.code == "changed_elsewhere"
     admin.send(Server.merging.separate(seen_now(admin, best)))
     expect stars_shown(ann, able) == [1]
+  })
+}
+
+test "before a deletion takes an older review too, its author is told" with scenarios, test_tabs {
+  play(() => {
+    ann = joined("Ann")
+    (able, best) = two_plumbers(ann)
+    merge_now(signed_in("admin"), best, able)
+    tab = ann.open_tab("/businesses/{able}")
+    tab.click("Delete review")
+    expect tab.has_text(css("dialog"), "this also deletes what you wrote about “A flood”.")
+    tab.click("Delete it")
+    expect stars_shown(ann, able).is_empty()
   })
 }

@@ -51,6 +51,16 @@ pub fn nearest_first(
   shown
 }
 
+// One of the user's reviews, with the listing that it was written of. After a merge, they may have
+// several of one business.
+pub data OwnReview { listing_id: Text, opinion: Opinion }
+
+// The first is the one that's shown.
+pub fn own(db: State, user_id: Text, business_id: Text) -> List<OwnReview> {
+  access.own_reviews(db, user_id, business_id)
+    .map(((listing_id, review)) => OwnReview { listing_id, opinion: review.opinion })
+}
+
 // Whether everything is as it was, apart from this author's reviews of this business.
 spec fn leaves_the_rest(before: State, after: State, business_id: Str, author: Str) -> Bool {
   identical(after, State { ..before, reviews: after.reviews }) and every key: (Text, Text) {
@@ -69,7 +79,7 @@ export mutation write(edit db: State, edit tx: Tx, business_id: Text, opinion: O
 
   claim leaves_the_rest(old db, db, kept_id, author)
 
-  if not access.own_reviews(db, tx, business_id).is_empty() {
+  if not access.own_reviews(db, tx.user_id, business_id).is_empty() {
     fail calls.invalid("You've already reviewed this business. Update that review instead.")
   }
 
@@ -108,9 +118,8 @@ export mutation update(
 
   claim leaves_the_rest(old db, db, kept_id, author)
 
-  own = access.own_reviews(db, tx, business_id)
-  (listing_id, saved) =
-    own.first() else fail calls.not_found("You have no review of this business to update.")
+  (listing_id, saved) = access.own_reviews(db, tx.user_id, business_id).first()
+    else fail calls.not_found("You have no review of this business to update.")
   opinion = change.over(saved.opinion)
   if opinion != saved.opinion {
     // If the date followed a clock that was set back, an older review of a duplicate would show.
@@ -121,13 +130,15 @@ export mutation update(
   opinion
 }
 
-export mutation delete(edit db: State, edit tx: Tx, business_id: Text, seen: Seen<Opinion>) {
+export mutation delete(
+  edit db: State,
+  edit tx: Tx,
+  business_id: Text,
+  seen: Seen<List<OwnReview>>,
+) {
   spec kept_id = business_of(old db, business_id)
   spec author = (old tx).user_id
-  spec is_up_to_date = every was: Review {
-    if is_newest_review(old db, kept_id, author, was) { was.opinion == seen.value }
-  }
-
+  spec is_up_to_date = own(old db, author, business_id) returns shown and shown == seen.value
   claim if is_listed(old db, kept_id) and has_reviewed(old db, kept_id, author) and is_up_to_date {
     succeeds
   }
@@ -138,15 +149,17 @@ export mutation delete(edit db: State, edit tx: Tx, business_id: Text, seen: See
   // Nobody loses a review that they weren't shown as they decided.
   claim every key: (Text, Text) {
     if (old db).reviews.row(key) is some(was) and db.reviews.row(key) != was {
-      seen.value == was.opinion
+      seen.value.has(OwnReview { listing_id: key.0, opinion: was.opinion })
     }
   }
 
-  own = access.own_reviews(db, tx, business_id)
-  (_, saved) =
-    own.first() else fail calls.not_found("You have no review of this business to delete.")
-  seen.check_unchanged(saved.opinion)
+  saved = own(db, tx.user_id, business_id)
+  if saved.is_empty() {
+    fail calls.not_found("You have no review of this business to delete.")
+  }
+
+  seen.check_unchanged(saved)
 
   // If an older review of a duplicate were left, it would take this one's place.
-  for (listing_id, _) in own { db.reviews.remove((listing_id, tx.user_id)) }
+  for review in saved { db.reviews.remove((review.listing_id, tx.user_id)) }
 }

@@ -13,6 +13,10 @@ pub fn review(author: TestClient, business_id: Str, stars: Int) {
   author.send(Server.reviews.write(business_id, opinion(stars)))
 }
 
+pub fn own_seen_now(author: TestClient, business_id: Str) -> Seen<List<OwnReview>> {
+  Seen.of(author.send(Server.businesses.page(business_id)).own_reviews)
+}
+
 pub fn stars_shown(reader: TestClient, business_id: Str) -> List<Int> {
   reader.send(Server.businesses.page(business_id)).reviews.map(it => Int(it.opinion.stars))
 }
@@ -71,12 +75,12 @@ test "a screen that's out of date can't replace or delete a review" with scenari
     ann = joined("Ann")
     id = listed(ann, "Drip Stop")
     review(ann, id, 5)
+    seen = own_seen_now(ann, id)
     _ = ann.send(Server.reviews.update(id, Edit.of(opinion(5), opinion(4))))
     expect review(ann, id, 1) fails e and e.message.contains("You've already reviewed")
     expect ann.send(Server.reviews.update(id, Edit.of(opinion(5), opinion(1)))) fails e
       and e.code == "changed_elsewhere"
-    expect ann.send(Server.reviews.delete(id, Seen.of(opinion(5)))) fails e
-      and e.code == "changed_elsewhere"
+    expect ann.send(Server.reviews.delete(id, seen)) fails e and e.code == "changed_elsewhere"
     expect review(ann, "nope", 1) fails e and e.kind is :not_found
     expect stars_shown(ann, id) == [4]
   })
@@ -89,7 +93,7 @@ test "not even an admin can change or delete someone else's review" with scenari
     review(ann, id, 5)
     expect admin.send(Server.reviews.update(id, Edit.of(opinion(5), opinion(1)))) fails e
       and e.kind is :not_found
-    expect admin.send(Server.reviews.delete(id, Seen.of(opinion(5)))) fails e
+    expect admin.send(Server.reviews.delete(id, own_seen_now(ann, id))) fails e
       and e.kind is :not_found
     expect stars_shown(ann, id) == [5]
   })

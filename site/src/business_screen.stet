@@ -3,11 +3,11 @@ import icons { Icon }
 import locale
 import ../../share/circles { Circle }
 import ../../src/businesses { Details }
-import ../../src/reviews { ShownReview }
+import ../../src/reviews { OwnReview, ShownReview }
 import ./circle_words
 import ./correction_views { CorrectionButton }
 import ./layout { Shell }
-import ./review_cards { OwnReview, ReviewCard }
+import ./review_cards { ReviewCard, YourReview }
 import ./trade_icon { TradeIcon }
 import ./verdict_views { VerdictCard }
 import ../../src/account
@@ -37,6 +37,7 @@ view BusinessScreen(id: Text) at "/businesses/{id}" in Shell {
             business_id={id}
             circle={circle}
             reviews={reviews}
+            own={@business.own_reviews}
             is_counted={@business.verdict?.circle == circle}
           />
         }
@@ -49,6 +50,7 @@ view CircleReviews(
   business_id: Text,
   circle: Circle,
   reviews: List<ShownReview>,
+  own: List<OwnReview>,
   is_counted: Bool,
 ) {
   <div class="stack circle-{circle.name}">
@@ -61,7 +63,7 @@ view CircleReviews(
       }
     </h2>
     if circle is :you {
-      <OwnReview business_id={business_id} review={copy reviews.first()}/>
+      <YourReview business_id={business_id} review={copy reviews.first()} own={own}/>
     } else {
       for review in reviews key review.author.id { <ReviewCard review={review}/> }
     }

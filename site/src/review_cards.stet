@@ -4,7 +4,7 @@ import calls
 import icons { Icon }
 import locale
 import widgets/dialog
-import ../../src/reviews { Opinion, ShownReview }
+import ../../src/reviews { Opinion, OwnReview, ShownReview }
 import ./chain_line { ChainLine, StrangerBadge }
 import ./review_forms { NewReviewForm, ReviewEditor }
 import ./stars { Stars }
@@ -27,13 +27,13 @@ pub view OpinionText(opinion: Opinion) {
   if not opinion.comment.is_blank() { <p class="comment">{opinion.comment}</p> }
 }
 
-pub view OwnReview(business_id: Text, review: ShownReview?) {
+pub view YourReview(business_id: Text, review: ShownReview?, own: List<OwnReview>) {
   var is_writing = false
 
   if @is_writing {
     <NewReviewForm business_id={business_id} on.close={@is_writing = false}/>
   } else if review is some(saved) {
-    <SavedReview business_id={business_id} review={saved}/>
+    <SavedReview business_id={business_id} review={saved} own={own}/>
   } else {
     <div class="row">
       <p class="muted">"Have you used them? Those who trust you would like to know."</p>
@@ -44,14 +44,13 @@ pub view OwnReview(business_id: Text, review: ShownReview?) {
   }
 }
 
-view SavedReview(business_id: Text, review: ShownReview) {
-  live decision = calls.deciding_on(review.opinion)
+view SavedReview(business_id: Text, review: ShownReview, own: List<OwnReview>) {
+  live decision = calls.deciding_on(own)
   var is_editing = false
 
   fn delete() {
-    if await dialog.confirm("Delete your review?", accept: "Delete it", is_destructive: true) {
-      await Server.reviews.delete(business_id, @decision.seen)
-    }
+    is_sure = await dialog.confirm("Delete your review?", detail: also_deleted(own), accept: "Delete it", is_destructive: true)
+    if is_sure { await Server.reviews.delete(business_id, @decision.seen) }
   }
 
   if @is_editing {
@@ -68,4 +67,10 @@ view SavedReview(business_id: Text, review: ShownReview) {
       </div>
     </ReviewCard>
   }
+}
+
+fn also_deleted(own: [OwnReview]) -> Text {
+  if own.size < 2 { return "" }
+  jobs = own[1..].map(older => "“{older.opinion.job}”").join(" and ")
+  "Listings that you reviewed have been merged, so this also deletes what you wrote about {jobs}."
 }
