@@ -185,3 +185,44 @@ test "before a deletion takes an older review too, its author is told" with scen
     expect stars_shown(ann, able).is_empty()
   })
 }
+
+test "an update that's typed during a merge changes the review that was opened"
+    with scenarios, test_tabs {
+  play(() => {
+    (ann, admin) = (joined("Ann"), signed_in("admin"))
+    (able, best) = two_plumbers(ann)
+    tab = ann.open_tab("/businesses/{able}")
+    tab.click("Update review")
+    tab.type("What should neighbors know? (optional)", "Able never came back.")
+    merge_now(admin, best, able)
+    wait(3s)
+    tab.click("Save review")
+    expect tab.texts(css(".review .comment")) == ["Able never came back."]
+
+    admin.send(Server.merging.separate(seen_now(admin, best)))
+    expect ann.send(Server.businesses.page(best)).reviews[0].opinion == opinion(5)
+    expect ann.send(Server.businesses.page(able)).reviews[0].opinion
+      == Opinion { stars: 1, job: "A flood", comment: "Able never came back." }
+  })
+}
+
+test "a new review stays with the business that was shown when it was begun"
+    with scenarios, test_tabs {
+  play(() => {
+    (ann, admin) = (joined("Ann"), signed_in("admin"))
+    ids = Map.of(["Able", "Best"], name => (Text(name), listed(ann, name)))
+    is_merged_first = each(true, false)
+    if is_merged_first { merge_now(admin, ids["Best"], ids["Able"]) }
+    tab = ann.open_tab("/businesses/{ids["Best"]}")
+    shown_name = tab.title()
+    tab.click("Write a review")
+    tab.click("1 star")
+    tab.type("What was the job?", "A flood")
+    if not is_merged_first { merge_now(admin, ids["Best"], ids["Able"]) }
+    wait(3s)
+    tab.click("Post review")
+
+    admin.send(Server.merging.separate(seen_now(admin, ids["Best"])))
+    expect stars_shown(ann, ids[shown_name]) == [1]
+  })
+}
