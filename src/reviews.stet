@@ -69,6 +69,12 @@ spec fn leaves_the_rest(before: State, after: State, business_id: Str, author: S
   }
 }
 
+// Whether just this listing's review can have changed, which matters once a merge is undone.
+spec fn changes_only(before: State, after: State, listing_id: Text, author: Text) -> Bool {
+  identical(after, State { ..before, reviews: after.reviews })
+    and after.reviews.differs_only_at(before.reviews, (listing_id, author))
+}
+
 export mutation write(edit db: State, edit tx: Tx, business_id: Text, opinion: Opinion) {
   spec kept_id = business_of(old db, business_id)
   spec author = (old tx).user_id
@@ -77,7 +83,7 @@ export mutation write(edit db: State, edit tx: Tx, business_id: Text, opinion: O
     is_newest_review(db, kept_id, author, Review { opinion, written_at: tx.now })
   }
 
-  claim leaves_the_rest(old db, db, kept_id, author)
+  claim changes_only(old db, db, business_id, author)
 
   if not access.own_reviews(db, tx.user_id, business_id).is_empty() {
     fail calls.invalid("You've already reviewed this business. Update that review instead.")
@@ -116,7 +122,7 @@ export mutation update(
     }
   }
 
-  claim leaves_the_rest(old db, db, kept_id, author)
+  claim changes_only(old db, db, business_id, author)
 
   (listing_id, saved) = access.own_reviews(db, tx.user_id, business_id).first()
     else fail calls.not_found("You have no review of this business to update.")
