@@ -26,6 +26,7 @@ test "each route keeps users apart" with scenarios {
     :shared("/_calls/profiles/page"),
     :shared_input("/_calls/neighbors/set_trust", "neighbor_id"),
     :shared_input("/_calls/reviews/*", "business_id"),
+    :shared_input("/_calls/reviews/update", "listing_id"),
     :shared_input("/_calls/corrections/send", "business_id"),
   ])
 }

@@ -113,7 +113,7 @@ fn Street.send(edit self, step: Step) {
 
 // Someone with no review sends a made-up one, and has to be refused.
 fn Street.opinion_by(self, author: Person, firm: Firm) -> reviews.Opinion {
-  opinion(@model.review_by(author, firm)?.stars else 3)
+  opinion(@model.written_of(author, firm)?.stars else 3)
 }
 
 // ## Comparing what's shown

@@ -56,8 +56,8 @@ test "a page that was open before a merge can still write, update and delete a r
     review(ann, duplicate, 2)
     merge_now(signed_in("admin"), duplicate, kept)
 
-    id = each(copy kept, copy duplicate)
-    _ = ann.send(Server.reviews.update(id, Edit.of(opinion(2), opinion(3))))
+    (id, stars) = each((copy kept, 1), (copy duplicate, 2))
+    _ = ann.send(Server.reviews.update(id, Edit.of(opinion(stars), opinion(3))))
     wait(1m)
     review(bo, id, 5)
     expect review(bo, each(copy kept, copy duplicate), 5) fails _
@@ -79,7 +79,8 @@ test "an update still hides an older review of a duplicate, after the clock is s
     merge_now(signed_in("admin"), duplicate, kept)
 
     move_clock(-1h)
-    _ = ann.send(Server.reviews.update(kept, Edit.of(opinion(2), opinion(5))))
+    (id, stars) = each((copy kept, 1), (copy duplicate, 2))
+    _ = ann.send(Server.reviews.update(id, Edit.of(opinion(stars), opinion(5))))
     expect stars_shown(ann, kept) == [5]
   })
 }
@@ -224,5 +225,19 @@ test "a new review stays with the business that was shown when it was begun"
 
     admin.send(Server.merging.separate(seen_now(admin, ids["Best"])))
     expect stars_shown(ann, ids[shown_name]) == [1]
+  })
+}
+
+test "a comment isn't lost if its listing is separated while it's typed" with scenarios, test_tabs {
+  play(() => {
+    (ann, admin) = (joined("Ann"), signed_in("admin"))
+    (able, best) = two_plumbers(ann)
+    merge_now(admin, best, able)
+    tab = ann.open_tab("/businesses/{able}")
+    tab.click("Update review")
+    tab.type("What should neighbors know? (optional)", "A long story")
+    admin.send(Server.merging.separate(seen_now(admin, best)))
+    wait(3s)
+    expect tab.screen().contains("A long story")
   })
 }

@@ -37,7 +37,7 @@ pub fn Model.apply(edit self, step: Step) -> Bool {
     :trust(truster, other) => { _ = @ticks.add((truster, other)) }
     :distrust(truster, other) => { _ = @ticks.swap_remove((truster, other)) }
     :write(author, firm, stars) => @reviews.push(Written { author, firm, stars })
-    :update(author, firm, stars) => if @review_by(author, firm) is some(own)
+    :update(author, firm, stars) => if @written_of(author, firm) is some(own)
         and own.stars != stars {
       @reviews.retain(it => it != own)
       @reviews.push(Written { ..own, stars })
@@ -62,7 +62,8 @@ fn Model.allows(self, step: Step) -> Bool {
       not @disabled.has(truster) and other != truster and @sees(truster, other)
     :distrust(truster, _) => not @disabled.has(truster)
     :write(author, firm, _) => @may_review(author, firm) and @review_by(author, firm) is none
-    :update(author, firm, _) | :delete(author, firm) =>
+    :update(author, firm, _) => @may_review(author, firm) and @written_of(author, firm) is not none
+    :delete(author, firm) =>
       @may_review(author, firm) and @review_by(author, firm) is not none
     :merge(duplicate, kept) =>
       duplicate != kept and @is_listed(kept) and not @merged_into.values().has(duplicate)
@@ -83,6 +84,11 @@ pub fn Model.is_listed(self, firm: Firm) -> Bool {
 
 pub fn Model.review_by(self, author: Person, firm: Firm) -> Written? {
   @reviews.last_where(it => it.author == author and @kept(it.firm) == @kept(firm))
+}
+
+// Their review of just this listing, even if a newer one of a duplicate hides it.
+pub fn Model.written_of(self, author: Person, firm: Firm) -> Written? {
+  @reviews.first_where(it => it.author == author and it.firm == firm)
 }
 
 pub fn Model.distance(self, reader: Person, other: Person) -> Int {

@@ -61,14 +61,6 @@ pub fn own(db: State, user_id: Text, business_id: Text) -> List<OwnReview> {
     .map(((listing_id, review)) => OwnReview { listing_id, opinion: review.opinion })
 }
 
-// Whether everything is as it was, apart from this author's reviews of this business.
-spec fn leaves_the_rest(before: State, after: State, business_id: Str, author: Str) -> Bool {
-  identical(after, State { ..before, reviews: after.reviews }) and every key: (Text, Text) {
-    after.reviews.row(key) == before.reviews.row(key)
-      or (key.1 == author and is_listing_of(before, business_id, key.0))
-  }
-}
-
 // Whether just this listing's review can have changed, which matters once a merge is undone.
 spec fn changes_only(before: State, after: State, listing_id: Text, author: Text) -> Bool {
   identical(after, State { ..before, reviews: after.reviews })
@@ -92,48 +84,49 @@ export mutation write(edit db: State, edit tx: Tx, business_id: Text, opinion: O
   db.reviews.put((business_id, tx.user_id), Review { opinion, written_at: tx.now })
 }
 
+// This names the review by its listing, so a merge can't swap it for another while it's edited.
 export mutation update(
   edit db: State,
   edit tx: Tx,
-  business_id: Text,
+  listing_id: Text,
   change: Edit<Opinion>,
 ) -> Opinion {
-  spec kept_id = business_of(old db, business_id)
+  spec kept_id = business_of(old db, listing_id)
   spec author = (old tx).user_id
-  spec is_up_to_date = every was: Review {
-    if is_newest_review(old db, kept_id, author, was) { change.over(was.opinion) returns _ }
-  }
-
-  claim if is_listed(old db, kept_id) and has_reviewed(old db, kept_id, author) and is_up_to_date {
-    succeeds
+  spec before = (old db).reviews.row((listing_id, author))
+  claim succeeds
+    == (is_listed(old db, kept_id) and before is some(was) and change.over(was.opinion) returns _)
+  claim if succeeds {
+    before is some(was) and change.over(was.opinion) returns typed and result == typed
   }
 
   claim if succeeds {
-    any was: Review {
-      is_newest_review(old db, kept_id, author, was)
-        and change.over(was.opinion) returns typed
-        and result == typed
-    }
+    db.reviews.row((listing_id, author)) is some(now)
+      and now.opinion == result
+      and (before == now or is_newest_review(db, kept_id, author, now))
   }
 
-  claim if succeeds {
-    any now: Review {
-      is_newest_review(db, kept_id, author, now) and now.opinion == result
-    }
-  }
+  claim changes_only(old db, db, listing_id, author)
 
-  claim changes_only(old db, db, business_id, author)
-
-  (listing_id, saved) = access.own_reviews(db, tx.user_id, business_id).first()
+  newest_first = access.own_reviews(db, tx.user_id, listing_id)
+  (_, saved) = newest_first.first_where(((id, _)) => id == listing_id)
     else fail calls.not_found("You have no review of this business to update.")
   opinion = change.over(saved.opinion)
   if opinion != saved.opinion {
-    // If the date followed a clock that was set back, an older review of a duplicate would show.
-    written_at = max(tx.now, saved.written_at)
+    // If the date followed a clock that was set back, their review of a duplicate would show.
+    written_at = max(tx.now, newest_first[0].1.written_at + 1ms)
     db.reviews.put((listing_id, tx.user_id), Review { opinion, written_at })
   }
 
   opinion
+}
+
+// Whether everything is as it was, apart from this author's reviews of this business.
+spec fn leaves_the_rest(before: State, after: State, business_id: Str, author: Str) -> Bool {
+  identical(after, State { ..before, reviews: after.reviews }) and every key: (Text, Text) {
+    after.reviews.row(key) == before.reviews.row(key)
+      or (key.1 == author and is_listing_of(before, business_id, key.0))
+  }
 }
 
 export mutation delete(

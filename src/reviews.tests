@@ -124,6 +124,7 @@ test "of two reviews from the same instant, the one that's shown is the one that
   db.businesses.put(duplicate, Business { ..listing, merged_into: kept })
   network = Network { reader: "ann" }
   shown = access.reviews_of(db, network, kept)["ann"].opinion
-  _ = update(edit db, edit tx, kept, Edit.of(shown, opinion(5)))
+  listing_id = copy own(db, "ann", kept)[0].listing_id
+  _ = update(edit db, edit tx, listing_id, Edit.of(shown, opinion(5)))
   expect access.reviews_of(db, network, kept)["ann"].opinion == opinion(5)
 }

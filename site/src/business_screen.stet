@@ -32,9 +32,8 @@ view BusinessScreen(id: Text) at "/businesses/{id}" in Shell {
       for circle in Circle.all key circle {
         reviews = @business.reviews.filter(review => review.author.circle == circle)
         if circle is :you or not reviews.is_empty() {
-          // A merge doesn't change the address's id, so it can't clear a review that's being typed.
           <CircleReviews
-            business_id={id}
+            business_id={@business.id}
             circle={circle}
             reviews={reviews}
             own={@business.own_reviews}

@@ -28,16 +28,17 @@ pub view OpinionText(opinion: Opinion) {
 }
 
 pub view YourReview(business_id: Text, review: ShownReview?, own: List<OwnReview>) {
-  var is_writing = false
+  // A merge changes `business_id`, but a review stays with the listing that it was begun for.
+  var writing_for: Text? = none
 
-  if @is_writing {
-    <NewReviewForm business_id={business_id} on.close={@is_writing = false}/>
+  if @writing_for is some(listing_id) {
+    <NewReviewForm business_id={listing_id} on.close={@writing_for = none}/>
   } else if review is some(saved) {
     <SavedReview business_id={business_id} review={saved} own={own}/>
   } else {
     <div class="row">
       <p class="muted">"Have you used them? Those who trust you would like to know."</p>
-      <button class="primary end" on.click={@is_writing = true}>
+      <button class="primary end" on.click={@writing_for = business_id}>
         <Icon name={icons.pencil}/>"Write a review"
       </button>
     </div>
@@ -46,23 +47,19 @@ pub view YourReview(business_id: Text, review: ShownReview?, own: List<OwnReview
 
 view SavedReview(business_id: Text, review: ShownReview, own: List<OwnReview>) {
   live decision = calls.deciding_on(own)
-  var is_editing = false
+  var edited_id: Text? = none  // the listing's, since a merge can change which review is first
 
   fn delete() {
     is_sure = await dialog.confirm("Delete your review?", detail: also_deleted(own), accept: "Delete it", is_destructive: true)
     if is_sure { await Server.reviews.delete(business_id, @decision.seen) }
   }
 
-  if @is_editing {
-    <ReviewEditor
-      business_id={business_id}
-      opinion={review.opinion}
-      on.close={@is_editing = false}
-    />
+  if own.first_where(it => @edited_id == it.listing_id) is some(edited) {
+    <ReviewEditor review={edited} on.close={@edited_id = none}/>
   } else {
     <ReviewCard review={review}>
       <div class="row">
-        <button class="small" on.click={@is_editing = true}>"Update review"</button>
+        <button class="small" on.click={@edited_id = own[0].listing_id}>"Update review"</button>
         <button class="small ghost" on.click={await delete()}>"Delete review"</button>
       </div>
     </ReviewCard>

@@ -1,6 +1,6 @@
 // The forms that write the reader's review and update it.
 import editing { Draft }
-import ../../src/reviews { Opinion }
+import ../../src/reviews { Opinion, OwnReview }
 import ./layout { Field }
 import ./stars { StarPicker }
 
@@ -24,15 +24,15 @@ pub view NewReviewForm(business_id: Text, on.close) {
   </form>
 }
 
-pub view ReviewEditor(business_id: Text, opinion: Opinion, on.close) {
-  var draft = Draft.of(opinion)
+pub view ReviewEditor(review: OwnReview, on.close) {
+  var draft = Draft.of(review.opinion)
 
   <form
     class="card"
     edits={edit @draft}
-    key={business_id}
+    key={review.listing_id}
     on.submit={
-      await Server.reviews.update(business_id, form)
+      await Server.reviews.update(review.listing_id, form)
       on.close()
     }
   >
