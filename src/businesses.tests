@@ -62,3 +62,18 @@ test "an unknown business's page says so" with scenarios, test_tabs {
     expect joined("Ann").open_tab("/businesses/nope").is_visible("That business isn't listed.")
   })
 }
+
+test "one account can't flood the directory" with scenarios {
+  play(() => {
+    mal = joined("Mal")
+    for i in 0..48 { _ = listed(mal, "Firm {i}") }
+    replies = tasks.map_index(8, i => mal.post_call(Server.businesses.add(Details {
+      name: "Spam {i}",
+      trade: :plumber,
+    })))
+
+    expect replies.count(reply => reply.status() == 200) == 2
+    expect replies.count(reply => reply.contains("waiting for a moderator")) == 6
+    _ = listed(joined("Ann"), "Drip Stop")
+  })
+}
