@@ -44,11 +44,12 @@ pub data Business {
 
 pub fn Business.is_shown(self) -> Bool { @merged_into is none and @status is not :removed }
 
-pub data BusinessIndexes { merged_into: store.Index<Text> }
+pub data BusinessIndexes { merged_into: store.Index<Text>, unchecked_from: store.Index<Text> }
 
 pub BusinessIndexes is store.Indexes<Text, Business> {
   fn add_keys(edit self, _id: Text, business: Business) {
     if business.merged_into is some(kept_id) { @merged_into.add(kept_id) }
+    if not business.is_checked { @unchecked_from.add(business.added_by) }
   }
 }
 
@@ -86,6 +87,13 @@ pub State is store.Tables
 
 pub fn State.has_duplicates(self, id: Str) -> Bool {
   @businesses.count_by(it => it.merged_into, id) > 0
+}
+
+// Anyone may join, and every listing is sent to every reader.
+pub const most_unchecked_listings = 50
+
+pub fn State.unchecked_listings_from(self, user_id: Str) -> Int {
+  @businesses.count_by(it => it.unchecked_from, user_id)
 }
 
 pub const database = saved_state.Database<State>.new()
@@ -167,6 +175,20 @@ pub State is saved_state.Stored {
     kept_moderation =
       tx.keeps_rule("only a moderator can change a listing", only_adds or is_moderator)
     proved require kept_moderation
+
+    // A listing that began as a duplicate would give someone else's business another name.
+    are_queued = businesses.all_changes(before.businesses, (_, _, current) => {
+      current is some(added)
+        and not added.is_checked
+        and added.merged_into is none
+        and after.unchecked_listings_from(added.added_by) <= most_unchecked_listings
+    })
+
+    kept_queue = tx.keeps_rule(
+      "a neighbor's listing joins the moderators' queue, where they can only have so many",
+      are_queued or is_moderator,
+    )
+    proved require kept_queue
 
     none_deleted = businesses.all_changes(before.businesses, (_, _, current) => current is not none)
     kept_listings = tx.keeps_rule("a listing is never deleted", none_deleted)

@@ -65,6 +65,23 @@ test "nobody can add a business in someone else's name" {
   expect not is_allowed("bo", current => current.businesses.put("more", listing("ann")))
 }
 
+test "a neighbor can't have more than 50 listings waiting" {
+  (count, role) = (each(50, 51), each(Role.all))
+  is_accepted = is_allowed("bo", role.rank(), current => {
+    for i in 0..count { current.businesses.put("{i}", listing("bo")) }
+  })
+
+  expect is_accepted == (count == 50 or role is not :neighbor)
+}
+
+test "a neighbor's listing can't begin as checked, or as a duplicate" {
+  added = each(
+    Business { ..listing("bo"), is_checked: true },
+    Business { ..listing("bo"), merged_into: "pipes" },
+  )
+  expect not is_allowed("bo", current => current.businesses.put("more", added))
+}
+
 test "only you can change whom you trust, whatever anyone's role" {
   role = each(Role.all).rank()
   anns_trust = Private("ann", Trust { ids: Set.of(["bo"]) })
