@@ -26,6 +26,7 @@ The brief is silent on these. Each says what the app does today.
 10. Nobody is shown who trusts them.
 11. Once I've joined, only I can change my name and street.
 12. Only a moderator can disable or enable an account.
+13. A neighbor can't add a listing while 50 of theirs are waiting for a moderator.
 
 ## Other rules
 - A rating is the plain average of its circle's stars, from 1 to 5, to one decimal place. A half rounds up.

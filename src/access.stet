@@ -6,6 +6,7 @@ import calls
 import server/backend { Staff, Tx, User }
 import server/private_rows
 import ./networks { Network }
+import ./roles { Role }
 import ./state { Business, Correction, Profile, Review, State, Trust }
 import ./terms {
   are_reviews_for, business_of, has_reviewed, is_listed, is_listing_of, is_newest_review, trusts,
@@ -119,6 +120,13 @@ pub fn business(db: State, asked_id: Str) -> (Text, Business) {
 pub fn other_names(db: State, id: Str) -> List<Text> {
   duplicates = db.businesses.all_with_key(it => it.merged_into, id).values()
   duplicates.filter(it => it.status is not :removed).map(it => Text(it.details.name))
+}
+
+pub fn check_may_add_business(db: State, tx: Tx) {
+  if tx.role >= Role.moderator.rank() { return }
+  if db.unchecked_listings_from(tx.user_id) >= state.most_unchecked_listings {
+    fail calls.invalid("Your other listings are waiting for a moderator. Add this one later.")
+  }
 }
 
 // A moderator also sees the listings that were merged or removed.

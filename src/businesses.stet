@@ -69,6 +69,7 @@ export query page(user: User, db: State, id: Text) -> BusinessPage {
 
 // Returns the new listing's id.
 export mutation add(edit db: State, edit tx: Tx, details: Details) -> Text {
+  access.check_may_add_business(db, tx)
   check_not_listed(db, details)
   id = tx.new_id()
   db.businesses.insert(id, Business { details: trimmed(details), added_by: tx.user_id })

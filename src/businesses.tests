@@ -2,7 +2,8 @@ import tasks
 import test_tabs { css }
 import server/scenarios { TestClient, wait }
 import ../share/trades { Trade }
-import ./account { joined }
+import ./account { joined, signed_in }
+import ./listings { seen_now }
 import ./main { play }
 
 // Lists a business, and returns its id.
@@ -75,5 +76,17 @@ test "one account can't flood the directory" with scenarios {
     expect replies.count(reply => reply.status() == 200) == 2
     expect replies.count(reply => reply.contains("waiting for a moderator")) == 6
     _ = listed(joined("Ann"), "Drip Stop")
+  })
+}
+
+test "a moderator can type in a long list, and a neighbor can as theirs are checked"
+    with scenarios {
+  play(() => {
+    (ann, admin) = (joined("Ann"), signed_in("admin"))
+    for i in 0..200 { _ = listed(admin, "Old firm {i}") }
+    ids = List.filled_by(50, i => listed(ann, "Firm {i}"))
+    expect listed(ann, "One more") fails e and e.message.contains("waiting for a moderator")
+    admin.send(Server.listings.mark_checked(seen_now(admin, ids[0])))
+    _ = listed(ann, "One more")
   })
 }
