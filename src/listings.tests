@@ -1,5 +1,6 @@
 import test_tabs { css }
 import server/scenarios { TestClient, wait }
+import ../share/trades { Trade }
 import ./account { joined, signed_in }
 import ./businesses { listed }
 import ./main { play }
@@ -93,5 +94,20 @@ test "a likely duplicate is pointed out as it's typed, and again to the moderato
     tab.click("Add business")
     expect signed_in("admin").open_tab("/listings").texts(css(".waiting .warning"))
       == ["May be the same as Dripstop Inc", "May be the same as Drip Stop"]
+  })
+}
+
+pub fn rename(moderator: TestClient, id: Str, name: Str, trade: Trade = :plumber) {
+  change = Edit.of(seen_now(moderator, id).value.details, Details { name, trade })
+  _ = moderator.send(Server.listings.update(id, change))
+}
+
+test "correcting a name or a trade can't list a business twice" with scenarios {
+  play(() => {
+    admin = signed_in("admin")
+    _ = listed(admin, "Drip Stop")
+    (name, trade) = each(("drip stpo", Trade.plumber), ("Drip Stop", Trade.roofer))
+    expect rename(admin, listed(admin, name, trade), "Drip Stop") fails e
+      and e.message == "Drip Stop is already listed."
   })
 }
