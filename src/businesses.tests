@@ -3,7 +3,7 @@ import test_tabs { css }
 import server/scenarios { TestClient, wait }
 import ../share/trades { Trade }
 import ./account { joined, signed_in }
-import ./listings { seen_now }
+import ./listings { rename, seen_now }
 import ./main { play }
 
 // Lists a business, and returns its id.
@@ -103,5 +103,37 @@ test "a name that can't be seen is refused" with scenarios {
   play(() => {
     name = each("\u{200e}", "\u{3164}", "\u{0} \u{ad}")
     expect listed(joined("Ann"), name) fails e and e.message == "Enter a name."
+  })
+}
+
+// Changes to a name that a reader wouldn't take for another business.
+table Disguise      | plain: Str | typed: Str {
+  capital           | "r"        | "R"
+  two_spaces        | " "        | "  "
+  no_break_space    | " "        | "\u{a0}"
+  line_break        | " "        | "\n"
+  curly_apostrophe  | "'"        | "’"
+  separate_accent   | "é"        | "e\u{301}"
+  soft_hyphen       | "a"        | "a\u{ad}"
+  zero_width_space  | "s"        | "s\u{200b}"
+  direction_mark    | "J"        | "\u{200e} J"
+  control_character | "i"        | "i\u{1}"
+}
+
+type Disguises = List<Disguise> where it.size <= 5
+
+test "a listed name is refused in any disguise, whether it's added or corrected" (
+  disguises: Disguises,
+) with scenarios {
+  var name = "José's Drains"
+  for disguise in disguises { name = name.replace(disguise.plain, disguise.typed) }
+  play(() => {
+    admin = signed_in("admin")
+    (id, other_id) = (listed(admin, "José's Drains"), listed(admin, "{name} 2"))
+    refusal = "José's Drains is already listed."
+    expect listed(admin, name) fails e and e.message == refusal
+    expect rename(admin, other_id, name) fails e and e.message == refusal
+    rename(admin, id, name)
+    expect listed(admin, "José's Drains") fails e and e.message.ends_with("is already listed.")
   })
 }
