@@ -33,7 +33,7 @@ The brief is silent on these. Each says what the app does today.
 - A neighbor has one review of a business, which they update after another job. A change moves its date forward, and never back, even if the server's clock has been set back.
 - Businesses are in order of the circle that rates them, then the rating, then how many reviewers count, then the name. So one that I gave 1 star comes before one that a friend gave 5. Reviews are in order of circle, and then newest first.
 - If several friends link me to a reviewer, the chain names them all. Someone with no chain is marked as outside my circles, whatever their name or street says.
-- A business has one trade, and a name that's already listed in that trade can't be added again, whatever its capitals.
+- A business has one trade, and a name that's already listed in that trade can't be added again, or given to another listing by a moderator. Capitals, extra spaces, the kind of apostrophe and invisible characters make no difference. Putting a listing back or separating it is never refused, so that can leave two with one name.
 - A new listing shows at once, and is in the moderators' queue until one of them passes or changes it.
 - A closed business is only found by a search, and can still be reviewed. A removed one is hidden, along with its reviews, until a moderator puts it back or merges it into another.
 - After a merge, the listing that's kept has both sets of reviews, and is found by both names. If someone reviewed both, only their newer review shows and counts, and deleting it deletes both, which they're told first.

@@ -70,7 +70,7 @@ export query page(user: User, db: State, id: Text) -> BusinessPage {
 // Returns the new listing's id.
 export mutation add(edit db: State, edit tx: Tx, details: Details) -> Text {
   access.check_may_add_business(db, tx)
-  check_not_listed(db, details)
+  check_name(db, details)
   id = tx.new_id()
   db.businesses.insert(id, Business { details: trimmed(details), added_by: tx.user_id })
   id
@@ -80,13 +80,25 @@ pub fn trimmed(details: Details) -> Details {
   Details { ..details, name: unicode.trim(details.name) }
 }
 
-fn check_not_listed(db: State, details: Details) {
-  wanted = unicode.name_key(details.name)
+// `own_id` is the business that's being corrected, if any.
+pub fn check_name(db: State, details: Details, own_id: Text? = none) {
+  wanted = as_read(details.name)
+  if wanted.is_empty() { fail calls.invalid("Enter a name.", field: "name") }
   for (id, other) in access.businesses(db) {
-    if other.details.trade != details.trade { continue }
+    if own_id == id or other.details.trade != details.trade { continue }
     names = access.other_names(db, id) + [Text(other.details.name)]
-    if names.any(name => unicode.name_key(name) == wanted) {
+    if names.any(name => as_read(name) == wanted) {
       fail calls.invalid("{other.details.name} is already listed.", field: "name")
     }
   }
+}
+
+// Drops what a reader wouldn't notice about a name.
+fn as_read(name: Str) -> Text {
+  visible = unicode.split_where(name, is_invisible).join("")
+  unicode.name_key(unicode.words(visible).join(" ").replace("’", "'"))
+}
+
+fn is_invisible(char: Char) -> Bool {
+  unicode.is_default_ignorable(char) or (unicode.category(char) is :control and not char.is_space())
 }

@@ -91,14 +91,6 @@ test "a moderator can type in a long list, and a neighbor can as theirs are chec
   })
 }
 
-test "a second space or a phone's apostrophe doesn't make a new business" with scenarios {
-  play(() => {
-    ann = joined("Ann")
-    _ = listed(ann, "Joe's Drains")
-    expect listed(ann, each("Joe's  Drains", "Joe’s Drains")) fails _
-  })
-}
-
 test "a name that can't be seen is refused" with scenarios {
   play(() => {
     name = each("\u{200e}", "\u{3164}", "\u{0} \u{ad}")

@@ -41,6 +41,12 @@ export query one(staff: Staff, db: State, id: Text) -> Overview {
 export mutation update(staff: Staff, edit db: State, id: Text, change: Edit<Details>) -> Details {
   saved = access.listing(db, staff, id)
   details = businesses.trimmed(change.over(saved.details))
+
+  // Putting a listing back can leave two with one name, and their phones must still be editable.
+  if details.name != saved.details.name or details.trade != saved.details.trade {
+    businesses.check_name(db, details, own_id: saved.merged_into else id)
+  }
+
   db.businesses.put(id, Business { ..saved, details, is_checked: true })
   details
 }

@@ -111,3 +111,21 @@ test "correcting a name or a trade can't list a business twice" with scenarios {
       and e.message == "Drip Stop is already listed."
   })
 }
+
+test "a listing that's put back beside its namesake can be edited, and a clash is explained"
+    with scenarios, test_tabs {
+  play(() => {
+    admin = signed_in("admin")
+    id = listed(admin, "Drip Stop")
+    admin.send(Server.listings.set_status(seen_now(admin, id), :removed))
+    for name in ["Drip Stop", "Able"] { _ = listed(admin, name) }
+    desk = admin.open_tab("/listings/{id}")
+    desk.click("Put back as open")
+    desk.type("Phone (optional)", "555-0101")
+    desk.click("Save details")
+    expect seen_now(admin, id).value.details.phone == "555-0101"
+    desk.type("Business name", "able")
+    desk.click("Save details")
+    expect desk.is_visible("Able is already listed.")
+  })
+}
