@@ -109,5 +109,6 @@ export mutation set_disabled(
     members.enable(edit tx, id, members.as_staff(staff), database)
   }
 
-  _ = db.profiles.update(id, profile => { profile.is_disabled = is_disabled })
+  is_found = db.profiles.update(id, profile => { profile.is_disabled = is_disabled })
+  if not is_found { panic("every account has a profile") }
 }

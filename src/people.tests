@@ -73,3 +73,13 @@ test "inviting someone again corrects their name, but only until they've joined"
     expect bo.send(Server.account.my_name()) == "Bo"
   })
 }
+
+test "disabling or enabling someone whose invitation was withdrawn is refused" with scenarios {
+  play(() => {
+    admin = signed_in("admin")
+    admin.send(Server.people.invite("Bo", "bo@example.com", :neighbor))
+    id = id_of(admin, "bo")
+    admin.send(Server.people.withdraw(id))
+    expect admin.post_call(Server.people.set_disabled(id, each(true, false))).status() == 404
+  })
+}

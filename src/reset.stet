@@ -13,6 +13,8 @@ export mutation send_link(edit session: Session, email: Text) by anyone {
 // A link works once. This signs the member out everywhere, and doesn't sign them in.
 export mutation set_password(edit session: Session, code: Text, password: Password) by anyone {
   backend_password_reset.finish(session, code, password, database, (draft, _) => {
-    _ = draft.state.profiles.update(draft.tx.user_id, profile => { profile.is_invited = false })
+    is_found =
+      draft.state.profiles.update(draft.tx.user_id, profile => { profile.is_invited = false })
+    if not is_found { panic("every account has a profile") }
   })
 }
