@@ -38,7 +38,29 @@ export query one(staff: Staff, db: State, id: Text) -> Overview {
   overview(db, staff, id, access.listing(db, staff, id))
 }
 
+// Whether this listing is now checked and has any details or status that are given, and nothing
+// else has changed. So a correction can't undo a merge, or bring back what was removed.
+spec fn only_sets(
+  before: State,
+  after: State,
+  id: Text,
+  details: Details?,
+  status: Status?,
+) -> Bool {
+  identical(after, State { ..before, businesses: after.businesses })
+    and after.businesses.differs_only_at(before.businesses, id)
+    and before.businesses.row(id) is some(was)
+    and after.businesses.row(id) == Business {
+      ..was,
+      details: details else was.details,
+      status: status else was.status,
+      is_checked: true,
+    }
+}
+
 export mutation update(staff: Staff, edit db: State, id: Text, change: Edit<Details>) -> Details {
+  claim if succeeds { only_sets(old db, db, id, details: result, status: none) }
+
   saved = access.listing(db, staff, id)
   details = businesses.trimmed(change.over(saved.details))
 
@@ -52,10 +74,18 @@ export mutation update(staff: Staff, edit db: State, id: Text, change: Edit<Deta
 }
 
 export mutation mark_checked(staff: Staff, edit db: State, seen: Seen<Listing>) {
+  claim if succeeds {
+    only_sets(old db, db, seen.value.id, details: none, status: none)
+  }
+
   db.businesses.put(seen.value.id, Business { ..as_seen(db, staff, seen), is_checked: true })
 }
 
 export mutation set_status(staff: Staff, edit db: State, seen: Seen<Listing>, status: Status) {
+  claim if succeeds {
+    only_sets(old db, db, seen.value.id, details: none, status: status)
+  }
+
   db.businesses.put(seen.value.id, Business {
     ..as_seen(db, staff, seen),
     status,
