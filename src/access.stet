@@ -90,7 +90,9 @@ pub proof fn links_are_real(db: State, user: User, friend: Text, id: Text) {
 // This is the only way into a saved Trust. It isn't `pub`, so no query can ask for just anyone's.
 fn trust_of(db: State, truster_id: Str) -> Trust {
   stored = db.trust.get(truster_id) else return Trust {}
-  stored.read(private_rows.read_as(truster_id)) else panic("a Trust is saved under its owner")
+
+  // `State.invariants` proves that the row is theirs, but the lemmas above are about any State.
+  stored.read(private_rows.read_as(truster_id)) else Trust {}
 }
 
 pub fn check_may_trust(db: State, user: User, id: Str) {

@@ -212,8 +212,17 @@ pub State is saved_state.Stored {
     proved require kept_corrections
   }
 
-  // Merges never form a chain or a loop, in which a listing's reviews would be out of reach.
   fn invariants(before: State, after: State, edit checks: saved_state.Checks) {
+    // Otherwise they'd read as no ticks, and the next tick would overwrite them.
+    are_owned = after.trust.all_changes(before.trust, (truster_id, _, current) => {
+      row = current else return true
+      row.owner == truster_id
+    })
+
+    kept_owned = checks.keeps_rule("someone's ticks are saved as their own", are_owned)
+    proved require kept_owned
+
+    // Merges never form a chain or a loop, in which a listing's reviews would be out of reach.
     are_direct = after.businesses.all_changes(before.businesses, (id, previous, current) => {
       kept_id = current?.merged_into else return true
       if previous?.merged_into == kept_id { return true }

@@ -87,8 +87,12 @@ test "only you can change whom you trust, whatever anyone's role" {
   anns_trust = Private("ann", Trust { ids: Set.of(["bo"]) })
   expect is_allowed("ann", role, current => current.trust.put("ann", anns_trust))
   expect not is_allowed("bo", role, current => current.trust.put("ann", anns_trust))
-  expect not is_allowed("bo", role, current => current.trust.put("cy", anns_trust))
+  expect not is_allowed("bo", role, current => current.trust.put("cy", Private("cy", Trust {})))
   expect not is_allowed("bo", role, current => current.trust.remove("ann"))
+}
+
+test "someone's ticks are saved as their own" {
+  expect not is_allowed("ann", current => current.trust.put("ann", Private("bo", Trust {})))
 }
 
 test "only you can write, change or delete your review, whatever anyone's role" {
