@@ -50,7 +50,12 @@ view SavedReview(business_id: Text, review: ShownReview, own: List<OwnReview>) {
   var edited_id: Text? = none  // the listing's, since a merge can change which review is first
 
   fn delete() {
-    is_sure = await dialog.confirm("Delete your review?", detail: also_deleted(own), accept: "Delete it", is_destructive: true)
+    is_sure = await dialog.confirm(
+      "Delete your review?",
+      detail: also_deleted(own),
+      accept: "Delete it",
+      is_destructive: true,
+    )
     if is_sure { await Server.reviews.delete(business_id, @decision.seen) }
   }
 
