@@ -3,9 +3,13 @@
 ## Open questions
 The brief is silent on these. Each says what the app does today.
 - **What if nobody in my three circles has used a business?** It has no rating for me. I can still read its reviews, which are marked as not counting.
-- **Who is a neighbor?** Anyone who confirms an email address, so anyone who finds the site can join and read it. They can't move a rating until someone trusts them. share/joining.stet makes it invitation only.
-- **Is whom I trust a secret?** Not from those who trust me, since their chains run through me, and anyone may tick me. Nobody is shown who trusts them, though a second account could find that out.
+- **Who is a neighbor?** Anyone who confirms an email address, so anyone who finds the site can join and read it. They can't move a rating until someone trusts them. But each account can add 50 listings, which stay when it's disabled, so someone with many addresses can still flood the directory. share/joining.stet makes it invitation only.
+- **Is whom I trust a secret?** Not from those who trust me, since their chains run through me, and anyone may tick me. Nobody is shown who trusts them, but a second account that ticks everyone else is shown exactly who trusts the first. Closing that would take asking people before they can be ticked.
 - **Can a moderator take down an abusive review?** Not a single review. Disabling its author hides their reviews from everyone whose circles don't include them.
+- **May two neighbors have the same name?** Yes, and anyone can change theirs at any time, with no sign of it. So if I trust Dev and Ben, Dev can call himself Ben, and his reviews then read "You → Ben". A stranger can be ticked by mistake in the same way. Names could be unique, or a change could need a moderator.
+- **Should a disabled account still count?** It does for anyone whose circles include it, and they aren't told that it's disabled. That keeps a moderator from moving ratings, but a fraud whom a friend has ticked goes on setting mine. It could be marked, or left out.
+- **May a removed business be listed again?** Anyone can add it, and it starts without its old reviews until a moderator merges the two. The queue doesn't point out the removed one. Its name could be refused instead.
+- **May I take back my review of a removed business?** No. It's hidden from me too, and shows again if the listing is put back or merged. It could stay under Your reviews.
 
 ## Who may do what
 - **A visitor** sees only the welcome screen, and can join or sign in.

@@ -4,7 +4,7 @@ A neighborhood's reviews of tradespeople. You tick the neighbors whose judgment 
 
     ADMIN_EMAIL=you@example.com ADMIN_PASSWORD=… stet run --watch
 
-Then open http://127.0.0.1:8081. The settings add an admin, who makes moderators under Accounts, and can demote or disable any other admin. Neighbors join with a mailed code, which `stet run` prints. A built server prints it if you set SMTP=log. `stet run --watch` and the tests need Node 22.15 or later.
+Then open http://127.0.0.1:8081. The settings add an admin, who makes moderators under Accounts, and can demote or disable any other admin. Neighbors join with a mailed code, which `stet run` prints. A built server prints it if you set SMTP=log. `stet run --watch` and the tests need Node 22.15 or later, and the test of how a chain is drawn needs Chromium.
 
 NOTES.md has the rules and the open questions. In the code, start with src/ratings.stet, then src/state.stet for the data and its rules, and src/access.stet for who may see what. The page is in site/src/.
 
@@ -16,6 +16,7 @@ Of every change that the server can make, and checked again as each one is saved
 - Only you can write, change or delete your review, and tidying a listing changes no review.
 - Once you've joined, only you can change your name and street, and nobody can remove your profile. Only a moderator can change anything else in someone else's profile, or mark one as disabled or enabled.
 - Only a moderator can change a listing or clear a correction, and nobody can delete a listing.
+- A neighbor's new listing waits for a moderator, and they can't add one while 50 of theirs are waiting.
 - A listing is only merged into one that exists and isn't itself merged.
 
 Of what a reader is sent, starting from the saved ticks and reviews:
@@ -27,12 +28,14 @@ Of what a reader is sent, starting from the saved ticks and reviews:
 
 Of what a neighbor or a moderator asks for:
 - A tick or an untick changes just that one tick. It's only refused if you tick yourself or someone you can't see.
-- Writing or updating a review makes what you typed your newest review of that business, and deleting leaves you with none. Nothing else changes, including your reviews of other businesses. For a listed business, a first review is accepted, and so is an update or a deletion from a screen that's up to date.
+- Writing or changing a review makes what you typed your newest review of that business, and changes no other, even of a merged listing. Deleting leaves you with none of that business, and only removes the reviews that the request names. Nothing else changes. For a listed business, a first review is accepted, and so is an update or a deletion from a screen that's up to date.
+- Correcting a listing, passing it or setting its status marks it as checked, and changes nothing else.
 - After a merge, the listing that's kept has the reviewers of both. Merging and separating change no listing's details or status. That a valid merge is accepted is only tested.
 
 ## What's only checked at run time
 - The limits on names, stars and texts, as each request is read.
 - That someone whose invitation is sent again or withdrawn doesn't have a joined neighbor's profile. The call would panic and save nothing, and the proof about names rests on that.
+- That an account has a profile, when it's disabled or enabled or its password is set by a link.
 
 ## What's only tested
 `stet test --thorough --scripts` covers the rest.
@@ -40,10 +43,11 @@ Of what a neighbor or a moderator asks for:
 - Who is in the list of neighbors, the reviews on a neighbor's page, the counts of reviews, a business's other names, whether it shows as closed, and the rest of each list's order. src/histories.tests compares those and the ratings with a plain model, on drawn histories of ticks, reviews, tidying, disabling and restarts.
 - Which review counts, if someone reviewed a business and its duplicate at the same instant.
 - That no reply tells you who trusts you, or shows a neighbor someone's email address or correction. src/access.tests tries every query and mutation, with the secret and without it. It doesn't compare how long they take.
-- All that the page shows.
+- That a new or corrected listing has the details that were typed, and a name that isn't already listed.
+- All that the page shows and sends. That includes drawing a chain in order, warning of the older reviews that a deletion takes, and naming the right listing for a review.
 - Accounts and roles, screens that are out of date, people acting at once, lost replies, crashes and restarts.
 
-The lists of businesses and neighbors are sent whole, which suits a neighborhood and not a city.
+The lists of businesses and neighbors are sent whole, which suits a neighborhood and not a city. With 200 neighbors, 500 businesses and 5,000 reviews, the directory is 450 KB before compression and takes about 30 ms. The moderators' queue compares each new listing with all the others, so it's slow while hundreds are waiting.
 
 ## Stet's parts
 The page uses the starter's look, data_table, combobox, dialog, menus, toasts, tooltips, avatar and icons. These were left out:
