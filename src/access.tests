@@ -144,9 +144,9 @@ fn set_up_users(name: Str) -> Customer {
   expect signed_out.post("/_calls/sign_out", "").status() == 204
   ((clerk, _), (leaver, leaver_id)) =
     (invited("clerk-{name}", :moderator), invited("left-{name}", :moderator))
+  use_reviews(user, listed(user, "Used {name.first_bytes(1)}"))
   admin.send(Server.people.withdraw(invitee_id(admin, "guest@example.com")))
   tidy_own_listings(admin, name)
-  use_reviews(user, listed(user, "Used {name.first_bytes(1)}"))
   Customer {
     people: [user],
     staff: [copy admin, copy clerk],  // They may see every user's data.
