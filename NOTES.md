@@ -2,19 +2,12 @@
 
 ## Open questions
 The brief is silent on these. Each says what the app does today.
-- **What if nobody in my three circles has used a business?** It has no rating for me. I can still read its reviews, which are marked as not counting.
-- **Who is a neighbor?** Anyone who confirms an email address, so anyone who finds the site can join and read it. They can't move a rating until someone trusts them. But each account can add 50 listings, which stay when it's disabled, so someone with many addresses can still flood the directory. share/joining.stet makes it invitation only.
-- **Is whom I trust a secret?** Not from those who trust me, since their chains run through me, and anyone may tick me. Nobody is shown who trusts them, but a second account that ticks everyone else is shown exactly who trusts the first. Closing that would take asking people before they can be ticked.
-- **Can a moderator take down an abusive review?** Not a single review. Disabling its author hides their reviews from everyone whose circles don't include them.
 - **May two neighbors have the same name?** Yes, and anyone can change theirs at any time, with no sign of it. So if I trust Dev and Ben, Dev can call himself Ben, and his reviews then read "You → Ben". A stranger can be ticked by mistake in the same way. Names could be unique, or a change could need a moderator.
-- **Should a disabled account still count?** It does for anyone whose circles include it, and they aren't told that it's disabled. That keeps a moderator from moving ratings, but a fraud whom a friend has ticked goes on setting mine. It could be marked, or left out.
-- **May a removed business be listed again?** Anyone can add it, and it starts without its old reviews until a moderator merges the two. The queue doesn't point out the removed one. Its name could be refused instead.
-- **May I take back my review of a removed business?** No. It's hidden from me too, and shows again if the listing is put back or merged. It could stay under Your reviews.
 
 ## Who may do what
-- **A visitor** sees only the welcome screen, and can join or sign in.
+- **A visitor** sees only the welcome screen, and can join or sign in. Anyone who confirms an email address may join.
 - **A neighbor** reads the businesses, the reviews and the other neighbors' names. They tick whom they trust, write their own reviews, add a business, and send the moderators a correction.
-- **A moderator** also edits, closes, removes and merges listings, and reads the corrections. They see email addresses, and invite and disable neighbors. They see no more of anyone's trust than a neighbor does.
+- **A moderator** also edits, closes, removes and merges listings, and reads the corrections. They see email addresses, and invite and disable neighbors. They see no more of anyone's trust than a neighbor does, and can't take down a single review.
 - **An admin** also gives out roles, and can demote or disable any other admin.
 
 ## Rules that must always hold
@@ -27,22 +20,28 @@ The brief is silent on these. Each says what the app does today.
 7. Only I can write, change or delete my review.
 8. Only a moderator can change a listing once it's added.
 9. Tidying never destroys a listing or a review.
-10. Nobody is shown who trusts them.
+10. No account is shown who trusts it.
 11. Once I've joined, only I can change my name and street.
 12. Only a moderator can disable or enable an account.
 13. A neighbor can't add a listing while 50 of theirs are waiting for a moderator.
+14. Disabling or enabling an account changes nobody's rating.
+15. Until a removed business is put back or merged, only their authors see its reviews.
 
 ## Other rules
 - A rating is the plain average of its circle's stars, from 1 to 5, to one decimal place. A half rounds up.
+- A business that nobody in my circles has used has no rating for me. I can still read its reviews, which are marked as not counting.
+- Nobody is asked before being ticked. The screen where I tick says that they may still find out.
 - A neighbor has one review of a business, which they update after another job. A change moves its date forward, and never back, even if the server's clock has been set back.
 - Businesses are in order of the circle that rates them, then the rating, then how many reviewers count, then the name. So one that I gave 1 star comes before one that a friend gave 5. Reviews are in order of circle, and then newest first.
 - If several friends link me to a reviewer, the chain names them all. Someone with no chain is marked as outside my circles, whatever their name or street says.
 - A business has one trade, and a name that's already listed in that trade can't be added again, or given to another listing by a moderator. Capitals, extra spaces, the kind of apostrophe and invisible characters make no difference. Putting a listing back or separating it is never refused, so that can leave two with one name.
 - A new listing shows at once, and is in the moderators' queue until one of them passes or changes it.
-- A closed business is only found by a search, and can still be reviewed. A removed one is hidden, along with its reviews, until a moderator puts it back or merges it into another.
+- A closed business is only found by a search, and can still be reviewed. A removed one is hidden until a moderator puts it back or merges it into another.
+- A removed business may be added again. If a waiting listing looks like removed ones that aren't merged, by name or phone, the queue names each, says that it was removed, and links to it. That's as well as any listed lookalike.
+- My review of a removed business stays under Your reviews, after the others, newest first, marked "No longer listed". I can delete it there, but not change it, and it isn't in my count of reviews. Of the listing, I see only its name and trade.
 - After a merge, the listing that's kept has both sets of reviews, and is found by both names. If someone reviewed both, only their newer review shows and counts, and deleting it deletes both, which they're told first.
 - A merge can be undone. Each review then goes back to the listing that was shown when it was first begun. A listing that has duplicates can't itself be merged until they're separated.
 - Only moderators read a correction. A neighbor can have one waiting for each business.
 - A neighbor can change their name and add their street, and every neighbor sees both. Names needn't be unique.
 - Someone who was invited isn't listed, and can't be trusted, until they accept. Until then, inviting them again can correct their name.
-- A disabled neighbor's ticks and reviews stay. Readers whose circles include them see no change, and everyone else no longer sees them or their reviews.
+- A disabled neighbor's ticks and reviews stay. Readers whose circles include them see them marked "Disabled" until they're enabled: in every chain, as a reviewer or a link, on their reviews, in the list of neighbors, on the map and on their page. Everyone else no longer sees them or their reviews.
