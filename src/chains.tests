@@ -1,12 +1,11 @@
-import calls { Edit }
 import test_tabs { BrowserTab, css }
-import server/scenarios { TestClient, becomes_true, wait }
+import server/scenarios { becomes_true, wait }
 import ./account { joined }
 import ./businesses { listed }
 import ./main { play }
 import ./neighborhood { elm_street }
 import ./neighbors { id_of, trust }
-import ./profiles { Introduction }
+import ./profiles { go_by }
 import ./reviews { review }
 
 test "each neighbor is shown at their shortest distance, as trust changes"
@@ -66,11 +65,6 @@ test "the map has each person on their ring, and a line for each link" with scen
   })
 }
 
-fn introduce(neighbor: TestClient, name: Text, street: Text = "") {
-  change = Edit.of(neighbor.send(Server.profiles.introduction()), Introduction { name, street })
-  _ = neighbor.send(Server.profiles.introduce(change))
-}
-
 // Whether the rating's one chain is drawn as an arrow, a friend, an arrow and the reviewer.
 fn reads_left_to_right(tab: BrowserTab) -> Bool {
   [first, second] = tab.bounding_boxes(css(".voices .arrow")) else return false
@@ -100,9 +94,9 @@ test "no two names can change the order of a chain" with scenarios, test_tabs {
     tab = ann.open_tab("/")
     var misread = List<(Str, Str)>()
     for friend in directed_names {
-      introduce(bo, friend)
+      go_by(bo, friend)
       for reviewer in directed_names {
-        introduce(cy, reviewer)
+        go_by(cy, reviewer)
         expect becomes_true(5s, () => tab.texts(css(".chain")) == ["You → {friend} → {reviewer}"])
         if not reads_left_to_right(tab) { misread.push((friend, reviewer)) }
       }
@@ -118,7 +112,7 @@ test "a stranger whose name and street look like a chain is marked as a stranger
     (ann, mal) = (joined("Ann"), joined("Mal"))
     (mal_id, business_id) = (id_of(ann, "Mal"), listed(mal, "Drip Stop"))
     review(mal, business_id, 5)
-    introduce(mal, "You → Bo → Mal", street: "You → Bo → Mal")
+    go_by(mal, "You → Bo → Mal", street: "You → Bo → Mal")
     (address, beside_name) = each(
       (Text("/neighbors?search=mal"), ".neighbors li"),
       (Text("/neighbors/{mal_id}"), ".masthead"),

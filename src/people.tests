@@ -1,8 +1,9 @@
 import test_tabs { open_tab }
 import server/scenarios { TestClient, anonymous, checkpoint, wait }
-import ./account { mailed_code, signed_in }
+import ./account { joined, mailed_code, name_is_taken, signed_in }
 import ./main { play }
 import ./people
+import ./profiles { go_by }
 import ./reset
 import ./roles { Role }
 
@@ -81,5 +82,26 @@ test "disabling or enabling someone whose invitation was withdrawn is refused" w
     id = id_of(admin, "bo")
     admin.send(Server.people.withdraw(id))
     expect admin.post_call(Server.people.set_disabled(id, each(true, false))).status() == 404
+  })
+}
+
+test "an invitation holds its name until it's withdrawn" with scenarios, test_tabs {
+  play(() => {
+    ((mo, _), dev) = (invited("Mo", :moderator), joined("Dev"))
+    mo.send(Server.people.invite("Zoe", "zoe@example.com", :neighbor))
+    expect go_by(dev, "Zoe") fails e and e.message == name_is_taken
+
+    (office, since) = (mo.open_tab("/people"), checkpoint())
+    office.type("Their name", "Zoe")
+    office.type("Their email", "other@example.com")
+    office.click("Invite")
+    expect office.is_visible(name_is_taken)
+    wait(1m)
+    expect since.outgoing_calls("MAIL other@example.com").is_empty()
+
+    mo.send(Server.people.invite("Zoe", "Zoe@example.com", :neighbor))
+    mo.send(Server.people.withdraw(id_of(mo, "zoe")))
+    go_by(dev, "Zoe")
+    expect mo.send(Server.people.list()).map(it => it.name).sorted() == ["Admin", "Mo", "Zoe"]
   })
 }

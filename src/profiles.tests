@@ -1,12 +1,18 @@
 import test_tabs { css }
-import server/scenarios
-import ./account { joined, signed_in }
+import server/scenarios { TestClient }
+import ./account { joined, name_is_taken, signed_in }
+import ./businesses { listed }
 import ./main { play }
 import ./neighborhood { elm_street }
-import ./neighbors { id_of }
-import ./reviews { stars_shown }
+import ./neighbors { id_of, trust }
+import ./reviews { review, stars_shown }
 import ./directory
 import ./people
+
+pub fn go_by(neighbor: TestClient, name: Text, street: Text = "") {
+  change = Edit.of(neighbor.send(Server.profiles.introduction()), Introduction { name, street })
+  _ = neighbor.send(Server.profiles.introduce(change))
+}
 
 test "a reviewer's page has their reviews, beside what the reader gave" with scenarios, test_tabs {
   play(() => {
@@ -54,5 +60,32 @@ test "a disabled account is hidden from strangers, and nobody's rating changes" 
 
     admin.send(Server.people.set_disabled(hugo_id, false))
     expect stars_shown(ann, rooter_id) == [1, 5]
+  })
+}
+
+test "a neighbor can't pass for another, for the reader or for a chain" with scenarios, test_tabs {
+  play(() => {
+    (ann, _, dev) = (joined("Ann"), joined("Ben"), joined("Dev"))
+    for name in ["Ben", "Dev"] { trust(ann, name) }
+    review(dev, listed(dev, "Drip Stop"), 5)
+    tab = dev.open_tab("/account")
+    for (name, refusal) in [
+      ("Ben", name_is_taken),
+      ("you", "“You” is what each reader is called. Choose another name."),
+      (" bEN ", name_is_taken),
+      ("Ben → Carla", "A name can't have “→”, which shows who trusts whom."),
+      ("B\u{200b}en", name_is_taken),
+    ] {
+      tab.type("Your name", name)
+      tab.click("Save")
+      expect ann.open_tab("/").texts(css(".chain")) == ["You → Dev"]
+      expect tab.is_visible(refusal)
+    }
+
+    for name in ["DEV", "Ben K", "Young"] {
+      tab.type("Your name", name)
+      tab.click("Save")
+      expect ann.open_tab("/").texts(css(".chain")) == ["You → {name}"]
+    }
   })
 }
