@@ -3,6 +3,7 @@ import calls
 import unicode
 import server/backend { Tx, User }
 import ./access
+import ./names { as_read }
 import ./reviews { OwnReview, ShownReview }
 import ./state { Business, State }
 import ./terms { business_of, has_reviewed, is_listed, is_newest_review, is_shown_to }
@@ -86,19 +87,9 @@ pub fn check_name(db: State, details: Details, own_id: Text? = none) {
   if wanted.is_empty() { fail calls.invalid("Enter a name.", field: "name") }
   for (id, other) in access.businesses(db) {
     if own_id == id or other.details.trade != details.trade { continue }
-    names = access.other_names(db, id) + [Text(other.details.name)]
-    if names.any(name => as_read(name) == wanted) {
+    known_as = access.other_names(db, id) + [Text(other.details.name)]
+    if known_as.any(name => as_read(name) == wanted) {
       fail calls.invalid("{other.details.name} is already listed.", field: "name")
     }
   }
-}
-
-// Drops what a reader wouldn't notice about a name.
-fn as_read(name: Str) -> Text {
-  visible = unicode.split_where(name, is_invisible).join("")
-  unicode.name_key(unicode.words(visible).join(" ").replace("’", "'"))
-}
-
-fn is_invisible(char: Char) -> Bool {
-  unicode.is_default_ignorable(char) or (unicode.category(char) is :control and not char.is_space())
 }

@@ -6,6 +6,7 @@ import server/saved_state
 import server/store
 import ../share/statuses { Status }
 import ../share/trades { Trade }
+import ./names { as_read }
 import ./roles { Role }
 
 // A form shows the message that follows each `where`.
@@ -85,6 +86,16 @@ pub type State {
 
 pub State is store.Tables
 
+// Whether any other account has this name, even one that's disabled or only invited.
+pub fn State.is_name_taken(self, name: Str, own_id: Str) -> Bool {
+  claim result == any id: Text {
+    id != own_id and @profiles.row(id) is some(other) and as_read(other.name) == as_read(name)
+  }
+
+  wanted = as_read(name)
+  @profiles.all().to_list().any(((id, other)) => id != own_id and as_read(other.name) == wanted)
+}
+
 pub fn State.has_duplicates(self, id: Str) -> Bool {
   @businesses.count_by(it => it.merged_into, id) > 0
 }
@@ -140,6 +151,27 @@ pub State is saved_state.Stored {
     kept_own_name =
       tx.keeps_rule("once you've joined, only you can change your name and street", only_own_name)
     proved require kept_own_name
+
+    // This isn't a unique index or an invariant, since saved names may already be shared.
+    are_names_free = profiles.all_changes(before.profiles, (id, previous, current) => {
+      now = current else return true
+      is_admin_from_settings =
+        previous is none and id == tx.user_id and tx.role >= Role.admin.rank()
+      previous?.name == now.name or is_admin_from_settings or not after.is_name_taken(now.name, id)
+    })
+
+    kept_names_free =
+      tx.keeps_rule("no neighbor can take a name that another account has", are_names_free)
+    proved require kept_names_free
+
+    are_names_plain = profiles.all_new_values(
+      before.profiles,
+      profile => profile.name,
+      name => as_read(name) != "you" and not name.contains("→"),
+    )
+    kept_names_plain =
+      tx.keeps_rule("no new name can pass for the reader or for a chain", are_names_plain)
+    proved require kept_names_plain
 
     none_disabled_or_enabled = profiles.all_changes(before.profiles, (_, previous, current) => {
       (previous?.is_disabled else false) == (current?.is_disabled else false)

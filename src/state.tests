@@ -47,10 +47,24 @@ test "once you've joined, only you can change your name and street, whatever any
 
 test "an invitation can be renamed or withdrawn, but a neighbor can't become one again" {
   (role, invitee) = (Role.admin.rank(), Profile { name: "Cy", is_invited: true })
-  expect is_allowed("bo", role, current => current.profiles.put("di", invitee))
+  renamed = Profile { ..invitee, name: "Dee" }
+  expect is_allowed("bo", role, current => current.profiles.put("di", renamed))
   expect is_allowed("bo", role, current => current.profiles.remove("di"))
   expect not is_allowed("bo", role, current => current.profiles.put("cy", invitee))
   expect not is_allowed("bo", role, current => current.profiles.remove("cy"))
+}
+
+test "nobody can take another account's name, or pass for the reader or a chain" {
+  name = each("Flo", " cY", "Di", "Ed", "YOU", "Bo → Flo")
+  (user_id, role) = each(("flo", Role.neighbor), ("bo", Role.moderator), ("bo", Role.admin))
+  expect is_allowed(user_id, role.rank(), current => current.profiles.put("flo", Profile { name }))
+    == (name == "Flo")
+}
+
+test "an admin whom the settings add may share a name, but no admin can change to a taken one" {
+  (role, namesake) = (Role.admin.rank(), Profile { name: "Ed" })
+  expect is_allowed("flo", role, current => current.profiles.put("flo", namesake))
+  expect not is_allowed("cy", role, current => current.profiles.put("cy", namesake))
 }
 
 test "only a moderator can disable or enable a profile" {
