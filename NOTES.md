@@ -1,8 +1,7 @@
 # Notes
 
 ## Open questions
-The brief is silent on these. Each says what the app does today.
-- **May two neighbors have the same name?** Yes, and anyone can change theirs at any time, with no sign of it. So if I trust Dev and Ben, Dev can call himself Ben, and his reviews then read "You → Ben". A stranger can be ticked by mistake in the same way. Names could be unique, or a change could need a moderator.
+None.
 
 ## Who may do what
 - **A visitor** sees only the welcome screen, and can join or sign in. Anyone who confirms an email address may join.
@@ -26,6 +25,7 @@ The brief is silent on these. Each says what the app does today.
 13. A neighbor can't add a listing while 50 of theirs are waiting for a moderator.
 14. Disabling or enabling an account changes nobody's rating.
 15. Until a removed business is put back or merged, only their authors see its reviews.
+16. No neighbor can take a name that another account has, even if two people ask at once.
 
 ## Other rules
 - A rating is the plain average of its circle's stars, from 1 to 5, to one decimal place. A half rounds up.
@@ -42,6 +42,9 @@ The brief is silent on these. Each says what the app does today.
 - After a merge, the listing that's kept has both sets of reviews, and is found by both names. If someone reviewed both, only their newer review shows and counts, and deleting it deletes both, which they're told first.
 - A merge can be undone. Each review then goes back to the listing that was shown when it was first begun. A listing that has duplicates can't itself be merged until they're separated.
 - Only moderators read a correction. A neighbor can have one waiting for each business.
-- A neighbor can change their name and add their street, and every neighbor sees both. Names needn't be unique.
+- A neighbor can change their name and add their street, and every neighbor sees both.
+- When someone joins, is invited or changes their name, it's refused if another account has it, even a disabled or invited one. Names are compared as businesses' are. "You" and any name with "→" are refused too. The form says why, and suggests adding an initial to a name that's taken.
+- Someone who's joining only learns that their name is taken once their code is right. They can then choose another, with the same code.
+- A saved name stays, even if it would be refused today, and its owner can still change their street. Any change to it is checked, even of its capitals. An admin whom the settings add is called "Admin", even if that's taken.
 - Someone who was invited isn't listed, and can't be trusted, until they accept. Until then, inviting them again can correct their name.
 - A disabled neighbor's ticks and reviews stay. Readers whose circles include them see them marked "Disabled" until they're enabled: in every chain, as a reviewer or a link, on their reviews, in the list of neighbors, on the map and on their page. Everyone else no longer sees them or their reviews.

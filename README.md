@@ -8,6 +8,9 @@ Then open http://127.0.0.1:8081. The settings add an admin, who makes moderators
 
 NOTES.md has the rules and the open questions. In the code, start with src/ratings.stet, then src/state.stet for the data and its rules, and src/access.stet for who may see what. The page is in site/src/.
 
+## What it doesn't prevent
+- Nobody can take another account's name, but a name that's given up is free again. And letters that only look alike count as different, so "Ben" with a Cyrillic "е" is accepted beside "Ben".
+
 ## What's proved
 `stet prove --thorough` proves these. It takes Stet's store on trust, and that sign-in finds the right person. The proofs stop at what a query or a mutation returns, so they don't cover the page, or a call that panics. src/terms.stet defines the words that the claims use.
 
@@ -15,6 +18,7 @@ Of every change that the server can make, and checked again as each one is saved
 - Only you can change whom you trust, so trusting someone never makes them trust you.
 - Only you can write, change or delete your review, and tidying a listing changes no review.
 - Once you've joined, only you can change your name and street, and nobody can remove your profile. Only a moderator can change anything else in someone else's profile, or mark one as disabled or enabled.
+- No account is given a name that another has, even a disabled or invited one, or "You", or a name with "→". The one exception is an admin as the settings add them. Which spellings count as the same name is only tested, and so is that a free name is accepted.
 - Only a moderator can change a listing or clear a correction, and nobody can delete a listing.
 - A neighbor's new listing waits for a moderator, and they can't add one while 50 of theirs are waiting.
 - A listing is only merged into one that exists and isn't itself merged.
@@ -35,6 +39,7 @@ Of what a neighbor or a moderator asks for:
 ## What's only checked at run time
 - The limits on names, stars and texts, as each request is read.
 - That someone whose invitation is sent again or withdrawn doesn't have a joined neighbor's profile. The call would panic and save nothing, and the proof about names rests on that.
+- That an admin whom the settings add has an admin's role, by which the rule on names knows them.
 - That an account has a profile, when it's disabled or enabled or its password is set by a link.
 
 ## What's only tested

@@ -125,9 +125,9 @@ fn BusyStreet.send_unguessable_writes(self, outsiders: [TestClient]) {
     expect outsider.post_call(updating).status() == if is_signed_in { 200 } else { 401 }
 
     since = checkpoint()
-    @admin.send(Server.people.invite("Guest", "guest{i}@example.com", :neighbor))
+    @admin.send(Server.people.invite("Guest {i}", "guest{i}@example.com", :neighbor))
     outsider.send(Server.reset.set_password(mailed_code("guest{i}", since), "a-password"))
-    _ = outsider.post_call(Server.people.withdraw(invitee_id(@admin, "late{i}@example.com")))
+    _ = outsider.post_call(Server.people.withdraw(invitee_id(@admin, "late{i}")))
   }
 }
 
@@ -145,7 +145,7 @@ fn set_up_users(name: Str) -> Customer {
   ((clerk, _), (leaver, leaver_id)) =
     (invited("clerk-{name}", :moderator), invited("left-{name}", :moderator))
   use_reviews(user, listed(user, "Used {name.first_bytes(1)}"))
-  admin.send(Server.people.withdraw(invitee_id(admin, "guest@example.com")))
+  admin.send(Server.people.withdraw(invitee_id(admin, "guest")))
   tidy_own_listings(admin, name)
   Customer {
     people: [user],
@@ -182,7 +182,8 @@ fn use_reviews(author: TestClient, business_id: Str) {
 }
 
 // Invites someone who hasn't accepted yet, and returns their id.
-fn invitee_id(admin: TestClient, email: Str) -> Text {
-  admin.send(Server.people.invite("Guest", email, :neighbor))
+fn invitee_id(admin: TestClient, name: Str) -> Text {
+  email: Text = "{name}@example.com"
+  admin.send(Server.people.invite(name, email, :neighbor))
   admin.send(Server.people.list()).first_where(it => it.email == email)?.id else never
 }

@@ -95,10 +95,11 @@ test "no two names can change the order of a chain" with scenarios, test_tabs {
     var misread = List<(Str, Str)>()
     for friend in directed_names {
       go_by(bo, friend)
-      for reviewer in directed_names {
+      for name in directed_names {
+        reviewer = name.repeat(2)  // It has the same direction, and can't be the friend's name.
         go_by(cy, reviewer)
         expect becomes_true(5s, () => tab.texts(css(".chain")) == ["You → {friend} → {reviewer}"])
-        if not reads_left_to_right(tab) { misread.push((friend, reviewer)) }
+        if not reads_left_to_right(tab) { misread.push((friend, name)) }
       }
     }
 
@@ -112,7 +113,7 @@ test "a stranger whose name and street look like a chain is marked as a stranger
     (ann, mal) = (joined("Ann"), joined("Mal"))
     (mal_id, business_id) = (id_of(ann, "Mal"), listed(mal, "Drip Stop"))
     review(mal, business_id, 5)
-    go_by(mal, "You → Bo → Mal", street: "You → Bo → Mal")
+    go_by(mal, "You ⟶ Bo ⟶ Mal", street: "You → Bo → Mal")
     (address, beside_name) = each(
       (Text("/neighbors?search=mal"), ".neighbors li"),
       (Text("/neighbors/{mal_id}"), ".masthead"),

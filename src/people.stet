@@ -23,6 +23,8 @@ pub fn add_first_admin() {
     database,
     Role.admin.rank(),
     (draft, _) => {
+      // The rule on names goes by this role, which is why a second "Admin" isn't refused.
+      if draft.tx.role < Role.admin.rank() { panic("the settings add an admin as an admin") }
       draft.state.profiles.insert(draft.tx.user_id, Profile { name: "Admin" })
     },
   )
@@ -67,6 +69,7 @@ Invitation is backend.Change {
     member = password_reset.invite(edit tx, @email, members.as_staff(staff), database)
     members.set_role(edit tx, member.id, @role.rank(), members.as_staff(staff), database)
     assert_not_joined(db, member.id)
+    account.check_name(db, member.id, @name)
     db.profiles.put(member.id, Profile {
       name: @name,
       is_invited: member.invited,

@@ -2,6 +2,7 @@
 import calls { Edit }
 import server/backend { Tx, User }
 import ./access
+import ./account
 import ./neighbors { Neighbor }
 import ./networks { Network }
 import ./state { Opinion, Profile, State, Street, UserName }
@@ -60,6 +61,7 @@ export query introduction(user: User, db: State) -> Introduction {
 export mutation introduce(edit db: State, edit tx: Tx, change: Edit<Introduction>) -> Introduction {
   saved = access.own_profile(db, tx.user_id)
   typed = change.over(Introduction { name: saved.name, street: saved.street })
+  account.check_name(db, tx.user_id, typed.name)
   db.profiles.put(tx.user_id, Profile { ..saved, name: typed.name, street: typed.street })
   typed
 }

@@ -154,24 +154,18 @@ pub State is saved_state.Stored {
 
     // This isn't a unique index or an invariant, since saved names may already be shared.
     are_names_free = profiles.all_changes(before.profiles, (id, previous, current) => {
-      now = current else return true
+      name = current?.name else return true
       is_admin_from_settings =
         previous is none and id == tx.user_id and tx.role >= Role.admin.rank()
-      previous?.name == now.name or is_admin_from_settings or not after.is_name_taken(now.name, id)
+      if previous?.name == name or is_admin_from_settings { return true }
+      not (after.is_name_taken(name, id) or as_read(name) == "you" or name.contains("→"))
     })
 
-    kept_names_free =
-      tx.keeps_rule("no neighbor can take a name that another account has", are_names_free)
-    proved require kept_names_free
-
-    are_names_plain = profiles.all_new_values(
-      before.profiles,
-      profile => profile.name,
-      name => as_read(name) != "you" and not name.contains("→"),
+    kept_names_free = tx.keeps_rule(
+      "no new name can pass for another account, for the reader or for a chain",
+      are_names_free,
     )
-    kept_names_plain =
-      tx.keeps_rule("no new name can pass for the reader or for a chain", are_names_plain)
-    proved require kept_names_plain
+    proved require kept_names_free
 
     none_disabled_or_enabled = profiles.all_changes(before.profiles, (_, previous, current) => {
       (previous?.is_disabled else false) == (current?.is_disabled else false)
