@@ -32,6 +32,7 @@ Of what a reader is sent, starting from the saved ticks and reviews:
 
 Of what a neighbor or a moderator asks for:
 - A tick or an untick changes just that one tick. It's only refused if you tick yourself or someone you can't see.
+- From a screen that's up to date, you can change your street and keep your saved name, whoever else has it.
 - Writing or changing a review makes what you typed your newest review of that business, and changes no other, even of a merged listing. Deleting leaves you with none of that business, and only removes the reviews that the request names. Nothing else changes. For a listed business, a first review is accepted, and so is an update or a deletion from a screen that's up to date.
 - Correcting a listing, passing it or setting its status marks it as checked, and changes nothing else.
 - After a merge, the listing that's kept has the reviewers of both. Merging and separating change no listing's details or status. That a valid merge is accepted is only tested.
@@ -47,7 +48,7 @@ Of what a neighbor or a moderator asks for:
 - That a profile agrees with its account, about who has joined and who is disabled. The proofs go by the profiles, and leave out a reviewer who has none.
 - Who is in the list of neighbors, the reviews on a neighbor's page, the counts of reviews, a business's other names, whether it shows as closed, and the rest of each list's order. src/histories.tests compares those and the ratings with a plain model, on drawn histories of ticks, reviews, tidying, disabling and restarts.
 - Which review counts, if someone reviewed a business and its duplicate at the same instant.
-- That no reply tells you who trusts you, or shows a neighbor someone's email address or correction. src/access.tests tries every query and mutation, with the secret and without it. It doesn't compare how long they take.
+- That no reply tells you who trusts you, shows a neighbor someone's email address or correction, or tells a visitor with no code that a name is taken. src/access.tests tries every query and mutation, with the secret and without it. It doesn't compare how long they take.
 - That a new or corrected listing has the details that were typed, and a name that isn't already listed.
 - All that the page shows and sends. That includes drawing a chain in order, warning of the older reviews that a deletion takes, and naming the right listing for a review.
 - Accounts and roles, screens that are out of date, people acting at once, lost replies, crashes and restarts.

@@ -48,6 +48,25 @@ test "only a moderator can tell what a member's email address is" with scenarios
   })
 }
 
+test "a visitor with no code can't tell that a name is taken" with scenarios {
+  set_time_limit(5m)
+  two_worlds.run(play, worlds => {
+    (street, visitor) = (busy_street(), anonymous())
+    (admin, outsiders) = (street.admin, [copy visitor])
+    _ = worlds.secretly_either(
+      owner: admin,
+      outsiders: outsiders,
+      () => admin.post_call(Server.people.invite("Eve", "eve@example.com", :neighbor)),
+      () => admin.post_call(Server.people.invite("Eva", "eve@example.com", :neighbor)),
+    )
+    for code in [none, some(Text("k7qm-2x9d-ht4b"))] {
+      _ = visitor.post_call(Server.account.join("Eve", "spy@example.com", "a-password", code))
+    }
+
+    street.send_unguessable_writes(outsiders)
+  })
+}
+
 test "nobody can tell that they're trusted, not even an admin who trusts you" with scenarios {
   set_time_limit(5m)
   two_worlds.run(play, worlds => {

@@ -5,6 +5,7 @@ import ../share/trades { Trade }
 import ./account { joined, signed_in }
 import ./listings { rename, seen_now }
 import ./main { play }
+import ./names { Disguises, disguised }
 
 // Lists a business, and returns its id.
 pub fn listed(neighbor: TestClient, name: Str, trade: Trade = :plumber) -> Text {
@@ -98,27 +99,10 @@ test "a name that can't be seen is refused" with scenarios {
   })
 }
 
-// Changes to a name that a reader wouldn't take for another business.
-table Disguise      | plain: Str | typed: Str {
-  capital           | "r"        | "R"
-  two_spaces        | " "        | "  "
-  no_break_space    | " "        | "\u{a0}"
-  line_break        | " "        | "\n"
-  curly_apostrophe  | "'"        | "’"
-  separate_accent   | "é"        | "e\u{301}"
-  soft_hyphen       | "a"        | "a\u{ad}"
-  zero_width_space  | "s"        | "s\u{200b}"
-  direction_mark    | "J"        | "\u{200e} J"
-  control_character | "i"        | "i\u{1}"
-}
-
-type Disguises = List<Disguise> where it.size <= 5
-
 test "a listed name is refused in any disguise, whether it's added or corrected" (
   disguises: Disguises,
 ) with scenarios {
-  var name = "José's Drains"
-  for disguise in disguises { name = name.replace(disguise.plain, disguise.typed) }
+  name = disguised("José's Drains", disguises)
   play(() => {
     admin = signed_in("admin")
     (id, other_id) = (listed(admin, "José's Drains"), listed(admin, "{name} 2"))

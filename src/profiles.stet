@@ -59,6 +59,13 @@ export query introduction(user: User, db: State) -> Introduction {
 }
 
 export mutation introduce(edit db: State, edit tx: Tx, change: Edit<Introduction>) -> Introduction {
+  // A screen that's up to date can always keep the saved name, whoever else has it.
+  claim if (old db).profiles.row((old tx).user_id) is some(was)
+      and change.over(Introduction { name: was.name, street: was.street }) returns asked
+      and asked.name == was.name {
+    succeeds and db.profiles.row(tx.user_id) == Profile { ..was, street: asked.street }
+  }
+
   saved = access.own_profile(db, tx.user_id)
   typed = change.over(Introduction { name: saved.name, street: saved.street })
   account.check_name(db, tx.user_id, typed.name)

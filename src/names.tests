@@ -1,0 +1,131 @@
+import calls { Edit }
+import tasks
+import server/saved_state
+import server/scenarios { Call, anonymous, checkpoint, start }
+import ../share/joining { anyone_may_join }
+import ./account { joined, mailed_code, name_is_taken, signed_in }
+import ./main { play }
+import ./neighbors { id_of }
+import ./people
+import ./profiles { Introduction, go_by }
+import ./state { Profile, State }
+
+// Changes to a name that a reader wouldn't take for another.
+pub table Disguise  | plain: Str | typed: Str {
+  capital           | "r"        | "R"
+  two_spaces        | " "        | "  "
+  no_break_space    | " "        | "\u{a0}"
+  line_break        | " "        | "\n"
+  curly_apostrophe  | "'"        | "’"
+  separate_accent   | "é"        | "e\u{301}"
+  soft_hyphen       | "a"        | "a\u{ad}"
+  zero_width_space  | "s"        | "s\u{200b}"
+  direction_mark    | "J"        | "\u{200e} J"
+  control_character | "i"        | "i\u{1}"
+}
+
+pub type Disguises = List<Disguise> where it.size <= 5
+
+pub fn disguised(name: Str, disguises: [Disguise]) -> Text {
+  var typed = Text(name)
+  for disguise in disguises { typed = typed.replace(disguise.plain, disguise.typed) }
+  typed
+}
+
+// Returns calls that change a name to this one, invite someone by it, and join with it.
+fn ways_to_take(name: Str) -> List<Call> {
+  change = Edit.of(Introduction { name: "Dev", street: "" }, Introduction { name, street: "" })
+  var ways: List<Call> = [
+    joined("Dev").new_call(Server.profiles.introduce(change)),
+    signed_in("admin").new_call(Server.people.invite(name, "zoe@example.com", :neighbor)),
+  ]
+
+  if anyone_may_join {
+    (visitor, since) = (anonymous(), checkpoint())
+    visitor.send(Server.account.join("Flo", "flo@example.com", "a-password", none))
+    code = mailed_code("flo", since)
+    ways.push(visitor.new_call(Server.account.join(name, "flo@example.com", "a-password", code)))
+  }
+
+  ways
+}
+
+type Standing = active | disabled | invited
+
+test "a name that's taken is refused in any disguise, whoever has it and however it's asked for" (
+  disguises: Disguises,
+  standing: Standing,
+) with scenarios {
+  play(() => {
+    (admin, name) = (signed_in("admin"), "José O'Brian")
+    if standing is :invited {
+      admin.send(Server.people.invite(name, "jose@example.com", :neighbor))
+    } else {
+      go_by(joined("Jose"), name)
+      admin.send(Server.people.set_disabled(id_of(admin, name), standing is :disabled))
+    }
+
+    ways = ways_to_take(disguised(name, disguises))
+    before = admin.send(Server.people.list())
+    for way in ways { expect way.send().contains(name_is_taken) }
+    expect admin.send(Server.people.list()) == before
+  })
+}
+
+test "nobody can join as, be invited as or become the reader or a chain" with scenarios {
+  play(() => {
+    (name, reason) = each(("You", "“You” is"), (" y\u{200b}OU", "“You” is"), ("Bo→Cy", "“→”"))
+    for way in ways_to_take(name) { expect way.send().contains(reason) }
+  })
+}
+
+test "when several people ask for one name at once, just one of them gets it" with scenarios {
+  play(() => {
+    ways = ways_to_take("Sam")
+    replies = simulate(only: [], () => tasks.map_index(ways.size, i => ways[i].send()))
+    expect replies.count(reply => reply.status() == 200) == 1
+    expect replies.count(reply => reply.contains(name_is_taken)) == ways.size - 1
+    expect signed_in("admin").send(Server.people.list()).count(it => it.name == "Sam") == 1
+  })
+}
+
+test "a name that's given up is free, and so is one whose letters only look alike" with scenarios {
+  play(() => {
+    (ben, dev) = (joined("Ben"), joined("Dev"))
+    expect go_by(dev, "Ben") fails e and e.message == name_is_taken and e.field == "name"
+    go_by(dev, "B\u{435}n")
+    go_by(ben, "Ben K")
+    go_by(dev, "Ben")
+    expect dev.send(Server.account.my_name()) == "Ben"
+  })
+}
+
+test "a new address in the settings adds another Admin, and both can go on" with scenarios {
+  play(() => {
+    start(["ADMIN_EMAIL=second@example.com"])
+    start([])
+    admins = [signed_in("admin"), signed_in("second")]
+    for admin in admins { go_by(admin, "Admin", street: "Elm Street") }
+    expect admins[1].send(Server.people.list()).map(it => it.name) == ["Admin", "Admin"]
+  })
+}
+
+// No request can save these names any more, so the test below starts from the rows.
+fn introduce_as(edit db: State, id: Str, name: Str, street: Str) {
+  (before, saved) = (copy db, db.profiles.get(id) else never)
+  var tx = saved_state.fake_tx(id, Moment.epoch())
+  was = Introduction { name: saved.name, street: saved.street }
+  _ = profiles.introduce(edit db, edit tx, Edit.of(was, Introduction { name, street }))
+  saved_state.run_rules(before, db, edit tx)
+  expect tx.broken_rule is none and db.profiles.get(id) == Profile { name, street }
+}
+
+test "a saved name that would be refused today stays, until its owner gives it up" {
+  name = each("Sam", "You", "Bo → Cy")
+  var db = State {}
+  for id in ["one", "other"] { db.profiles.insert(id, Profile { name }) }
+  for id in ["one", "other"] { introduce_as(edit db, id, name, "Elm Street") }
+  expect introduce_as(edit db, "one", name.upper_ascii(), "Elm Street") fails _
+  introduce_as(edit db, "one", "Sam R", "Elm Street")
+  expect introduce_as(edit db, "one", name, "Elm Street") fails _
+}
