@@ -28,6 +28,27 @@ test "a neighbor adds a business, after being told of a mistake" with scenarios,
   })
 }
 
+test "only a plain phone number is a call link, and anything else is shown as it was typed"
+    with scenarios, test_tabs {
+  play(() => {
+    (phone, is_link) = each(
+      ("555-0101", true),
+      ("+1 (212) 555.0101", true),
+      ("**21*9005550101#", false),
+      ("555-0101 or 555-0102", false),
+      ("555-0101 ext 12", false),
+      ("1234567890123456", false),
+    )
+    tab = joined("Ann").open_tab("/add")
+    tab.type("Business name", "Drip Stop")
+    tab.type("Trade", "Plumber")
+    tab.type("Phone (optional)", phone)
+    tab.click("Add business")
+    expect tab.title() == "Drip Stop" and tab.is_visible(phone)
+    expect tab.count(css("a[href^='tel:']")) == if is_link { 1 } else { 0 }
+  })
+}
+
 test "a name is listed once in each trade, however it's typed" with scenarios {
   play(() => {
     ann = joined("Ann")
