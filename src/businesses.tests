@@ -49,6 +49,61 @@ test "only a plain phone number is a call link, and anything else is shown as it
   })
 }
 
+// What someone might type among a number's digits.
+table Mark       | typed: Str | is_separator: Bool {
+  space          | " "        | true
+  hyphen         | "-"        | true
+  dot            | "."        | true
+  opening        | "("        | true
+  closing        | ")"        | true
+  plus           | "+"        | false
+  star           | "*"        | false
+  hash           | "#"        | false
+  pause          | ","        | false
+  wait           | ";"        | false
+  letter         | "x"        | false
+  slash          | "/"        | false
+  line_break     | "\n"       | false
+  reversing_mark | "\u{202e}" | false
+  arabic_digit   | "٣"        | false
+}
+
+type DigitCount = Int where 7 <= it <= 17
+type Position = Int where 0 <= it <= 17
+type Marks = List<(Position, Mark)> where it.size <= 4
+
+test "a phone is a call link just when it's one plain number, and the link dials that number" (
+  digit_count: DigitCount,
+  marks: Marks,
+) with scenarios, test_tabs {
+  var phone = "", number = "", is_plain = digit_count <= 15
+  for position in 0..=17 {
+    for (_, mark) in marks.filter(it => it.0 == position) {
+      phone.add(mark.typed)
+      if mark is :plus and number.is_empty() and phone.is_blank() {
+        number.add("+")
+      } else if not mark.is_separator {
+        is_plain = false
+      }
+    }
+
+    if position >= digit_count { continue }
+    phone.add("{position % 9 + 1}")
+    number.add("{position % 9 + 1}")
+  }
+
+  play(() => {
+    admin = signed_in("admin")
+    id = admin.send(Server.businesses.add(Details { name: "Drip Stop", trade: :plumber, phone }))
+    (tab, link) = (admin.open_tab("/businesses/{id}"), css("a[href^='tel:']"))
+    expect if is_plain {
+      tab.attribute(link, "href") == "tel:{number}"
+    } else {
+      tab.count(link) == 0
+    }
+  })
+}
+
 test "a name is listed once in each trade, however it's typed" with scenarios {
   play(() => {
     ann = joined("Ann")
