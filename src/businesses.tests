@@ -23,7 +23,7 @@ test "a neighbor adds a business, after being told of a mistake" with scenarios,
     expect tab.is_visible("Enter a phone number with at least 7 digits, or leave it empty.")
     tab.type("Phone (optional)", "555-0101")
     tab.click("Add business")
-    expect tab.title() == "Drip Stop" and tab.attribute("555-0101", "href") == "tel:555-0101"
+    expect tab.title() == "Drip Stop" and tab.attribute("555-0101", "href") == "tel:5550101"
     expect joined("Bo").open_tab("/").is_visible("Drip Stop")
   })
 }

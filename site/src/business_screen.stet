@@ -1,5 +1,4 @@
 // One business, and what the neighbors say about it.
-import icons { Icon }
 import locale
 import ../../share/circles { Circle }
 import ../../src/businesses { Details }
@@ -7,6 +6,7 @@ import ../../src/reviews { OwnReview, ShownReview }
 import ./circle_words
 import ./correction_views { CorrectionButton }
 import ./layout { Shell }
+import ./phone_line { PhoneLine }
 import ./review_cards { ReviewCard, YourReview }
 import ./trade_icon { TradeIcon }
 import ./verdict_views { VerdictCard }
@@ -80,8 +80,6 @@ view Heading(details: Details, other_names: [Text]) {
       </p>
       if not other_names.is_empty() { <p>"Also known as {locale.list(other_names)}"</p> }
     </hgroup>
-    if not details.phone.is_empty() {
-      <a class="button" href="tel:{details.phone}"><Icon name={icons.phone}/>{details.phone}</a>
-    }
+    if not details.phone.is_empty() { <PhoneLine phone={details.phone}/> }
   </header>
 }
