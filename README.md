@@ -26,7 +26,7 @@ Of every change that the server can make, and checked again as each one is saved
 Of what a reader is sent, starting from the saved ticks and reviews:
 - In the directory and on a business's page, the reviewers in your nearest circle all count, once each, and no others do. There's no rating just when nobody in your circles has reviewed the business. So neither a farther circle nor disabling an account can move a rating.
 - Each of them counts with their newest review, of the business or of a listing that was merged into it. The rating is their average, to the nearest tenth. If you've reviewed the business, it's your own stars.
-- Every chain is the shortest one, has the saved names, and has exactly the friends who link you to that person. That covers ratings, reviews, the list of neighbors and a neighbor's page.
+- Every chain is the shortest one, has the saved names, marks just those who are disabled, and has exactly the friends who link you to that person. That covers ratings, reviews, the list of neighbors and a neighbor's page.
 - The directory has each business that isn't merged or removed, once, in order of circle and then of rating. Each has a page, with the newest review by every author whom you may see, nearest first.
 - The ticks that are read for you leave out who trusts you, and no query has another way to open someone's ticks. That no reply gives it away by some other means is only tested.
 
@@ -34,6 +34,7 @@ Of what a neighbor or a moderator asks for:
 - A tick or an untick changes just that one tick. It's only refused if you tick yourself or someone you can't see.
 - From a screen that's up to date, you can change your street and keep your saved name, whoever else has it.
 - Writing or changing a review makes what you typed your newest review of that business, and changes no other, even of a merged listing. Deleting leaves you with none of that business, and only removes the reviews that the request names. Nothing else changes. For a listed business, a first review is accepted, and so is an update or a deletion from a screen that's up to date.
+- Disabling or enabling an account changes only that mark in its profile. The same reviewers count for every reader, with the same reviews, so nobody's rating changes.
 - Correcting a listing, passing it or setting its status marks it as checked, and changes nothing else.
 - After a merge, the listing that's kept has the reviewers of both. Merging and separating change no listing's details or status. That a valid merge is accepted is only tested.
 

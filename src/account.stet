@@ -12,6 +12,10 @@ pub type UserName = state.UserName
 
 pub fn name_of(db: State, user_id: Str) -> Text { db.profiles.get(user_id)?.name else "" }
 
+pub fn is_disabled(db: State, user_id: Str) -> Bool {
+  db.profiles.get(user_id)?.is_disabled == true
+}
+
 // Fails unless this account may have the name. It may always keep the one that it has.
 pub fn check_name(db: State, user_id: Str, name: Str) {
   if db.profiles.get(user_id) is some(saved) and saved.name == name { return }

@@ -4,20 +4,25 @@ import ../share/circles { Circle }
 import ./account
 import ./networks { Network }
 import ./state { State }
-import ./terms { distance, is_name_of, trusts }
+import ./terms { distance, is_disabled, is_name_of, trusts }
 
-pub data Link { id: Text, name: Text }
+pub data Link { id: Text, name: Text, is_disabled: Bool }
+
+spec fn Link.is_real(self, db: State) -> Bool {
+  is_name_of(db, @id, @name) and @is_disabled == is_disabled(db, @id)
+}
 
 // `through` has each friend who links the reader to this person. It's empty unless they're two
 // steps away, since only the shortest chains are shown.
-pub data Chain { key id: Text, name: Text, circle: Circle, through: List<Link> }
+pub data Chain { key id: Text, name: Text, is_disabled: Bool, circle: Circle, through: List<Link> }
 
-// Whether it's the shortest way from the reader, with the right names. Each person in it trusts the
-// next, and every friend who links the two is there, once.
+// Whether it's the shortest way from the reader, with the right names and marks. Each person in it
+// trusts the next, and every friend who links the two is there, once.
 pub spec fn Chain.is_real(self, db: State, reader: Str) -> Bool {
   @circle.distance == distance(db, reader, @id)
     and is_name_of(db, @id, @name)
-    and every link in @through { is_name_of(db, link.id, link.name) }
+    and @is_disabled == is_disabled(db, @id)
+    and every link in @through { link.is_real(db) }
     and @through.all_distinct(link => link.id)
     and every friend: Text {
       @through.any(link => link.id == friend)
@@ -36,9 +41,13 @@ pub fn chain_to(db: State, network: Network, id: Str) -> Chain {
   circle = network.circle_of(id)
   var through = List<Link>()
   if circle is :trusted_by_friends {
-    through = network.friends_who_trust(id)
-      .map(friend => Link { id: friend, name: account.name_of(db, friend) })
-    prove every link in through { is_name_of(db, link.id, link.name) }
+    through = network.friends_who_trust(id).map(friend => Link {
+      id: friend,
+      name: account.name_of(db, friend),
+      is_disabled: account.is_disabled(db, friend),
+    })
+
+    prove every link in through { link.is_real(db) }
     prove through.all_distinct(link => link.id)
     prove every friend: Text {
       through.any(link => link.id == friend)
@@ -50,5 +59,11 @@ pub fn chain_to(db: State, network: Network, id: Str) -> Chain {
     prove is_permutation(through, unsorted)
   }
 
-  Chain { id, name: account.name_of(db, id), circle, through }
+  Chain {
+    id,
+    name: account.name_of(db, id),
+    is_disabled: account.is_disabled(db, id),
+    circle,
+    through,
+  }
 }

@@ -1,10 +1,11 @@
 import test_tabs { BrowserTab, css }
-import server/scenarios { becomes_true, wait }
-import ./account { joined }
+import server/scenarios { TestClient, becomes_true, wait }
+import ./account { joined, signed_in }
 import ./businesses { listed }
 import ./main { play }
 import ./neighborhood { elm_street }
 import ./neighbors { id_of, trust }
+import ./people
 import ./profiles { go_by }
 import ./reviews { review }
 
@@ -120,5 +121,56 @@ test "a stranger whose name and street look like a chain is marked as a stranger
       (Text("/businesses/{business_id}"), ".byline"),
     )
     expect ann.open_tab(address).has_text(css(beside_name), "Outside your circles")
+  })
+}
+
+test "a disabled person still counts, and is marked as a reviewer or a link until they're enabled"
+    with scenarios, test_tabs {
+  play(() => {
+    (admin, ann, ben, mal) = (signed_in("admin"), joined("Ann"), joined("Ben"), joined("Mal"))
+    trust(ann, "Ben")
+    trust(ben, "Mal")
+    (mal_id, business_id) = (id_of(ann, "Mal"), listed(mal, "Quick Fix"))
+    review(mal, business_id, 5)
+
+    admin.send(Server.people.set_disabled(mal_id, true))
+    expect ben.open_tab("/neighbors").texts(css(".neighbors .chain")) == ["You → Mal Disabled"]
+    expect not joined("Hugo").open_tab("/neighbors").is_visible("Mal")
+    expect_everywhere(ann, business_id, "You → Ben → Mal Disabled")
+
+    admin.send(Server.people.set_disabled(mal_id, false))
+    admin.send(Server.people.set_disabled(id_of(ann, "Ben"), true))
+    expect_everywhere(ann, business_id, "You → Ben Disabled → Mal")
+  })
+}
+
+// Reads the chain to Mal, and his 5 stars, on each screen that has them.
+fn expect_everywhere(reader: TestClient, business_id: Str, chain: Text) {
+  tab = reader.open_tab("/")
+  expect tab.texts(css(".score")) == ["5.0"] and tab.texts(css(".chain")) == [chain]
+  tab.visit("/businesses/{business_id}")
+  expect tab.texts(css(".score")) == ["5.0"] and tab.texts(css(".voices .chain")) == [chain]
+  expect tab.texts(css(".review .chain")) == [chain]
+  tab.visit("/neighbors?search=mal")
+  expect tab.texts(css(".neighbors .chain")) == [chain]
+  tab.click(css(".neighbors .name"))
+  expect tab.texts(css(".masthead .chain")) == [chain]
+}
+
+test "of several friends who link to someone, just the disabled one is marked, on the map too"
+    with scenarios, test_tabs {
+  play(() => {
+    street = elm_street()
+    ann = street.people["Ann"]
+    trust(street.people["Dev"], "Femi")
+    tab = ann.open_tab("/neighbors?search=femi")
+    expect tab.texts(css(".chain")) == ["You → Ben, Carla, or Dev → Femi"]
+    expect tab.count(css(".map .disabled")) == 0
+
+    signed_in("admin").send(Server.people.set_disabled(id_of(ann, "Carla"), true))
+    wait(3s)
+    expect tab.texts(css(".chain")) == ["You → Ben, Carla Disabled, or Dev → Femi"]
+    expect tab.texts(css(".map .disabled")) == ["Carla", "Disabled"]
+    expect tab.attribute(css(".marker.disabled"), "data-tip") == "Disabled: Carla"
   })
 }

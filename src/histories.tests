@@ -209,7 +209,12 @@ fn Street.chain(self, reader: Person, person: Person) -> Chain {
   Chain {
     id: @ids[person],
     name: person.name,
+    is_disabled: @model.disabled.has(person),
     circle: [Circle.you, :trusted, :trusted_by_friends, :outside][distance],
-    through: links.map(it => Link { id: @ids[it], name: it.name }),
+    through: links.map(it => Link {
+      id: @ids[it],
+      name: it.name,
+      is_disabled: @model.disabled.has(it),
+    }),
   }
 }

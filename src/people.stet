@@ -13,6 +13,7 @@ import ./account_mail
 import ./roles
 import ./roles { Role }
 import ./state { database, Profile, State }
+import ./terms { counts }
 
 // If the role went to whoever joined first, a stranger could take over a new server. If no admin
 // can sign in, a new ADMIN_EMAIL adds another, who can then disable the old ones.
@@ -98,7 +99,7 @@ export mutation set_role(staff: Staff, edit _db: State, edit tx: Tx, id: Text, r
 }
 
 // For someone who has left or misbehaved. They're signed out and can't sign in. Their rows stay,
-// but only those whose circles include them still see those.
+// but only those whose circles include them still see those, with a mark.
 export mutation set_disabled(
   staff: Staff,
   edit db: State,
@@ -106,6 +107,23 @@ export mutation set_disabled(
   id: Text,
   is_disabled: Bool,
 ) {
+  // Only the mark changes, so every tick and review stays.
+  claim identical(db, State { ..old db, profiles: db.profiles })
+  claim if succeeds {
+    db.profiles.differs_only_at((old db).profiles, id)
+      and (old db).profiles.row(id) is some(was)
+      and db.profiles.row(id) == Profile { ..was, is_disabled }
+  }
+
+  // Nobody's rating changes, since the same reviewers count.
+  claim every reader: Text {
+    every business_id: Text {
+      every author: Text {
+        counts(db, reader, business_id, author) == counts(old db, reader, business_id, author)
+      }
+    }
+  }
+
   if is_disabled {
     members.disable(edit tx, id, members.as_staff(staff), database)
   } else {

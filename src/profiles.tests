@@ -50,15 +50,22 @@ test "a disabled account is hidden from strangers, and nobody's rating changes" 
     (ann, ben) = (street.people["Ann"], street.people["Ben"])
     (hugo_id, rooter_id) = (id_of(ann, "Hugo"), street.business_ids["Rapid Rooter"])
     bens_directory = ben.send(Server.directory.list())  // Ben reaches Hugo through Ellen.
+    var with_marks = copy bens_directory
+    for edit entry in with_marks {
+      if edit entry.verdict is some(verdict) {
+        for edit voice in verdict.voices { voice.chain.is_disabled = voice.chain.id == hugo_id }
+      }
+    }
 
     admin.send(Server.people.set_disabled(hugo_id, true))
-    expect ben.send(Server.directory.list()) == bens_directory
+    expect ben.send(Server.directory.list()) == with_marks and with_marks != bens_directory
     expect stars_shown(ann, rooter_id) == [1]
     expect ann.send(Server.neighbors.list()).all(it => it.chain.id != hugo_id)
     expect ann.send(Server.profiles.page(hugo_id)) fails e and e.kind is :not_found
     expect ann.send(Server.neighbors.set_trust(hugo_id, true)) fails e and e.kind is :not_found
 
     admin.send(Server.people.set_disabled(hugo_id, false))
+    expect ben.send(Server.directory.list()) == bens_directory
     expect stars_shown(ann, rooter_id) == [1, 5]
   })
 }

@@ -23,6 +23,10 @@ pub spec fn is_name_of(db: State, id: Str, name: Str) -> Bool {
   name == (db.profiles.row(id)?.name else "")
 }
 
+pub spec fn is_disabled(db: State, id: Str) -> Bool {
+  db.profiles.row(id) is some(person) and person.is_disabled
+}
+
 // Anyone in the reader's circles is shown, and so is anyone else who has joined and isn't disabled.
 pub spec fn is_shown_to(db: State, reader: Str, id: Str) -> Bool {
   db.profiles.row(id) is some(person)

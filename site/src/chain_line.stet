@@ -1,5 +1,4 @@
 // Draws a chain of trust, as in "You → Bo or Cy → Di".
-import locale
 import ../../src/chains { Chain }
 import ./circle_words
 
@@ -7,12 +6,32 @@ pub view ChainLine(chain: Chain) {
   <span class="chain circle-{chain.circle.name}">
     if chain.circle is :trusted | :trusted_by_friends { "You" <Arrow/> }
     if not chain.through.is_empty() {
-      <span class="step">{locale.list(chain.through.map(link => link.name), :disjunction)}</span>
+      for i, link in chain.through key link.id {
+        {separator_before(i, chain.through.size)}
+        <Step is_disabled={link.is_disabled}><span class="step">{link.name}</span></Step>
+      }
       <Arrow/>
     }
-    <strong class="step">
-      if chain.circle is :you { "You" } else { {chain.name} }
-    </strong>
+    <Step is_disabled={chain.is_disabled}>
+      <strong class="step">
+        if chain.circle is :you { "You" } else { {chain.name} }
+      </strong>
+    </Step>
+  </span>
+}
+
+// As in "Bo or Cy" and "Bo, Cy, or Di".
+fn separator_before(position: Int, count: Int) -> Text {
+  if position == 0 { return "" }
+  if position < count - 1 { return ", " }
+  if count == 2 { " or " } else { ", or " }
+}
+
+// Keeps a name and its mark together when a chain wraps.
+view Step(is_disabled: Bool, children: view()) {
+  <span class="step">
+    children()
+    if is_disabled { " " <span class="badge danger">"Disabled"</span> }
   </span>
 }
 

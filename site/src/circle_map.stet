@@ -29,6 +29,7 @@ pub view CircleMap(chains: [Chain]) {
         <strong class="end">"{chains.count(chain => chain.circle == circle)}"</strong>
       </p>
     }
+    if @spots.any(spot => spot.chain.is_disabled) { <p class="row legend disabled">"Disabled"</p> }
     <tooltips.Tooltips/>
   </div>
 }
@@ -47,7 +48,11 @@ view Marker(spot: Spot, is_small: Bool) {
   live label = unicode.truncate(spot.chain.name.trim().cut(' ').0, 7)
   live width = 14.0 + 6.5 * F64(unicode.display_width(@label))
 
-  <g class="marker circle-{spot.chain.circle.name}" data-tip={spot.chain.name}>
+  <g
+    class="marker circle-{spot.chain.circle.name}"
+    class.disabled={spot.chain.is_disabled}
+    data-tip={if spot.chain.is_disabled { "Disabled: {spot.chain.name}" } else { spot.chain.name }}
+  >
     if is_small {
       <circle cx={spot.x} cy={spot.y} r="6"/>
     } else {

@@ -16,7 +16,7 @@ view PeopleScreen() at "/people" in Shell {
   <hgroup>
     <h1>"Accounts"</h1>
     <p>
-      "Disabling an account signs it out, and hides it from anyone whose circles don't include it."
+      "Disabling an account signs it out, and hides it from anyone whose circles don't include it. For the rest it's marked, and still counts."
     </p>
   </hgroup>
   <AccountTable everyone={@everyone} is_admin={@is_admin}/>
