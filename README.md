@@ -51,7 +51,7 @@ Of what a neighbor or a moderator asks for:
 - Which review counts, if someone reviewed a business and its duplicate at the same instant.
 - That no reply tells you who trusts you, shows a neighbor someone's email address or correction, or tells a visitor with no code that a name is taken. src/access.tests tries every query and mutation, with the secret and without it. It doesn't compare how long they take.
 - That a new or corrected listing has the details that were typed, and a name that isn't already listed.
-- All that the page shows and sends. That includes drawing a chain in order, deciding which phones are call links, warning of the older reviews that a deletion takes, and naming the right listing for a review.
+- All that the page shows and sends. That includes drawing a chain in order, deciding which phones are call links, pointing out listed and removed lookalikes, warning of the older reviews that a deletion takes, and naming the right listing for a review.
 - Accounts and roles, screens that are out of date, people acting at once, lost replies, crashes and restarts.
 
 The lists of businesses and neighbors are sent whole, which suits a neighborhood and not a city. With 200 neighbors, 500 businesses and 5,000 reviews, the directory is 450 KB before compression and takes about 30 ms. The moderators' queue compares each new listing with all the others, so it's slow while hundreds are waiting.

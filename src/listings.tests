@@ -4,11 +4,16 @@ import ../share/trades { Trade }
 import ./account { joined, signed_in }
 import ./businesses { listed }
 import ./main { play }
+import ./merging { merge_now }
 import ./people { invited }
 import ./reviews { review, stars_shown }
 
 pub fn seen_now(moderator: TestClient, id: Str) -> Seen<Listing> {
   Seen.of(moderator.send(Server.listings.one(id)).listing)
+}
+
+pub fn set_status_now(moderator: TestClient, id: Str, status: Status) {
+  moderator.send(Server.listings.set_status(seen_now(moderator, id), status))
 }
 
 test "a moderator passes one new listing and corrects another" with scenarios, test_tabs {
@@ -94,6 +99,49 @@ test "a likely duplicate is pointed out as it's typed, and again to the moderato
     tab.click("Add business")
     expect signed_in("admin").open_tab("/listings").texts(css(".waiting .warning"))
       == ["May be the same as Dripstop Inc", "May be the same as Drip Stop"]
+  })
+}
+
+fn listed_on(neighbor: TestClient, name: Str, phone: Str) -> Text {
+  neighbor.send(Server.businesses.add(Details { name, trade: :plumber, phone }))
+}
+
+test "the queue points from a new listing to a removed one with its name or phone"
+    with scenarios, test_tabs {
+  play(() => {
+    (admin, dev) = (signed_in("admin"), joined("Dev"))
+    removed_id = listed_on(admin, "Cowboy Pipes", "555-0199")
+    set_status_now(admin, removed_id, :removed)
+    _ = listed_on(dev, "Cowboy Pipes", "")
+    _ = listed_on(dev, "Honest Drains", "(212) 555-0199")
+    _ = listed_on(dev, "Able Locks", "555-0108")
+
+    desk = admin.open_tab("/listings")
+    expect desk.texts(css(".waiting div > a")) == ["Able Locks", "Cowboy Pipes", "Honest Drains"]
+    expect desk.count(css(".waiting li:first-child strong")) == 0
+    for row in [2, 3] {
+      warning: Text = ".waiting li:nth-child({row}) strong"
+      expect desk.texts(css(warning)) == ["Looks like Cowboy Pipes, which was removed"]
+      expect desk.attribute(css("{warning} a"), "href") == "/listings/{removed_id}"
+    }
+  })
+}
+
+test "every removed lookalike is named beside a listed one, until it's merged"
+    with scenarios, test_tabs {
+  play(() => {
+    admin = signed_in("admin")
+    ids = ["Cowboy Drains", "Cowboy Pipes", "Cowboy Roofs"].map(name => listed(admin, name))
+    for i, status in [Status.removed, :removed, :closed] { set_status_now(admin, ids[i], status) }
+    _ = listed(joined("Dev"), "Cowboy")
+    warnings: List<Text> = [
+      "May be the same as Cowboy Roofs",
+      "Looks like Cowboy Drains, which was removed",
+      "Looks like Cowboy Pipes, which was removed",
+    ]
+    expect admin.open_tab("/listings").texts(css(".waiting strong")) == warnings
+    merge_now(admin, ids[1], ids[2])
+    expect admin.open_tab("/listings").texts(css(".waiting strong")) == warnings[..2]
   })
 }
 

@@ -6,7 +6,7 @@ import ../../src/listings { Listing, Overview }
 import ./correction_views { CorrectionRow }
 import ./layout { Shell }
 import ./lookalikes { look_alike }
-import ./merge_card { can_be_kept }
+import ./merge_card { ListingLink, can_be_kept }
 import ./trade_icon { TradeIcon }
 import ../../src/corrections
 
@@ -14,6 +14,7 @@ view ListingsScreen() at "/listings" in Shell {
   live overviews = await Server.listings.all()
   live sent = await Server.corrections.waiting()
   live waiting = @overviews.filter(overview => not overview.is_checked)
+  live removed = @overviews.filter(overview => is_removed(overview.listing))
 
   <title>"Tidy up"</title>
   <hgroup>
@@ -32,7 +33,7 @@ view ListingsScreen() at "/listings" in Shell {
         <CorrectionRow signed={signed} business_name={subject.listing.details.name}/>
       }
       for overview in @waiting key overview.listing.id {
-        <WaitingRow overview={overview} all={@overviews}/>
+        <WaitingRow overview={overview} all={@overviews} removed={@removed}/>
       }
     </ul>
   </section>
@@ -42,10 +43,12 @@ view ListingsScreen() at "/listings" in Shell {
   </section>
 }
 
-view WaitingRow(overview: Overview, all: [Overview]) {
+view WaitingRow(overview: Overview, all: [Overview], removed: [Overview]) {
   live details = overview.listing.details
   live decision = calls.deciding_on(overview.listing)
   live twin = all.first_where(other => is_twin(overview.listing, other.listing))
+  live removed_twins =
+    removed.filter(other => look_alike(@details.name, @details.phone, other.listing.details))
 
   <li>
     <span class="trade-tile"><TradeIcon trade={@details.trade}/></span>
@@ -57,6 +60,13 @@ view WaitingRow(overview: Overview, all: [Overview]) {
       if @twin is some(other) {
         <small>
           <strong class="warning">"May be the same as {other.listing.details.name}"</strong>
+        </small>
+      }
+      for other in @removed_twins key other.listing.id {
+        <small>
+          <strong class="danger">
+            "Looks like " <ListingLink listing={other.listing}/> ", which was removed"
+          </strong>
         </small>
       }
     </div>
@@ -78,6 +88,11 @@ fn summary(overview: Overview) -> Text {
     "Added by {overview.added_by}",
   ]
   parts.filter(part => not part.is_blank()).join(" · ")
+}
+
+// Once it's merged, its reviews belong to the listing that was kept.
+fn is_removed(listing: Listing) -> Bool {
+  listing.status is :removed and listing.merged_into is none
 }
 
 fn is_twin(listing: Listing, other: Listing) -> Bool {

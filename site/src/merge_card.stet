@@ -34,7 +34,7 @@ pub fn can_be_kept(listing: Listing) -> Bool {
   listing.merged_into is none and listing.status is not :removed
 }
 
-view ListingLink(listing: Listing) {
+pub view ListingLink(listing: Listing) {
   <a href="/listings/{listing.id}">{listing.details.name}</a>
 }
 
