@@ -28,12 +28,12 @@ Of what a reader is sent, starting from the saved ticks and reviews:
 - Each of them counts with their newest review, of the business or of a listing that was merged into it. The rating is their average, to the nearest tenth. If you've reviewed the business, it's your own stars.
 - Every chain is the shortest one, has the saved names, marks just those who are disabled, and has exactly the friends who link you to that person. That covers ratings, reviews, the list of neighbors and a neighbor's page.
 - The directory has each business that isn't merged or removed, once, in order of circle and then of rating. Each has a page, with the newest review by every author whom you may see, nearest first.
-- The ticks that are read for you leave out who trusts you, and no query has another way to open someone's ticks. That no reply gives it away by some other means is only tested.
+- Under Your reviews, you're sent each removed business that you've reviewed and no other, with only what you wrote of it. leave out who trusts you, and no query has another way to open someone's ticks. That no reply gives it away by some other means is only tested.
 
 Of what a neighbor or a moderator asks for:
 - A tick or an untick changes just that one tick. It's only refused if you tick yourself or someone you can't see.
 - From a screen that's up to date, you can change your street and keep your saved name, whoever else has it.
-- Writing or changing a review makes what you typed your newest review of that business, and changes no other, even of a merged listing. Deleting leaves you with none of that business, and only removes the reviews that the request names. Nothing else changes. For a listed business, a first review is accepted, and so is an update or a deletion from a screen that's up to date.
+- Writing or changing a review makes what you typed your newest review of that business, and changes no other, even of a merged listing. Deleting leaves you with none of that business, and only removes the reviews that the request names. Nothing else changes. For a listed business, a first review is accepted, and so is an update from a screen that's up to date. For a removed one, both are refused. A deletion from such a screen is accepted for either.
 - Disabling or enabling an account changes only that mark in its profile. The same reviewers count for every reader, with the same reviews, so nobody's rating changes.
 - Correcting a listing, passing it or setting its status marks it as checked, and changes nothing else.
 - After a merge, the listing that's kept has the reviewers of both. Merging and separating change no listing's details or status. That a valid merge is accepted is only tested.
@@ -49,7 +49,7 @@ Of what a neighbor or a moderator asks for:
 - That a profile agrees with its account, about who has joined and who is disabled. The proofs go by the profiles, and leave out a reviewer who has none.
 - Who is in the list of neighbors, the reviews on a neighbor's page, the counts of reviews, a business's other names, whether it shows as closed, and the rest of each list's order. src/histories.tests compares those and the ratings with a plain model, on drawn histories of ticks, reviews, tidying, disabling and restarts.
 - Which review counts, if someone reviewed a business and its duplicate at the same instant.
-- That no reply tells you who trusts you, shows a neighbor someone's email address or correction, or tells a visitor with no code that a name is taken. src/access.tests tries every query and mutation, with the secret and without it. It doesn't compare how long they take.
+- That no reply tells you who trusts you, shows a neighbor someone's email address or correction, shows anyone else your review of a removed business, or tells a visitor with no code that a name is taken. src/access.tests tries every query and mutation, with the secret and without it. It doesn't compare how long they take.
 - That a new or corrected listing has the details that were typed, and a name that isn't already listed.
 - All that the page shows and sends. That includes drawing a chain in order, deciding which phones are call links, pointing out listed and removed lookalikes, warning of the older reviews that a deletion takes, and naming the right listing for a review.
 - Accounts and roles, screens that are out of date, people acting at once, lost replies, crashes and restarts.

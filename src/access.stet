@@ -9,7 +9,8 @@ import ./networks { Network }
 import ./roles { Role }
 import ./state { Business, Correction, Profile, Review, State, Trust }
 import ./terms {
-  are_reviews_for, business_of, has_reviewed, is_listed, is_listing_of, is_newest_review, trusts,
+  are_reviews_for, business_of, has_reviewed, is_listed, is_listing_of, is_newest_review,
+  is_removed, trusts,
 }
 
 // ## Neighbors
@@ -113,9 +114,26 @@ pub fn businesses(db: State) -> List<(Text, Business)> {
 
 // A duplicate's id leads to the listing that was kept, so this returns the id to use.
 pub fn business(db: State, asked_id: Str) -> (Text, Business) {
-  id = db.businesses.get(asked_id)?.merged_into else Text(asked_id)
+  id = kept_id_of(db, asked_id)
   if db.businesses.get(id) is some(saved) and saved.is_shown() { return (id, saved) }
   fail calls.not_found("That business isn't listed.")
+}
+
+fn kept_id_of(db: State, listing_id: Str) -> Text {
+  db.businesses.get(listing_id)?.merged_into else Text(listing_id)
+}
+
+// A neighbor may only know of a removed business if they've reviewed it.
+pub fn removed_businesses(db: State, user: User) -> List<(Text, Business)> {
+  claim every id: Text {
+    result.any(row => row.0 == id) == (is_removed(db, id) and has_reviewed(db, id, user.id))
+  }
+
+  db.businesses.all().to_list().filter(((id, saved)) => {
+    saved.status is :removed
+      and saved.merged_into is none
+      and not own_reviews(db, user.id, id).is_empty()
+  })
 }
 
 // The names of the duplicates that were merged into a business.
@@ -156,25 +174,21 @@ pub fn reviews_of(db: State, network: Network, business_id: Str) -> Map<Text, Re
   reviews
 }
 
-// The user's reviews of a business and its duplicates, each with its listing's id. The first is the
-// one that's shown.
+// The user's reviews of a business and its duplicates, even if it's been removed. Each has its
+// listing's id, and the first is the one that's shown.
 pub fn own_reviews(db: State, user_id: Text, business_id: Text) -> List<(Text, Review)> {
   spec kept_id = business_of(db, business_id)
-  claim succeeds == is_listed(db, kept_id)
-  claim if succeeds {
-    every id: Text {
-      result.any(own => own.0 == id)
-        == (is_listing_of(db, kept_id, id) and db.reviews.row((id, user_id)) is not none)
-    }
+  claim result.is_empty() != has_reviewed(db, kept_id, user_id)
+  claim every id: Text {
+    result.any(own => own.0 == id)
+      == (is_listing_of(db, kept_id, id) and db.reviews.row((id, user_id)) is not none)
   }
 
-  claim if succeeds {
-    every (id, review) in result {
-      db.reviews.row((id, user_id)) == review and review.written_at <= result[0].1.written_at
-    }
+  claim every (id, review) in result {
+    db.reviews.row((id, user_id)) == review and review.written_at <= result[0].1.written_at
   }
 
-  with_duplicates(db, business(db, business_id).0)
+  with_duplicates(db, kept_id_of(db, business_id))
     .filter_map(id => db.reviews.get((id, user_id)).map(review => (id, review)))
     .sorted_by(((_, review)) => -review.written_at.micros())
 }

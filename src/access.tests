@@ -1,10 +1,10 @@
 import calls { Edit }
 import server/access_test { Customer }
-import server/scenarios { TestClient, anonymous, checkpoint }
+import server/scenarios { Reply, TestClient, anonymous, checkpoint }
 import server/two_worlds
 import ./account { joined, mailed_code, signed_in }
 import ./businesses { listed }
-import ./listings { seen_now }
+import ./listings { seen_now, set_status_now }
 import ./main { play }
 import ./merging { merge_now }
 import ./neighbors { id_of, trust }
@@ -107,6 +107,28 @@ test "only moderators can tell that a correction was sent" with scenarios {
     )
     street.send_unguessable_writes(outsiders)
   })
+}
+
+test "not even an admin can tell what someone wrote of a removed business" with scenarios {
+  set_time_limit(5m)
+  two_worlds.run(play, worlds => {
+    street = busy_street()
+    (id, outsiders) = (listed(street.bo, "Cowboy Pipes"), [copy street.admin, copy street.bo])
+    for outsider in outsiders { review(outsider, id, 3) }
+    _ = worlds.secretly_either(
+      owner: street.ann,
+      outsiders: outsiders,
+      () => street.review_and_remove(id, 1),
+      () => street.review_and_remove(id, 5),
+    )
+    street.send_unguessable_writes(outsiders)
+  })
+}
+
+fn BusyStreet.review_and_remove(self, id: Str, stars: Int) -> Reply {
+  reply = @ann.post_call(Server.reviews.write(id, opinion(stars)))
+  set_status_now(@admin, id, :removed)
+  reply
 }
 
 data BusyStreet {

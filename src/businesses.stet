@@ -50,9 +50,7 @@ export query page(user: User, db: State, id: Text) -> BusinessPage {
   }
 
   // It has what `reviews.delete` will accept.
-  claim if succeeds {
-    reviews.own(db, user.id, id) returns own and result.own_reviews == own
-  }
+  claim if succeeds { result.own_reviews == reviews.own(db, user.id, id) }
 
   (kept_id, business) = access.business(db, id)
   network = access.network_of(db, user)

@@ -42,6 +42,14 @@ test "a removed duplicate is merged, moved and separated while its reviewers com
   ])
 }
 
+test "reviews of removed businesses are kept, deleted and brought back" with scenarios {
+  play_and_compare([
+    :set_status(:able, :removed), :set_status(:best, :removed), :set_status(:drip, :removed),
+    :update(:bo, :able, 3), :write(:ann, :able, 3), :delete(:ann, :able), :delete(:bo, :able),
+    :delete(:di, :drip), :separate(:zed), :merge(:best, :zed), :set_status(:able, :open),
+  ])
+}
+
 data Street {
   admin: TestClient,
   clients: Map<Person, TestClient>,
@@ -63,6 +71,7 @@ fn play_and_compare(history: [Step]) {
         street.compare_directory(reader)
         street.compare_businesses(reader)
         street.compare_neighbors(reader)
+        street.compare_unlisted(reader)
       }
     }
   })
@@ -180,6 +189,16 @@ fn Street.compare_neighbors(self, reader: Person) {
         )
       )
   }
+}
+
+fn Street.compare_unlisted(self, reader: Person) {
+  removed = @model.reviews.reversed()
+    .filter(it => @model.review_by(reader, it.firm) == it)
+    .map(it => @model.kept(it.firm))
+    .filter(firm => @model.status(firm) is :removed)
+  unlisted = @clients[reader].send(Server.reviews.unlisted())
+  expect unlisted.map(it => (it.business_id, it.name, it.own_reviews))
+    == removed.map(firm => (@firm_ids[firm], Text(firm.name), @own_reviews(reader, firm)))
 }
 
 fn Street.own_reviews(self, author: Person, firm: Firm) -> List<OwnReview> {

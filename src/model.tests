@@ -63,7 +63,7 @@ fn Model.allows(self, step: Step) -> Bool {
     :distrust(truster, _) => not @disabled.has(truster)
     :write(author, firm, _) => @may_review(author, firm) and @review_by(author, firm) is none
     :update(author, firm, _) => @may_review(author, firm) and @written_of(author, firm) is not none
-    :delete(author, firm) => @may_review(author, firm) and @review_by(author, firm) is not none
+    :delete(author, firm) => not @disabled.has(author) and @review_by(author, firm) is not none
     :merge(duplicate, kept) =>
       duplicate != kept and @is_listed(kept) and not @merged_into.values().has(duplicate)
     else => true

@@ -1,11 +1,12 @@
 // Writing, changing and deleting your own review of a business.
 import calls { Edit, Seen }
-import server/backend { Tx }
+import server/backend { Tx, User }
+import ../share/trades { Trade }
 import ./access
 import ./chains { Chain, chain_to }
 import ./networks { Network }
 import ./state { Review, State }
-import ./terms { business_of, has_reviewed, is_listed, is_listing_of, is_newest_review }
+import ./terms { business_of, has_reviewed, is_listed, is_listing_of, is_newest_review, is_removed }
 
 pub type Opinion = state.Opinion
 
@@ -61,6 +62,39 @@ pub fn own(db: State, user_id: Text, business_id: Text) -> List<OwnReview> {
     .map(((listing_id, review)) => OwnReview { listing_id, opinion: review.opinion })
 }
 
+// What the user wrote of a business that's been removed. The date is that of the first review.
+pub data Unlisted {
+  key business_id: Text,
+  name: Text,
+  trade: Trade,
+  written_at: Moment,
+  own_reviews: List<OwnReview>,
+}
+
+// The newest comes first.
+export query unlisted(user: User, db: State) -> List<Unlisted> {
+  claim succeeds and every id: Text {
+    result.any(it => it.business_id == id) == (is_removed(db, id) and has_reviewed(db, id, user.id))
+  }
+
+  // Each has what `delete` will accept, and nothing that anyone else wrote.
+  claim succeeds and every it in result {
+    it.own_reviews == own(db, user.id, it.business_id) and every review in it.own_reviews {
+      db.reviews.row((review.listing_id, user.id))?.opinion == review.opinion
+    }
+  }
+
+  access.removed_businesses(db, user)
+    .map(((id, business)) => Unlisted {
+      business_id: id,
+      name: business.details.name,
+      trade: business.details.trade,
+      written_at: access.own_reviews(db, user.id, id)[0].1.written_at,
+      own_reviews: own(db, user.id, id),
+    })
+    .sorted_by(it => -it.written_at.ms())
+}
+
 // Whether just this listing's review can have changed, which matters once a merge is undone.
 spec fn changes_only(before: State, after: State, listing_id: Text, author: Text) -> Bool {
   identical(after, State { ..before, reviews: after.reviews })
@@ -77,6 +111,7 @@ export mutation write(edit db: State, edit tx: Tx, business_id: Text, opinion: O
 
   claim changes_only(old db, db, business_id, author)
 
+  _ = access.business(db, business_id)
   if not access.own_reviews(db, tx.user_id, business_id).is_empty() {
     fail calls.invalid("You've already reviewed this business. Update that review instead.")
   }
@@ -108,6 +143,7 @@ export mutation update(
 
   claim changes_only(old db, db, listing_id, author)
 
+  _ = access.business(db, listing_id)
   newest_first = access.own_reviews(db, tx.user_id, listing_id)
   (_, saved) = newest_first.first_where(((id, _)) => id == listing_id)
     else fail calls.not_found("You have no review of this business to update.")
@@ -129,6 +165,7 @@ spec fn leaves_the_rest(before: State, after: State, business_id: Str, author: S
   }
 }
 
+// Unlike a change, this works even if the business has been removed.
 export mutation delete(
   edit db: State,
   edit tx: Tx,
@@ -137,11 +174,8 @@ export mutation delete(
 ) {
   spec kept_id = business_of(old db, business_id)
   spec author = (old tx).user_id
-  spec is_up_to_date = own(old db, author, business_id) returns shown and shown == seen.value
-  claim if is_listed(old db, kept_id) and has_reviewed(old db, kept_id, author) and is_up_to_date {
-    succeeds
-  }
-
+  spec is_up_to_date = own(old db, author, business_id) == seen.value
+  claim if has_reviewed(old db, kept_id, author) and is_up_to_date { succeeds }
   claim if succeeds { not has_reviewed(db, kept_id, author) }
   claim leaves_the_rest(old db, db, kept_id, author)
 

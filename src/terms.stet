@@ -42,6 +42,10 @@ pub spec fn is_listed(db: State, id: Str) -> Bool {
     and saved.status is not :removed
 }
 
+pub spec fn is_removed(db: State, id: Str) -> Bool {
+  db.businesses.row(id) is some(saved) and saved.merged_into is none and saved.status is :removed
+}
+
 // The business that a listing's id leads to.
 pub spec fn business_of(db: State, listing_id: Text) -> Text {
   db.businesses.row(listing_id)?.merged_into else listing_id
