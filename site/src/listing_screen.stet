@@ -69,6 +69,11 @@ view StatusCard(listing: Listing) {
   <div class="card stack">
     <h2>{listing.status.label}</h2>
     <p class="muted">{listing.status.meaning}</p>
+    if listing.status is :removed {
+      <p class="muted">
+        "Each reviewer still sees its name and their own review, and can delete that."
+      </p>
+    }
     <div class="row">
       for status in Status.all.filter(it => it != listing.status) key status {
         <button on.click={await Server.listings.set_status(@decision.seen, status)}>

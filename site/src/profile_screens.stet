@@ -2,10 +2,11 @@
 import avatar { Avatar }
 import locale
 import ../../src/profiles { Experience }
+import ../../src/reviews { Unlisted }
 import ./chain_line { Connection }
 import ./layout { Shell }
 import ./neighbors_screen { TrustBox, summary }
-import ./review_cards { OpinionText }
+import ./review_cards { DeleteButton, OpinionText }
 import ./trade_icon { TradeIcon }
 
 view ProfileScreen(id: Text) at "/neighbors/{id}" in Shell {
@@ -32,15 +33,17 @@ view ProfileScreen(id: Text) at "/neighbors/{id}" in Shell {
 
 view OwnReviewsScreen() at "/your-reviews" in Shell {
   live profile = await Server.profiles.page(none)
+  live unlisted = await Server.reviews.unlisted()
 
   <title>"Your reviews"</title>
   <h1>"Your reviews"</h1>
-  if @profile.experiences.is_empty() {
+  if @profile.experiences.is_empty() and @unlisted.is_empty() {
     <p class="empty">
       "You haven't reviewed anyone yet." <a href="/">"Find a business that you've used"</a>
     </p>
   }
   for experience in @profile.experiences { <ExperienceCard experience={experience} is_own={true}/> }
+  for review in @unlisted { <UnlistedCard review={review}/> }
 }
 
 view ExperienceCard(experience: Experience, is_own: Bool) {
@@ -54,5 +57,24 @@ view ExperienceCard(experience: Experience, is_own: Bool) {
     if not is_own and experience.readers_stars is some(stars) {
       <p><span class="badge">"You gave them {stars.with_noun("star", "stars")}"</span></p>
     }
+  </article>
+}
+
+view UnlistedCard(review: Unlisted) {
+  <article class="card review">
+    <div class="byline">
+      <span class="trade-tile"><TradeIcon trade={review.trade}/></span>
+      <strong>{review.name}</strong>
+      <span class="badge warning">"No longer listed"</span>
+      <small class="muted end">{locale.moment_date(review.written_at)}</small>
+    </div>
+    <OpinionText opinion={review.own_reviews[0].opinion}/>
+    <div class="row">
+      <DeleteButton
+        business_id={review.business_id}
+        own={review.own_reviews}
+        aria-label="Delete review of {review.name}"
+      />
+    </div>
   </article>
 }

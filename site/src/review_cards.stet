@@ -46,8 +46,22 @@ pub view YourReview(business_id: Text, review: ShownReview?, own: List<OwnReview
 }
 
 view SavedReview(business_id: Text, review: ShownReview, own: List<OwnReview>) {
-  live decision = calls.deciding_on(own)
   var edited_id: Text? = none  // the listing's, since a merge can change which review is first
+
+  if own.first_where(it => @edited_id == it.listing_id) is some(edited) {
+    <ReviewEditor review={edited} on.close={@edited_id = none}/>
+  } else {
+    <ReviewCard review={review}>
+      <div class="row">
+        <button class="small" on.click={@edited_id = own[0].listing_id}>"Update review"</button>
+        <DeleteButton business_id={business_id} own={own}/>
+      </div>
+    </ReviewCard>
+  }
+}
+
+pub view DeleteButton(business_id: Text, own: List<OwnReview>, ...button) {
+  live decision = calls.deciding_on(own)
 
   fn delete() {
     is_sure = await dialog.confirm(
@@ -59,16 +73,7 @@ view SavedReview(business_id: Text, review: ShownReview, own: List<OwnReview>) {
     if is_sure { await Server.reviews.delete(business_id, @decision.seen) }
   }
 
-  if own.first_where(it => @edited_id == it.listing_id) is some(edited) {
-    <ReviewEditor review={edited} on.close={@edited_id = none}/>
-  } else {
-    <ReviewCard review={review}>
-      <div class="row">
-        <button class="small" on.click={@edited_id = own[0].listing_id}>"Update review"</button>
-        <button class="small ghost" on.click={await delete()}>"Delete review"</button>
-      </div>
-    </ReviewCard>
-  }
+  <button class="small ghost" on.click={await delete()} ...>"Delete review"</button>
 }
 
 fn also_deleted(own: [OwnReview]) -> Text {
