@@ -28,7 +28,8 @@ Of what a reader is sent, starting from the saved ticks and reviews:
 - Each of them counts with their newest review, of the business or of a listing that was merged into it. The rating is their average, to the nearest tenth. If you've reviewed the business, it's your own stars.
 - Every chain is the shortest one, has the saved names, marks just those who are disabled, and has exactly the friends who link you to that person. That covers ratings, reviews, the list of neighbors and a neighbor's page.
 - The directory has each business that isn't merged or removed, once, in order of circle and then of rating. Each has a page, with the newest review by every author whom you may see, nearest first.
-- Under Your reviews, you're sent each removed business that you've reviewed and no other, with only what you wrote of it. leave out who trusts you, and no query has another way to open someone's ticks. That no reply gives it away by some other means is only tested.
+- Under Your reviews, you're sent each removed business that you've reviewed and no other, with only what you wrote of it. The directory, a business's page and a neighbor's page only have reviews of listed businesses.
+- The ticks that are read for you leave out who trusts you, and no query has another way to open someone's ticks. That no reply gives it away by some other means is only tested.
 
 Of what a neighbor or a moderator asks for:
 - A tick or an untick changes just that one tick. It's only refused if you tick yourself or someone you can't see.
@@ -47,7 +48,7 @@ Of what a neighbor or a moderator asks for:
 ## What's only tested
 `stet test --thorough --scripts` covers the rest.
 - That a profile agrees with its account, about who has joined and who is disabled. The proofs go by the profiles, and leave out a reviewer who has none.
-- Who is in the list of neighbors, the reviews on a neighbor's page, the counts of reviews, a business's other names, whether it shows as closed, and the rest of each list's order. src/histories.tests compares those and the ratings with a plain model, on drawn histories of ticks, reviews, tidying, disabling and restarts.
+- Who is in the list of neighbors, that a neighbor's page has all their reviews, the counts of reviews, a business's other names, whether it shows as closed, and the rest of each list's order. src/histories.tests compares those and the ratings with a plain model, on drawn histories of ticks, reviews, tidying, disabling and restarts.
 - Which review counts, if someone reviewed a business and its duplicate at the same instant.
 - That no reply tells you who trusts you, shows a neighbor someone's email address or correction, shows anyone else your review of a removed business, or tells a visitor with no code that a name is taken. src/access.tests tries every query and mutation, with the secret and without it. It doesn't compare how long they take.
 - That a new or corrected listing has the details that were typed, and a name that isn't already listed.

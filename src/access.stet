@@ -165,6 +165,7 @@ pub fn review_count(db: State, _staff: Staff, id: Str) -> Int { newest_reviews(d
 // The reviews of a business that this reader may see, by their authors' ids.
 pub fn reviews_of(db: State, network: Network, business_id: Str) -> Map<Text, Review> {
   proved require network.matches(db)
+  proved require is_listed(db, business_id)  // Only their authors see a removed business's reviews.
 
   claim are_reviews_for(db, network.reader, business_id, result)
 

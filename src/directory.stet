@@ -45,7 +45,7 @@ export query list(user: User, db: State) -> List<Entry> {
 }
 
 fn Entry.new(db: State, network: Network, id: Text, business: Business) -> Entry {
-  proved require network.matches(db)
+  proved require network.matches(db) and is_listed(db, id)
 
   claim result.id == id and result.details == business.details
   claim verdicts.is_right(result.verdict, db, network.reader, id)

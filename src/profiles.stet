@@ -5,7 +5,8 @@ import ./access
 import ./account
 import ./neighbors { Neighbor }
 import ./networks { Network }
-import ./state { Opinion, Profile, State, Street, UserName }
+import ./state { Opinion, Profile, Review, State, Street, UserName }
+import ./terms { is_listed, is_newest_review }
 
 pub data Experience {
   key business_id: Text,
@@ -15,6 +16,12 @@ pub data Experience {
   readers_stars: Int?,  // what the reader gave the same business, to compare
 }
 
+// Whether it's the author's newest review of a business that's listed.
+spec fn Experience.is_right(self, db: State, author: Text) -> Bool {
+  review = Review { opinion: @opinion, written_at: @written_at }
+  is_listed(db, @business_id) and is_newest_review(db, @business_id, author, review)
+}
+
 pub data ProfilePage { neighbor: Neighbor, experiences: List<Experience> }
 
 // With no id, it's the reader's own page.
@@ -22,6 +29,8 @@ export query page(user: User, db: State, id: Text?) -> ProfilePage {
   claim if succeeds {
     result.neighbor.chain.id == (id else user.id) and result.neighbor.chain.is_real(db, user.id)
   }
+
+  claim if succeeds { every it in result.experiences { it.is_right(db, id else user.id) } }
 
   person_id = id else user.id
   network = access.network_of(db, user)
@@ -33,6 +42,8 @@ export query page(user: User, db: State, id: Text?) -> ProfilePage {
 // The newest comes first.
 fn experiences_of(db: State, network: Network, author_id: Str) -> List<Experience> {
   proved require network.matches(db)
+
+  claim every it in result { it.is_right(db, author_id) }
 
   var experiences = List<Experience>()
   for (business_id, business) in access.businesses(db) {
