@@ -10,6 +10,8 @@ NOTES.md has the rules and the open questions. In the code, start with src/ratin
 
 ## What it doesn't prevent
 - Nobody can take another account's name, but a name that's given up is free again. And letters that only look alike count as different, so "Ben" with a Cyrillic "е" is accepted beside "Ben".
+- Anyone may join, and each account can have 50 listings waiting, so many accounts can still flood the directory. To make it invitation only, set `anyone_may_join` to false in share/joining.stet and build it again. Moderators then invite everyone under Accounts.
+- No account is shown who trusts it, but nobody is asked before being ticked. So someone's second account can tick everyone else, and is then shown exactly who trusts their first.
 
 ## What's proved
 `stet prove --thorough` proves these. It takes Stet's store on trust, and that sign-in finds the right person. The proofs stop at what a query or a mutation returns, so they don't cover the page, or a call that panics. src/terms.stet defines the words that the claims use.

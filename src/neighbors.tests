@@ -27,6 +27,7 @@ test "a tick goes one way, lasts through a restart, and can be taken back"
     (ann, _, bo) = (joined("Ann"), joined("Cy"), joined("Bo"))
     tab = ann.open_tab("/neighbors")
     expect tab.texts(css(".neighbors .name")) == ["Admin", "Bo", "Cy"]
+    expect tab.screen().contains("They aren't told, but they may still find out.")
     tab.click("I trust Bo")
     kill()
     start([])
