@@ -1,7 +1,10 @@
 # Notes
 
 ## Open questions
-None.
+The ticket is silent on these. Each says what the app does today.
+- **Should any other names be refused?** "Ben or Carla" is accepted, and in the middle of a chain it reads as two friends. One account can also have a name of only invisible characters.
+- **Should a directory card warn of a disabled reviewer whom it doesn't show?** It has the first three chains, by name, so a mark on a fourth is only on the business's page.
+- **Should the queue warn of a removed business's other names?** It compares the removed listing's own name and phone, and not those of the duplicates that were merged into it.
 
 ## Who may do what
 - **A visitor** sees only the welcome screen, and can join or sign in. Anyone who confirms an email address may join.

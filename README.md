@@ -36,7 +36,7 @@ Of what a reader is sent, starting from the saved ticks and reviews:
 Of what a neighbor or a moderator asks for:
 - A tick or an untick changes just that one tick. It's only refused if you tick yourself or someone you can't see.
 - From a screen that's up to date, you can change your street and keep your saved name, whoever else has it.
-- Writing or changing a review makes what you typed your newest review of that business, and changes no other, even of a merged listing. Deleting leaves you with none of that business, and only removes the reviews that the request names. Nothing else changes. For a listed business, a first review is accepted, and so is an update from a screen that's up to date. For a removed one, both are refused. A deletion from such a screen is accepted for either.
+- Writing or changing a review makes what you typed your newest review of that business, and changes no other, even of a merged listing. Deleting leaves you with none of that business, and only removes the reviews that the request names. Nothing else changes. For a listed business, a first review is accepted, and so is an update from a screen that's up to date. For a removed one, both are refused. A deletion from a screen that's up to date is accepted for either kind.
 - Disabling or enabling an account changes only that mark in its profile. The same reviewers count for every reader, with the same reviews, so nobody's rating changes.
 - Correcting a listing, passing it or setting its status marks it as checked, and changes nothing else.
 - After a merge, the listing that's kept has the reviewers of both. Merging and separating change no listing's details or status. That a valid merge is accepted is only tested.
@@ -57,7 +57,7 @@ Of what a neighbor or a moderator asks for:
 - All that the page shows and sends. That includes drawing a chain in order, deciding which phones are call links, pointing out listed and removed lookalikes, warning of the older reviews that a deletion takes, and naming the right listing for a review.
 - Accounts and roles, screens that are out of date, people acting at once, lost replies, crashes and restarts.
 
-The lists of businesses and neighbors are sent whole, which suits a neighborhood and not a city. With 200 neighbors, 500 businesses and 5,000 reviews, the directory is 450 KB before compression and takes about 30 ms. The moderators' queue compares each new listing with all the others, so it's slow while hundreds are waiting.
+The lists of businesses and neighbors are sent whole, which suits a neighborhood and not a city. With 500 businesses and 5,000 reviews that all count, the directory is 750 KB before compression and takes about 25 ms. A new name is compared with every account's, which takes about 100 ms for 5,000 of the longest. The moderators' queue compares each new listing with all the others, so it's slow while hundreds are waiting.
 
 ## Stet's parts
 The page uses the starter's look, data_table, combobox, dialog, menus, toasts, tooltips, avatar and icons. These were left out:
