@@ -12,6 +12,18 @@ spec fn Link.is_real(self, db: State) -> Bool {
   is_name_of(db, @id, @name) and @is_disabled == is_disabled(db, @id)
 }
 
+fn Link.new(db: State, id: Str) -> Link {
+  claim result.id == id and result.is_real(db)
+
+  Link { id, name: account.name_of(db, id), is_disabled: account.is_disabled(db, id) }
+}
+
+fn sort_by_name(edit links: List<Link>) {
+  claim is_permutation(links, old links)
+
+  text_order.sort_by(edit links, link => link.name)
+}
+
 // `through` has each friend who links the reader to this person. It's empty unless they're two
 // steps away, since only the shortest chains are shown.
 pub data Chain { key id: Text, name: Text, is_disabled: Bool, circle: Circle, through: List<Link> }
@@ -41,12 +53,7 @@ pub fn chain_to(db: State, network: Network, id: Str) -> Chain {
   circle = network.circle_of(id)
   var through = List<Link>()
   if circle is :trusted_by_friends {
-    through = network.friends_who_trust(id).map(friend => Link {
-      id: friend,
-      name: account.name_of(db, friend),
-      is_disabled: account.is_disabled(db, friend),
-    })
-
+    through = network.friends_who_trust(id).map(friend => Link(db, friend))
     prove every link in through { link.is_real(db) }
     prove through.all_distinct(link => link.id)
     prove every friend: Text {
@@ -54,9 +61,7 @@ pub fn chain_to(db: State, network: Network, id: Str) -> Chain {
         == (trusts(db, network.reader, friend) and trusts(db, friend, id))
     }
 
-    spec unsorted = through
-    text_order.sort_by(edit through, link => link.name)
-    prove is_permutation(through, unsorted)
+    sort_by_name(edit through)
   }
 
   Chain {
