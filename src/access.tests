@@ -9,7 +9,7 @@ import ./main { play }
 import ./merging { merge_now }
 import ./neighbors { id_of, trust }
 import ./people { invited }
-import ./reviews { opinion, own_seen_now, review }
+import ./reviews { Opinion, opinion, own_seen_now, review }
 import ./corrections
 import ./reset
 
@@ -188,6 +188,7 @@ fn set_up_users(name: Str) -> Customer {
   use_reviews(user, listed(user, "Used {name.first_bytes(1)}"))
   admin.send(Server.people.withdraw(invitee_id(admin, "guest")))
   tidy_own_listings(admin, name)
+  leave_unlisted_review(user, admin, name)
   Customer {
     people: [user],
     staff: [copy admin, copy clerk],  // They may see every user's data.
@@ -220,6 +221,13 @@ fn use_reviews(author: TestClient, business_id: Str) {
   author.send(Server.reviews.delete(business_id, own_seen_now(author, business_id)))
   review(author, business_id, 3)
   _ = author.send(Server.reviews.update(business_id, Edit.of(opinion(3), opinion(3))))
+}
+
+// Only its author may see this review, so it has their name in it.
+fn leave_unlisted_review(author: TestClient, moderator: TestClient, name: Str) {
+  id = listed(moderator, "Gone {name.first_bytes(1)}")
+  author.send(Server.reviews.write(id, Opinion { stars: 1, job: "A job for {name}" }))
+  set_status_now(moderator, id, :removed)
 }
 
 // Invites someone who hasn't accepted yet, and returns their id.
