@@ -30,7 +30,9 @@ export query page(user: User, db: State, id: Text?) -> ProfilePage {
     result.neighbor.chain.id == (id else user.id) and result.neighbor.chain.is_real(db, user.id)
   }
 
-  claim if succeeds { every it in result.experiences { it.is_right(db, id else user.id) } }
+  claim if succeeds {
+    every it in result.experiences { it.is_right(db, id else user.id) }
+  }
 
   person_id = id else user.id
   network = access.network_of(db, user)
