@@ -2,14 +2,12 @@
 
 ## Open questions
 The ticket is silent on these. Each says what the app does today.
-- **Should any other names be refused?** "Ben or Carla" is accepted, and in the middle of a chain it reads as two friends. One account can also have a name of only invisible characters.
-- **Should a directory card warn of a disabled reviewer whom it doesn't show?** It has the first three chains, by name, so a mark on a fourth is only on the business's page.
-- **Should the queue warn of a removed business's other names?** It compares the removed listing's own name and phone, and not those of the duplicates that were merged into it.
+- **Should a moderator be able to delete a disabled neighbor's request?** It's hidden from everyone, so they can't until its asker is enabled. Nor can anyone withdraw a recommendation from it meanwhile.
 
 ## Who may do what
 - **A visitor** sees only the welcome screen, and can join or sign in. Anyone who confirms an email address may join.
-- **A neighbor** reads the businesses, the reviews and the other neighbors' names. They tick whom they trust, write their own reviews, add a business, and send the moderators a correction.
-- **A moderator** also edits, closes, removes and merges listings, and reads the corrections. They see email addresses, and invite and disable neighbors. They see no more of anyone's trust than a neighbor does, and can't take down a single review.
+- **A neighbor** reads the businesses, the reviews and the other neighbors' names. They tick whom they trust, write their own reviews, add a business, and send the moderators a correction. They read the requests, ask their own, and answer other people's.
+- **A moderator** also edits, closes, removes and merges listings, reads the corrections, and can delete anyone's request, but not close it. They see email addresses, and invite and disable neighbors. They see no more of anyone's trust than a neighbor does, and can't take down a single review.
 - **An admin** also gives out roles, and can demote or disable any other admin.
 
 ## Rules that must always hold
@@ -29,6 +27,9 @@ The ticket is silent on these. Each says what the app does today.
 14. Disabling or enabling an account changes nobody's rating.
 15. Until a removed business is put back or merged, only their authors see its reviews.
 16. No neighbor can take a name that another account has, even if two people ask at once.
+17. Every recommendation that's shown rests on its author's own current review, of 4 or 5 stars, of a business that's listed and not closed.
+18. Nothing done to a request or a recommendation changes a review or a rating, or reveals to anyone which neighbors trust them.
+19. Only I can ask or recommend in my name, and I can't ask while three of my requests are open, even from two tabs at once.
 
 ## Other rules
 - A rating is the plain average of its circle's stars, from 1 to 5, to one decimal place. A half rounds up.
@@ -47,8 +48,19 @@ The ticket is silent on these. Each says what the app does today.
 - A merge can be undone. Each review then goes back to the listing that was shown when it was first begun. A listing that has duplicates can't itself be merged until they're separated.
 - Only moderators read a correction. A neighbor can have one waiting for each business.
 - A neighbor can change their name and add their street, and every neighbor sees both.
-- When someone joins, is invited or changes their name, it's refused if another account has it, even a disabled or invited one. Names are compared as businesses' are. "You" and any name with "→" are refused too. The form says why, and suggests adding an initial to a name that's taken.
+- When someone joins, is invited or changes their name, it's refused if another account has it, even a disabled or invited one. Names are compared as businesses' are. "You", any name with "→" and one of only invisible characters are refused too. The form says why, and suggests adding an initial to a name that's taken.
 - Someone who's joining only learns that their name is taken once their code is right. They can then choose another, with the same code.
 - A saved name stays, even if it would be refused today, and its owner can still change their street. Any change to it is checked, even of its capitals. An admin whom the settings add is called "Admin", even if that's taken.
 - Someone who was invited isn't listed, and can't be trusted, until they accept. Until then, inviting them again can correct their name.
-- A disabled neighbor's ticks and reviews stay. Readers whose circles include them see them marked "Disabled" until they're enabled: in every chain, as a reviewer or a link, on their reviews, in the list of neighbors, on the map and on their page. Everyone else no longer sees them or their reviews.
+- A disabled neighbor's ticks and reviews stay. Readers whose circles include them see them marked "Account disabled" until they're enabled: in every chain, as a reviewer or a link, on their reviews and recommendations, in the list of neighbors, on the map and on their page. Everyone else no longer sees them, their reviews or their recommendations.
+
+### Requests and recommendations
+- A request has a trade and what I need, in up to 300 characters that aren't all spaces or invisible. It can't be edited, and no mail is sent.
+- It's open for 30 days of 24 hours, unless I close it sooner. It's never reopened, even if the server's clock is later set back. I or a moderator can delete it, with its recommendations. Closing and deleting both ask first.
+- Anyone but the asker can recommend one business, of any trade, on an open request, if it meets rule 17. Another replaces the first, and they can withdraw it even once the request is closed.
+- I'm offered the businesses that I can recommend, with the request's trade first. If I add or review one from a request, I'm brought back to it, and nothing is recommended until I say so.
+- A recommendation shows its author's current review. While it doesn't meet rule 17 it's hidden, and its author is told why. It belongs to the listing that was shown when it was made, and follows that into a merge and out again.
+- Requests lists the open ones by the asker's circle and then newest first, and then my closed ones, by when they were asked, newest first. Each counts the recommendations that I can see. Anyone's closed request can be read by its link.
+- The navigation counts the open requests from others in my circles on which I have no recommendation, shown or hidden. It shows no zero.
+- A request has each recommended business once: by its nearest recommender's circle, then by most recommenders in that circle, then by name. Each has my usual rating, with all of its chains, and then its recommendations, in the order of reviews.
+- A disabled neighbor's requests are hidden from everyone until they're enabled. Their 30 days go on running.
