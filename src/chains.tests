@@ -134,13 +134,14 @@ test "a disabled person still counts, and is marked as a reviewer or a link unti
     review(mal, business_id, 5)
 
     admin.send(Server.people.set_disabled(mal_id, true))
-    expect ben.open_tab("/neighbors").texts(css(".neighbors .chain")) == ["You → Mal Disabled"]
+    expect ben.open_tab("/neighbors").texts(css(".neighbors .chain"))
+      == ["You → Mal Account disabled"]
     expect not joined("Hugo").open_tab("/neighbors").is_visible("Mal")
-    expect_everywhere(ann, business_id, "You → Ben → Mal Disabled")
+    expect_everywhere(ann, business_id, "You → Ben → Mal Account disabled")
 
     admin.send(Server.people.set_disabled(mal_id, false))
     admin.send(Server.people.set_disabled(id_of(ann, "Ben"), true))
-    expect_everywhere(ann, business_id, "You → Ben Disabled → Mal")
+    expect_everywhere(ann, business_id, "You → Ben Account disabled → Mal")
   })
 }
 
@@ -169,8 +170,8 @@ test "of several friends who link to someone, just the disabled one is marked, o
 
     signed_in("admin").send(Server.people.set_disabled(id_of(ann, "Carla"), true))
     wait(3s)
-    expect tab.texts(css(".chain")) == ["You → Ben, Carla Disabled, or Dev → Femi"]
-    expect tab.texts(css(".map .disabled")) == ["Carla", "Disabled"]
-    expect tab.attribute(css(".marker.disabled"), "data-tip") == "Disabled: Carla"
+    expect tab.texts(css(".chain")) == ["You → Ben, Carla Account disabled, or Dev → Femi"]
+    expect tab.texts(css(".map .disabled")) == ["Carla", "Account disabled"]
+    expect tab.attribute(css(".marker.disabled"), "data-tip") == "Account disabled: Carla"
   })
 }

@@ -31,7 +31,7 @@ fn separator_before(position: Int, count: Int) -> Text {
 view Step(is_disabled: Bool, children: view()) {
   <span class="step">
     children()
-    if is_disabled { " " <span class="badge danger">"Disabled"</span> }
+    if is_disabled { " " <span class="badge danger">"Account disabled"</span> }
   </span>
 }
 
