@@ -10,6 +10,9 @@ NOTES.md has the rules and the open questions. In the code, start with src/ratin
 
 ## What it doesn't prevent
 - Nobody can take another account's name, but a name that's given up is free again. And letters that only look alike count as different, so "Ben" with a Cyrillic "е" is accepted beside "Ben".
+- "Ben or Carla" is allowed as a name, though in the middle of a chain it reads as two friends.
+- A directory card shows three chains, and doesn't warn of a reviewer whom it leaves out. If a fourth is disabled, that's marked on the business's page.
+- The moderators' queue compares a new listing with a removed business's own name and phone, and not with those of the duplicates that were merged into it.
 - Anyone may join, and each account can have 50 listings waiting, so many accounts can still flood the directory. To make it invitation only, set `anyone_may_join` to false in share/joining.stet and build it again. Moderators then invite everyone under Accounts.
 - No account is shown who trusts it, but nobody is asked before being ticked. So someone's second account can tick everyone else, and is then shown exactly who trusts their first.
 

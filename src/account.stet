@@ -4,7 +4,7 @@ import error
 import server/backend { Password, Session, User }
 import ../share/joining { anyone_may_join }
 import ./account_mail
-import ./names { as_read }
+import ./names { as_read, looks_blank }
 import ./roles { Role }
 import ./state { database, Profile, State }
 
@@ -25,6 +25,7 @@ pub fn check_name(db: State, user_id: Str, name: Str) {
 
 // This isn't part of UserName, since such names may already be saved.
 fn check_not_misleading(name: Str) {
+  if looks_blank(name) { fail bad_name("Enter a name that your neighbors can see.") }
   if as_read(name) == "you" {
     fail bad_name("“You” is what each reader is called. Choose another name.")
   }

@@ -79,6 +79,14 @@ test "nobody can join as, be invited as or become the reader or a chain" with sc
   })
 }
 
+test "nobody can join as, be invited as or become a name of only invisible characters"
+    with scenarios {
+  play(() => {
+    name = each("\u{ad}", "\u{200b} \u{a0}\u{1}", "\u{3164}", "\u{2800}")
+    for way in ways_to_take(name) { expect way.send().contains("that your neighbors can see") }
+  })
+}
+
 test "when several people ask for one name at once, just one of them gets it" with scenarios {
   play(() => {
     ways = ways_to_take("Sam")
@@ -128,4 +136,10 @@ test "a saved name that would be refused today stays, until its owner gives it u
   expect introduce_as(edit db, "one", name.upper_ascii(), "Elm Street") fails _
   introduce_as(edit db, "one", "Sam R", "Elm Street")
   expect introduce_as(edit db, "one", name, "Elm Street") fails _
+}
+
+test "someone whose saved name is invisible can still change their street" {
+  var db = State {}
+  db.profiles.insert("dev", Profile { name: "\u{ad}" })
+  introduce_as(edit db, "dev", "\u{ad}", "Elm Street")
 }
