@@ -5,9 +5,11 @@ part gathering
 import calls
 import server/backend { Staff, Tx, User }
 import server/private_rows
+import ../share/asking { most_open_requests }
+import ./account
 import ./networks { Network }
 import ./roles { Role }
-import ./state { Business, Correction, Profile, Review, State, Trust }
+import ./state { Business, Correction, Profile, Request, Review, State, Trust }
 import ./terms {
   are_reviews_for, business_of, has_reviewed, is_listed, is_listing_of, is_newest_review,
   is_removed, trusts,
@@ -205,4 +207,32 @@ pub fn corrections(db: State, _staff: Staff) -> Map<(Text, Text), Correction> {
   }
 
   found
+}
+
+// ## Requests
+
+// A disabled neighbor's requests are hidden even inside the reader's circles.
+fn may_read(db: State, saved: Request) -> Bool { not account.is_disabled(db, saved.asker) }
+
+pub fn request(db: State, id: Str) -> Request {
+  if db.requests.get(id) is some(saved) and may_read(db, saved) { return saved }
+  fail calls.not_found("That request isn't here.")
+}
+
+pub fn open_requests(db: State, now: Moment) -> List<(Text, Request)> {
+  db.requests.all_by(it => it.expires_at)
+    .to_list()
+    .filter(((_, saved)) => saved.is_open(now) and may_read(db, saved))
+}
+
+pub fn own_closed_requests(db: State, user: User, now: Moment) -> List<(Text, Request)> {
+  db.requests.all_with_key(it => it.asker, user.id)
+    .to_list()
+    .filter(((_, saved)) => not saved.is_open(now))
+}
+
+pub fn check_may_ask(db: State, tx: Tx) {
+  if db.open_requests_from(tx.user_id, tx.now) >= most_open_requests {
+    fail calls.invalid("You have {most_open_requests} open requests. Close one to ask again.")
+  }
 }

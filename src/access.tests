@@ -24,6 +24,8 @@ test "each route keeps users apart" with scenarios {
     :shared("/_calls/directory/list"),
     :shared("/_calls/neighbors/list"),
     :shared("/_calls/profiles/page"),
+    :shared("/_calls/requests/list"),
+    :shared("/_calls/requests/page"),
     :shared_input("/_calls/neighbors/set_trust", "neighbor_id"),
     :shared_input("/_calls/reviews/*", "business_id"),
     :shared_input("/_calls/reviews/update", "listing_id"),

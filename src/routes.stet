@@ -11,6 +11,7 @@ import ./merging
 import ./neighbors
 import ./people
 import ./profiles
+import ./requests
 import ./reset
 import ./reviews
 import ./state { database }
@@ -33,6 +34,7 @@ pub fn add(edit router: backend.Router) {
   neighbors.add_routes(edit router)
   people.add_routes(edit router)
   profiles.add_routes(edit router)
+  requests.add_routes(edit router)
   reset.add_routes(edit router)
   reviews.add_routes(edit router)
   backend.add_sign_out(edit router, database)

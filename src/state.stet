@@ -4,6 +4,7 @@ import server/members
 import server/private_rows { Private }
 import server/saved_state
 import server/store
+import ../share/asking { days_open, most_open_requests }
 import ../share/statuses { Status }
 import ../share/trades { Trade }
 import ./names { as_read }
@@ -74,6 +75,29 @@ pub type CorrectionText = Text
 
 pub data Correction { text: CorrectionText }
 
+pub type Need = Text
+  where not it.is_blank() and it.char_count() <= 300, "Say what you need, in up to 300 characters."
+
+pub data Request {
+  asker: Text,
+  trade: Trade,
+  need: Need,
+  asked_at: Moment,
+  is_closed: Bool = false,
+}
+
+pub fn Request.expires_at(self) -> Moment { @asked_at + 24h * days_open }
+pub fn Request.is_open(self, now: Moment) -> Bool { not @is_closed and now < @expires_at() }
+
+pub data RequestIndexes { asker: store.Index<Text>, expires_at: store.Index<Moment> }
+
+pub RequestIndexes is store.Indexes<Text, Request> {
+  fn add_keys(edit self, _id: Text, request: Request) {
+    @asker.add(request.asker)
+    if not request.is_closed { @expires_at.add(request.expires_at()) }
+  }
+}
+
 pub type State {
   pub profiles: store.Table<Text, Profile> = store.Table(),  // by user id
   pub businesses: store.Table<Text, Business, store.InMemory, BusinessIndexes> = store.Table(),
@@ -82,6 +106,8 @@ pub type State {
   // The key of each of these is the business's id and then the author's.
   pub reviews: store.Table<(Text, Text), Review> = store.Table(),
   pub corrections: store.Table<(Text, Text), Private<Correction>> = store.Table(),
+
+  pub requests: store.Table<Text, Request, store.InMemory, RequestIndexes> = store.Table(),
 }
 
 pub State is store.Tables
@@ -107,6 +133,10 @@ pub fn State.unchecked_listings_from(self, user_id: Str) -> Int {
   @businesses.count_by(it => it.unchecked_from, user_id)
 }
 
+pub fn State.open_requests_from(self, user_id: Str, now: Moment) -> Int {
+  @requests.all_with_key(it => it.asker, user_id).values().count(request => request.is_open(now))
+}
+
 pub const database = saved_state.Database<State>.new()
 
 // Users sign in with an email address that they've shown is theirs. Their session is in a cookie.
@@ -129,7 +159,7 @@ pub State is saved_state.Stored {
   // nothing is saved. To add a rule, copy one of these, and test it in state.tests.
   fn rules(before: State, after: State, edit tx: saved_state.Tx) {
     // A new table won't compile until it's listed here. Give it a rule, or write `name: _`.
-    State { profiles, businesses, trust, reviews, corrections } = after
+    State { profiles, businesses, trust, reviews, corrections, requests } = after
     is_moderator = tx.role >= Role.moderator.rank()
 
     only_own_profile = profiles.all_changes(before.profiles, (id, _, _) => id == tx.user_id)
@@ -236,6 +266,18 @@ pub State is saved_state.Stored {
       is_sent_or_resolved,
     )
     proved require kept_corrections
+
+    is_own_request =
+      requests.all_new_values(before.requests, request => request.asker, id => id == tx.user_id)
+    kept_own_request = tx.keeps_rule("nobody can ask in someone else's name", is_own_request)
+    proved require kept_own_request
+
+    had_room = requests.all_changes(before.requests, (_, previous, _) => {
+      previous is not none or before.open_requests_from(tx.user_id, tx.now) < most_open_requests
+    })
+
+    kept_room = tx.keeps_rule("you can't ask while three of your requests are open", had_room)
+    proved require kept_room
   }
 
   fn invariants(before: State, after: State, edit checks: saved_state.Checks) {

@@ -9,7 +9,12 @@ fn review(stars: Int) -> Review {
   Review { opinion: Opinion { stars, job: "A leak" }, written_at: Moment.epoch() }
 }
 
-// Ann has listed, reviewed and corrected a plumber, and trusts Cy. Di is invited, and Ed disabled.
+fn request(asker: Str) -> Request {
+  Request { asker, trade: :roofer, need: "A loose tile", asked_at: Moment.epoch() }
+}
+
+// Ann has listed, reviewed and corrected a plumber, and trusts Cy, who has three open requests. Di
+// is invited, and Ed disabled.
 fn sample_state() -> State {
   var sample = State {}
   sample.profiles.insert("cy", Profile { name: "Cy" })
@@ -19,6 +24,7 @@ fn sample_state() -> State {
   sample.trust.insert("ann", Private("ann", Trust { ids: Set.of(["cy"]) }))
   sample.reviews.insert(("pipes", "ann"), review(5))
   sample.corrections.insert(("pipes", "ann"), Private("ann", Correction { text: "Closed" }))
+  for id in ["roof", "porch", "shed"] { sample.requests.insert(id, request("cy")) }
   sample
 }
 
@@ -167,4 +173,11 @@ test "only you can send your correction, and only a moderator can clear it" {
   expect not is_allowed("bo", Role.admin.rank(), current => current.corrections.put(key, row))
   expect is_allowed("bo", Role.moderator.rank(), current => current.corrections.remove(key))
   expect not is_allowed("bo", current => current.corrections.remove(key))
+}
+
+test "nobody can ask in someone else's name, or with three open, whatever their role" {
+  role = each(Role.all).rank()
+  expect is_allowed("bo", role, current => current.requests.put("more", request("bo")))
+  expect not is_allowed("bo", role, current => current.requests.put("more", request("ann")))
+  expect not is_allowed("cy", role, current => current.requests.put("more", request("cy")))
 }
