@@ -220,13 +220,15 @@ pub fn request(db: State, id: Str) -> Request {
 }
 
 pub fn open_requests(db: State, now: Moment) -> List<(Text, Request)> {
-  db.requests.all_by(it => it.expires_at)
+  db.requests
+    .all_by(it => it.expires_at.index)
     .to_list()
     .filter(((_, saved)) => saved.is_open(now) and may_read(db, saved))
 }
 
 pub fn own_closed_requests(db: State, user: User, now: Moment) -> List<(Text, Request)> {
-  db.requests.all_with_key(it => it.asker, user.id)
+  db.requests
+    .all_with_key(it => it.asker, user.id)
     .to_list()
     .filter(((_, saved)) => not saved.is_open(now))
 }
@@ -235,4 +237,10 @@ pub fn check_may_ask(db: State, tx: Tx) {
   if db.open_requests_from(tx.user_id, tx.now) >= most_open_requests {
     fail calls.invalid("You have {most_open_requests} open requests. Close one to ask again.")
   }
+}
+
+pub fn may_close(saved: Request, user_id: Str) -> Bool { saved.asker == user_id }
+
+pub fn may_delete(saved: Request, user_id: Str, role: Int) -> Bool {
+  saved.asker == user_id or role >= Role.moderator.rank()
 }

@@ -19,6 +19,32 @@ export mutation ask(edit db: State, edit tx: Tx, trade: Trade, need: Need) -> Te
   id
 }
 
+export mutation close(edit db: State, edit tx: Tx, id: Text) {
+  saved = access.request(db, id)
+  if not access.may_close(saved, tx.user_id) {
+    fail calls.forbidden("Only the neighbor who asked can close a request.")
+  }
+
+  db.requests.put(id, Request { ..saved, is_closed: true })
+}
+
+// A request is closed from the moment that it expires, however late this job runs. Saving that
+// keeps it closed if the server's clock is then set back.
+pub fn close_expired(edit db: State, edit tx: Tx, id: Str) {
+  if db.requests.get(id) is some(saved) and not saved.is_open(tx.now) {
+    db.requests.put(id, Request { ..saved, is_closed: true })
+  }
+}
+
+// A request can't be edited, so its id says what the person saw as they decided.
+export mutation delete(edit db: State, edit tx: Tx, id: Text) {
+  if not access.may_delete(access.request(db, id), tx.user_id, tx.role) {
+    fail calls.forbidden("Only the neighbor who asked, or a moderator, can delete a request.")
+  }
+
+  db.requests.remove(id)
+}
+
 // A request as one reader is shown it.
 pub data ShownRequest {
   key id: Text,
@@ -72,10 +98,14 @@ fn nearest_first(
     .sorted_by(it => (it.asker.circle.distance, -it.asked_at.micros()))
 }
 
-pub data RequestPage { request: ShownRequest }
+pub data RequestPage { request: ShownRequest, may_close: Bool, may_delete: Bool }
 
 export query page(user: User, db: State, now: Now, id: Text) -> RequestPage {
   saved = access.request(db, id)
   network = access.network_of(db, user)
-  RequestPage { request: ShownRequest(db, network, now, id, saved) }
+  RequestPage {
+    request: ShownRequest(db, network, now, id, saved),
+    may_close: saved.is_open(now) and access.may_close(saved, user.id),
+    may_delete: access.may_delete(saved, user.id, user.role),
+  }
 }

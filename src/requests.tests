@@ -1,10 +1,12 @@
 import tasks
-import server/scenarios { TestClient, anonymous, checkpoint, wait }
+import time
+import server/saved_state
+import server/scenarios { TestClient, anonymous, checkpoint, kill, move_clock, start, wait }
 import ./account { joined, signed_in }
 import ./main { play }
 import ./neighborhood { ElmStreet, elm_street }
 import ./neighbors { id_of }
-import ./people
+import ./people { invited }
 
 // Makes a request, and returns its id.
 pub fn asked(asker: TestClient, need: Str = "A leak", trade: Trade = :plumber) -> Text {
@@ -79,5 +81,63 @@ test "a disabled neighbor's request is hidden from everyone until they're enable
     admin.send(Server.people.set_disabled(hugo_id, false))
     expect askers_read_by(reader) == ["Hugo"]
     expect reader.send(Server.requests.page(id)).request.is_open
+  })
+}
+
+test "only the asker can close a request, which makes room and leaves it readable" with scenarios {
+  play(() => {
+    (ann, ben, (mo, _)) = (joined("Ann"), joined("Ben"), invited("Mo", :moderator))
+    (first, second, _) = (asked(ann), asked(ann), asked(ann))
+    expect asked(ann) fails e and e.message == "You have 3 open requests. Close one to ask again."
+    for other in [copy ben, mo] {
+      expect other.send(Server.requests.close(first)) fails e and e.kind is :forbidden
+    }
+
+    for id in [copy second, copy first] { ann.send(Server.requests.close(id)) }
+    _ = asked(ann)
+    expect ann.send(Server.requests.list()).own_closed.map(it => it.id) == [second, first]
+    expect askers_read_by(ben) == ["Ann", "Ann"]
+    expect ben.send(Server.requests.list()).own_closed.is_empty()
+    expect not ben.send(Server.requests.page(first)).request.is_open
+  })
+}
+
+test "the asker or a moderator can delete a request, and nobody else" with scenarios {
+  play(() => {
+    (ann, ben, (mo, _)) = (joined("Ann"), joined("Ben"), invited("Mo", :moderator))
+    id = asked(ann)
+    expect ben.send(Server.requests.delete(id)) fails e and e.kind is :forbidden
+    each(copy ann, mo).send(Server.requests.delete(id))
+    expect ann.send(Server.requests.page(id)) fails e and e.kind is :not_found
+  })
+}
+
+fn ask_at(edit db: State, moment: Str, times: Int = 1) {
+  var tx = saved_state.fake_tx("ann", time.parse(moment) else never)
+  for _ in 0..times { _ = ask(edit db, edit tx, :plumber, "x".repeat(300)) }
+}
+
+test "a request is one of the asker's three for just 30 days, with no job to close it" {
+  var db = State {}
+  ask_at(edit db, "2027-03-01T09:00:00Z", times: 3)
+  expect ask_at(edit db, "2027-03-31T08:59:59.999Z") fails _
+  ask_at(edit db, "2027-03-31T09:00:00Z")
+}
+
+test "a request expires while the server is stopped, and setting the clock back doesn't reopen it"
+    with scenarios {
+  play(() => {
+    id = asked(joined("Ann"))
+    move_clock(720h - 1m)
+    expect signed_in("Ann").send(Server.requests.page(id)).request.is_open
+    kill()
+    wait(1m)
+    start([])
+    ann = signed_in("Ann")
+    expect not ann.send(Server.requests.page(id)).request.is_open
+    wait(2s)
+    move_clock(-24h)
+    lists = ann.send(Server.requests.list())
+    expect lists.open.is_empty() and lists.own_closed.map(it => it.id) == [id]
   })
 }

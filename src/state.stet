@@ -89,7 +89,7 @@ pub data Request {
 pub fn Request.expires_at(self) -> Moment { @asked_at + 24h * days_open }
 pub fn Request.is_open(self, now: Moment) -> Bool { not @is_closed and now < @expires_at() }
 
-pub data RequestIndexes { asker: store.Index<Text>, expires_at: store.Index<Moment> }
+pub data RequestIndexes { asker: store.Index<Text>, expires_at: store.Due }
 
 pub RequestIndexes is store.Indexes<Text, Request> {
   fn add_keys(edit self, _id: Text, request: Request) {
@@ -278,6 +278,28 @@ pub State is saved_state.Stored {
 
     kept_room = tx.keeps_rule("you can't ask while three of your requests are open", had_room)
     proved require kept_room
+
+    only_closes = requests.all_changes(before.requests, (_, previous, current) => {
+      (some(was), some(now)) = (previous, current) else return true
+      now == Request { ..was, is_closed: true }
+        and (was.asker == tx.user_id or not was.is_open(tx.now))
+    })
+
+    kept_request = tx.keeps_rule(
+      "a request is never edited or reopened, and only its asker can close it early",
+      only_closes,
+    )
+    proved require kept_request
+
+    are_own_deletions = requests.all_changes(before.requests, (_, previous, current) => {
+      current is not none or previous?.asker == tx.user_id
+    })
+
+    kept_deletions = tx.keeps_rule(
+      "only its asker or a moderator can delete a request",
+      are_own_deletions or is_moderator,
+    )
+    proved require kept_deletions
   }
 
   fn invariants(before: State, after: State, edit checks: saved_state.Checks) {

@@ -25,6 +25,7 @@ fn sample_state() -> State {
   sample.reviews.insert(("pipes", "ann"), review(5))
   sample.corrections.insert(("pipes", "ann"), Private("ann", Correction { text: "Closed" }))
   for id in ["roof", "porch", "shed"] { sample.requests.insert(id, request("cy")) }
+  sample.requests.insert("done", Request { ..request("ann"), is_closed: true })
   sample
 }
 
@@ -180,4 +181,29 @@ test "nobody can ask in someone else's name, or with three open, whatever their 
   expect is_allowed("bo", role, current => current.requests.put("more", request("bo")))
   expect not is_allowed("bo", role, current => current.requests.put("more", request("ann")))
   expect not is_allowed("cy", role, current => current.requests.put("more", request("cy")))
+}
+
+test "only its asker can close a request, and nobody can edit one" {
+  (role, closed) = (each(Role.all).rank(), Request { ..request("cy"), is_closed: true })
+  expect is_allowed("cy", role, current => current.requests.put("roof", closed))
+  expect not is_allowed("bo", role, current => current.requests.put("roof", closed))
+  edited = each(
+    Request { ..closed, need: "A new roof" },
+    Request { ..request("cy"), asked_at: Moment.epoch() + 1h },
+  )
+  expect not is_allowed("cy", role, current => current.requests.put("roof", edited))
+}
+
+test "nobody can reopen a request" {
+  expect not is_allowed(
+    "ann",
+    each(Role.all).rank(),
+    current => current.requests.put("done", request("ann")),
+  )
+}
+
+test "only its asker or a moderator can delete a request" {
+  expect is_allowed("cy", current => current.requests.remove("shed"))
+  expect is_allowed("bo", Role.moderator.rank(), current => current.requests.remove("shed"))
+  expect not is_allowed("bo", current => current.requests.remove("shed"))
 }
