@@ -36,6 +36,15 @@ h1 { font-size: 2rem; overflow-wrap: anywhere }
 .circles { gap: 2rem }
 main > .circles, main > .with-aside { padding-top: 1rem }
 
+.cards {
+  display: grid;
+  grid-template-columns: repeat(auto-fill, minmax(min(21rem, 100%), 1fr));
+  gap: 1rem;
+  margin: 0;
+  padding: 0;
+  list-style: none;
+}
+
 /* The aside keeps its place on a phone, and goes to the side where there's room. */
 .with-aside { display: grid; grid-template-columns: minmax(0, 1fr); gap: 2rem; align-items: start }
 

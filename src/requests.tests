@@ -1,4 +1,5 @@
 import tasks
+import test_tabs { css }
 import time
 import server/saved_state
 import server/scenarios { TestClient, anonymous, checkpoint, kill, move_clock, start, wait }
@@ -139,5 +140,58 @@ test "a request expires while the server is stopped, and setting the clock back 
     move_clock(-24h)
     lists = ann.send(Server.requests.list())
     expect lists.open.is_empty() and lists.own_closed.map(it => it.id) == [id]
+  })
+}
+
+test "a neighbor asks from the directory, with its trade, after being told of mistakes"
+    with scenarios, test_tabs {
+  play(() => {
+    street = elm_street()
+    tab = street.people["Ann"].open_tab("/?trade=roofer")
+    tab.click("Ask the neighbors")
+    expect tab.has_text(css("hgroup"), "Every neighbor can read your request.")
+    for need in [Text("   "), "x".repeat(301)] {
+      tab.type("What do you need?", need)
+      tab.click("Post request")
+      expect tab.is_visible("Say what you need, in up to 300 characters.")
+    }
+
+    tab.type("What do you need?", "A loose tile")
+    tab.click("Post request")
+    expect tab.title() == "Request: Roofer" and tab.texts(css(".need")) == ["A loose tile"]
+
+    friend = street.people["Ellen"].open_tab("/requests")
+    expect friend.texts(css(".request .chain")) == ["You → Hugo → Ann"]
+    expect friend.texts(css(".byline small")) == ["Mar 1, 2027"]
+    friend.click(css(".subject"))
+    expect friend.is_visible("A loose tile") and friend.count(css(".question button")) == 0
+    expect street.people["Dev"].open_tab("/requests")
+      .has_text(css(".request"), "Outside your circles")
+  })
+}
+
+test "a request is closed by its asker and deleted by a moderator, who are each asked first"
+    with scenarios, test_tabs {
+  play(() => {
+    ann = joined("Ann")
+    id = asked(ann)
+    (tab, office) =
+      (ann.open_tab("/requests/{id}"), invited("Mo", :moderator).0.open_tab("/requests/{id}"))
+    expect office.texts(css(".question button")) == ["Delete request"]
+    tab.click("Close request")
+    tab.click("Close it")
+    expect tab.is_visible("This request is closed.") and not tab.is_visible("Close request")
+    tab.click("Requests")
+    expect tab.is_visible("Nobody is asking just now.")
+
+    office.click("Delete request")
+    office.click("Cancel")
+    wait(3s)
+    expect tab.texts(css(".closed-requests .need")) == ["A leak"]
+    office.click("Delete request")
+    office.click("Delete it")
+    expect office.address() == "/requests"
+    wait(3s)
+    expect tab.count(css(".request")) == 0
   })
 }

@@ -5,6 +5,7 @@ import site
 import ./layout { Layout }
 import ./account_screen
 import ./add_business_screen
+import ./ask_screen
 import ./business_screen
 import ./directory_screen
 import ./listing_screen
@@ -12,6 +13,8 @@ import ./listings_screen
 import ./neighbors_screen
 import ./people_screen
 import ./profile_screens
+import ./request_screen
+import ./requests_screen
 import ./reset_screens
 import ./welcome { Welcome }
 

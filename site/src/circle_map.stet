@@ -29,7 +29,9 @@ pub view CircleMap(chains: [Chain]) {
         <strong class="end">"{chains.count(chain => chain.circle == circle)}"</strong>
       </p>
     }
-    if @spots.any(spot => spot.chain.is_disabled) { <p class="row legend disabled">"Account disabled"</p> }
+    if @spots.any(spot => spot.chain.is_disabled) {
+      <p class="row legend disabled">"Account disabled"</p>
+    }
     <tooltips.Tooltips/>
   </div>
 }
@@ -51,7 +53,9 @@ view Marker(spot: Spot, is_small: Bool) {
   <g
     class="marker circle-{spot.chain.circle.name}"
     class.disabled={spot.chain.is_disabled}
-    data-tip={if spot.chain.is_disabled { "Account disabled: {spot.chain.name}" } else { spot.chain.name }}
+    data-tip={
+      if spot.chain.is_disabled { "Account disabled: {spot.chain.name}" } else { spot.chain.name }
+    }
   >
     if is_small {
       <circle cx={spot.x} cy={spot.y} r="6"/>

@@ -7,12 +7,3 @@
 @media (max-width: 40rem) {
   .trades { flex-wrap: nowrap; overflow-x: auto; padding-block: 0.25rem }
 }
-
-.cards {
-  display: grid;
-  grid-template-columns: repeat(auto-fill, minmax(min(21rem, 100%), 1fr));
-  gap: 1rem;
-  margin: 0;
-  padding: 0;
-  list-style: none;
-}

@@ -18,7 +18,15 @@ view DirectoryScreen(edit search: Text = "", edit trade: Trade? = none) at "/" i
       <h1>"Who should you call?"</h1>
       <p>"Each business is rated by the people closest to you who have used it."</p>
     </hgroup>
-    <a class="button" href="/add"><Icon name={icons.plus}/>"Add a business"</a>
+    <div class="row">
+      <a
+        class="button"
+        href={if @trade is some(chosen) { "/ask?trade={chosen.name}" } else { "/ask" }}
+      >
+        <Icon name={icons.megaphone}/>"Ask the neighbors"
+      </a>
+      <a class="button" href="/add"><Icon name={icons.plus}/>"Add a business"</a>
+    </div>
   </header>
   if @entries.is_empty() {
     <div class="empty">

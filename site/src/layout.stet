@@ -43,6 +43,9 @@ pub view Shell(children: view()) in Layout {
         <a href="/" aria-current={if @section is "" | "businesses" | "add" { "page" }}>
           <Icon name={icons.wrench}/>"Businesses"
         </a>
+        <a href="/requests" aria-current={if @section is "requests" | "ask" { "page" }}>
+          <Icon name={icons.megaphone}/>"Requests"
+        </a>
         <a href="/neighbors" aria-current={if @section == "neighbors" { "page" }}>
           <Icon name={icons.users}/>"Neighbors"
         </a>

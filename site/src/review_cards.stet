@@ -4,6 +4,7 @@ import calls
 import icons { Icon }
 import locale
 import widgets/dialog
+import ../../src/chains { Chain }
 import ../../src/reviews { Opinion, OwnReview, ShownReview }
 import ./chain_line { ChainLine, StrangerBadge }
 import ./review_forms { NewReviewForm, ReviewEditor }
@@ -11,15 +12,19 @@ import ./stars { Stars }
 
 pub view ReviewCard(review: ShownReview, children: view()) {
   <article class="card review">
-    <div class="byline">
-      <Avatar name={review.author.name}/>
-      <a href="/neighbors/{review.author.id}"><ChainLine chain={review.author}/></a>
-      if review.author.circle is :outside { <StrangerBadge/> }
-      <small class="muted end">{locale.moment_date(review.written_at)}</small>
-    </div>
+    <Byline author={review.author} date={review.written_at}/>
     <OpinionText opinion={review.opinion}/>
     children()
   </article>
+}
+
+pub view Byline(author: Chain, date: Moment) {
+  <div class="byline">
+    <Avatar name={author.name}/>
+    <a href="/neighbors/{author.id}"><ChainLine chain={author}/></a>
+    if author.circle is :outside { <StrangerBadge/> }
+    <small class="muted end">{locale.moment_date(date)}</small>
+  </div>
 }
 
 pub view OpinionText(opinion: Opinion) {
