@@ -5,11 +5,11 @@ part gathering
 import calls
 import server/backend { Staff, Tx, User }
 import server/private_rows
-import ../share/asking { most_open_requests }
+import ../share/asking { fewest_stars_to_recommend, most_open_requests }
 import ./account
 import ./networks { Network }
 import ./roles { Role }
-import ./state { Business, Correction, Profile, Request, Review, State, Trust }
+import ./state { Business, Correction, Profile, Recommendation, Request, Review, State, Trust }
 import ./terms {
   are_reviews_for, business_of, has_reviewed, is_listed, is_listing_of, is_newest_review,
   is_removed, trusts,
@@ -243,4 +243,33 @@ pub fn may_close(saved: Request, user_id: Str) -> Bool { saved.asker == user_id 
 
 pub fn may_delete(saved: Request, user_id: Str, role: Int) -> Bool {
   saved.asker == user_id or role >= Role.moderator.rank()
+}
+
+// ## Recommendations
+
+// The author's current review of the business that a listing leads to, if both qualify.
+fn supporting_review(db: State, author_id: Text, listing_id: Text) -> Review? {
+  saved = try db.businesses.get(kept_id_of(db, listing_id))
+  if not saved.is_shown() or saved.status is :closed { return none }
+  newest_first = own_reviews(db, author_id, listing_id)
+  (_, review) = try newest_first.first()
+  if review.opinion.stars >= fewest_stars_to_recommend { review } else { none }
+}
+
+pub fn qualifies(db: State, user_id: Text, listing_id: Text) -> Bool {
+  supporting_review(db, user_id, listing_id) is not none
+}
+
+pub fn check_may_recommend(db: State, tx: Tx, request_id: Str, listing_id: Text) {
+  saved = request(db, request_id)
+  if saved.asker == tx.user_id { fail calls.invalid("You can't answer your own request.") }
+  if not saved.is_open(tx.now) { fail calls.invalid("This request is closed.") }
+  if not qualifies(db, tx.user_id, listing_id) {
+    fail calls.invalid("You can only recommend an open business that you've given 4 or 5 stars.")
+  }
+}
+
+// Its author is told of it even while it's hidden.
+pub fn own_recommendation(db: State, user_id: Text, request_id: Text) -> Recommendation? {
+  db.recommendations.get((request_id, user_id))
 }

@@ -1,4 +1,4 @@
-import calls { Edit }
+import calls { Edit, Seen }
 import server/access_test { Customer }
 import server/scenarios { Reply, TestClient, anonymous, checkpoint }
 import server/two_worlds
@@ -9,6 +9,8 @@ import ./main { play }
 import ./merging { merge_now }
 import ./neighbors { id_of, trust }
 import ./people { invited }
+import ./recommendations { recommend_as }
+import ./requests { asked }
 import ./reviews { Opinion, opinion, own_seen_now, review }
 import ./corrections
 import ./reset
@@ -30,6 +32,8 @@ test "each route keeps users apart" with scenarios {
     :shared_input("/_calls/reviews/*", "business_id"),
     :shared_input("/_calls/reviews/update", "listing_id"),
     :shared_input("/_calls/corrections/send", "business_id"),
+    :shared_input("/_calls/recommendations/*", "request_id"),
+    :shared_input("/_calls/recommendations/recommend", "listing_id"),
   ])
 }
 
@@ -139,9 +143,11 @@ data BusyStreet {
   bo: TestClient,
   cy: TestClient,
   business_id: Text,
+  anns_request_id: Text,
 }
 
-// Gives a secret every way to leak: through a rating, a chain, a merge or a disabled account.
+// Gives a secret every way to leak: through a rating, a chain, a merge, a disabled account, a
+// request or a recommendation.
 fn busy_street() -> BusyStreet {
   (admin, ann, bo, cy, di) =
     (signed_in("admin"), joined("Ann"), joined("Bo"), joined("Cy"), joined("Di"))
@@ -156,16 +162,31 @@ fn busy_street() -> BusyStreet {
   merge_now(admin, duplicate_id, business_id)
   other_id = listed(bo, "Pipes")
   for stars, author in [copy admin, copy cy, di] { review(author, other_id, stars + 3) }
+
+  (request_id, liked_id) = (asked(bo), listed(bo, "Flow"))
+  for author in [copy admin, copy ann] {
+    review(author, liked_id, 5)
+    recommend_as(author, request_id, liked_id)
+  }
+
+  recommend_as(cy, request_id, duplicate_id)
+  recommend_as(di, request_id, other_id)
+  for asker in [copy admin, copy cy, di] { _ = asked(asker) }
   admin.send(Server.people.set_disabled(id_of(admin, "Di"), true))
-  BusyStreet { admin, ann, bo, cy, business_id }
+  BusyStreet { admin, ann, bo, cy, business_id, anns_request_id: asked(ann) }
 }
 
-// two_worlds can't make up a review as it was seen, a mailed code or an invitee's id.
+// two_worlds can't make up a review as it was seen, a recommendation, a mailed code or an
+// invitee's id.
 fn BusyStreet.send_unguessable_writes(self, outsiders: [TestClient]) {
   for i, outsider in outsiders {
     is_signed_in = outsider.post_call(Server.account.my_name()).status() == 200
     updating = Server.reviews.update(@business_id, Edit.of(opinion(3), opinion(5)))
     expect outsider.post_call(updating).status() == if is_signed_in { 200 } else { 401 }
+    if is_signed_in {
+      recommend_as(outsider, @anns_request_id, @business_id)
+      outsider.send(Server.recommendations.withdraw(@anns_request_id, Seen.of(@business_id)))
+    }
 
     since = checkpoint()
     @admin.send(Server.people.invite("Guest {i}", "guest{i}@example.com", :neighbor))
@@ -191,6 +212,7 @@ fn set_up_users(name: Str) -> Customer {
   admin.send(Server.people.withdraw(invitee_id(admin, "guest")))
   tidy_own_listings(admin, name)
   leave_unlisted_review(user, admin, name)
+  use_recommendations(user, asked(clerk), listed(user, "Liked {name.first_bytes(1)}"))
   Customer {
     people: [user],
     staff: [copy admin, copy clerk],  // They may see every user's data.
@@ -223,6 +245,15 @@ fn use_reviews(author: TestClient, business_id: Str) {
   author.send(Server.reviews.delete(business_id, own_seen_now(author, business_id)))
   review(author, business_id, 3)
   _ = author.send(Server.reviews.update(business_id, Edit.of(opinion(3), opinion(3))))
+}
+
+// And for their recommendation.
+fn use_recommendations(author: TestClient, request_id: Str, business_id: Text) {
+  // If both users wrote the same, an edit of one's own review would look like use of the other's.
+  author.send(Server.reviews.write(business_id, Opinion { stars: 5, job: "Job {business_id}" }))
+  recommend_as(author, request_id, business_id)
+  author.send(Server.recommendations.withdraw(request_id, Seen.of(business_id)))
+  recommend_as(author, request_id, business_id)
 }
 
 // Only its author may see this review, so it has their name in it.

@@ -6,6 +6,7 @@ import ./access
 import ./chains { Chain, chain_to }
 import ./names { looks_blank }
 import ./networks { Network }
+import ./recommendations { OwnRecommendation }
 import ./state { Request, State }
 
 pub type Need = state.Need
@@ -43,6 +44,7 @@ export mutation delete(edit db: State, edit tx: Tx, id: Text) {
   }
 
   db.requests.remove(id)
+  _ = db.recommendations.remove_range(:under(id))
 }
 
 // A request as one reader is shown it.
@@ -98,7 +100,12 @@ fn nearest_first(
     .sorted_by(it => (it.asker.circle.distance, -it.asked_at.micros()))
 }
 
-pub data RequestPage { request: ShownRequest, may_close: Bool, may_delete: Bool }
+pub data RequestPage {
+  request: ShownRequest,
+  may_close: Bool,
+  may_delete: Bool,
+  own: OwnRecommendation?,
+}
 
 export query page(user: User, db: State, now: Now, id: Text) -> RequestPage {
   saved = access.request(db, id)
@@ -107,5 +114,6 @@ export query page(user: User, db: State, now: Now, id: Text) -> RequestPage {
     request: ShownRequest(db, network, now, id, saved),
     may_close: saved.is_open(now) and access.may_close(saved, user.id),
     may_delete: access.may_delete(saved, user.id, user.role),
+    own: recommendations.own(db, user, id),
   }
 }

@@ -11,9 +11,7 @@ import ./people { invited }
 
 // Makes a request, and returns its id.
 pub fn asked(asker: TestClient, need: Str = "A leak", trade: Trade = :plumber) -> Text {
-  id = asker.send(Server.requests.ask(trade, need))
-  wait(1s)
-  id
+  asker.send(Server.requests.ask(trade, need))
 }
 
 // Five neighbors ask in turn. Returns their requests' ids, by their names.

@@ -12,6 +12,7 @@ import ./merging
 import ./neighbors
 import ./people
 import ./profiles
+import ./recommendations
 import ./requests
 import ./reset
 import ./reviews
@@ -35,6 +36,7 @@ pub fn add(edit router: backend.Router) {
   neighbors.add_routes(edit router)
   people.add_routes(edit router)
   profiles.add_routes(edit router)
+  recommendations.add_routes(edit router)
   requests.add_routes(edit router)
   reset.add_routes(edit router)
   reviews.add_routes(edit router)

@@ -98,6 +98,9 @@ pub RequestIndexes is store.Indexes<Text, Request> {
   }
 }
 
+// It has no words of its own, and is only shown while the author's review supports it.
+pub data Recommendation { listing_id: Text }
+
 pub type State {
   pub profiles: store.Table<Text, Profile> = store.Table(),  // by user id
   pub businesses: store.Table<Text, Business, store.InMemory, BusinessIndexes> = store.Table(),
@@ -108,6 +111,9 @@ pub type State {
   pub corrections: store.Table<(Text, Text), Private<Correction>> = store.Table(),
 
   pub requests: store.Table<Text, Request, store.InMemory, RequestIndexes> = store.Table(),
+
+  // The key is the request's id and then the author's.
+  pub recommendations: store.Table<(Text, Text), Recommendation> = store.Table(),
 }
 
 pub State is store.Tables
@@ -159,7 +165,7 @@ pub State is saved_state.Stored {
   // nothing is saved. To add a rule, copy one of these, and test it in state.tests.
   fn rules(before: State, after: State, edit tx: saved_state.Tx) {
     // A new table won't compile until it's listed here. Give it a rule, or write `name: _`.
-    State { profiles, businesses, trust, reviews, corrections, requests } = after
+    State { profiles, businesses, trust, reviews, corrections, requests, recommendations } = after
     is_moderator = tx.role >= Role.moderator.rank()
 
     only_own_profile = profiles.all_changes(before.profiles, (id, _, _) => id == tx.user_id)
@@ -300,6 +306,31 @@ pub State is saved_state.Stored {
       are_own_deletions or is_moderator,
     )
     proved require kept_deletions
+
+    are_own_answers = recommendations.all_changes(
+      before.recommendations,
+      ((request_id, author_id), _, current) => {
+        author_id == tx.user_id or (current is none and not requests.has(request_id))
+      },
+    )
+
+    kept_own_answers = tx.keeps_rule(
+      "only you can make your recommendation, or withdraw it from a request that's still there",
+      are_own_answers,
+    )
+    proved require kept_own_answers
+
+    same_requests = requests.all_changes(before.requests, (_, _, _) => false)
+      and recommendations.all_changes(before.recommendations, (_, _, _) => false)
+    same_ratings = same_reviews
+      and businesses.all_changes(before.businesses, (_, _, _) => false)
+      and trust.all_changes(before.trust, (_, _, _) => false)
+      and profiles.all_changes(before.profiles, (_, _, _) => false)
+    kept_ratings = tx.keeps_rule(
+      "nothing done to a request or a recommendation changes a review or a rating",
+      same_requests or same_ratings,
+    )
+    proved require kept_ratings
   }
 
   fn invariants(before: State, after: State, edit checks: saved_state.Checks) {

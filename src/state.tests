@@ -13,8 +13,8 @@ fn request(asker: Str) -> Request {
   Request { asker, trade: :roofer, need: "A loose tile", asked_at: Moment.epoch() }
 }
 
-// Ann has listed, reviewed and corrected a plumber, and trusts Cy, who has three open requests. Di
-// is invited, and Ed disabled.
+// Ann has listed, reviewed and corrected a plumber, and trusts Cy, who has three open requests. She
+// has answered one, and closed one of her own. Di is invited, and Ed disabled.
 fn sample_state() -> State {
   var sample = State {}
   sample.profiles.insert("cy", Profile { name: "Cy" })
@@ -26,6 +26,7 @@ fn sample_state() -> State {
   sample.corrections.insert(("pipes", "ann"), Private("ann", Correction { text: "Closed" }))
   for id in ["roof", "porch", "shed"] { sample.requests.insert(id, request("cy")) }
   sample.requests.insert("done", Request { ..request("ann"), is_closed: true })
+  sample.recommendations.insert(("roof", "ann"), Recommendation { listing_id: "pipes" })
   sample
 }
 
@@ -206,4 +207,37 @@ test "only its asker or a moderator can delete a request" {
   expect is_allowed("cy", current => current.requests.remove("shed"))
   expect is_allowed("bo", Role.moderator.rank(), current => current.requests.remove("shed"))
   expect not is_allowed("bo", current => current.requests.remove("shed"))
+}
+
+test "only you can make or withdraw your recommendation, though it goes with its request" {
+  (role, row) = (each(Role.all).rank(), Recommendation { listing_id: "other" })
+  expect is_allowed("bo", role, current => current.recommendations.put(("roof", "bo"), row))
+  expect not is_allowed("cy", role, current => current.recommendations.put(("roof", "bo"), row))
+  expect not is_allowed("cy", role, current => current.recommendations.put(("roof", "ann"), row))
+  expect not is_allowed("cy", role, current => current.recommendations.remove(("roof", "ann")))
+  expect is_allowed("cy", role, current => {
+    current.requests.remove("roof")
+    current.recommendations.remove(("roof", "ann"))
+  })
+}
+
+test "nothing done to a request or a recommendation changes what a rating comes from" {
+  (is_request, changed) = (each(true, false), each(0..=4))
+  is_accepted = is_allowed("ann", current => {
+    if is_request {
+      current.requests.remove("done")
+    } else {
+      current.recommendations.remove(("roof", "ann"))
+    }
+
+    match changed {
+      1 => current.reviews.put(("pipes", "ann"), review(4))
+      2 => current.businesses.put("more", listing("ann"))
+      3 => current.trust.put("ann", Private("ann", Trust {}))
+      4 => current.profiles.put("ann", Profile { name: "Ann" })
+      else => {}
+    }
+  })
+
+  expect is_accepted == (changed == 0)
 }

@@ -16,6 +16,7 @@ view AskScreen(trade: Trade? = none) at "/ask" in Shell {
   <form
     class="card short-form"
     on.submit={
+      // allow(unchecked-edit): the form adds a request, and its trade is only a suggestion.
       id = await Server.requests.ask(form)
       router.replace("/requests/{id}")
     }

@@ -1,0 +1,80 @@
+import tasks
+import server/scenarios { TestClient, stored_rows }
+import ./account { joined, signed_in }
+import ./businesses { listed }
+import ./listings { set_status_now }
+import ./main { play }
+import ./requests { asked }
+import ./reviews { review }
+
+pub fn recommend_as(author: TestClient, request_id: Str, listing_id: Str) {
+  author.send(Server.recommendations.recommend(request_id, listing_id))
+}
+
+pub fn standing_for(author: TestClient, request_id: Str) -> Standing? {
+  author.send(Server.requests.page(request_id)).own?.standing
+}
+
+test "only a neighbor's own 4 or 5 stars let them recommend, and never on their own request"
+    with scenarios {
+  play(() => {
+    (ann, bo, stars) = (joined("Ann"), joined("Bo"), each(1..=5))
+    (request_id, id) = (asked(ann), listed(ann, "Able Locks", :locksmith))
+    review(ann, id, 5)
+    expect recommend_as(ann, request_id, id) fails e
+      and e.message == "You can't answer your own request."
+    expect recommend_as(bo, request_id, id) fails e and e.kind is :invalid
+
+    review(bo, id, stars)
+    reply = bo.post_call(Server.recommendations.recommend(request_id, id))
+    expect (reply.status() == 200) == (stars >= 4)
+    expect standing_for(bo, request_id)
+      == if stars >= 4 { some(:shown("Able Locks")) } else { none }
+  })
+}
+
+test "a business that's closed or removed can't be recommended" with scenarios {
+  play(() => {
+    bo = joined("Bo")
+    (request_id, id) = (asked(joined("Ann")), listed(bo, "Drip Stop"))
+    review(bo, id, 5)
+    set_status_now(signed_in("admin"), id, each(:closed, :removed))
+    expect recommend_as(bo, request_id, id) fails e and e.kind is :invalid
+  })
+}
+
+test "a second recommendation replaces the first, and can be withdrawn from a closed request"
+    with scenarios {
+  play(() => {
+    (ann, bo) = (joined("Ann"), joined("Bo"))
+    (request_id, first, second) = (asked(ann), listed(bo, "Drip"), listed(bo, "Drop"))
+    for id in [copy first, copy second] {
+      review(bo, id, 5)
+      recommend_as(bo, request_id, id)
+    }
+
+    ann.send(Server.requests.close(request_id))
+    expect recommend_as(bo, request_id, first) fails e and e.message == "This request is closed."
+    expect bo.send(Server.recommendations.withdraw(request_id, Seen.of(first))) fails _
+    expect standing_for(bo, request_id) == some(:shown("Drop"))
+    bo.send(Server.recommendations.withdraw(request_id, Seen.of(second)))
+    expect standing_for(bo, request_id) is none
+  })
+}
+
+test "deleting a request takes just its own recommendations, even one that arrives meanwhile"
+    with scenarios {
+  play(() => {
+    (ann, bo, cy) = (joined("Ann"), joined("Bo"), joined("Cy"))
+    (doomed, kept, id) = (asked(ann), asked(ann), listed(bo, "Drip"))
+    for author in [copy bo, copy cy] { review(author, id, 5) }
+    for request_id in [copy doomed, copy kept] { recommend_as(bo, request_id, id) }
+    racing = [
+      ann.new_call(Server.requests.delete(doomed)),
+      cy.new_call(Server.recommendations.recommend(doomed, id)),
+    ]
+    _ = simulate(only: [], () => tasks.map_index(racing.size, i => racing[i].send()))
+    expect stored_rows("recommendations").size == 1
+    expect standing_for(bo, kept) == some(:shown("Drip"))
+  })
+}
