@@ -260,6 +260,23 @@ pub fn qualifies(db: State, user_id: Text, listing_id: Text) -> Bool {
   supporting_review(db, user_id, listing_id) is not none
 }
 
+// A recommendation that's shown, with the review that it rests on.
+pub data Answer { author_id: Text, business_id: Text, review: Review }
+
+// The recommendations on a request that this reader may see.
+pub fn answers(db: State, network: Network, request_id: Text) -> List<Answer> {
+  db.recommendations.all()
+    .under(request_id)
+    .to_list()
+    .filter_map((((_, author_id), saved)) => answer(db, network, author_id, saved.listing_id))
+}
+
+fn answer(db: State, network: Network, author_id: Text, listing_id: Text) -> Answer? {
+  if not may_see(network, author_id, try db.profiles.get(author_id)) { return none }
+  review = try supporting_review(db, author_id, listing_id)
+  Answer { author_id, business_id: kept_id_of(db, listing_id), review }
+}
+
 pub fn check_may_recommend(db: State, tx: Tx, request_id: Str, listing_id: Text) {
   saved = request(db, request_id)
   if saved.asker == tx.user_id { fail calls.invalid("You can't answer your own request.") }

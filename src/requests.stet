@@ -7,6 +7,7 @@ import ./chains { Chain, chain_to }
 import ./names { looks_blank }
 import ./networks { Network }
 import ./recommendations { OwnRecommendation }
+import ./shortlists { Candidate, shortlist }
 import ./state { Request, State }
 
 pub type Need = state.Need
@@ -55,6 +56,7 @@ pub data ShownRequest {
   need: Text,
   asked_at: Moment,
   is_open: Bool,
+  recommendation_count: Int,
 }
 
 fn ShownRequest.new(
@@ -73,6 +75,7 @@ fn ShownRequest.new(
     need: saved.need,
     asked_at: saved.asked_at,
     is_open: saved.is_open(now),
+    recommendation_count: access.answers(db, network, id).size,
   }
 }
 
@@ -102,6 +105,7 @@ fn nearest_first(
 
 pub data RequestPage {
   request: ShownRequest,
+  candidates: List<Candidate>,
   may_close: Bool,
   may_delete: Bool,
   own: OwnRecommendation?,
@@ -112,6 +116,7 @@ export query page(user: User, db: State, now: Now, id: Text) -> RequestPage {
   network = access.network_of(db, user)
   RequestPage {
     request: ShownRequest(db, network, now, id, saved),
+    candidates: shortlist(db, network, id),
     may_close: saved.is_open(now) and access.may_close(saved, user.id),
     may_delete: access.may_delete(saved, user.id, user.role),
     own: recommendations.own(db, user, id),

@@ -1,0 +1,177 @@
+import calls { Edit }
+import server/scenarios { TestClient }
+import ./businesses { listed }
+import ./listings { seen_now, set_status_now }
+import ./main { play }
+import ./merging { merge_now }
+import ./neighborhood { ElmStreet, elm_street }
+import ./neighbors { id_of }
+import ./people { invited }
+import ./recommendations { recommend_as, standing_for }
+import ./requests { ask_around }
+import ./reviews { Opinion, own_seen_now, review }
+
+// Elm Street, once four neighbors have answered Ann's request for a plumber. The maps are by name.
+pub data Answered {
+  people: Map<Text, TestClient>,
+  business_ids: Map<Text, Text>,
+  request_ids: Map<Text, Text>,
+}
+
+pub fn answered() -> Answered {
+  var elm = elm_street()
+  elm.people["Mo"] = invited("Mo", :moderator).0
+  street = Answered {
+    people: elm.people,
+    business_ids: elm.business_ids,
+    request_ids: ask_around(elm),
+  }
+
+  street.recommend("Dev", "Ortiz & Sons")
+  for name in ["Ellen", "Femi"] { street.recommend(name, "Drip Stop") }
+  street.recommend("Hugo", "Rapid Rooter")
+  street
+}
+
+fn Answered.recommend(self, name: Str, business: Str) {
+  recommend_as(@people[name], @request_ids["Ann"], @business_ids[business])
+}
+
+pub fn Answered.change_stars(self, name: Str, business: Str, stars: Int) {
+  was = copy own_seen_now(@people[name], @business_ids[business]).value[0]
+  change = Edit.of(was.opinion, Opinion { ..was.opinion, stars })
+  _ = @people[name].send(Server.reviews.update(was.listing_id, change))
+}
+
+// Each business on Ann's request, with its rating in tenths and its recommenders.
+fn Answered.read_by(self, name: Str) -> List<Text> {
+  @people[name].send(Server.requests.page(@request_ids["Ann"])).candidates.map(it => {
+    rating = it.verdict.map(verdict => "{verdict.tenths}") else "unrated"
+    "{it.details.name} {rating}: {it.recommendations.map(shown => shown.author.name).join(" ")}"
+  })
+}
+
+fn Answered.count_on_anns_list(self) -> Int {
+  @people["Ann"].send(Server.requests.list()).open[0].recommendation_count
+}
+
+const first_read_by_ann: List<Text> = [
+  "Ortiz & Sons 47: Dev",
+  "Drip Stop 45: Femi Ellen",
+  "Rapid Rooter 10: Hugo",
+]
+
+test "each reader gets their own order and ratings" with scenarios {
+  play(() => {
+    street = answered()
+    expect street.read_by("Ann") == first_read_by_ann and street.count_on_anns_list() == 4
+    expect street.read_by("Ellen")
+      == ["Drip Stop 40: Ellen Femi", "Rapid Rooter 50: Hugo", "Ortiz & Sons 10: Dev"]
+    expect street.read_by("Mo") == [
+      "Drip Stop unrated: Femi Ellen",
+      "Ortiz & Sons unrated: Dev",
+      "Rapid Rooter unrated: Hugo",
+    ]
+  })
+}
+
+test "a business is placed by its recommenders, and not by its rating" with scenarios {
+  play(() => {
+    var street = answered()
+    expect street.recommend("Femi", "Ortiz & Sons") fails e and e.kind is :invalid
+    expect street.recommend("Grace", "Drip Stop") fails e and e.kind is :invalid
+    id = listed(street.people["Grace"], "Pipe Dream", :handyperson)
+    street.business_ids["Pipe Dream"] = id
+    review(street.people["Grace"], id, 5)
+    street.recommend("Grace", "Pipe Dream")
+    expect street.read_by("Ann")[2] == "Pipe Dream 50: Grace"
+
+    review(street.people["Ellen"], id, 4)
+    street.recommend("Ellen", "Pipe Dream")
+    expect street.read_by("Ann")[1..3] == ["Pipe Dream 45: Ellen Grace", "Drip Stop 45: Femi"]
+    review(street.people["Ann"], id, 5)
+    expect street.read_by("Ann")[1] == "Pipe Dream 50: Ellen Grace"
+    expect street.recommend("Ann", "Pipe Dream") fails e and e.kind is :invalid
+  })
+}
+
+test "a recommendation is hidden while its review has too few stars, or is gone" with scenarios {
+  play(() => {
+    street = answered()
+    (dev, id, request_id) =
+      (street.people["Dev"], street.business_ids["Ortiz & Sons"], street.request_ids["Ann"])
+    street.change_stars("Dev", "Ortiz & Sons", 3)
+    expect street.read_by("Ann") == first_read_by_ann[1..] and street.count_on_anns_list() == 3
+    expect standing_for(dev, request_id) == some(:needs_good_review("Ortiz & Sons"))
+    street.change_stars("Dev", "Ortiz & Sons", 4)
+    expect street.read_by("Ann") == first_read_by_ann
+    dev.send(Server.reviews.delete(id, own_seen_now(dev, id)))
+    expect street.read_by("Ann") == first_read_by_ann[1..]
+  })
+}
+
+test "recommendations are hidden while their business is closed or removed" with scenarios {
+  play(() => {
+    street = answered()
+    (mo, id, is_closed) = (street.people["Mo"], street.business_ids["Drip Stop"], each(true, false))
+    set_status_now(mo, id, if is_closed { :closed } else { :removed })
+    expect street.read_by("Ann") == ["Ortiz & Sons 47: Dev", "Rapid Rooter 10: Hugo"]
+    expect street.count_on_anns_list() == 2
+    expect standing_for(street.people["Femi"], street.request_ids["Ann"])
+      == if is_closed { some(:closed("Drip Stop")) } else { some(:removed) }
+    set_status_now(mo, id, :open)
+    expect street.read_by("Ann") == first_read_by_ann
+  })
+}
+
+test "a recommendation follows the listing that was shown into a merge and out again"
+    with scenarios {
+  play(() => {
+    street = answered()
+    (mo, id) = (street.people["Mo"], street.business_ids["Drip Stop"])
+    street.change_stars("Femi", "Ortiz & Sons", 1)
+    merge_now(mo, id, street.business_ids["Ortiz & Sons"])
+
+    // Ellen may send hers again, from a screen that's out of date or from one that isn't.
+    shown = each("", "Drip Stop", "Ortiz & Sons")
+    if shown != "" { street.recommend("Ellen", shown) }
+    expect street.read_by("Ann") == ["Ortiz & Sons 47: Dev Ellen", "Rapid Rooter 10: Hugo"]
+
+    mo.send(Server.merging.separate(seen_now(mo, id)))
+    var expected = copy first_read_by_ann
+    if shown == "Ortiz & Sons" { expected[1] = "Drip Stop 45: Femi" }
+    expect street.read_by("Ann") == expected
+  })
+}
+
+pub fn Answered.disable(self, name: Str) {
+  @people["Mo"].send(Server.people.set_disabled(id_of(@people["Mo"], name), true))
+}
+
+test "a disabled neighbor's recommendation only shows in the reader's circles" with scenarios {
+  play(() => {
+    street = answered()
+    for name in ["Hugo", "Femi"] { street.disable(name) }
+    expect street.read_by("Ann") == first_read_by_ann[..2] and street.count_on_anns_list() == 3
+    expect street.read_by("Ellen")
+      == ["Drip Stop 40: Ellen", "Rapid Rooter 50: Hugo", "Ortiz & Sons 10: Dev"]
+    (request_id, id) = (street.request_ids["Hugo"], street.business_ids["Drip Stop"])
+    expect recommend_as(street.people["Ellen"], request_id, id) fails e and e.kind is :not_found
+  })
+}
+
+// Every business's page, as each neighbor is sent it.
+fn Answered.all_pages(self) -> List<businesses.BusinessPage> {
+  @people.values()
+    .flat_map(reader => @business_ids.values().map(id => reader.send(Server.businesses.page(id))))
+}
+
+test "closing and deleting a request leave every review and rating as it was" with scenarios {
+  play(() => {
+    street = answered()
+    before = street.all_pages()
+    street.people["Ann"].send(Server.requests.close(street.request_ids["Ann"]))
+    street.people["Mo"].send(Server.requests.delete(street.request_ids["Ann"]))
+    expect street.all_pages() == before
+  })
+}
