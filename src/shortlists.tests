@@ -1,5 +1,7 @@
 import calls { Edit }
-import server/scenarios { TestClient }
+import test_tabs { BrowserTab, css }
+import server/scenarios { TestClient, wait }
+import ../share/statuses { Status }
 import ./businesses { listed }
 import ./listings { seen_now, set_status_now }
 import ./main { play }
@@ -173,5 +175,65 @@ test "closing and deleting a request leave every review and rating as it was" wi
     street.people["Ann"].send(Server.requests.close(street.request_ids["Ann"]))
     street.people["Mo"].send(Server.requests.delete(street.request_ids["Ann"]))
     expect street.all_pages() == before
+  })
+}
+
+pub fn Answered.open_as(self, name: Str) -> BrowserTab {
+  @people[name].open_tab("/requests/{@request_ids["Ann"]}")
+}
+
+test "a request's page has each business's phone, link, rating and recommendations"
+    with scenarios, test_tabs {
+  play(() => {
+    street = answered()
+    tab = street.open_as("Ann")
+    expect tab.texts(css(".candidate h3")) == ["Ortiz & Sons", "Drip Stop", "Rapid Rooter"]
+    expect tab.texts(css(".score")) == ["4.7", "4.5", "1.0"]
+    expect tab.texts(css("a[href^='tel:']")) == ["555-0102", "555-0101", "555-0103"]
+    expect tab.texts(css(".voices .chain")) == [
+      "You → Ben",
+      "You → Carla",
+      "You → Dev",
+      "You → Ben → Ellen",
+      "You → Ben or Carla → Femi",
+      "You → Carla",
+    ]
+    expect tab.texts(css(".recommendations .chain"))
+      == ["You → Dev", "You → Ben or Carla → Femi", "You → Ben → Ellen", "Hugo"]
+    expect tab.texts(css(".job"))
+      == ["Moved the kitchen sink", "Leak under the tub", "Running toilet", "Blocked drain"]
+    expect tab.texts(css(".recommendations .badge")) == ["Outside your circles"]
+    expect street.open_as("Mo").count(css(".score")) == 0
+
+    for name in ["Hugo", "Femi"] { street.disable(name) }
+    wait(3s)
+    expect tab.texts(css(".recommendations .chain"))
+      == ["You → Dev", "You → Ben or Carla → Femi Account disabled", "You → Ben → Ellen"]
+    tab.click("Drip Stop")
+    expect tab.title() == "Drip Stop"
+    tab.visit("/requests")
+    expect tab.texts(css(".tally"))[..2] == ["3 recommendations", "No recommendations"]
+  })
+}
+
+test "just its author is told that a recommendation is hidden, and withdraws it after the close"
+    with scenarios, test_tabs {
+  play(() => {
+    street = answered()
+    (tab, notice) = (street.open_as("Dev"), css(".your-answer"))
+    expect tab.is_visible("You recommended Ortiz & Sons.")
+    street.change_stars("Dev", "Ortiz & Sons", 3)
+    street.people["Ann"].send(Server.requests.close(street.request_ids["Ann"]))
+    wait(3s)
+    expect tab.has_text(notice, "Your recommendation of Ortiz & Sons is hidden, since you have no")
+    expect not street.open_as("Ann").screen().contains("Ortiz")
+    for (status, reason) in [(Status.closed, "it has closed"), (:removed, "no longer listed")] {
+      set_status_now(street.people["Mo"], street.business_ids["Ortiz & Sons"], status)
+      wait(3s)
+      expect tab.has_text(notice, reason)
+    }
+
+    tab.click("Withdraw")
+    expect tab.count(notice) == 0
   })
 }

@@ -1,10 +1,13 @@
-// One request.
+// One request, and what the neighbors recommend.
 import router
 import widgets/dialog
 import ../../src/requests { RequestPage }
+import ./candidate_card { CandidateCard }
 import ./layout { Shell }
+import ./requests_screen { tally }
 import ./review_cards { Byline }
 import ./trade_icon { TradeIcon }
+import ./your_answer { YourAnswer }
 
 view RequestScreen(id: Text) at "/requests/{id}" in Shell {
   live page = await Server.requests.page(id)
@@ -16,6 +19,9 @@ view RequestScreen(id: Text) at "/requests/{id}" in Shell {
   </header>
   if not @page.request.is_open { <p class="alert warning">"This request is closed."</p> }
   <Question page={@page}/>
+  if @page.own is some(own) { <YourAnswer request_id={id} own={own}/> }
+  <header><h2 class="tally">{tally(@page.request)}</h2></header>
+  for candidate in @page.candidates { <CandidateCard candidate={candidate}/> }
 }
 
 view Question(page: RequestPage) {

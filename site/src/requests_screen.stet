@@ -42,5 +42,15 @@ view RequestCard(request: ShownRequest) {
       </span>
     </a>
     <Byline author={request.asker} date={request.asked_at}/>
+    <small class="muted tally">{tally(request)}</small>
   </li>
+}
+
+pub fn tally(request: ShownRequest) -> Text {
+  count = request.recommendation_count
+  if count == 0 {
+    "No recommendations"
+  } else {
+    count.with_noun("recommendation", "recommendations")
+  }
 }
