@@ -239,6 +239,7 @@ pub fn check_may_ask(db: State, tx: Tx) {
   }
 }
 
+pub fn may_answer(saved: Request, user_id: Str) -> Bool { saved.asker != user_id }
 pub fn may_close(saved: Request, user_id: Str) -> Bool { saved.asker == user_id }
 
 pub fn may_delete(saved: Request, user_id: Str, role: Int) -> Bool {
@@ -279,7 +280,7 @@ fn answer(db: State, network: Network, author_id: Text, listing_id: Text) -> Ans
 
 pub fn check_may_recommend(db: State, tx: Tx, request_id: Str, listing_id: Text) {
   saved = request(db, request_id)
-  if saved.asker == tx.user_id { fail calls.invalid("You can't answer your own request.") }
+  if not may_answer(saved, tx.user_id) { fail calls.invalid("You can't answer your own request.") }
   if not saved.is_open(tx.now) { fail calls.invalid("This request is closed.") }
   if not qualifies(db, tx.user_id, listing_id) {
     fail calls.invalid("You can only recommend an open business that you've given 4 or 5 stars.")

@@ -1,4 +1,5 @@
 import tasks
+import test_tabs { css }
 import server/scenarios { TestClient, stored_rows }
 import ./account { joined, signed_in }
 import ./businesses { listed }
@@ -6,6 +7,7 @@ import ./listings { set_status_now }
 import ./main { play }
 import ./requests { asked }
 import ./reviews { review }
+import ./shortlists { answered }
 
 pub fn recommend_as(author: TestClient, request_id: Str, listing_id: Str) {
   author.send(Server.recommendations.recommend(request_id, listing_id))
@@ -76,5 +78,40 @@ test "deleting a request takes just its own recommendations, even one that arriv
     _ = simulate(only: [], () => tasks.map_index(racing.size, i => racing[i].send()))
     expect stored_rows("recommendations").size == 1
     expect standing_for(bo, kept) == some(:shown("Drip"))
+  })
+}
+
+test "a neighbor is offered what they rated well, with the request's trade first"
+    with scenarios, test_tabs {
+  play(() => {
+    street = answered()
+    for (name, stars) in [("Drip Stop", 4), ("Rapid Rooter", 3), ("Able Locks", 5)] {
+      review(street.people["Ben"], street.business_ids[name], stars)
+    }
+
+    set_status_now(street.people["Mo"], street.business_ids["Able Locks"], :closed)
+    tab = street.open_as("Ben")
+    tab.click("Recommend a business")
+    expect tab.texts(css(".offered strong")) == ["Ortiz & Sons", "Drip Stop", "Fresh Coat"]
+    tab.click("Recommend Fresh Coat")
+    expect tab.is_visible("You recommended Fresh Coat.") and tab.is_visible("5 recommendations")
+    tab.click("Recommend another instead")
+    tab.click("Recommend Drip Stop")
+    expect tab.texts(css(".candidate h3")) == ["Drip Stop", "Ortiz & Sons", "Rapid Rooter"]
+    expect tab.is_visible("You recommended Drip Stop.") and tab.is_visible("5 recommendations")
+  })
+}
+
+test "nothing is offered to the asker, or on a closed request" with scenarios, test_tabs {
+  play(() => {
+    street = answered()
+    id = street.request_ids["Ann"]
+    (name, reason) =
+      each(("Ann", "You can't answer your own request."), ("Ben", "This request is closed."))
+    if name == "Ben" { street.people["Ann"].send(Server.requests.close(id)) }
+    tab = street.open_as(name)
+    expect tab.is_visible("4 recommendations") and not tab.is_visible("Recommend a business")
+    tab.visit("/requests/{id}/recommend")
+    expect tab.is_visible(reason) and tab.count(css("main button")) == 0
   })
 }

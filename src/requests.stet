@@ -106,6 +106,7 @@ fn nearest_first(
 pub data RequestPage {
   request: ShownRequest,
   candidates: List<Candidate>,
+  may_answer: Bool,
   may_close: Bool,
   may_delete: Bool,
   own: OwnRecommendation?,
@@ -117,6 +118,7 @@ export query page(user: User, db: State, now: Now, id: Text) -> RequestPage {
   RequestPage {
     request: ShownRequest(db, network, now, id, saved),
     candidates: shortlist(db, network, id),
+    may_answer: saved.is_open(now) and access.may_answer(saved, user.id),
     may_close: saved.is_open(now) and access.may_close(saved, user.id),
     may_delete: access.may_delete(saved, user.id, user.role),
     own: recommendations.own(db, user, id),

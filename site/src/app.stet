@@ -13,6 +13,7 @@ import ./listings_screen
 import ./neighbors_screen
 import ./people_screen
 import ./profile_screens
+import ./recommend_screen
 import ./request_screen
 import ./requests_screen
 import ./reset_screens

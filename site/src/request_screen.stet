@@ -20,7 +20,14 @@ view RequestScreen(id: Text) at "/requests/{id}" in Shell {
   if not @page.request.is_open { <p class="alert warning">"This request is closed."</p> }
   <Question page={@page}/>
   if @page.own is some(own) { <YourAnswer request_id={id} own={own}/> }
-  <header><h2 class="tally">{tally(@page.request)}</h2></header>
+  <header>
+    <h2 class="tally">{tally(@page.request)}</h2>
+    if @page.may_answer {
+      <a class="button" class.primary={@page.own is none} href="/requests/{id}/recommend">
+        if @page.own is none { "Recommend a business" } else { "Recommend another instead" }
+      </a>
+    }
+  </header>
   for candidate in @page.candidates { <CandidateCard candidate={candidate}/> }
 }
 

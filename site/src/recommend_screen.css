@@ -1,0 +1,3 @@
+.need, .offered strong { overflow-wrap: anywhere }
+.offered { max-width: 36rem }
+.offered button { flex: none }
