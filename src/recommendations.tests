@@ -1,5 +1,5 @@
 import tasks
-import test_tabs { css }
+import test_tabs { BrowserTab, css }
 import server/scenarios { TestClient, stored_rows }
 import ./account { joined, signed_in }
 import ./businesses { listed }
@@ -113,5 +113,58 @@ test "nothing is offered to the asker, or on a closed request" with scenarios, t
     expect tab.is_visible("4 recommendations") and not tab.is_visible("Recommend a business")
     tab.visit("/requests/{id}/recommend")
     expect tab.is_visible(reason) and tab.count(css("main button")) == 0
+  })
+}
+
+fn post_review(tab: BrowserTab, stars: Str) {
+  tab.click(stars)
+  tab.type("What was the job?", "A new tap")
+  tab.click("Post review")
+}
+
+test "a neighbor adds a business from a request, reviews it and is brought back to recommend it"
+    with scenarios, test_tabs {
+  play(() => {
+    street = answered()
+    tab = street.open_as("Grace")
+    tab.click("Recommend a business")
+    tab.click("Add a business")
+    tab.type("Business name", "Pipe Dream")
+    tab.type("Trade", "Handyperson")
+    tab.click("Add business")
+    tab.reload()
+    post_review(tab, "5 stars")
+    expect tab.texts(css(".offered strong")) == ["Pipe Dream", "Top Notch Roofing"]
+    tab.click("Recommend Pipe Dream")
+    expect tab.is_visible("You recommended Pipe Dream.")
+
+    anns = street.open_as("Ann")
+    expect anns.texts(css(".candidate h3"))[2] == "Pipe Dream"
+      and anns.texts(css(".score"))[2] == "5.0"
+    expect anns.texts(css(".voices"))[2] == "You → Dev → Grace"
+  })
+}
+
+test "a review from a request leads back to it, where too few stars are explained and can be changed"
+    with scenarios, test_tabs {
+  play(() => {
+    tab = answered().open_as("Grace")
+    tab.click("Recommend a business")
+    tab.click("Add a business")
+    tab.click("Cancel")
+    tab.click("Add a business")
+    tab.type("Business name", "Drip Stop")
+    tab.click(css(".similar a"))
+    post_review(tab, "3 stars")
+    expect tab.is_visible("You can't recommend Drip Stop, since you haven't given it 4 or 5 stars.")
+
+    tab.type("Business to review", "drip")
+    tab.click("Drip Stop (Plumber)")
+    tab.click("Review it")
+    tab.click("Update review")
+    tab.click("4 stars")
+    tab.click("Save review")
+    tab.click("Recommend Drip Stop")
+    expect tab.is_visible("You recommended Drip Stop.")
   })
 }

@@ -7,7 +7,8 @@ import ../../src/directory
 import ./layout { Field, Shell }
 import ./lookalikes { look_alike }
 
-view AddBusinessScreen() at "/add" in Shell {
+// `request` is the id of a request that the reader is on their way to answering.
+view AddBusinessScreen(request: Text? = none) at "/add" in Shell {
   live entries = await Server.directory.list()
   var draft = Draft<Details>.blank()
   live similar =
@@ -24,7 +25,7 @@ view AddBusinessScreen() at "/add" in Shell {
     key={1}
     on.submit={
       id = await Server.businesses.add(form)
-      router.push("/businesses/{id}")
+      router.push(business_address(id, request))
     }
   >
     <DetailsFields details={edit @draft}/>
@@ -32,15 +33,29 @@ view AddBusinessScreen() at "/add" in Shell {
       <div class="alert similar" role="status">
         <div class="row">
           "Is it already listed?"
-          for entry in @similar { <a href="/businesses/{entry.id}">{entry.details.name}</a> }
+          for entry in @similar {
+            <a href={business_address(entry.id, request)}>{entry.details.name}</a>
+          }
         </div>
       </div>
     }
     <footer>
-      <button type="button" on.click={router.push("/")}>"Cancel"</button>
+      <button
+        type="button"
+        on.click={router.push(
+          if request is some(request_id) { "/requests/{request_id}/recommend" } else { "/" }
+        )}
+      >
+        "Cancel"
+      </button>
       <button class="primary">"Add business"</button>
     </footer>
   </form>
+}
+
+fn business_address(id: Str, request: Text?) -> Href {
+  request_id = request else return "/businesses/{id}"
+  "/businesses/{id}?request={request_id}"
 }
 
 pub view DetailsFields(edit details: Draft<Details>) {

@@ -1,5 +1,6 @@
 // One business, and what the neighbors say about it.
 import locale
+import router
 import ../../share/circles { Circle }
 import ../../src/businesses { Details }
 import ../../src/reviews { OwnReview, ShownReview }
@@ -12,13 +13,27 @@ import ./trade_icon { TradeIcon }
 import ./verdict_views { VerdictCard }
 import ../../src/account
 
-view BusinessScreen(id: Text) at "/businesses/{id}" in Shell {
+// `request` is the id of a request that the reader is on their way to answering.
+view BusinessScreen(id: Text, request: Text? = none) at "/businesses/{id}" in Shell {
   live business = await Server.businesses.page(id)
   live is_moderator = await Server.account.is_moderator()
+  live way_back: Href? = if request is some(request_id) {
+    "/requests/{request_id}/recommend?business={@business.id}"
+  } else {
+    none
+  }
 
   <title>{@business.details.name}</title>
   <Heading details={@business.details} other_names={@business.other_names}/>
   if @business.is_closed { <p class="alert warning">"This business has closed."</p> }
+  if @way_back is some(address) {
+    <div class="alert">
+      <div class="row">
+        "Once your review is saved, you'll be taken back to recommend them."
+        <a href={address}>"Go back now"</a>
+      </div>
+    </div>
+  }
   <div class="with-aside">
     <aside class="stack">
       <VerdictCard verdict={@business.verdict}/>
@@ -38,6 +53,8 @@ view BusinessScreen(id: Text) at "/businesses/{id}" in Shell {
             reviews={reviews}
             own={@business.own_reviews}
             is_counted={@business.verdict?.circle == circle}
+            starts_writing={request is not none}
+            on.save={if @way_back is some(address) { router.replace(address) }}
           />
         }
       }
@@ -51,6 +68,8 @@ view CircleReviews(
   reviews: List<ShownReview>,
   own: List<OwnReview>,
   is_counted: Bool,
+  starts_writing: Bool,
+  on.save,
 ) {
   <div class="stack circle-{circle.name}">
     <h2 class="circle-heading">
@@ -62,7 +81,13 @@ view CircleReviews(
       }
     </h2>
     if circle is :you {
-      <YourReview business_id={business_id} review={copy reviews.first()} own={own}/>
+      <YourReview
+        business_id={business_id}
+        review={copy reviews.first()}
+        own={own}
+        starts_writing={starts_writing}
+        on.save={on.save()}
+      />
     } else {
       for review in reviews key review.author.id { <ReviewCard review={review}/> }
     }

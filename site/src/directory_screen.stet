@@ -56,7 +56,7 @@ view DirectoryScreen(edit search: Text = "", edit trade: Trade? = none) at "/" i
   }
 }
 
-fn is_wanted(entry: Entry, search: Str, trade: Trade?) -> Bool {
+pub fn is_wanted(entry: Entry, search: Str, trade: Trade?) -> Bool {
   if entry.is_closed and search.is_blank() { return false }
   details = entry.details
   described = "{details.name} {entry.other_names.join(" ")} {details.trade.label} {details.about}"

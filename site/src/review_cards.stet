@@ -32,14 +32,20 @@ pub view OpinionText(opinion: Opinion) {
   if not opinion.comment.is_blank() { <p class="comment">{opinion.comment}</p> }
 }
 
-pub view YourReview(business_id: Text, review: ShownReview?, own: List<OwnReview>) {
+pub view YourReview(
+  business_id: Text,
+  review: ShownReview?,
+  own: List<OwnReview>,
+  starts_writing: Bool,
+  on.save,
+) {
   // A merge changes `business_id`, but a review stays with the listing that it was begun for.
-  var writing_for: Text? = none
+  var writing_for: Text? = if starts_writing and review is none { business_id } else { none }
 
   if @writing_for is some(listing_id) {
-    <NewReviewForm business_id={listing_id} on.close={@writing_for = none}/>
+    <NewReviewForm business_id={listing_id} on.close={@writing_for = none} on.save={on.save()}/>
   } else if review is some(saved) {
-    <SavedReview business_id={business_id} review={saved} own={own}/>
+    <SavedReview business_id={business_id} review={saved} own={own} on.save={on.save()}/>
   } else {
     <div class="row">
       <p class="muted">"Have you used them? Those who trust you would like to know."</p>
@@ -50,11 +56,11 @@ pub view YourReview(business_id: Text, review: ShownReview?, own: List<OwnReview
   }
 }
 
-view SavedReview(business_id: Text, review: ShownReview, own: List<OwnReview>) {
+view SavedReview(business_id: Text, review: ShownReview, own: List<OwnReview>, on.save) {
   var edited_id: Text? = none  // the listing's, since a merge can change which review is first
 
   if own.first_where(it => @edited_id == it.listing_id) is some(edited) {
-    <ReviewEditor review={edited} on.close={@edited_id = none}/>
+    <ReviewEditor review={edited} on.close={@edited_id = none} on.save={on.save()}/>
   } else {
     <ReviewCard review={review}>
       <div class="row">

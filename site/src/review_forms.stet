@@ -4,7 +4,7 @@ import ../../src/reviews { Opinion, OwnReview }
 import ./layout { Field }
 import ./stars { StarPicker }
 
-pub view NewReviewForm(business_id: Text, on.close) {
+pub view NewReviewForm(business_id: Text, on.close, on.save) {
   var draft = Draft<Opinion>.blank()
 
   <form
@@ -13,6 +13,7 @@ pub view NewReviewForm(business_id: Text, on.close) {
     key={business_id}
     on.submit={
       await Server.reviews.write(business_id, form)
+      await on.save()
       on.close()
     }
   >
@@ -24,7 +25,7 @@ pub view NewReviewForm(business_id: Text, on.close) {
   </form>
 }
 
-pub view ReviewEditor(review: OwnReview, on.close) {
+pub view ReviewEditor(review: OwnReview, on.close, on.save) {
   var draft = Draft.of(review.opinion)
 
   <form
@@ -33,6 +34,7 @@ pub view ReviewEditor(review: OwnReview, on.close) {
     key={review.listing_id}
     on.submit={
       await Server.reviews.update(review.listing_id, form)
+      await on.save()
       on.close()
     }
   >
