@@ -2,6 +2,7 @@
 import server/scenarios
 import ./account { joined }           // so that stet eval has it
 import ./neighborhood { elm_street }  // so that stet eval has it
+import ./shortlists { answered }      // so that stet eval has it
 
 // Starts the server and runs a scene. Put any settings that the server needs here, as in "LIMIT=5".
 pub fn play(scene: fn()) {

@@ -103,6 +103,15 @@ fn nearest_first(
     .sorted_by(it => (it.asker.circle.distance, -it.asked_at.micros()))
 }
 
+// How many open requests from others in the reader's circles have no recommendation of theirs.
+export query unanswered_count(user: User, db: State, now: Now) -> Int {
+  network = access.network_of(db, user)
+  access.open_requests(db, now).count(((id, saved)) => {
+    network.circle_of(saved.asker) is :trusted | :trusted_by_friends
+      and access.own_recommendation(db, user.id, id) is none
+  })
+}
+
 pub data RequestPage {
   request: ShownRequest,
   candidates: List<Candidate>,

@@ -6,8 +6,10 @@ import server/scenarios { TestClient, anonymous, checkpoint, kill, move_clock, s
 import ./account { joined, signed_in }
 import ./main { play }
 import ./neighborhood { ElmStreet, elm_street }
-import ./neighbors { id_of }
+import ./neighbors { id_of, trust }
 import ./people { invited }
+import ./recommendations { recommend_as }
+import ./shortlists { answered }
 
 // Makes a request, and returns its id.
 pub fn asked(asker: TestClient, need: Str = "A leak", trade: Trade = :plumber) -> Text {
@@ -191,5 +193,36 @@ test "a request is closed by its asker and deleted by a moderator, who are each 
     expect office.address() == "/requests"
     wait(3s)
     expect tab.count(css(".request")) == 0
+  })
+}
+
+test "the navigation counts what the reader's circles have asked, and shows no zero"
+    with scenarios, test_tabs {
+  play(() => {
+    street = elm_street()
+    (ids, count) = (ask_around(street), css("nav .unanswered"))
+    expect street.people["Ann"].open_tab("/").texts(count) == ["3"]
+    expect street.people["Femi"].open_tab("/").count(count) == 0
+
+    tab = street.people["Hugo"].open_tab("/")
+    expect tab.texts(count) == ["3"]
+    recommend_as(street.people["Hugo"], ids["Ann"], street.business_ids["Rapid Rooter"])
+    wait(3s)
+    expect tab.texts(count) == ["2"]
+
+    devs = street.people["Dev"].open_tab("/requests")
+    expect devs.texts(count) == ["1"]
+    before = devs.screen()
+    trust(street.people["Ann"], "Dev", is_trusted: false)
+    devs.reload()
+    expect devs.screen() == before
+  })
+}
+
+test "a request isn't counted while the reader has a hidden recommendation on it" with scenarios {
+  play(() => {
+    street = answered()
+    street.change_stars("Hugo", "Rapid Rooter", 1)
+    expect street.people["Hugo"].send(Server.requests.unanswered_count()) == 2
   })
 }

@@ -6,6 +6,7 @@ import widgets/dialog
 import widgets/menus
 import widgets/toasts
 import ../../src/account
+import ../../src/requests
 import ./sign_in { SignInAgain }
 
 // Goes around every screen.
@@ -29,6 +30,7 @@ pub view VisitorLayout(children: view()) in Layout {
 pub view Shell(children: view()) in Layout {
   live name = await Server.account.my_name()
   live is_moderator = await Server.account.is_moderator()
+  live unanswered = await Server.requests.unanswered_count()
   live section = router.segments().first() else ""
 
   // Shows what the other neighbors have done meanwhile.
@@ -45,6 +47,10 @@ pub view Shell(children: view()) in Layout {
         </a>
         <a href="/requests" aria-current={if @section is "requests" | "ask" { "page" }}>
           <Icon name={icons.megaphone}/>"Requests"
+          if @unanswered > 0 {
+            <span class="badge primary unanswered">"{@unanswered}"</span>
+            <span class="sr-only">" to answer"</span>
+          }
         </a>
         <a href="/neighbors" aria-current={if @section == "neighbors" { "page" }}>
           <Icon name={icons.users}/>"Neighbors"
