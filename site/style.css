@@ -47,6 +47,7 @@ main > .circles, main > .with-aside { padding-top: 1rem }
 
 /* The aside keeps its place on a phone, and goes to the side where there's room. */
 .with-aside { display: grid; grid-template-columns: minmax(0, 1fr); gap: 2rem; align-items: start }
+.aside-last > aside { order: 1 }
 
 @media (min-width: 56rem) {
   .with-aside { grid-template-columns: minmax(0, 1fr) var(--aside-width, 23rem) }

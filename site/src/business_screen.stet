@@ -34,7 +34,7 @@ view BusinessScreen(id: Text, request: Text? = none) at "/businesses/{id}" in Sh
       </div>
     </div>
   }
-  <div class="with-aside">
+  <div class="with-aside" class.aside-last={request is not none}>
     <aside class="stack">
       <VerdictCard verdict={@business.verdict}/>
       if @is_moderator {

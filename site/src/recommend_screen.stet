@@ -19,7 +19,7 @@ view RecommendScreen(id: Text, business: Text? = none) at "/requests/{id}/recomm
   <title>"Recommend a business"</title>
   <hgroup>
     <h1>"Recommend a business"</h1>
-    <p class="comment need">"{@page.request.trade.label}: {@page.request.need}"</p>
+    <p class="need">"{@page.request.trade.label}: {@page.request.need}"</p>
   </hgroup>
   if @page.may_answer {
     <Choices page={@page} entries={@entries} reviewed_id={business}/>

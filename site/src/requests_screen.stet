@@ -38,7 +38,7 @@ view RequestCard(request: ShownRequest) {
     <a class="subject" href="/requests/{request.id}">
       <span class="trade-tile"><TradeIcon trade={request.trade}/></span>
       <span>
-        <strong>{request.trade.label}</strong> <span class="need comment">{request.need}</span>
+        <strong>{request.trade.label}</strong> <span class="need">{request.need}</span>
       </span>
     </a>
     <Byline author={request.asker} date={request.asked_at}/>
