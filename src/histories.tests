@@ -50,7 +50,7 @@ test "reviews of removed businesses are kept, deleted and brought back" with sce
   ])
 }
 
-data Street {
+pub data Street {
   admin: TestClient,
   clients: Map<Person, TestClient>,
   ids: Map<Person, Text>,
@@ -58,13 +58,18 @@ data Street {
   model: Model = Model {},
 }
 
+pub fn opened_street() -> Street {
+  (admin, clients) = (signed_in("admin"), Map.of(Person.all, it => (it, joined(it.name))))
+  ids = Map.of(Person.all, it => (it, id_of(admin, it.name)))
+  firm_ids = Map.of(Firm.all.reversed(), it => (it, listed(admin, it.name)))
+  var street = Street { admin, clients, ids, firm_ids }
+  for step in opening { street.apply(step) }
+  street
+}
+
 fn play_and_compare(history: [Step]) {
   play(() => {
-    (admin, clients) = (signed_in("admin"), Map.of(Person.all, it => (it, joined(it.name))))
-    ids = Map.of(Person.all, it => (it, id_of(admin, it.name)))
-    firm_ids = Map.of(Firm.all.reversed(), it => (it, listed(admin, it.name)))
-    var street = Street { admin, clients, ids, firm_ids }
-    for step in opening { street.apply(step) }
+    var street = opened_street()
     for step in history {
       street.apply(step)
       for reader in Person.all.filter(it => not street.model.disabled.has(it)) {
@@ -79,7 +84,7 @@ fn play_and_compare(history: [Step]) {
 
 // ## Taking a step
 
-fn Street.apply(edit self, step: Step) {
+pub fn Street.apply(edit self, step: Step) {
   var is_accepted = true
   @send(step) catch refusal {
     expect refusal.kind is :invalid | :not_found | :signed_out
@@ -214,7 +219,7 @@ fn Street.other_names(self, kept: Firm) -> List<Text> {
     .map(it => Text(it.name))
 }
 
-fn Street.verdict(self, reader: Person, firm: Firm) -> Verdict? {
+pub fn Street.verdict(self, reader: Person, firm: Firm) -> Verdict? {
   voices = @model.counted(reader, firm)
     .map(it => Voice { chain: @chain(reader, it.author), stars: it.stars })
   circle = try voices.first()?.chain.circle
@@ -222,7 +227,7 @@ fn Street.verdict(self, reader: Person, firm: Firm) -> Verdict? {
   Verdict { circle, tenths, voices }
 }
 
-fn Street.chain(self, reader: Person, person: Person) -> Chain {
+pub fn Street.chain(self, reader: Person, person: Person) -> Chain {
   distance = @model.distance(reader, person)
   links: List<Person> = if distance == 2 { @model.links(reader, person) } else { [] }
   Chain {
