@@ -9,10 +9,13 @@ import ../share/asking { fewest_stars_to_recommend, most_open_requests }
 import ./account
 import ./networks { Network }
 import ./roles { Role }
-import ./state { Business, Correction, Profile, Recommendation, Request, Review, State, Trust }
+import ./state {
+  Business, Correction, Details, Profile, Recommendation, Request, Review, State, Trust,
+}
 import ./terms {
   are_reviews_for, business_of, has_reviewed, is_listed, is_listing_of, is_newest_review,
-  is_removed, trusts,
+  is_removed, is_shown_to, is_supported, recommends, supports, trusts, is_open, is_readable,
+  is_asked_by,
 }
 
 // ## Neighbors
@@ -121,6 +124,12 @@ pub fn business(db: State, asked_id: Str) -> (Text, Business) {
   fail calls.not_found("That business isn't listed.")
 }
 
+pub fn details_of(db: State, id: Str) -> Details {
+  proved require is_listed(db, id)
+
+  db.businesses.get(id)?.details else panic("a listed business has a row")
+}
+
 fn kept_id_of(db: State, listing_id: Str) -> Text {
   db.businesses.get(listing_id)?.merged_into else Text(listing_id)
 }
@@ -220,6 +229,12 @@ pub fn request(db: State, id: Str) -> Request {
 }
 
 pub fn open_requests(db: State, now: Moment) -> List<(Text, Request)> {
+  claim every id: Text {
+    result.any(row => row.0 == id) == (is_readable(db, id) and is_open(db, id, now))
+  }
+
+  claim every (id, saved) in result { db.requests.row(id) == saved }
+
   db.requests
     .all_by(it => it.expires_at.index)
     .to_list()
@@ -227,6 +242,10 @@ pub fn open_requests(db: State, now: Moment) -> List<(Text, Request)> {
 }
 
 pub fn own_closed_requests(db: State, user: User, now: Moment) -> List<(Text, Request)> {
+  claim every (id, saved) in result {
+    db.requests.row(id) == saved and saved.asker == user.id and not is_open(db, id, now)
+  }
+
   db.requests
     .all_with_key(it => it.asker, user.id)
     .to_list()
@@ -250,6 +269,10 @@ pub fn may_delete(saved: Request, user_id: Str, role: Int) -> Bool {
 
 // The author's current review of the business that a listing leads to, if both qualify.
 fn supporting_review(db: State, author_id: Text, listing_id: Text) -> Review? {
+  spec business_id = business_of(db, listing_id)
+  claim if result is some(found) { supports(db, business_id, author_id, found) }
+  claim if is_supported(db, business_id, author_id) { result is not none }
+
   saved = try db.businesses.get(kept_id_of(db, listing_id))
   if not saved.is_shown() or saved.status is :closed { return none }
   newest_first = own_reviews(db, author_id, listing_id)
@@ -266,13 +289,68 @@ pub data Answer { author_id: Text, business_id: Text, review: Review }
 
 // The recommendations on a request that this reader may see.
 pub fn answers(db: State, network: Network, request_id: Text) -> List<Answer> {
-  db.recommendations.all()
-    .under(request_id)
-    .to_list()
-    .filter_map((((_, author_id), saved)) => answer(db, network, author_id, saved.listing_id))
+  proved require network.matches(db)
+
+  claim every it in result {
+    recommends(db, request_id, it.author_id, it.business_id)
+      and supports(db, it.business_id, it.author_id, it.review)
+      and is_shown_to(db, network.reader, it.author_id)
+  }
+
+  claim every author: Text {
+    every id: Text {
+      if recommends(db, request_id, author, id)
+          and is_supported(db, id, author)
+          and is_shown_to(db, network.reader, author) {
+        result.any(it => it.author_id == author and it.business_id == id)
+      }
+    }
+  }
+
+  rows = recommended_listings(db, request_id)
+  var found = List<Answer>()
+  for done, (key, saved) in rows {
+    invariant every (earlier, chosen) in rows[..done] {
+      id = business_of(db, chosen.listing_id)
+      if is_supported(db, id, earlier.1) and is_shown_to(db, network.reader, earlier.1) {
+        found.any(it => it.author_id == earlier.1 and it.business_id == id)
+      }
+    }
+
+    if answer(db, network, key.1, saved.listing_id) is some(shown) { found.push(shown) }
+  }
+
+  found
+}
+
+fn recommended_listings(db: State, request_id: Text) -> List<((Text, Text), Recommendation)> {
+  claim every (key, saved) in result {
+    key.0 == request_id and db.recommendations.row(key) == saved
+  }
+
+  claim every author: Text {
+    if db.recommendations.row((request_id, author)) is some(saved) {
+      result.has(((request_id, author), saved))
+    }
+  }
+
+  db.recommendations.all().under(request_id).to_list()
 }
 
 fn answer(db: State, network: Network, author_id: Text, listing_id: Text) -> Answer? {
+  proved require network.matches(db)
+
+  spec id = business_of(db, listing_id)
+  spec is_shown = is_shown_to(db, network.reader, author_id)
+  claim if is_shown and is_supported(db, id, author_id) { result is not none }
+  claim if result is some(it) {
+    is_shown
+      and it.author_id == author_id
+      and it.business_id == id
+      and supports(db, id, author_id, it.review)
+  }
+
+  proof networks.circle_is_distance(db, network)
   if not may_see(network, author_id, try db.profiles.get(author_id)) { return none }
   review = try supporting_review(db, author_id, listing_id)
   Answer { author_id, business_id: kept_id_of(db, listing_id), review }

@@ -2,10 +2,23 @@
 import calls { Seen }
 import server/backend { Tx, User }
 import ./access
-import ./state { Recommendation, State }
+import ./state { Recommendation, Review, State }
+import ./terms { business_of, is_asked_by, is_open, is_readable, is_supported, supports }
 
 // This names the listing that the author was shown, which may have been merged since.
 export mutation recommend(edit db: State, edit tx: Tx, request_id: Text, listing_id: Text) {
+  spec author = (old tx).user_id
+  spec business_id = business_of(old db, listing_id)
+  spec can_answer = is_readable(old db, request_id)
+    and is_open(old db, request_id, (old tx).now)
+    and not is_asked_by(old db, request_id, author)
+  claim if can_answer and is_supported(old db, business_id, author) { succeeds }
+  claim if succeeds {
+    can_answer
+      and db.recommendations.row((request_id, author)) == Recommendation { listing_id }
+      and any review: Review { supports(old db, business_id, author, review) }
+  }
+
   access.check_may_recommend(db, tx, request_id, listing_id)
   db.recommendations.put((request_id, tx.user_id), Recommendation { listing_id })
 }

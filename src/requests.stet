@@ -9,11 +9,18 @@ import ./networks { Network }
 import ./recommendations { OwnRecommendation }
 import ./shortlists { Candidate, shortlist }
 import ./state { Request, State }
+import ./terms { has_three_open, is_asked_by, is_open, is_readable }
 
 pub type Need = state.Need
 
 // Returns the new request's id.
 export mutation ask(edit db: State, edit tx: Tx, trade: Trade, need: Need) -> Text {
+  claim succeeds
+    == not (looks_blank(need) or has_three_open(old db, (old tx).user_id, (old tx).now))
+  claim if succeeds {
+    db.requests.row(result) == Request { asker: tx.user_id, trade, need, asked_at: tx.now }
+  }
+
   if looks_blank(need) { fail calls.invalid("Say what you need.", field: "need") }
   access.check_may_ask(db, tx)
   id = tx.new_id()
@@ -59,6 +66,16 @@ pub data ShownRequest {
   recommendation_count: Int,
 }
 
+spec fn ShownRequest.is_right(self, db: State, reader: Str, now: Moment) -> Bool {
+  db.requests.row(@id) is some(saved)
+    and @asker.id == saved.asker
+    and @asker.is_real(db, reader)
+    and @trade == saved.trade
+    and @need == saved.need
+    and @asked_at == saved.asked_at
+    and @is_open == is_open(db, @id, now)
+}
+
 fn ShownRequest.new(
   db: State,
   network: Network,
@@ -66,7 +83,9 @@ fn ShownRequest.new(
   id: Text,
   saved: Request,
 ) -> ShownRequest {
-  proved require network.matches(db)
+  proved require network.matches(db) and db.requests.row(id) == saved
+
+  claim result.id == id and result.is_right(db, network.reader, now)
 
   ShownRequest {
     id,
@@ -82,6 +101,15 @@ fn ShownRequest.new(
 pub data RequestLists { open: List<ShownRequest>, own_closed: List<ShownRequest> }
 
 export query list(user: User, db: State, now: Now) -> RequestLists {
+  claim succeeds and every id: Text {
+    result.open.any(it => it.id == id) == (is_readable(db, id) and is_open(db, id, now))
+  }
+
+  claim succeeds and every it in result.open { it.is_right(db, user.id, now) }
+  claim succeeds and every it in result.own_closed {
+    it.is_right(db, user.id, now) and it.asker.id == user.id and not it.is_open
+  }
+
   network = access.network_of(db, user)
   RequestLists {
     open: nearest_first(db, network, now, access.open_requests(db, now)),
@@ -97,6 +125,13 @@ fn nearest_first(
   rows: [(Text, Request)],
 ) -> List<ShownRequest> {
   proved require network.matches(db)
+  proved require every (id, saved) in rows { db.requests.row(id) == saved }
+
+  claim every id: Text {
+    result.any(it => it.id == id) == rows.any(row => row.0 == id)
+  }
+
+  claim every it in result { it.is_right(db, network.reader, now) }
 
   rows
     .map(((id, saved)) => ShownRequest(db, network, now, id, saved))
@@ -122,6 +157,20 @@ pub data RequestPage {
 }
 
 export query page(user: User, db: State, now: Now, id: Text) -> RequestPage {
+  claim succeeds == is_readable(db, id)
+  claim if succeeds {
+    result.request.id == id and result.request.is_right(db, user.id, now)
+  }
+
+  claim if succeeds {
+    every it in result.candidates { it.is_right(db, user.id, id) }
+  }
+
+  claim if succeeds {
+    shortlists.is_complete(result.candidates, db, user.id, id)
+      and result.candidates.all_distinct(it => it.id)
+  }
+
   saved = access.request(db, id)
   network = access.network_of(db, user)
   RequestPage {

@@ -7,8 +7,9 @@ import server/store
 import ../share/asking { days_open, most_open_requests }
 import ../share/statuses { Status }
 import ../share/trades { Trade }
-import ./names { as_read }
+import ./names { as_read, looks_blank }
 import ./roles { Role }
+import ./terms { are_three_open, has_three_open }
 
 // A form shows the message that follows each `where`.
 pub type UserName = Text
@@ -140,7 +141,14 @@ pub fn State.unchecked_listings_from(self, user_id: Str) -> Int {
 }
 
 pub fn State.open_requests_from(self, user_id: Str, now: Moment) -> Int {
-  @requests.all_with_key(it => it.asker, user_id).values().count(request => request.is_open(now))
+  claim (result >= 3) == has_three_open(self, user_id, now)
+
+  rows = @requests.all_with_key(it => it.asker, user_id).to_list().filter(row => row.1.is_open(now))
+  prove if rows.size >= 3 {
+    are_three_open(self, user_id, now, (rows[0].0, rows[1].0, rows[2].0))
+  }
+
+  rows.size
 }
 
 pub const database = saved_state.Database<State>.new()
@@ -194,11 +202,14 @@ pub State is saved_state.Stored {
       is_admin_from_settings =
         previous is none and id == tx.user_id and tx.role >= Role.admin.rank()
       if previous?.name == name or is_admin_from_settings { return true }
-      not (after.is_name_taken(name, id) or as_read(name) == "you" or name.contains("→"))
+      not (after.is_name_taken(name, id)
+        or as_read(name) == "you"
+        or name.contains("→")
+        or looks_blank(name))
     })
 
     kept_names_free = tx.keeps_rule(
-      "no new name can pass for another account, for the reader or for a chain",
+      "no new name is invisible, or can pass for another account, for the reader or for a chain",
       are_names_free,
     )
     proved require kept_names_free

@@ -63,7 +63,7 @@ test "an invitation can be renamed or withdrawn, but a neighbor can't become one
 }
 
 test "nobody can take another account's name, or pass for the reader or a chain" {
-  name = each("Flo", " cY", "Di", "Ed", "YOU", "Bo → Flo")
+  name = each("Flo", " cY", "Di", "Ed", "YOU", "Bo → Flo", "\u{ad}")
   (user_id, role) = each(("flo", Role.neighbor), ("bo", Role.moderator), ("bo", Role.admin))
   expect is_allowed(user_id, role.rank(), current => current.profiles.put("flo", Profile { name }))
     == (name == "Flo")

@@ -105,3 +105,56 @@ pub spec fn counts(db: State, reader: Str, business_id: Str, author: Text) -> Bo
 pub spec fn is_reviewer(db: State, business_id: Str, id: Text) -> Bool {
   db.profiles.row(id) is not none and has_reviewed(db, business_id, id)
 }
+
+// ## Requests and recommendations
+
+pub spec fn is_readable(db: State, request_id: Str) -> Bool {
+  db.requests.row(request_id) is some(saved) and not is_disabled(db, saved.asker)
+}
+
+pub spec fn is_open(db: State, request_id: Str, now: Moment) -> Bool {
+  db.requests.row(request_id) is some(saved) and not saved.is_closed and now < saved.asked_at + 720h
+}
+
+pub spec fn is_asked_by(db: State, request_id: Str, id: Str) -> Bool {
+  db.requests.row(request_id)?.asker == id
+}
+
+pub spec fn has_three_open(db: State, asker: Str, now: Moment) -> Bool {
+  any ids: (Text, Text, Text) { are_three_open(db, asker, now, ids) }
+}
+
+pub spec fn are_three_open(db: State, asker: Str, now: Moment, ids: (Text, Text, Text)) -> Bool {
+  are_different = ids.0 != ids.1 and ids.1 != ids.2 and ids.0 != ids.2
+  are_theirs = is_asked_by(db, ids.0, asker)
+    and is_asked_by(db, ids.1, asker)
+    and is_asked_by(db, ids.2, asker)
+  are_open = is_open(db, ids.0, now) and is_open(db, ids.1, now) and is_open(db, ids.2, now)
+  are_different and are_theirs and are_open
+}
+
+// Whether the author's recommendation is of a listing that leads to this business.
+pub spec fn recommends(db: State, request_id: Text, author: Text, business_id: Str) -> Bool {
+  db.recommendations.row((request_id, author)) is some(saved)
+    and business_of(db, saved.listing_id) == business_id
+}
+
+pub spec fn is_in_business(db: State, id: Str) -> Bool {
+  is_listed(db, id) and db.businesses.row(id) is some(saved) and saved.status is not :closed
+}
+
+// Whether a recommendation may rest on this review.
+pub spec fn supports(db: State, business_id: Str, author: Text, review: Review) -> Bool {
+  is_in_business(db, business_id)
+    and is_newest_review(db, business_id, author, review)
+    and review.opinion.stars >= 4
+}
+
+// Whether the author's newest review supports one. If several tie for newest, they all do.
+pub spec fn is_supported(db: State, business_id: Str, author: Text) -> Bool {
+  is_in_business(db, business_id)
+    and has_reviewed(db, business_id, author)
+    and every review: Review {
+      if is_newest_review(db, business_id, author, review) { review.opinion.stars >= 4 }
+    }
+}
