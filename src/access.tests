@@ -131,6 +131,27 @@ test "not even an admin can tell what someone wrote of a removed business" with 
   })
 }
 
+test "not even the asker or an admin can tell that there's a hidden recommendation" with scenarios {
+  set_time_limit(5m)
+  two_worlds.run(play, worlds => {
+    street = busy_street()
+    (id, outsiders) = (listed(street.bo, "Old Pipes"), [copy street.admin, copy street.bo])
+    review(street.cy, id, 5)
+    recommending = Server.recommendations.recommend(asked(street.bo), id)
+    closing = Server.listings.set_status(seen_now(street.admin, id), :closed)
+    _ = worlds.secretly_either(
+      owner: street.cy,
+      outsiders: outsiders,
+      () => {
+        street.cy.send(recommending)
+        street.admin.post_call(closing)
+      },
+      () => street.admin.post_call(closing),
+    )
+    street.send_unguessable_writes(outsiders)
+  })
+}
+
 fn BusyStreet.review_and_remove(self, id: Str, stars: Int) -> Reply {
   reply = @ann.post_call(Server.reviews.write(id, opinion(stars)))
   set_status_now(@admin, id, :removed)
