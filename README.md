@@ -40,7 +40,7 @@ Of what a reader is sent, starting from the saved ticks and reviews:
 - Under Your reviews, you're sent each removed business that you've reviewed and no other, with only what you wrote of it. The directory, a business's page and a neighbor's page only have reviews of listed businesses.
 - Each recommendation on a request's page was made there by its author, of a listing that leads to that business. It shows their newest review, which has 4 or 5 stars, and the business is listed and not closed. Every such recommendation is there if you may see its author, and not otherwise.
 - That page has each business once, with the same proved rating and chains as the directory, and its nearest recommenders first.
-- Requests lists just those that are under 30 days old, not closed, and not a disabled neighbor's, each with its asker's real chain. Any request that isn't a disabled neighbor's can be read by its link.
+- The open requests that you're sent are just those that are under 30 days old, not closed, and not a disabled neighbor's, each with its asker's real chain. Any request that isn't a disabled neighbor's can be read by its link.
 - The ticks that are read for you leave out who trusts you, and no query has another way to open someone's ticks. That no reply gives it away by some other means is only tested.
 
 Of what a neighbor or a moderator asks for:
