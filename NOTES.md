@@ -58,7 +58,7 @@ The ticket is silent on these. Each says what the app does today.
 - A request has a trade and what I need, in up to 300 characters that aren't all spaces or invisible. It can't be edited, and no mail is sent.
 - It's open for 30 days of 24 hours, unless I close it sooner. It's never reopened, even if the server's clock is later set back. I or a moderator can delete it, with its recommendations. Closing and deleting both ask first.
 - Anyone but the asker can recommend one business, of any trade, on an open request, if it meets rule 17. Another replaces the first, and they can withdraw it even once the request is closed.
-- I'm offered the businesses that I can recommend, with the request's trade first. If I add or review one from a request, I'm brought back to it, and nothing is recommended until I say so.
+- I'm offered the businesses that I can recommend, with the request's trade first. If I add or review one from a request, I'm brought back with that one on top, and nothing is recommended until I say so.
 - A recommendation shows its author's current review. While it doesn't meet rule 17 it's hidden, and its author is told why. It belongs to the listing that was shown when it was made, and follows that into a merge and out again.
 - Requests lists the open ones by the asker's circle and then newest first, and then my closed ones, by when they were asked, newest first. Each counts the recommendations that I can see. Anyone's closed request can be read by its link.
 - The navigation counts the open requests from others in my circles on which I have no recommendation, shown or hidden. It shows no zero.

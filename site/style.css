@@ -33,6 +33,12 @@
 .short-form { max-width: 36rem }
 h1 { font-size: 2rem; overflow-wrap: anywhere }
 
+/* On a tablet, or a phone on its side, the links need the names' room. */
+@media (48rem <= width < 72rem) {
+  .own-name { display: none }
+  .crowded .brand span { font-size: 0 }
+}
+
 .circles { gap: 2rem }
 main > .circles, main > .with-aside { padding-top: 1rem }
 

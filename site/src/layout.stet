@@ -37,9 +37,9 @@ pub view Shell(children: view()) in Layout {
   task live { await Server.follow_changes() }
 
   <div class="shell">
-    <header>
+    <header class.crowded={@is_moderator}>
       <a class="brand" href="/">
-        <Icon name={icons.heart_handshake}/>"Plumbers Your Friends Trust"
+        <Icon name={icons.heart_handshake}/><span>"Plumbers Your Friends Trust"</span>
       </a>
       <nav>
         <a href="/" aria-current={if @section is "" | "businesses" | "add" { "page" }}>
