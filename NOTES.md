@@ -1,12 +1,12 @@
 # Notes
 
 ## Open questions
-The ticket is silent on these. Each says what the app does today.
-- **Should a moderator be able to delete a disabled neighbor's request?** It's hidden from everyone, so they can't until its asker is enabled. Nor can anyone withdraw a recommendation from it meanwhile.
+Each says what the app does today.
+- **Should I see myself among the people whom a neighbor trusts?** The ticket asks for everyone they trust, but rule 10 says that no account is shown who trusts it, and the ticket doesn't lift that. So I'm left out of the list and of its number. Ben trusts Ann and three others: Ann reads "trusts 3", and everyone else "trusts 4".
 
 ## Who may do what
 - **A visitor** sees only the welcome screen, and can join or sign in. Anyone who confirms an email address may join.
-- **A neighbor** reads the businesses, the reviews and the other neighbors' names. They tick whom they trust, write their own reviews, add a business, and send the moderators a correction. They read the requests, ask their own, and answer other people's.
+- **A neighbor** reads the businesses, the reviews, the other neighbors' names and whom else they trust. They tick whom they trust, write their own reviews, add a business, and send the moderators a correction. They read the requests, ask their own, and answer other people's.
 - **A moderator** also edits, closes, removes and merges listings, reads the corrections, and can delete anyone's request, but not close it. They see email addresses, and invite and disable neighbors. They see no more of anyone's trust than a neighbor does, and can't take down a single review.
 - **An admin** also gives out roles, and can demote or disable any other admin.
 
@@ -30,11 +30,13 @@ The ticket is silent on these. Each says what the app does today.
 17. Every recommendation that's shown rests on its author's own current review, of 4 or 5 stars, of a business that's listed and not closed.
 18. Nothing done to a request or a recommendation changes a review or a rating, or reveals to anyone which neighbors trust them.
 19. Only I can ask or recommend in my name, and I can't ask while three of my requests are open, even from two tabs at once.
+20. Everyone who's listed on a neighbor's page really is ticked by that neighbor, and is listed once.
+21. The number in a neighbor's row is the number of names that their page lists for me.
 
 ## Other rules
 - A rating is the plain average of its circle's stars, from 1 to 5, to one decimal place. A half rounds up.
 - A business that nobody in my circles has used has no rating for me. I can still read its reviews, which are marked as not counting.
-- Nobody is asked before being ticked. The screen where I tick says that they may still find out.
+- Nobody is asked before being ticked. The screen where I tick says that they may still find out, and that every other neighbor can see my tick.
 - A neighbor has one review of a business, which they update after another job. A change moves its date forward, and never back, even if the server's clock has been set back.
 - Businesses are in order of the circle that rates them, then the rating, then how many reviewers count, then the name. So one that I gave 1 star comes before one that a friend gave 5. Reviews are in order of circle, and then newest first.
 - If several friends link me to a reviewer, the chain names them all. Someone with no chain is marked as outside my circles, whatever their name or street says.
@@ -52,7 +54,14 @@ The ticket is silent on these. Each says what the app does today.
 - Someone who's joining only learns that their name is taken once their code is right. They can then choose another, with the same code.
 - A saved name stays, even if it would be refused today, and its owner can still change their street. Any change to it is checked, even of its capitals. An admin whom the settings add is called "Admin", even if that's taken.
 - Someone who was invited isn't listed, and can't be trusted, until they accept. Until then, inviting them again can correct their name.
-- A disabled neighbor's ticks and reviews stay. Readers whose circles include them see them marked "Account disabled" until they're enabled: in every chain, as a reviewer or a link, on their reviews and recommendations, in the list of neighbors, on the map and on their page. Everyone else no longer sees them, their reviews or their recommendations.
+- A disabled neighbor's ticks and reviews stay. Readers whose circles include them see them marked "Account disabled" until they're enabled: in every chain, as a reviewer or a link, on their reviews and recommendations, in the list of neighbors, among those whom a neighbor trusts, on the map and on their page. Everyone else no longer sees them, their reviews or their recommendations, and they aren't in the number that a neighbor trusts.
+
+### Whom a neighbor trusts
+- A neighbor's page lists the people they trust, in order of name, with how many there are, whether or not I've ticked them. Each name links to that person's page, and has my own chain to them, or "Outside your circles". If there are none, it says so.
+- I'm never listed or counted (rule 10). Everyone else's page says that, in the same words whether or not they trust me.
+- The list is beside the reviews on a wide screen. On a phone it comes after them, and a link at the top leads to it.
+- My own page has the list too, and Your reviews links to that page.
+- Each row on the Neighbors screen has the same number after the count of reviews, as in "2 reviews · trusts 3". It shows no zero.
 
 ### Requests and recommendations
 - A request has a trade and what I need, in up to 300 characters that aren't all spaces or invisible. It can't be edited, and no mail is sent.
@@ -63,4 +72,4 @@ The ticket is silent on these. Each says what the app does today.
 - Requests lists the open ones by the asker's circle and then newest first, and then my closed ones, by when they were asked, newest first. Each counts the recommendations that I can see. Anyone's closed request can be read by its link.
 - The navigation counts the open requests from others in my circles on which I have no recommendation, shown or hidden. It shows no zero.
 - A request has each recommended business once: by its nearest recommender's circle, then by most recommenders in that circle, then by name. Each has my usual rating, with all of its chains, and then its recommendations, in the order of reviews.
-- A disabled neighbor's requests are hidden from everyone until they're enabled. Their 30 days go on running.
+- A disabled neighbor's requests are hidden from everyone until they're enabled, so nobody can delete one or withdraw from it meanwhile. Their 30 days go on running.
