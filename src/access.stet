@@ -47,21 +47,30 @@ pub fn own_profile(db: State, user_id: Str) -> Profile {
 
 pub fn own_trust(db: State, tx: Tx) -> Trust { trust_of(db, tx.user_id) }
 
-// A reader may know whom they trust, and whom else those neighbors trust.
+// Whom the reader trusts, and whom else those neighbors trust.
 pub fn network_of(db: State, user: User) -> Network {
   claim result.reader == user.id and result.matches(db)
 
   friend_ids = trust_of(db, user.id).ids.keys()
   Network {
     reader: user.id,
-    friends: Map.of(friend_ids, id => (id, others_trusted_by(db, id, user))),
+    friends: Map.of(friend_ids, id => (id, others_trusted_by(db, id, user.id))),
   }
 }
 
-// No rating needs to know who trusts the reader, and a query can't show what it's never given.
-fn others_trusted_by(db: State, friend_id: Str, reader: User) -> Set<Text> {
-  var ids = trust_of(db, friend_id).ids
-  ids.swap_remove(reader.id)
+// The ids of the people whom someone trusts, of those that this reader may see. They're sorted,
+// since the order that's saved could give away that the reader is, or once was, among them.
+pub fn trusted_by(db: State, network: Network, truster_id: Str) -> List<Text> {
+  others_trusted_by(db, truster_id, network.reader)
+    .keys()
+    .filter(id => db.profiles.get(id) is some(person) and may_see(network, id, person))
+    .sorted()
+}
+
+// No account is shown who trusts it, and a query can't show what it's never given.
+fn others_trusted_by(db: State, truster_id: Str, reader_id: Str) -> Set<Text> {
+  var ids = trust_of(db, truster_id).ids
+  ids.swap_remove(reader_id)
   ids
 }
 
@@ -93,7 +102,8 @@ pub proof fn links_are_real(db: State, user: User, friend: Text, id: Text) {
     == (id != user.id and trusts(db, user.id, friend) and trusts(db, friend, id))
 }
 
-// This is the only way into a saved Trust. It isn't `pub`, so no query can ask for just anyone's.
+// This is the only way into a saved Trust. It isn't `pub`, since it has the ticks that point at
+// the reader.
 fn trust_of(db: State, truster_id: Str) -> Trust {
   stored = db.trust.get(truster_id) else return Trust {}
 

@@ -21,6 +21,7 @@ import ./state { database }
 claim never uses private_rows.read_as except [
   access.own_trust,
   access.network_of,
+  access.trusted_by,
   access.corrections,
 ]
 

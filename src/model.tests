@@ -104,6 +104,11 @@ pub fn Model.sees(self, reader: Person, other: Person) -> Bool {
   not @disabled.has(other) or @distance(reader, other) <= 2
 }
 
+// Whom the truster's page lists for the reader, who is never told that they're trusted.
+pub fn Model.trusted(self, reader: Person, truster: Person) -> List<Person> {
+  Person.all.filter(it => @ticks.has((truster, it)) and it != reader and @sees(reader, it))
+}
+
 // The nearest come first, and then the newest.
 pub fn Model.shown(self, reader: Person, firm: Firm) -> List<Written> {
   @reviews.reversed()

@@ -1,8 +1,10 @@
 // A neighbor's page, which helps a reader decide whether to trust them.
 import calls { Edit }
+import extra/text_order
 import server/backend { Tx, User }
 import ./access
 import ./account
+import ./chains { Chain, chain_to }
 import ./neighbors { Neighbor }
 import ./networks { Network }
 import ./state { Opinion, Profile, Review, State, Street, UserName }
@@ -22,7 +24,8 @@ spec fn Experience.is_right(self, db: State, author: Text) -> Bool {
   is_listed(db, @business_id) and is_newest_review(db, @business_id, author, review)
 }
 
-pub data ProfilePage { neighbor: Neighbor, experiences: List<Experience> }
+// `trusted` has the reader's own chain to each of the others whom this neighbor trusts.
+pub data ProfilePage { neighbor: Neighbor, experiences: List<Experience>, trusted: List<Chain> }
 
 // With no id, it's the reader's own page.
 export query page(user: User, db: State, id: Text?) -> ProfilePage {
@@ -38,7 +41,20 @@ export query page(user: User, db: State, id: Text?) -> ProfilePage {
   network = access.network_of(db, user)
   profile = access.profile(db, network, person_id)
   experiences = experiences_of(db, network, person_id)
-  ProfilePage { neighbor: Neighbor(db, network, person_id, profile, experiences.size), experiences }
+  ProfilePage {
+    neighbor: Neighbor(db, network, person_id, profile, experiences.size),
+    experiences,
+    trusted: chains_to_trusted(db, network, person_id),
+  }
+}
+
+// They're in order of name.
+fn chains_to_trusted(db: State, network: Network, truster_id: Str) -> List<Chain> {
+  proved require network.matches(db)
+
+  var trusted = access.trusted_by(db, network, truster_id).map(id => chain_to(db, network, id))
+  text_order.sort_by(edit trusted, chain => chain.name)
+  trusted
 }
 
 // The newest comes first.

@@ -34,6 +34,33 @@ test "a reviewer's page has their reviews, beside what the reader gave" with sce
   })
 }
 
+test "the people whom a neighbor trusts are in order of name, whatever its case or accents"
+    with scenarios {
+  play(() => {
+    (ann, ben) = (joined("Ann"), joined("Ben"))
+    for (login, name) in [("zoe", "Zoe"), ("emile", "Émile"), ("al", "al"), ("fay", "Fay")] {
+      go_by(joined(login), name)
+      trust(ben, name)
+    }
+
+    page = ann.send(Server.profiles.page(id_of(ann, "Ben")))
+    expect page.trusted.map(it => it.name) == ["al", "Émile", "Fay", "Zoe"]
+  })
+}
+
+test "the order of two names that sort alike doesn't give away that the reader is trusted"
+    with scenarios {
+  play(() => {
+    (ann, ben, _) = (joined("Ann"), joined("Ben"), joined("Zoe"))
+    go_by(joined("other"), "Zoë")
+    expect text_order.sort_key("Zoe") == text_order.sort_key("Zoë")
+    if each(false, true) { trust(ben, "Ann") }
+    for name in ["Zoe", "Zoë"] { trust(ben, name) }
+    page = ann.send(Server.profiles.page(id_of(ann, "Ben")))
+    expect page.trusted.map(it => it.name) == ["Zoe", "Zoë"]
+  })
+}
+
 test "a neighbor gives their full name and street, and is found by them" with scenarios, test_tabs {
   play(() => {
     own_tab = joined("Sam").open_tab("/account")
