@@ -28,6 +28,7 @@ test "a tick goes one way, lasts through a restart, and can be taken back"
     tab = ann.open_tab("/neighbors")
     expect tab.texts(css(".neighbors .name")) == ["Admin", "Bo", "Cy"]
     expect tab.screen().contains("They aren't told, but they may still find out.")
+    expect tab.screen().contains("Every other neighbor can see whom you've ticked, on your page.")
     tab.click("I trust Bo")
     kill()
     start([])

@@ -13,7 +13,7 @@ view NeighborsScreen(edit search: Text = "") at "/neighbors" in Shell {
   <hgroup>
     <h1>"Whose judgment do you trust?"</h1>
     <p>
-      "They aren't told, but they may still find out. It doesn't make them trust you. Anyone who ticks you can see whom else you've ticked."
+      "They aren't told, but they may still find out. It doesn't make them trust you. Every other neighbor can see whom you've ticked, on your page."
     </p>
   </hgroup>
   <div class="with-aside">

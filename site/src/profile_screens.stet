@@ -1,4 +1,4 @@
-// A neighbor's reviews, and the reader's own.
+// A neighbor's page, and the reader's own reviews.
 import avatar { Avatar }
 import locale
 import ../../src/profiles { Experience }
@@ -8,6 +8,7 @@ import ./layout { Shell }
 import ./neighbors_screen { TrustBox, summary }
 import ./review_cards { DeleteButton, OpinionText }
 import ./trade_icon { TradeIcon }
+import ./trusted_list { TrustedList, trusted_title }
 
 view ProfileScreen(id: Text) at "/neighbors/{id}" in Shell {
   live profile = await Server.profiles.page(id)
@@ -20,15 +21,21 @@ view ProfileScreen(id: Text) at "/neighbors/{id}" in Shell {
       <h1>{@chain.name}</h1>
       <p>{summary(@profile.neighbor)}</p>
       if @chain.circle is not :you { <p><Connection chain={@chain}/></p> }
+      <p class="narrow-only"><a href="#trusted">{trusted_title(@chain)}</a></p>
     </hgroup>
     if @chain.circle is not :you { <TrustBox neighbor={@profile.neighbor}/> }
   </header>
-  if @profile.experiences.is_empty() {
-    <p class="empty">"{@chain.name} hasn't reviewed anyone yet."</p>
-  }
-  for experience in @profile.experiences {
-    <ExperienceCard experience={experience} is_own={@chain.circle is :you}/>
-  }
+  <div class="with-aside">
+    <div class="stack">
+      if @profile.experiences.is_empty() {
+        <p class="empty">"{@chain.name} hasn't reviewed anyone yet."</p>
+      }
+      for experience in @profile.experiences {
+        <ExperienceCard experience={experience} is_own={@chain.circle is :you}/>
+      }
+    </div>
+    <TrustedList truster={@chain} trusted={@profile.trusted}/>
+  </div>
 }
 
 view OwnReviewsScreen() at "/your-reviews" in Shell {
@@ -36,7 +43,10 @@ view OwnReviewsScreen() at "/your-reviews" in Shell {
   live unlisted = await Server.reviews.unlisted()
 
   <title>"Your reviews"</title>
-  <h1>"Your reviews"</h1>
+  <hgroup>
+    <h1>"Your reviews"</h1>
+    <p><a href="/neighbors/{@profile.neighbor.chain.id}">"See your page, and whom you trust"</a></p>
+  </hgroup>
   if @profile.experiences.is_empty() and @unlisted.is_empty() {
     <p class="empty">
       "You haven't reviewed anyone yet." <a href="/">"Find a business that you've used"</a>
