@@ -184,6 +184,7 @@ fn Street.compare_neighbors(self, reader: Person) {
     )
     expect page.neighbor.chain == @chain(reader, person)
       and page.neighbor.review_count == written.size
+      and page.neighbor.trusted_count == @model.trusted(reader, person).size
     expect if person == reader { rows.is_empty() } else { rows == [page.neighbor] }
     expect page.trusted == @model.trusted(reader, person).map(it => @chain(reader, it))
     expect page.experiences.map(it => (it.business_id, it.opinion, it.readers_stars))

@@ -10,7 +10,8 @@ import ./networks { Network }
 import ./state { Profile, State }
 import ./terms { is_shown_to, trusts }
 
-pub data Neighbor { chain: Chain, street: Text, review_count: Int }
+// `trusted_count` is how many people their page lists for this reader.
+pub data Neighbor { chain: Chain, street: Text, review_count: Int, trusted_count: Int }
 
 pub fn Neighbor.new(
   db: State,
@@ -21,7 +22,12 @@ pub fn Neighbor.new(
 ) -> Neighbor {
   proved require network.matches(db)
 
-  Neighbor { chain: chain_to(db, network, id), street: profile.street, review_count }
+  Neighbor {
+    chain: chain_to(db, network, id),
+    street: profile.street,
+    review_count,
+    trusted_count: access.trusted_by(db, network, id).size,
+  }
 }
 
 export query list(user: User, db: State) -> List<Neighbor> {

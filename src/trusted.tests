@@ -37,6 +37,50 @@ test "a neighbor's page lists whom they trust, with the reader's own chains and 
   })
 }
 
+// What each row on the Neighbors screen says under its name, by that name.
+fn summaries(tab: BrowserTab) -> Map<Text, Text> {
+  Map.of(
+    tab.texts(css(".neighbors .name, .name + small")).chunks(2).list(),
+    row => (row[0], row[1]),
+  )
+}
+
+test "each row on the Neighbors screen has the number, and no zero" with scenarios, test_tabs {
+  play(() => {
+    _ = elm_street()
+    tab = invited("Mo", :moderator).0.open_tab("/neighbors")
+    expect summaries(tab).map((name, line) => "{name}: {line}") == [
+      "Admin: 0 reviews",
+      "Ann: 1 review · trusts 3",
+      "Ben: 2 reviews · trusts 4",
+      "Carla: 2 reviews · trusts 1",
+      "Dev: 2 reviews · trusts 1",
+      "Ellen: 1 review · trusts 1",
+      "Femi: 2 reviews",
+      "Grace: 1 review · trusts 1",
+      "Hugo: 3 reviews · trusts 1",
+    ]
+  })
+}
+
+test "a row doesn't count the reader, or a disabled person outside their circles"
+    with scenarios, test_tabs {
+  play(() => {
+    (street, admin) = (elm_street(), signed_in("admin"))
+    femi_id = id_of(admin, "Femi")
+    admin.send(Server.people.set_disabled(femi_id, true))
+    anns = summaries(street.people["Ann"].open_tab("/neighbors"))
+    expect anns["Ben"] == "2 reviews · trusts 3" and anns["Hugo"] == "3 reviews"
+    expect anns["Carla"] == "2 reviews · trusts 1"
+
+    tab = street.people["Grace"].open_tab("/neighbors")
+    expect summaries(tab)["Carla"] == "2 reviews"
+      and summaries(tab)["Ben"] == "2 reviews · trusts 3"
+    admin.send(Server.people.set_disabled(femi_id, false))
+    expect becomes_true(5s, () => summaries(tab)["Ben"] == "2 reviews · trusts 4")
+  })
+}
+
 test "the list is there before a tick, which only changes its chains" with scenarios, test_tabs {
   play(() => {
     tab = page_of(elm_street(), "Ben", reader: "Dev")

@@ -50,7 +50,10 @@ view NeighborRow(neighbor: Neighbor) {
     <Avatar name={neighbor.chain.name}/>
     <div>
       <a class="name" href="/neighbors/{neighbor.chain.id}">{neighbor.chain.name}</a>
-      <small>{summary(neighbor)}</small>
+      <small>
+        {summary(neighbor)}
+        if neighbor.trusted_count > 0 { " · trusts {neighbor.trusted_count}" }
+      </small>
       <small><Connection chain={neighbor.chain}/></small>
     </div>
     <TrustBox neighbor={neighbor}/>
