@@ -33,6 +33,14 @@
 .short-form { max-width: 36rem }
 h1 { font-size: 2rem; overflow-wrap: anywhere }
 
+/* The look only colors a count in the navigation on a phone. */
+.unanswered {
+  border-radius: 1rem;
+  background: var(--destructive-fill);
+  color: var(--destructive-foreground);
+  font-weight: 600;
+}
+
 /* On a tablet, or a phone on its side, the links need the names' room. */
 @media (48rem <= width < 72rem) {
   .own-name { display: none }
