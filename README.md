@@ -14,6 +14,7 @@ NOTES.md has the rules and the open questions. In the code, start with src/ratin
 - A directory card shows three chains, and doesn't warn of a reviewer whom it leaves out. If a fourth is disabled, that's marked on the business's page.
 - The moderators' queue compares a new listing with a removed business's own name and phone, and not with those of the duplicates that were merged into it.
 - Anyone may join, and each account can have 50 listings waiting, so many accounts can still flood the directory, or Requests with three each. To make it invitation only, set `anyone_may_join` to false in share/joining.stet and build it again. Moderators then invite everyone under Accounts.
+- While a request's asker is disabled, nobody can delete it or withdraw a recommendation from it, not even a moderator. It's hidden from everyone, and comes back when they're enabled.
 - No account is shown who trusts it, but nobody is asked before being ticked. So someone's second account can tick everyone else, and is then shown exactly who trusts their first.
 
 ## What's proved

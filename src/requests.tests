@@ -85,6 +85,22 @@ test "a disabled neighbor's request is hidden from everyone until they're enable
   })
 }
 
+test "while its asker is disabled, nobody can delete a request or withdraw from it" with scenarios {
+  play(() => {
+    (street, admin) = (answered(), signed_in("admin"))
+    (id, ann_id) = (street.request_ids["Ann"], id_of(admin, "Ann"))
+    withdrawing =
+      Server.recommendations.withdraw(id, calls.Seen.of(street.business_ids["Ortiz & Sons"]))
+    admin.send(Server.people.set_disabled(ann_id, true))
+    expect street.people["Dev"].send(withdrawing) fails e and e.kind is :not_found
+    expect admin.send(Server.requests.delete(id)) fails e and e.kind is :not_found
+
+    admin.send(Server.people.set_disabled(ann_id, false))
+    street.people["Dev"].send(withdrawing)
+    admin.send(Server.requests.delete(id))
+  })
+}
+
 test "only the asker can close a request, which makes room and leaves it readable" with scenarios {
   play(() => {
     (ann, ben, (mo, _)) = (joined("Ann"), joined("Ben"), invited("Mo", :moderator))
