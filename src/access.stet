@@ -15,7 +15,7 @@ import ./state {
 import ./terms {
   are_reviews_for, business_of, has_reviewed, is_listed, is_listing_of, is_newest_review,
   is_removed, is_shown_to, is_supported, recommends, supports, trusts, is_open, is_readable,
-  is_asked_by,
+  is_asked_by, is_tick_shown, shown_tick_count,
 }
 
 // ## Neighbors
@@ -54,24 +54,38 @@ pub fn network_of(db: State, user: User) -> Network {
   friend_ids = trust_of(db, user.id).ids.keys()
   Network {
     reader: user.id,
-    friends: Map.of(friend_ids, id => (id, others_trusted_by(db, id, user.id))),
+    friends: Map.of(friend_ids, id => (id, others_trusted_by(db, id, user))),
   }
 }
 
-// The ids of the people whom someone trusts, of those that this reader may see. They're sorted,
-// since the order that's saved could give away that the reader is, or once was, among them.
-pub fn trusted_by(db: State, network: Network, truster_id: Str) -> List<Text> {
-  others_trusted_by(db, truster_id, network.reader)
-    .keys()
-    .filter(id => db.profiles.get(id) is some(person) and may_see(network, id, person))
-    .sorted()
+// No rating needs to know who trusts the reader, and a query can't show what it's never given.
+fn others_trusted_by(db: State, friend_id: Str, reader: User) -> Set<Text> {
+  var ids = trust_of(db, friend_id).ids
+  ids.swap_remove(reader.id)
+  ids
 }
 
-// No account is shown who trusts it, and a query can't show what it's never given.
-fn others_trusted_by(db: State, truster_id: Str, reader_id: Str) -> Set<Text> {
-  var ids = trust_of(db, truster_id).ids
-  ids.swap_remove(reader_id)
-  ids
+// The ids of the people whom someone trusts, apart from the reader and those whom they may not see.
+// They're sorted, since the order that's saved could give away that the reader was once among them.
+pub fn trusted_by(db: State, network: Network, truster_id: Str) -> List<Text> {
+  proved require network.matches(db)
+
+  claim every id: Text {
+    result.has(id) == is_tick_shown(db, network.reader, truster_id, id)
+  }
+
+  claim result.all_distinct(id => id)
+  claim result.size == shown_tick_count(db, network.reader, truster_id)
+
+  proof networks.circle_is_distance(db, network)
+  ticked = trust_of(db, truster_id).ids.keys()
+  shown = ticked.filter(id => {
+    id != network.reader and db.profiles.get(id) is some(person) and may_see(network, id, person)
+  })
+
+  prove shown.size == ticked.count(id => is_tick_shown(db, network.reader, truster_id, id))
+  prove shown.size == shown_tick_count(db, network.reader, truster_id)
+  shown.sorted()
 }
 
 // Everyone is put at their shortest distance from the reader, going by the saved ticks.
@@ -94,6 +108,23 @@ pub proof fn being_trusted_changes_no_network(one: State, other: State, reader: 
   }
 
   claim network_of(one, reader) == network_of(other, reader)
+}
+
+// So are the people whom each page lists for them.
+pub proof fn being_trusted_changes_no_list(one: State, other: State, reader: Text) {
+  require every id: Text { one.profiles.row(id) == other.profiles.row(id) }
+  require every truster: Text {
+    every id: Text {
+      is_secret = id == reader and truster != reader
+      is_secret or trusts(one, truster, id) == trusts(other, truster, id)
+    }
+  }
+
+  claim every truster: Text {
+    every id: Text {
+      is_tick_shown(one, reader, truster, id) == is_tick_shown(other, reader, truster, id)
+    }
+  }
 }
 
 // No link to someone else is made up, and none is left out.

@@ -8,7 +8,7 @@ import ./account
 import ./chains { Chain, chain_to }
 import ./networks { Network }
 import ./state { Profile, State }
-import ./terms { is_shown_to, trusts }
+import ./terms { is_shown_to, shown_tick_count, trusts }
 
 // `trusted_count` is how many people their page lists for this reader.
 pub data Neighbor { chain: Chain, street: Text, review_count: Int, trusted_count: Int }
@@ -32,6 +32,9 @@ pub fn Neighbor.new(
 
 export query list(user: User, db: State) -> List<Neighbor> {
   claim succeeds and every neighbor in result { neighbor.chain.is_real(db, user.id) }
+  claim succeeds and every neighbor in result {
+    neighbor.trusted_count == shown_tick_count(db, user.id, neighbor.chain.id)
+  }
 
   network = access.network_of(db, user)
   counts = review_counts(db, network)

@@ -8,7 +8,7 @@ import ./chains { Chain, chain_to }
 import ./neighbors { Neighbor }
 import ./networks { Network }
 import ./state { Opinion, Profile, Review, State, Street, UserName }
-import ./terms { is_listed, is_newest_review }
+import ./terms { is_listed, is_newest_review, is_shown_to, is_tick_shown, shown_tick_count, trusts }
 
 pub data Experience {
   key business_id: Text,
@@ -27,8 +27,20 @@ spec fn Experience.is_right(self, db: State, author: Text) -> Bool {
 // `trusted` has the reader's own chain to each of the others whom this neighbor trusts.
 pub data ProfilePage { neighbor: Neighbor, experiences: List<Experience>, trusted: List<Chain> }
 
+// Whether there's a real chain for each tick that the reader is shown, once, and no other. The
+// number in the truster's row is `shown_tick_count` too.
+spec fn are_trusted_by(db: State, reader: Str, truster_id: Str, listed: [Chain]) -> Bool {
+  every chain in listed { chain.is_real(db, reader) }
+    and every id: Text {
+      listed.any(chain => chain.id == id) == is_tick_shown(db, reader, truster_id, id)
+    }
+    and listed.all_distinct(chain => chain.id)
+    and listed.size == shown_tick_count(db, reader, truster_id)
+}
+
 // With no id, it's the reader's own page.
 export query page(user: User, db: State, id: Text?) -> ProfilePage {
+  claim succeeds == is_shown_to(db, user.id, id else user.id)
   claim if succeeds {
     result.neighbor.chain.id == (id else user.id) and result.neighbor.chain.is_real(db, user.id)
   }
@@ -37,8 +49,16 @@ export query page(user: User, db: State, id: Text?) -> ProfilePage {
     every it in result.experiences { it.is_right(db, id else user.id) }
   }
 
+  claim if succeeds { are_trusted_by(db, user.id, id else user.id, result.trusted) }
+
+  // No tick is made up, and the reader never learns here that they're trusted.
+  claim if succeeds {
+    every it in result.trusted { trusts(db, id else user.id, it.id) and it.id != user.id }
+  }
+
   person_id = id else user.id
   network = access.network_of(db, user)
+  proof networks.circle_is_distance(db, network)
   profile = access.profile(db, network, person_id)
   experiences = experiences_of(db, network, person_id)
   ProfilePage {
@@ -52,9 +72,18 @@ export query page(user: User, db: State, id: Text?) -> ProfilePage {
 fn chains_to_trusted(db: State, network: Network, truster_id: Str) -> List<Chain> {
   proved require network.matches(db)
 
+  claim are_trusted_by(db, network.reader, truster_id, result)
+
   var trusted = access.trusted_by(db, network, truster_id).map(id => chain_to(db, network, id))
-  text_order.sort_by(edit trusted, chain => chain.name)
+  prove are_trusted_by(db, network.reader, truster_id, trusted)
+  sort_by_name(edit trusted)
   trusted
+}
+
+fn sort_by_name(edit trusted: List<Chain>) {
+  claim is_permutation(trusted, old trusted)
+
+  text_order.sort_by(edit trusted, chain => chain.name)
 }
 
 // The newest comes first.

@@ -48,7 +48,7 @@ test "the people whom a neighbor trusts are in order of name, whatever its case 
   })
 }
 
-test "the order of two names that sort alike doesn't give away that the reader is trusted"
+test "the order of two names that sort alike doesn't tell the reader that they were ticked"
     with scenarios {
   play(() => {
     (ann, ben, _) = (joined("Ann"), joined("Ben"), joined("Zoe"))
@@ -56,6 +56,7 @@ test "the order of two names that sort alike doesn't give away that the reader i
     expect text_order.sort_key("Zoe") == text_order.sort_key("Zoë")
     if each(false, true) { trust(ben, "Ann") }
     for name in ["Zoe", "Zoë"] { trust(ben, name) }
+    if each(false, true) { trust(ben, "Ann", is_trusted: false) }
     page = ann.send(Server.profiles.page(id_of(ann, "Ben")))
     expect page.trusted.map(it => it.name) == ["Zoe", "Zoë"]
   })

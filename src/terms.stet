@@ -33,6 +33,17 @@ pub spec fn is_shown_to(db: State, reader: Str, id: Str) -> Bool {
     and (distance(db, reader, id) <= 2 or not (person.is_invited or person.is_disabled))
 }
 
+// Whether the reader is shown the truster's tick of `id`.
+pub spec fn is_tick_shown(db: State, reader: Str, truster_id: Str, id: Str) -> Bool {
+  trusts(db, truster_id, id) and id != reader and is_shown_to(db, reader, id)
+}
+
+pub spec fn shown_tick_count(db: State, reader: Str, truster_id: Str) -> Int {
+  stored = db.trust.row(truster_id) else return 0
+  trust = stored.read(private_rows.read_as(truster_id)) else return 0
+  trust.ids.keys().count(id => is_tick_shown(db, reader, truster_id, id))
+}
+
 // ## Businesses and reviews
 
 // Whether the neighbors see this listing as a business of its own.

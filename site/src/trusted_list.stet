@@ -19,7 +19,9 @@ pub view TrustedList(truster: Chain, trusted: [Chain]) {
 
     // Without this, a reader would take their absence to mean that they aren't trusted.
     if truster.circle is not :you {
-      <small class="muted">"You're never listed or counted here, whether or not they trust you."</small>
+      <small class="muted">
+        "You're never listed or counted here, whether or not they trust you."
+      </small>
     }
   </section>
 }
