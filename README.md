@@ -1,6 +1,6 @@
 # Plumbers Your Friends Trust
 
-A neighborhood's reviews of tradespeople. You tick the neighbors whose judgment you trust, and each business is rated for you by the nearest circle that has used it: you, then those neighbors, then the people they trust. Each rating shows its chains of names, such as *You → Ben or Carla → Femi*. If that finds nobody, you can ask the neighbors, who answer with a business that they gave 4 or 5 stars. Moderators correct, close and merge listings.
+A neighborhood's reviews of tradespeople. You tick the neighbors whose judgment you trust, and each business is rated for you by the nearest circle that has used it: you, then those neighbors, then the people they trust. Each rating shows its chains of names, such as *You → Ben or Carla → Femi*. A neighbor's page lists whom else they trust, so you can look before you tick. If your circles have used nobody, you can ask the neighbors, who answer with a business that they gave 4 or 5 stars. Moderators correct, close and merge listings.
 
     ADMIN_EMAIL=you@example.com ADMIN_PASSWORD=… stet run --watch
 
@@ -15,7 +15,7 @@ NOTES.md has the rules and the open questions. In the code, start with src/ratin
 - The moderators' queue compares a new listing with a removed business's own name and phone, and not with those of the duplicates that were merged into it.
 - Anyone may join, and each account can have 50 listings waiting, so many accounts can still flood the directory, or Requests with three each. To make it invitation only, set `anyone_may_join` to false in share/joining.stet and build it again. Moderators then invite everyone under Accounts.
 - While a request's asker is disabled, nobody can delete it or withdraw a recommendation from it, not even a moderator. It's hidden from everyone, and comes back when they're enabled.
-- No account is shown who trusts it, but nobody is asked before being ticked. So someone's second account can tick everyone else, and is then shown exactly who trusts their first.
+- No account is shown who trusts it, so you're left out of the list and the number of those whom a neighbor trusts. But every other neighbor sees you there. So a friend can tell you who trusts you, and a second account can read it without ticking anyone.
 
 ## What's proved
 `stet prove --thorough` proves these. It takes Stet's store on trust, and that sign-in finds the right person. The proofs stop at what a query or a mutation returns, so they don't cover the page, or a call that panics. src/terms.stet defines the words that the claims use.
@@ -36,7 +36,9 @@ Of every change that the server can make, and checked again as each one is saved
 Of what a reader is sent, starting from the saved ticks and reviews:
 - In the directory and on a business's page, the reviewers in your nearest circle all count, once each, and no others do. There's no rating just when nobody in your circles has reviewed the business. So neither a farther circle nor disabling an account can move a rating.
 - Each of them counts with their newest review, of the business or of a listing that was merged into it. The rating is their average, to the nearest tenth. If you've reviewed the business, it's your own stars.
-- Every chain is the shortest one, has the saved names, marks just those who are disabled, and has exactly the friends who link you to that person. That covers ratings, reviews, the list of neighbors and a neighbor's page.
+- Every chain is the shortest one, has the saved names, marks just those who are disabled, and has exactly the friends who link you to that person. That covers ratings, reviews, the list of neighbors, and a neighbor's page with the people on it.
+- A neighbor's page opens just if you may see them. It lists each person whom they've ticked, once, and nobody else, except that it leaves out you, and anyone outside your circles who is disabled or only invited. So who is listed doesn't depend on who trusts you.
+- The number in a neighbor's row is the number of people whom their page lists for you.
 - The directory has each business that isn't merged or removed, once, in order of circle and then of rating. Each has a page, with the newest review by every author whom you may see, nearest first.
 - Under Your reviews, you're sent each removed business that you've reviewed and no other, with only what you wrote of it. The directory, a business's page and a neighbor's page only have reviews of listed businesses.
 - Each recommendation on a request's page was made there by its author, of a listing that leads to that business. It shows their newest review, which has 4 or 5 stars, and the business is listed and not closed. Every such recommendation is there if you may see its author, and not otherwise.
@@ -63,7 +65,7 @@ Of what a neighbor or a moderator asks for:
 ## What's only tested
 `stet test --thorough --scripts` covers the rest.
 - That a profile agrees with its account, about who has joined and who is disabled. The proofs go by the profiles, and leave out a reviewer who has none.
-- Who is in the list of neighbors, that a neighbor's page has all their reviews, the counts of reviews, a business's other names, whether it shows as closed, and the rest of each list's order. src/histories.tests compares those and the ratings with a plain model, on drawn histories of ticks, reviews, tidying, disabling and restarts.
+- Who is in the list of neighbors, that a neighbor's page has all their reviews, the order of those whom they trust, the counts of reviews, a business's other names, whether it shows as closed, and the rest of each list's order. src/histories.tests compares those and the ratings with a plain model, on drawn histories of ticks, reviews, tidying, disabling and restarts.
 - The order of requests and of a request's businesses, that all your closed requests are listed, both counts, what an author is told of a hidden recommendation, and what closing, deleting and withdrawing do. src/request_histories.tests compares those with a plain model too.
 - That a job saves an expired request as closed, so that setting the clock back after that doesn't reopen it.
 - Which review counts, or supports a recommendation, if someone reviewed a business and its duplicate at the same instant.
@@ -72,11 +74,11 @@ Of what a neighbor or a moderator asks for:
 - All that the page shows and sends. That includes drawing a chain in order, deciding which phones are call links, pointing out listed and removed lookalikes, warning of the older reviews that a deletion takes, naming the right listing for a review or a recommendation, and which businesses you're offered to recommend.
 - Accounts and roles, screens that are out of date, people acting at once, lost replies, crashes and restarts.
 
-The lists of businesses, neighbors and requests are sent whole, which suits a neighborhood and not a city. With 500 businesses and 5,000 reviews that all count, the directory is 750 KB before compression and takes about 25 ms. With 900 open requests and 9,000 recommendations, Requests is 840 KB and takes about 45 ms, and the navigation's count takes 3 ms. Those two depend on the time, so they're worked out every 2 seconds for each tab that shows them. A new name is compared with every account's, which takes about 100 ms for 5,000 of the longest. The moderators' queue compares each new listing with all the others, so it's slow while hundreds are waiting.
+The lists of businesses, neighbors and requests are sent whole, which suits a neighborhood and not a city. With 500 businesses and 5,000 reviews that all count, the directory is 750 KB before compression and takes about 25 ms. With 900 open requests and 9,000 recommendations, Requests is 840 KB and takes about 45 ms, and the navigation's count takes 3 ms. Those two depend on the time, so they're worked out every 2 seconds for each tab that shows them. With 300 neighbors who tick 20 each, Neighbors takes about 8 ms. If they all tick each other it takes 40 ms, and at worst, when 150 chains each go through 150 friends, that screen and a neighbor's page are 2 MB and take up to 70 ms. A new name is compared with every account's, which takes about 100 ms for 5,000 of the longest. The moderators' queue compares each new listing with all the others, so it's slow while hundreds are waiting.
 
 ## Stet's parts
 The page uses the starter's look, data_table, combobox, dialog, menus, toasts, tooltips, avatar and icons. These were left out:
-- data_table for the directory, the requests and the neighbors, since those are cards and a checklist whose order the app decides.
+- data_table for the directory, the requests, the neighbors and those whom one trusts, since those are cards and plain lists whose order the app decides.
 - tree_view for the circles, since one person can be reached through several friends.
 - zoomable for the map, which is only an overview. The list beside it has every chain in words.
 - tabs for a business's circles, which are meant to be read together, nearest first.
