@@ -73,14 +73,16 @@ test "a visitor with no code can't tell that a name is taken" with scenarios {
   })
 }
 
+// The admin has ticked Eve, and Bo hasn't. Any other neighbor may see her tick, but not a visitor.
 test "nobody can tell that they're trusted, not even an admin who trusts you" with scenarios {
   set_time_limit(5m)
+  name = each("Admin", "Bo")
   two_worlds.run(play, worlds => {
     // It's Eve's first tick, so only one world has a row for her trust.
     (street, eve) = (busy_street(), joined("Eve"))
     trust(street.admin, "Eve")
-    outsiders = [copy street.admin, copy street.bo, anonymous()]
-    trusting = Server.neighbors.set_trust(id_of(eve, "Admin"), true)
+    outsiders = [if name == "Bo" { copy street.bo } else { copy street.admin }, anonymous()]
+    trusting = Server.neighbors.set_trust(id_of(eve, name), true)
     _ = worlds.secretly(owner: eve, outsiders: outsiders, () => eve.post_call(trusting))
     street.send_unguessable_writes(outsiders)
   })
