@@ -18,43 +18,50 @@ NOTES.md has the rules and the open questions. In the code, start with src/ratin
 - No account is shown who trusts it, so you're left out of the list and the number of those whom a neighbor trusts. But every other neighbor sees you there. So a friend can tell you who trusts you, and a second account can read it without ticking anyone.
 
 ## What's proved
-`stet prove --thorough` proves these. It takes Stet's store on trust, and that sign-in finds the right person. The proofs stop at what a query or a mutation returns, so they don't cover the page, or a call that panics. src/terms.stet defines the words that the claims use.
+`stet prove --thorough` proves the rules below. src/terms.stet defines the words that their claims use. They share these limits:
+- The proofs are about what the server saves and sends. They don't cover the page, or a call that panics, and they assume that Stet's store works and that sign-in finds the right person.
+- Which spellings count as the same name, and which texts count as invisible, is only tested. REVIEWS.md has two disguises that get through today.
+- Unless a rule says when something is accepted, it's only tested that it isn't refused.
+
+Below, the people whom you "may see" are everyone in your circles, and anyone else who has joined and isn't disabled.
 
 Of every change that the server can make, and checked again as each one is saved:
 - Only you can change whom you trust, so trusting someone never makes them trust you.
 - Only you can write, change or delete your review, and tidying a listing changes no review.
 - Once you've joined, only you can change your name and street, and nobody can remove your profile. Only a moderator can change anything else in someone else's profile, or mark one as disabled or enabled.
-- No account is given a name that another has, even a disabled or invited one, or "You", a name with "→" or an invisible one. The one exception is an admin as the settings add them. Which spellings count as the same name, or as invisible, is only tested, and so is that a free name is accepted.
+- No account is given a name that another has, even a disabled or invited one. Nor is it given "You", a name with "→" or an invisible one. The one exception is an admin whom the settings add.
 - Only a moderator can change a listing or clear a correction, and nobody can delete a listing.
-- A neighbor's new listing waits for a moderator, and they can't add one while 50 of theirs are waiting.
+- A neighbor's new listing is marked as waiting for a moderator, and they can't add one while 50 of theirs are waiting. Counting those is only tested.
 - A listing is only merged into one that exists and isn't itself merged.
 - Only you can ask or recommend in your name, and you can't ask while three of your requests are open.
 - A request is never edited, and one that's saved as closed stays closed. Only you can close yours early, and only you or a moderator can delete it.
 - Only you can withdraw your recommendation, unless its request is deleted.
 - A change to a request or a recommendation changes no review, listing, tick or profile, and so no rating.
 
-Of what a reader is sent, starting from the saved ticks and reviews:
-- In the directory and on a business's page, the reviewers in your nearest circle all count, once each, and no others do. There's no rating just when nobody in your circles has reviewed the business. So neither a farther circle nor disabling an account can move a rating.
-- Each of them counts with their newest review, of the business or of a listing that was merged into it. The rating is their average, to the nearest tenth. If you've reviewed the business, it's your own stars.
-- Every chain is the shortest one, has the saved names, marks just those who are disabled, and has exactly the friends who link you to that person. That covers ratings, reviews, the list of neighbors, and a neighbor's page with the people on it.
-- A neighbor's page opens just if you may see them. It lists each person whom they've ticked, once, and nobody else, except that it leaves out you, and anyone outside your circles who is disabled or only invited. So who is listed doesn't depend on who trusts you.
+Of what you're sent, going by the saved ticks and reviews:
+- A business is rated by the nearest of your circles that has reviewed it. Every reviewer in that circle counts once, and nobody else counts. It has no rating only when nobody in your circles has reviewed it. So neither a farther circle nor disabling an account can move a rating.
+- The rating is the average of those reviewers' stars, to the nearest tenth, or your own stars if you've reviewed it. Each person's newest review is used, of the business or of a listing that was merged into it.
+- Every chain is the shortest one, and names all the friends who link you to that person, and no others. It has their saved names, and marks just those who are disabled.
+- A neighbor's page opens if you may see them, and not otherwise. It lists each person whom they've ticked, once, and nobody else. It leaves out you, and anyone whom you may not see, so the list doesn't tell you who trusts you.
 - The number in a neighbor's row is the number of people whom their page lists for you.
 - The directory has each business that isn't merged or removed, once, in order of circle and then of rating. Each has a page, with the newest review by every author whom you may see, nearest first.
-- Under Your reviews, you're sent each removed business that you've reviewed and no other, with only what you wrote of it. The directory, a business's page and a neighbor's page only have reviews of listed businesses.
-- Each recommendation on a request's page was made there by its author, of a listing that leads to that business. It shows their newest review, which has 4 or 5 stars, and the business is listed and not closed. Every such recommendation is there if you may see its author, and not otherwise.
-- That page has each business once, with the same proved rating and chains as the directory, and its nearest recommenders first.
-- The open requests that you're sent are just those that are under 30 days old, not closed, and not a disabled neighbor's, each with its asker's real chain. Any request that isn't a disabled neighbor's can be read by its link.
-- The ticks that are read for you leave out who trusts you, and no query has another way to open someone's ticks. That no reply gives it away by some other means is only tested.
+- The directory, a business's page and a neighbor's page only have reviews of listed businesses. Your reviews has each removed business that you've reviewed and no other, and no review of it but yours.
+- Each recommendation on a request's page was made there by its author, of that business or a listing that was merged into it. It shows their newest review, which has 4 or 5 stars, and the business is listed and not closed. Every such recommendation is there if you may see its author, and not otherwise.
+- A request's page has each business once, with the same rating and chains as the directory. Under each business, the nearest recommenders come first. The order of the businesses is only tested.
+- Requests lists as open just those that are under 30 days old, not closed, and not a disabled neighbor's. Any request that isn't a disabled neighbor's can be read by its link.
+- Your circles are worked out without the ticks that point at you. That no reply gives those away by some other means is only tested.
 
-Of what a neighbor or a moderator asks for:
-- A tick or an untick changes just that one tick. It's only refused if you tick yourself or someone you can't see.
+Of what a neighbor or a moderator does:
+- A tick or an untick changes just that one tick. It's only refused if you tick yourself or someone whom you may not see.
 - From a screen that's up to date, you can change your street and keep your saved name, whoever else has it.
-- Writing or changing a review makes what you typed your newest review of that business, and changes no other, even of a merged listing. Deleting leaves you with none of that business, and only removes the reviews that the request names. Nothing else changes. For a listed business, a first review is accepted, and so is an update from a screen that's up to date. For a removed one, both are refused. A deletion from a screen that's up to date is accepted for either kind.
+- Writing or changing a review makes what you typed your newest review of that business, and changes nothing else, not even your review of a merged listing.
+- Deleting leaves you with no review of that business. It only removes the reviews that your screen had as you decided, and changes nothing else.
+- A first review is accepted for a listed business, and so is a change from a screen that's up to date. Both are refused for a removed one. From a screen that's up to date, you can delete your review of either.
 - Disabling or enabling an account changes only that mark in its profile. The same reviewers count for every reader, with the same reviews, so nobody's rating changes.
-- Correcting a listing, passing it or setting its status marks it as checked, and changes nothing else.
-- After a merge, the listing that's kept has the reviewers of both. Merging and separating change no listing's details or status. That a valid merge is accepted is only tested.
-- A request is saved as you typed it. It's refused just if it looks blank or you have three open.
-- A recommendation is accepted just if the request is someone else's, open and readable, and your review and the business qualify. It's saved with the listing that you named.
+- Correcting a listing changes only its details, and setting its status only that. Either one marks it as checked, which is all that passing it does.
+- After a merge, the listing that's kept has the reviewers of both. Merging and separating change no listing's details or status.
+- A request is saved as you typed it. It's refused if it looks blank or you have three open, and is otherwise accepted.
+- A recommendation is accepted if the request is someone else's, open and not hidden, you gave the business 4 or 5 stars, and it's listed and not closed. Otherwise it's refused. It's saved with the listing that you named.
 
 ## What's only checked at run time
 - The limits on names, stars and texts, as each request is read.
@@ -66,6 +73,7 @@ Of what a neighbor or a moderator asks for:
 `stet test --thorough --scripts` covers the rest.
 - That a profile agrees with its account, about who has joined and who is disabled. The proofs go by the profiles, and leave out a reviewer who has none.
 - Who is in the list of neighbors, that a neighbor's page has all their reviews, the order of those whom they trust, the counts of reviews, a business's other names, whether it shows as closed, and the rest of each list's order. src/histories.tests compares those and the ratings with a plain model, on drawn histories of ticks, reviews, tidying, disabling and restarts.
+- Beside a review on a neighbor's page or under Your reviews, the business's name, and the stars that you gave it.
 - The order of requests and of a request's businesses, that all your closed requests are listed, both counts, what an author is told of a hidden recommendation, and what closing, deleting and withdrawing do. src/request_histories.tests compares those with a plain model too.
 - That a job saves an expired request as closed, so that setting the clock back after that doesn't reopen it.
 - Which review counts, or supports a recommendation, if someone reviewed a business and its duplicate at the same instant.
