@@ -5,7 +5,7 @@ import ../share/trades { Trade }
 import ./account { joined, signed_in }
 import ./listings { rename, seen_now }
 import ./main { play }
-import ./names { Disguises, disguised }
+import ./names { Disguises, disguised, has_hidden_control }
 
 // Lists a business, and returns its id.
 pub fn listed(neighbor: TestClient, name: Str, trade: Trade = :plumber) -> Text {
@@ -172,6 +172,21 @@ test "a name that can't be seen is refused" with scenarios {
   play(() => {
     name = each("\u{200e}", "\u{3164}", "\u{0} \u{ad}")
     expect listed(joined("Ann"), name) fails e and e.message == "Enter a name."
+  })
+}
+
+test "no listing can pass for Drip Stop by an empty Braille cell or a direction control"
+    with scenarios {
+  play(() => {
+    (name, reason) = each(
+      ("Drip Stop\u{2800}", "Drip Stop is already listed."),
+      ("\u{2800}", "Enter a name."),
+      ("\u{202e}potS pirD", has_hidden_control),
+    )
+    dev = joined("Dev")
+    (_, rooter_id) = (listed(dev, "Drip Stop"), listed(dev, "Rapid Rooter"))
+    expect listed(dev, name) fails e and e.message == reason and e.field == "name"
+    expect rename(signed_in("admin"), rooter_id, name) fails e and e.message == reason
   })
 }
 

@@ -87,6 +87,32 @@ test "nobody can join as, be invited as or become a name of only invisible chara
   })
 }
 
+pub const has_hidden_control =
+  "A name can't have invisible controls for the direction or layout of text. Try typing it afresh."
+
+test "nobody can pass for Ben or the reader by an empty Braille cell or a direction control"
+    with scenarios {
+  play(() => {
+    (name, reason) = each(
+      ("Ben\u{2800}", name_is_taken),
+      ("You\u{2800}", "“You” is"),
+      ("\u{202e}neB", has_hidden_control),
+      ("Zed\u{200f}", has_hidden_control),
+    )
+    _ = joined("Ben")
+    for way in ways_to_take(name) { expect way.send().contains(reason) }
+  })
+}
+
+test "a name in Hebrew or Arabic is accepted, and an empty Braille cell counts as a space"
+    with scenarios {
+  play(() => {
+    (carla, dev) = (joined("Carla"), joined("Dev"))
+    for name in ["דוד", "علي", "Ben K"] { go_by(dev, name) }
+    expect go_by(carla, "Ben\u{2800}K") fails e and e.message == name_is_taken
+  })
+}
+
 test "when several people ask for one name at once, just one of them gets it" with scenarios {
   play(() => {
     ways = ways_to_take("Sam")
