@@ -5,7 +5,7 @@ import ../share/trades { Trade }
 import ./account { joined, signed_in }
 import ./listings { rename, seen_now }
 import ./main { play }
-import ./names { Disguises, disguised, has_hidden_control }
+import ./names { Disguises, disguised, control_is_refused }
 
 // Lists a business, and returns its id.
 pub fn listed(neighbor: TestClient, name: Str, trade: Trade = :plumber) -> Text {
@@ -181,7 +181,7 @@ test "no listing can pass for Drip Stop by an empty Braille cell or a direction 
     (name, reason) = each(
       ("Drip Stop\u{2800}", "Drip Stop is already listed."),
       ("\u{2800}", "Enter a name."),
-      ("\u{202e}potS pirD", has_hidden_control),
+      ("\u{202e}potS pirD", control_is_refused),
     )
     dev = joined("Dev")
     (_, rooter_id) = (listed(dev, "Drip Stop"), listed(dev, "Rapid Rooter"))

@@ -10,6 +10,19 @@ pub fn as_read(name: Str) -> Text {
 // Unicode counts an empty Braille cell as a symbol, but it draws nothing either.
 pub fn looks_blank(text: Str) -> Bool { as_read(text.replace("\u{2800}", " ")).is_empty() }
 
+// Whether it has a control that can't just be ignored, since it changes what a reader sees. One for
+// direction can draw "neB" as "Ben". A separator of lines is a space in one font, and nothing in
+// another.
+pub fn has_layout_control(name: Str) -> Bool {
+  for char in name.chars {
+    is_for_direction = char is '\u{61c}' | '\u{200e}' | '\u{200f}' | '\u{202a}'..='\u{202e}'
+      | '\u{2066}'..='\u{2069}'
+    if is_for_direction or char is '\u{2028}' | '\u{2029}' { return true }
+  }
+
+  false
+}
+
 fn is_invisible(char: Char) -> Bool {
   unicode.is_default_ignorable(char) or (unicode.category(char) is :control and not char.is_space())
 }

@@ -1,14 +1,16 @@
 import calls { Edit }
 import tasks
+import unicode
 import server/saved_state
 import server/scenarios { Call, anonymous, checkpoint, start }
 import ../share/joining { anyone_may_join }
 import ./account { joined, mailed_code, name_is_taken, signed_in }
+import ./businesses
 import ./main { play }
 import ./neighbors { id_of }
 import ./people
 import ./profiles { Introduction, go_by }
-import ./state { Profile, State }
+import ./state { Business, Details, Profile, State }
 
 // Changes to a name that a reader wouldn't take for another.
 pub table Disguise  | plain: Str | typed: Str {
@@ -30,6 +32,50 @@ pub fn disguised(name: Str, disguises: [Disguise]) -> Text {
   var typed = Text(name)
   for disguise in disguises { typed = typed.replace(disguise.plain, disguise.typed) }
   typed
+}
+
+fn chars_with(property: Str) -> List<Char> {
+  ranges = unicode.property_ranges(property) else never
+  ranges.chunks(2)
+    .list()
+    .flat_map(range => List.filled_by(range[1] - range[0] + 1, i => range[0] + i))
+    .map(code => Char.of(code) else never)
+}
+
+// Unicode's own lists, and the others for which Chromium draws nothing and leaves no gap.
+pub fn unseen_chars() -> List<Char> {
+  chars_with("Default_Ignorable_Code_Point")
+    + chars_with("Cc").filter(char => not char.is_space())
+    + ['\u{2028}', '\u{2029}', '\u{fff9}', '\u{fffa}', '\u{fffb}', '\u{fffc}']
+}
+
+// Each of these is drawn as a gap.
+pub fn gap_chars() -> List<Char> { chars_with("White_Space") + ['\u{2800}'] }
+
+// Whether a neighbor, and whether a plumber, may be given the name while one of each is "Ben K".
+fn are_free(name: Str) -> (Bool, Bool) {
+  var db = State {}
+  db.profiles.insert("ben", Profile { name: "Ben K" })
+  details = Details { name: "Ben K", trade: :plumber }
+  db.businesses.insert("bens", Business { details, added_by: "ben" })
+  var are_accepted = (true, true)
+  account.check_name(db, "dev", name) catch _ { are_accepted.0 = false }
+  businesses.check_name(db, Details { ..details, name }) catch _ { are_accepted.1 = false }
+  are_accepted
+}
+
+test "no character that draws nothing frees a name that's taken, wherever it's put" {
+  unseen = unseen_chars().flat_map(it => ["{it}Ben K", "B{it}en K", "Ben {it}K", "Ben K{it}"])
+  gaps = gap_chars().flat_map(it => ["{it}Ben K", "Ben{it}K", "Ben {it}K", "Ben K{it}"])
+  expect (unseen + gaps).filter(name => are_free(name) != (false, false)) == []
+}
+
+test "a free name is refused for a direction control or a separator of lines, and no other" {
+  refused = chars_with("Bidi_Control") + chars_with("Zl") + chars_with("Zp")
+  for char in unseen_chars() + gap_chars() + refused {
+    is_accepted = not refused.has(char)
+    expect are_free("Ze{char}d") == (is_accepted, is_accepted)
+  }
 }
 
 // Returns calls that change a name to this one, invite someone by it, and join with it.
@@ -87,7 +133,7 @@ test "nobody can join as, be invited as or become a name of only invisible chara
   })
 }
 
-pub const has_hidden_control =
+pub const control_is_refused =
   "A name can't have invisible controls for the direction or layout of text. Try typing it afresh."
 
 test "nobody can pass for Ben or the reader by an empty Braille cell or a direction control"
@@ -96,8 +142,8 @@ test "nobody can pass for Ben or the reader by an empty Braille cell or a direct
     (name, reason) = each(
       ("Ben\u{2800}", name_is_taken),
       ("You\u{2800}", "“You” is"),
-      ("\u{202e}neB", has_hidden_control),
-      ("Zed\u{200f}", has_hidden_control),
+      ("\u{202e}neB", control_is_refused),
+      ("Zed\u{200f}", control_is_refused),
     )
     _ = joined("Ben")
     for way in ways_to_take(name) { expect way.send().contains(reason) }

@@ -7,7 +7,7 @@ import server/store
 import ../share/asking { days_open, most_open_requests }
 import ../share/statuses { Status }
 import ../share/trades { Trade }
-import ./names { as_read, looks_blank }
+import ./names { as_read, has_layout_control, looks_blank }
 import ./roles { Role }
 import ./terms { are_three_open, has_three_open }
 
@@ -205,7 +205,8 @@ pub State is saved_state.Stored {
       not (after.is_name_taken(name, id)
         or as_read(name) == "you"
         or name.contains("→")
-        or looks_blank(name))
+        or looks_blank(name)
+        or has_layout_control(name))
     })
 
     kept_names_free = tx.keeps_rule(
@@ -243,6 +244,17 @@ pub State is saved_state.Stored {
     kept_own_listing =
       tx.keeps_rule("nobody can add a business in someone else's name", is_own_listing)
     proved require kept_own_listing
+
+    are_names_legible = businesses.all_changes(before.businesses, (_, previous, current) => {
+      name = current?.details.name else return true
+      previous?.details.name == name or not (looks_blank(name) or has_layout_control(name))
+    })
+
+    kept_names_legible = tx.keeps_rule(
+      "no listing is given a name that's invisible, or has a control for direction or layout",
+      are_names_legible,
+    )
+    proved require kept_names_legible
 
     only_adds = businesses.all_changes(before.businesses, (_, previous, _) => previous is none)
     kept_moderation =

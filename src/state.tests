@@ -63,7 +63,7 @@ test "an invitation can be renamed or withdrawn, but a neighbor can't become one
 }
 
 test "nobody can take another account's name, or pass for the reader or a chain" {
-  name = each("Flo", " cY", "Di", "Ed", "YOU", "Bo → Flo", "\u{ad}")
+  name = each("Flo", " cY", "Di", "Ed", "YOU", "Bo → Flo", "\u{ad}", "\u{202e}yC")
   (user_id, role) = each(("flo", Role.neighbor), ("bo", Role.moderator), ("bo", Role.admin))
   expect is_allowed(user_id, role.rank(), current => current.profiles.put("flo", Profile { name }))
     == (name == "Flo")
@@ -85,6 +85,13 @@ test "only a moderator can disable or enable a profile" {
 test "nobody can add a business in someone else's name" {
   expect is_allowed("ann", current => current.businesses.put("more", listing("ann")))
   expect not is_allowed("bo", current => current.businesses.put("more", listing("ann")))
+}
+
+test "no listing is given a name that's invisible or has a direction control" {
+  (id, name) = (each("pipes", "more"), each("Drains", "\u{2800}", "\u{202e}sepiP"))
+  named = Business { ..listing("ann"), details: Details { name, trade: :plumber } }
+  expect is_allowed("ann", Role.admin.rank(), current => current.businesses.put(id, named))
+    == (name == "Drains")
 }
 
 test "a neighbor can't have more than 50 listings waiting" {
