@@ -2,6 +2,7 @@
 
 ## Open questions
 Each says what the app does today.
+- **May a name have U+2028 or U+2029, which separate lines?** They aren't direction controls, but Chromium can draw them as nothing, so "B", U+2028, "en" passes for Ben. Ignoring them would let one stand in for a space in another font. So they're refused too, to keep rule 16.
 - **Should I see myself among the people whom a neighbor trusts?** The ticket asks for everyone they trust, but rule 10 says that no account is shown who trusts it, and the ticket doesn't lift that. So I'm left out of the list and of its number. Ben trusts Ann and three others: Ann reads "trusts 3", and everyone else "trusts 4".
 
 ## Who may do what
@@ -26,7 +27,7 @@ Each says what the app does today.
 13. A neighbor can't add a listing while 50 of theirs are waiting for a moderator.
 14. Disabling or enabling an account changes nobody's rating.
 15. Until a removed business is put back or merged, only their authors see its reviews.
-16. No neighbor can take a name that another account has, even if two people ask at once.
+16. No neighbor can take a name that another account has, even by adding invisible characters, or if two people ask at once.
 17. Every recommendation that's shown rests on its author's own current review, of 4 or 5 stars, of a business that's listed and not closed.
 18. Nothing done to a request or a recommendation changes a review or a rating, or reveals to anyone which neighbors trust them.
 19. Only I can ask or recommend in my name, and I can't ask while three of my requests are open, even from two tabs at once.
@@ -40,7 +41,8 @@ Each says what the app does today.
 - A neighbor has one review of a business, which they update after another job. A change moves its date forward, and never back, even if the server's clock has been set back.
 - Businesses are in order of the circle that rates them, then the rating, then how many reviewers count, then the name. So one that I gave 1 star comes before one that a friend gave 5. Reviews are in order of circle, and then newest first.
 - If several friends link me to a reviewer, the chain names them all. Someone with no chain is marked as outside my circles, whatever their name or street says.
-- A business has one trade, and a name that's already listed in that trade can't be added again, or given to another listing by a moderator. Capitals, extra spaces, the kind of apostrophe and invisible characters make no difference. Putting a listing back or separating it is never refused, so that can leave two with one name.
+- A business has one trade, and a name that's already listed in that trade can't be added again, or given to another listing by a moderator. Capitals, extra spaces, the kind of apostrophe and invisible characters make no difference, and U+2800, the empty Braille cell, counts as a space. Putting a listing back or separating it is never refused, so that can leave two with one name.
+- A new or changed name, of a person or a business, is refused if it has one of Unicode's twelve invisible direction controls, or U+2028 or U+2029, which separate lines. The form says why. Hebrew and Arabic letters are accepted. A listing's saved name stays, and a moderator can still correct the rest of it.
 - A phone is a call link only if it has 7 to 15 digits, and otherwise only ASCII spaces, hyphens, dots, parentheses and one leading "+", which only spaces may come before. Anything else that the form accepts is shown as plain text, as typed.
 - A new listing shows at once, and is in the moderators' queue until one of them passes or changes it.
 - A closed business is only found by a search, and can still be reviewed. A removed one is hidden until a moderator puts it back or merges it into another.

@@ -4,7 +4,7 @@ import error
 import server/backend { Password, Session, User }
 import ../share/joining { anyone_may_join }
 import ./account_mail
-import ./names { as_read, looks_blank }
+import ./names { as_read, has_layout_control, looks_blank, no_layout_controls }
 import ./roles { Role }
 import ./state { database, Profile, State }
 
@@ -26,6 +26,7 @@ pub fn check_name(db: State, user_id: Str, name: Str) {
 // This isn't part of UserName, since such names may already be saved.
 fn check_not_misleading(name: Str) {
   if looks_blank(name) { fail bad_name("Enter a name that your neighbors can see.") }
+  if has_layout_control(name) { fail bad_name(no_layout_controls) }
   if as_read(name) == "you" {
     fail bad_name("“You” is what each reader is called. Choose another name.")
   }

@@ -3,7 +3,7 @@ import calls
 import unicode
 import server/backend { Tx, User }
 import ./access
-import ./names { as_read }
+import ./names { as_read, has_layout_control, looks_blank, no_layout_controls }
 import ./reviews { OwnReview, ShownReview }
 import ./state { Business, State }
 import ./terms { business_of, has_reviewed, is_listed, is_newest_review, is_shown_to }
@@ -69,9 +69,10 @@ export query page(user: User, db: State, id: Text) -> BusinessPage {
 // Returns the new listing's id.
 export mutation add(edit db: State, edit tx: Tx, details: Details) -> Text {
   access.check_may_add_business(db, tx)
-  check_name(db, details)
+  added = trimmed(details)
+  check_name(db, added)
   id = tx.new_id()
-  db.businesses.insert(id, Business { details: trimmed(details), added_by: tx.user_id })
+  db.businesses.insert(id, Business { details: added, added_by: tx.user_id })
   id
 }
 
@@ -79,10 +80,21 @@ pub fn trimmed(details: Details) -> Details {
   Details { ..details, name: unicode.trim(details.name) }
 }
 
-// `own_id` is the business that's being corrected, if any.
-pub fn check_name(db: State, details: Details, own_id: Text? = none) {
+// For a listing that's being corrected, `saved` is what it had, and `own_id` is its business.
+pub fn check_name(db: State, details: Details, saved: Details? = none, own_id: Text? = none) {
+  claim if succeeds and saved?.name != details.name {
+    not looks_blank(details.name) and not has_layout_control(details.name)
+  }
+
+  if saved?.name != details.name {
+    // This isn't part of BusinessName, since such names may already be saved.
+    if looks_blank(details.name) { fail calls.invalid("Enter a name.", field: "name") }
+    if has_layout_control(details.name) { fail calls.invalid(no_layout_controls, field: "name") }
+  } else if saved?.trade == details.trade {
+    return  // Putting a listing back can leave two with one name, and both must stay editable.
+  }
+
   wanted = as_read(details.name)
-  if wanted.is_empty() { fail calls.invalid("Enter a name.", field: "name") }
   for (id, other) in access.businesses(db) {
     if own_id == id or other.details.trade != details.trade { continue }
     known_as = access.other_names(db, id) + [Text(other.details.name)]

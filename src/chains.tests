@@ -2,7 +2,7 @@ import test_tabs { BrowserTab, css }
 import server/scenarios { TestClient, becomes_true, wait }
 import ./account { joined, signed_in }
 import ./businesses { listed }
-import ./main { play }
+import ./main { joined_earlier, play }
 import ./neighborhood { elm_street }
 import ./neighbors { id_of, trust }
 import ./people
@@ -74,7 +74,7 @@ fn reads_left_to_right(tab: BrowserTab) -> Bool {
 }
 
 // There's one for each way that text sets its direction. The last two force it, and the very last
-// first closes the isolation that a <bdi> would give it.
+// first closes the isolation that a <bdi> would give it. Such names may already be saved.
 const directed_names: [Str] = [
   "Bo",
   "אבי",
@@ -88,20 +88,26 @@ const directed_names: [Str] = [
 test "no two names can change the order of a chain" with scenarios, test_tabs {
   set_time_limit(2m)
   play(() => {
-    (ann, bo, cy) = (joined("Ann"), joined("Bo"), joined("Cy"))
-    trust(ann, "Bo")
-    trust(bo, "Cy")
-    review(cy, listed(cy, "Drip Stop"), 5)
+    ann = joined("Ann")
+    business_id = listed(ann, "Drip Stop")
+
+    // Each has the same direction as a friend's name, and can't be that name.
+    reviewers = directed_names.map(name => name.repeat(2))
+    for i, name in reviewers { review(joined_earlier("reviewer{i}", name), business_id, 5) }
+    friends = List.filled_by(reviewers.size, i => joined_earlier("friend{i}", directed_names[i]))
+
     tab = ann.open_tab("/")
     var misread = List<(Str, Str)>()
-    for friend in directed_names {
-      go_by(bo, friend)
-      for name in directed_names {
-        reviewer = name.repeat(2)  // It has the same direction, and can't be the friend's name.
-        go_by(cy, reviewer)
+    for i, friend in directed_names {
+      trust(ann, friend)
+      for reviewer in reviewers {
+        trust(friends[i], reviewer)
         expect becomes_true(5s, () => tab.texts(css(".chain")) == ["You → {friend} → {reviewer}"])
-        if not reads_left_to_right(tab) { misread.push((friend, name)) }
+        if not reads_left_to_right(tab) { misread.push((friend, reviewer)) }
+        trust(friends[i], reviewer, is_trusted: false)
       }
+
+      trust(ann, friend, is_trusted: false)
     }
 
     expect misread.is_empty()

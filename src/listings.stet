@@ -61,14 +61,17 @@ spec fn only_sets(
 export mutation update(staff: Staff, edit db: State, id: Text, change: Edit<Details>) -> Details {
   claim if succeeds { only_sets(old db, db, id, details: result, status: none) }
 
-  saved = access.listing(db, staff, id)
-  details = businesses.trimmed(change.over(saved.details))
-
-  // Putting a listing back can leave two with one name, and their phones must still be editable.
-  if details.name != saved.details.name or details.trade != saved.details.trade {
-    businesses.check_name(db, details, own_id: saved.merged_into else id)
+  // A screen that's up to date can always keep the saved name and trade, whatever that name is.
+  claim if (old db).businesses.row(id) is some(was)
+      and change.over(was.details) returns asked
+      and businesses.trimmed(asked).name == was.details.name
+      and asked.trade == was.details.trade {
+    succeeds and result.phone == asked.phone
   }
 
+  saved = access.listing(db, staff, id)
+  details = businesses.trimmed(change.over(saved.details))
+  businesses.check_name(db, details, saved: saved.details, own_id: saved.merged_into else id)
   db.businesses.put(id, Business { ..saved, details, is_checked: true })
   details
 }

@@ -3,12 +3,15 @@ import unicode
 
 // Drops what a reader wouldn't notice about a name.
 pub fn as_read(name: Str) -> Text {
-  visible = unicode.split_where(name, is_invisible).join("")
+  // Unicode counts an empty Braille cell as a symbol, but it's drawn as a space.
+  visible = unicode.split_where(name, is_invisible).join("").replace("\u{2800}", " ")
   unicode.name_key(unicode.words(visible).join(" ").replace("’", "'"))
 }
 
-// Unicode counts an empty Braille cell as a symbol, but it draws nothing either.
-pub fn looks_blank(text: Str) -> Bool { as_read(text.replace("\u{2800}", " ")).is_empty() }
+pub fn looks_blank(text: Str) -> Bool { as_read(text).is_empty() }
+
+pub const no_layout_controls =
+  "A name can't have invisible controls for the direction or layout of text. Try typing it afresh."
 
 // Whether it has a control that can't just be ignored, since it changes what a reader sees. One for
 // direction can draw "neB" as "Ben". A separator of lines is a space in one font, and nothing in
@@ -24,5 +27,7 @@ pub fn has_layout_control(name: Str) -> Bool {
 }
 
 fn is_invisible(char: Char) -> Bool {
-  unicode.is_default_ignorable(char) or (unicode.category(char) is :control and not char.is_space())
+  unicode.is_default_ignorable(char)
+    or (unicode.category(char) is :control and not char.is_space())
+    or char is '\u{fff9}'..='\u{fffc}'  // Unicode means these to show, but browsers draw nothing.
 }

@@ -6,10 +6,11 @@ import server/scenarios { Call, anonymous, checkpoint, start }
 import ../share/joining { anyone_may_join }
 import ./account { joined, mailed_code, name_is_taken, signed_in }
 import ./businesses
-import ./main { play }
+import ./main { joined_earlier, play }
 import ./neighbors { id_of }
 import ./people
 import ./profiles { Introduction, go_by }
+import ./roles { Role }
 import ./state { Business, Details, Profile, State }
 
 // Changes to a name that a reader wouldn't take for another.
@@ -22,7 +23,8 @@ pub table Disguise  | plain: Str | typed: Str {
   separate_accent   | "é"        | "e\u{301}"
   soft_hyphen       | "a"        | "a\u{ad}"
   zero_width_space  | "s"        | "s\u{200b}"
-  direction_mark    | "J"        | "\u{200e} J"
+  word_joiner       | "J"        | "\u{2060} J"
+  braille_cell      | " "        | "\u{2800}"
   control_character | "i"        | "i\u{1}"
 }
 
@@ -201,7 +203,7 @@ fn introduce_as(edit db: State, id: Str, name: Str, street: Str) {
 }
 
 test "a saved name that would be refused today stays, until its owner gives it up" {
-  name = each("Sam", "You", "Bo → Cy")
+  name = each("Sam", "You", "Bo → Cy", "\u{202e}neB", "You\u{2800}")
   var db = State {}
   for id in ["one", "other"] { db.profiles.insert(id, Profile { name }) }
   for id in ["one", "other"] { introduce_as(edit db, id, name, "Elm Street") }
@@ -214,4 +216,29 @@ test "someone whose saved name is invisible can still change their street" {
   var db = State {}
   db.profiles.insert("dev", Profile { name: "\u{ad}" })
   introduce_as(edit db, "dev", "\u{ad}", "Elm Street")
+}
+
+test "a neighbor whose saved name has an override is still listed, and can change their street"
+    with scenarios {
+  play(() => {
+    (carla, ann) = (joined_earlier("carla", "\u{202e}neB"), joined("Ann"))
+    go_by(carla, "\u{202e}neB", street: "Elm Street")
+    expect ann.send(Server.profiles.page(id_of(ann, "\u{202e}neB"))).neighbor.street == "Elm Street"
+  })
+}
+
+test "a listing keeps a saved name that would be refused today, while the rest is corrected" {
+  saved = Details { name: each("\u{202e}potS pirD", "\u{2800}"), trade: :plumber }
+  details = each(Details { ..saved, phone: "555-0101" }, Details { ..saved, trade: :roofer })
+  var before = State {}, tx = saved_state.fake_tx("mo", Moment.epoch(), Role.moderator.rank())
+  before.businesses.insert("drip", Business { details: saved, added_by: "dev" })
+  businesses.check_name(before, details, saved: saved, own_id: "drip")
+
+  var after = copy before
+  after.businesses.put("drip", Business { details, added_by: "dev", is_checked: true })
+  saved_state.run_rules(before, after, edit tx)
+  expect tx.broken_rule is none
+
+  renamed = Details { ..details, name: "{saved.name}\u{2800}" }
+  expect businesses.check_name(before, renamed, saved: saved, own_id: "drip") fails _
 }
