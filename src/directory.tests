@@ -1,10 +1,11 @@
-import test_tabs { css, open_tab }
+import test_tabs { BrowserTab, css, open_tab }
 import server/scenarios { anonymous, wait }
-import ./account { join_by_form, joined }
+import ./account { join_by_form, joined, signed_in }
 import ./neighborhood { elm_street }
 import ./businesses { listed }
 import ./main { play }
-import ./neighbors { trust }
+import ./neighbors { id_of, trust }
+import ./people
 import ./reviews { review }
 
 test "the directory is for those who have joined, and a sign-out clears every tab"
@@ -68,6 +69,39 @@ test "a newcomer has no ratings until they trust someone" with scenarios, test_t
     expect tab.texts(css(".score")) == ["3.4"] and tab.is_visible("And 2 more in this circle")
     expect not tab.is_visible("Choose whom you trust")
   })
+}
+
+test "a card names three of the friends who link to a reviewer, and the page names them all"
+    with scenarios, test_tabs {
+  play(() => {
+    (street, admin) = (elm_street(), signed_in("admin"))
+    ann = street.people["Ann"]
+    for name in ["Femi", "Ellen"] { trust(ann, name) }
+    for name in ["Ben", "Carla", "Ellen", "Femi"] { trust(street.people[name], "Grace") }
+    card = ann.open_tab("/?search=notch")
+    page = ann.open_tab("/businesses/{street.business_ids["Top Notch Roofing"]}")
+    expect card.texts(css(".score")) == ["5.0"]
+    expect chains_in(card) == ["You → Ben, Carla, Dev, or 2 more → Grace"]
+    expect chains_in(page) == ["You → Ben, Carla, Dev, Ellen, or Femi → Grace"]
+
+    ids = ["Dev", "Femi"].map(name => id_of(ann, name))
+    for id in ids { admin.send(Server.people.set_disabled(id, true)) }
+    expect chains_in(card) == ["You → Ben, Carla, Dev Account disabled, or 2 more → Grace"]
+    expect chains_in(page)
+      == ["You → Ben, Carla, Dev Account disabled, Ellen, or Femi Account disabled → Grace"]
+
+    for id in ids { admin.send(Server.people.set_disabled(id, false)) }
+    trust(ann, "Femi", is_trusted: false)
+    expect chains_in(card) == ["You → Ben, Carla, Dev, or 1 more → Grace"]
+    trust(ann, "Ellen", is_trusted: false)
+    expect chains_in(card) == ["You → Ben, Carla, or Dev → Grace"]
+  })
+}
+
+// The rating's chains, once the page has caught up.
+fn chains_in(tab: BrowserTab) -> List<Text> {
+  wait(3s)
+  tab.texts(css(".voices .chain"))
 }
 
 test "of equal ratings, the one with more reviewers comes first" with scenarios {
