@@ -22,6 +22,11 @@ spec fn Entry.is_right(self, db: State, reader: Str) -> Bool {
   db.businesses.row(@id)?.details == @details and verdicts.is_right(@verdict, db, reader, @id)
 }
 
+spec fn Entry.is_small(self) -> Bool {
+  found = @verdict else return true
+  found.voices.size <= 3 and every voice in found.voices { voice.chain.through.size <= 3 }
+}
+
 // A nearer circle's rating comes first, and then a better one. A business with none comes last.
 spec fn are_best_first(entries: [Entry]) -> Bool {
   every i in 1..entries.size {
@@ -37,6 +42,9 @@ export query list(user: User, db: State) -> List<Entry> {
   claim succeeds and every id: Text { result.any(entry => entry.id == id) == is_listed(db, id) }
   claim succeeds and every entry in result { entry.is_right(db, user.id) }
   claim succeeds and result.all_distinct(entry => entry.id) and are_best_first(result)
+
+  // No card grows with the number of its reviewers, or of the reader's friends.
+  claim succeeds and every entry in result { entry.is_small() }
 
   network = access.network_of(db, user)
   var entries = access.businesses(db).map(((id, business)) => Entry(db, network, id, business))
