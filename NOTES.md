@@ -33,6 +33,7 @@ Each says what the app does today.
 19. Only I can ask or recommend in my name, and I can't ask while three of my requests are open, even from two tabs at once.
 20. Everyone who's listed on a neighbor's page really is ticked by that neighbor, and is listed once.
 21. The number in a neighbor's row is the number of names that their page lists for me.
+22. Each friend who's named on a directory card really links me to that reviewer, and the names and the number add up to the chain on the business's page. The card's rating still comes from all the reviewers who count.
 
 ## Other rules
 - A rating is the plain average of its circle's stars, from 1 to 5, to one decimal place. A half rounds up.
@@ -40,7 +41,7 @@ Each says what the app does today.
 - Nobody is asked before being ticked. The screen where I tick says that they may still find out, and that every other neighbor can see my tick.
 - A neighbor has one review of a business, which they update after another job. A change moves its date forward, and never back, even if the server's clock has been set back.
 - Businesses are in order of the circle that rates them, then the rating, then how many reviewers count, then the name. So one that I gave 1 star comes before one that a friend gave 5. Reviews are in order of circle, and then newest first.
-- If several friends link me to a reviewer, the chain names them all. Someone with no chain is marked as outside my circles, whatever their name or street says.
+- If several friends link me to a reviewer, the chain names them all, except on a directory card. That names the first three, in order of name, and counts the rest: "You → Ben, Carla, Dev, or 2 more → Grace". A disabled friend who's only counted there isn't marked. Someone with no chain is marked as outside my circles, whatever their name or street says.
 - A business has one trade, and a name that's already listed in that trade can't be added again, or given to another listing by a moderator. Capitals, extra spaces, the kind of apostrophe and invisible characters make no difference, and U+2800, the empty Braille cell, counts as a space. Putting a listing back or separating it is never refused, so that can leave two with one name.
 - A new or changed name, of a person or a business, is refused if it has one of Unicode's twelve invisible direction controls, or U+2028 or U+2029, which separate lines. The form says why. Hebrew and Arabic letters are accepted. A listing's saved name stays, and a moderator can still correct the rest of it.
 - A phone is a call link only if it has 7 to 15 digits, and otherwise only ASCII spaces, hyphens, dots, parentheses and one leading "+", which only spaces may come before. Anything else that the form accepts is shown as plain text, as typed.
@@ -56,7 +57,7 @@ Each says what the app does today.
 - Someone who's joining only learns that their name is taken once their code is right. They can then choose another, with the same code.
 - A saved name stays, even if it would be refused today, and its owner can still change their street. Any change to it is checked, even of its capitals. An admin whom the settings add is called "Admin", even if that's taken.
 - Someone who was invited isn't listed, and can't be trusted, until they accept. Until then, inviting them again can correct their name.
-- A disabled neighbor's ticks and reviews stay. Readers whose circles include them see them marked "Account disabled" until they're enabled: in every chain, as a reviewer or a link, on their reviews and recommendations, in the list of neighbors, among those whom a neighbor trusts, on the map and on their page. Everyone else no longer sees them, their reviews or their recommendations, and they aren't in the number that a neighbor trusts.
+- A disabled neighbor's ticks and reviews stay. Readers whose circles include them see them marked "Account disabled" until they're enabled: in every chain that names them, as a reviewer or a link, on their reviews and recommendations, in the list of neighbors, among those whom a neighbor trusts, on the map and on their page. Everyone else no longer sees them, their reviews or their recommendations, and they aren't in the number that a neighbor trusts.
 
 ### Whom a neighbor trusts
 - A neighbor's page lists the people they trust, in order of name, with how many there are, whether or not I've ticked them. Each name links to that person's page, and has my own chain to them, or "Outside your circles". If there are none, it says so.

@@ -5,8 +5,8 @@ import ../share/circles { Circle }
 import ./access
 import ./networks { Network }
 import ./state { Business, Details, State }
+import ./summaries { Summary, summary_on }
 import ./terms { is_listed }
-import ./verdicts { Verdict, verdict_on }
 
 // `review_count` includes the reviews that don't count for this reader.
 pub data Entry {
@@ -14,17 +14,16 @@ pub data Entry {
   details: Details,
   other_names: List<Text>,
   is_closed: Bool,
-  verdict: Verdict?,
+  verdict: Summary?,
   review_count: Int,
 }
 
 spec fn Entry.is_right(self, db: State, reader: Str) -> Bool {
-  db.businesses.row(@id)?.details == @details and verdicts.is_right(@verdict, db, reader, @id)
+  db.businesses.row(@id)?.details == @details and summaries.is_right(@verdict, db, reader, @id)
 }
 
 spec fn Entry.is_small(self) -> Bool {
-  found = @verdict else return true
-  found.voices.size <= 3 and every voice in found.voices { voice.chain.through.size <= 3 }
+  if @verdict is some(summary) { summary.is_small() } else { true }
 }
 
 // A nearer circle's rating comes first, and then a better one. A business with none comes last.
@@ -56,7 +55,7 @@ fn Entry.new(db: State, network: Network, id: Text, business: Business) -> Entry
   proved require network.matches(db) and is_listed(db, id)
 
   claim result.id == id and result.details == business.details
-  claim verdicts.is_right(result.verdict, db, network.reader, id)
+  claim summaries.is_right(result.verdict, db, network.reader, id) and result.is_small()
   claim result.verdict?.circle != Circle.outside
 
   reviews = access.reviews_of(db, network, id)
@@ -65,7 +64,7 @@ fn Entry.new(db: State, network: Network, id: Text, business: Business) -> Entry
     details: business.details,
     other_names: access.other_names(db, id),
     is_closed: business.status is :closed,
-    verdict: verdict_on(db, network, reviews),
+    verdict: summary_on(db, network, reviews),
     review_count: reviews.size,
   }
 }
@@ -84,7 +83,7 @@ fn sort(edit entries: List<Entry>) {
 }
 
 // The nearest circle comes first, then the best rating, and then the most reviewers.
-fn rank(verdict: Verdict?) -> (Int, Int, Int) {
+fn rank(verdict: Summary?) -> (Int, Int, Int) {
   found = verdict else return (Circle.outside.distance, 0, 0)
-  (found.circle.distance, -found.tenths, -found.voices.size)
+  (found.circle.distance, -found.tenths, -found.reviewer_count)
 }

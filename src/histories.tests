@@ -14,6 +14,7 @@ import ./neighbors { id_of }
 import ./people
 import ./profiles
 import ./reviews { OwnReview, opinion, review }
+import ./summaries { ShortVoice, Summary }
 import ./verdicts { Verdict, Voice }
 
 type History = List<Step> where it.size <= 30
@@ -138,15 +139,36 @@ fn Street.compare_directory(self, reader: Person) {
     details: Details { name: firm.name, trade: :plumber },
     other_names: @other_names(firm),
     is_closed: @model.status(firm) is :closed,
-    verdict: @verdict(reader, firm),
+    verdict: @verdict(reader, firm).map(it => as_on_card(it)),
     review_count: @model.shown(reader, firm).size,
   })
 
   expect @clients[reader].send(Server.directory.list())
     == entries.sorted_by(entry => match entry.verdict {
-      some(it) => (it.circle.distance, -it.tenths, -it.voices.size)
+      some(it) => (it.circle.distance, -it.tenths, -it.reviewer_count)
       none => (9, 0, 0)
     })
+}
+
+// A card has three reviewers. It names three friends in each chain, and counts the rest.
+fn as_on_card(verdict: Verdict) -> Summary {
+  var voices = List<ShortVoice>()
+  for voice in verdict.voices {
+    var short = ShortVoice { chain: voice.chain, more_links: 0, stars: voice.stars }
+    while short.chain.through.size > 3 {
+      _ = short.chain.through.pop()
+      short.more_links += 1
+    }
+
+    if voices.size < 3 { voices.push(short) }
+  }
+
+  Summary {
+    circle: verdict.circle,
+    tenths: verdict.tenths,
+    reviewer_count: verdict.voices.size,
+    voices,
+  }
 }
 
 fn Street.compare_businesses(self, reader: Person) {

@@ -2,10 +2,10 @@
 import server/members
 import server/scenarios { TestClient }
 import ./account { joined, signed_in }  // so that stet eval has `joined`
-import ./neighborhood { elm_street }  // so that stet eval has it
+import ./neighborhood { elm_street }    // so that stet eval has it
 import ./roles { Role }
 import ./state { Profile }
-import ./shortlists { answered }      // so that stet eval has it
+import ./shortlists { answered }  // so that stet eval has it
 
 // Starts the server and runs a scene. Put any settings that the server needs here, as in "LIMIT=5".
 pub fn play(scene: fn()) {
@@ -28,7 +28,10 @@ pub fn joined_earlier(login: Str, name: Str) -> TestClient {
 }
 
 fn main_with_earlier_name() -> u8 {
-  if Env.get("EARLIER_NAME") is some(name) { add_earlier(name) catch error { panic("{error}") } }
+  if Env.get("EARLIER_NAME") is some(name) {
+    add_earlier(name) catch error { panic("{error}") }
+  }
+
   main()
 }
 

@@ -1,6 +1,7 @@
 // A rating as the page shows it, with a chain of names for each reviewer who counts.
 import extra/text_order
 import ../share/circles { Circle }
+import ./account
 import ./chains { Chain, chain_to }
 import ./networks { Network }
 import ./ratings { Vote }
@@ -48,7 +49,7 @@ pub fn verdict_on(db: State, network: Network, reviews: Map<Text, Review>) -> Ve
   Verdict {
     circle: rating.circle,
     tenths: rating.tenths,
-    voices: voices_of(db, network, rating.votes),
+    voices: voices_of(db, network, by_name(db, rating.votes)),
   }
 }
 
@@ -68,11 +69,13 @@ fn voices_of(db: State, network: Network, votes: [Vote]) -> List<Voice> {
     }
   }
 
-  var voices =
-    votes.map(vote => Voice { chain: chain_to(db, network, vote.reviewer), stars: vote.stars })
+  votes.map(vote => Voice { chain: chain_to(db, network, vote.reviewer), stars: vote.stars })
+}
 
-  spec unsorted = voices
-  text_order.sort_by(edit voices, voice => voice.chain.name)
-  prove is_permutation(voices, unsorted)
-  voices
+pub fn by_name(db: State, votes: [Vote]) -> List<Vote> {
+  claim is_permutation(result, votes)
+
+  var sorted: List<Vote> = votes
+  text_order.sort_by(edit sorted, vote => account.name_of(db, vote.reviewer))
+  sorted
 }

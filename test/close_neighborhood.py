@@ -90,7 +90,13 @@ def check(cookies, business_ids):
     entries = {entry["id"]: entry for entry in opened(cookies["Reader"], "directory/list")}
     assert len(entries) == 500
     for business, id in enumerate(business_ids):
-        assert entries[id]["verdict"]["tenths"] == sum(stars for _, stars in reviews_of(business))
+        verdict, reviews = entries[id]["verdict"], sorted(reviews_of(business))
+        assert verdict["tenths"] == sum(stars for _, stars in reviews)
+        assert verdict["reviewer_count"] == 10
+        assert [(voice["chain"]["name"], voice["stars"]) for voice in verdict["voices"]] == reviews[:3]
+        for voice in verdict["voices"]:
+            assert [link["name"] for link in voice["chain"]["through"]] == FRIENDS[:3]
+            assert voice["more_links"] == 146
 
     page = opened(cookies["Reader"], "businesses/page", id=business_ids[0])
     chains = [voice["chain"] for voice in page["verdict"]["voices"]]

@@ -1,9 +1,7 @@
 // One business in the directory.
 import ../../src/directory { Entry }
 import ./trade_icon { TradeIcon }
-import ./verdict_views { Score, Voices }
-
-const most_voices = 3
+import ./verdict_views { Score, ShortVoices }
 
 pub view BusinessCard(entry: Entry) {
   <li class="card business">
@@ -17,7 +15,7 @@ pub view BusinessCard(entry: Entry) {
       if entry.verdict is some(verdict) { <Score tenths={verdict.tenths}/> }
     </div>
     if entry.verdict is some(verdict) {
-      <Voices voices={verdict.voices[..min(most_voices, verdict.voices.size)]}/>
+      <ShortVoices voices={verdict.voices}/>
     }
     if footnote(entry) is some(note) { <small class="muted footnote">{note}</small> }
   </li>
@@ -25,11 +23,12 @@ pub view BusinessCard(entry: Entry) {
 
 // Mentions the reviews that the card doesn't show.
 fn footnote(entry: Entry) -> Text? {
-  counted = entry.verdict?.voices.size else 0
+  counted = entry.verdict?.reviewer_count else 0
+  shown = entry.verdict?.voices.size else 0
   others = (entry.review_count - counted).with_noun("review", "reviews")
   if entry.review_count == 0 { return "No reviews yet" }
   if counted == 0 { return "{others} from outside your circles" }
-  if counted > most_voices { return "And {counted - most_voices} more in this circle" }
+  if counted > shown { return "And {counted - shown} more in this circle" }
   if entry.review_count > counted { return "{others} from farther away, not counted" }
   none
 }

@@ -2,13 +2,20 @@
 import ../../src/chains { Chain }
 import ./circle_words
 
-pub view ChainLine(chain: Chain) {
+// `more_links` is how many linking friends were left out of the chain.
+pub view ChainLine(chain: Chain, more_links: Int = 0) {
+  live part_count = chain.through.size + if more_links > 0 { 1 } else { 0 }
+
   <span class="chain circle-{chain.circle.name}">
     if chain.circle is :trusted | :trusted_by_friends { "You" <Arrow/> }
     if not chain.through.is_empty() {
       for i, link in chain.through key link.id {
-        {separator_before(i, chain.through.size)}
+        {separator_before(i, @part_count)}
         <Step is_disabled={link.is_disabled}><span class="step">{link.name}</span></Step>
+      }
+      if more_links > 0 {
+        {separator_before(chain.through.size, @part_count)}
+        <span class="step">"{more_links} more"</span>
       }
       <Arrow/>
     }

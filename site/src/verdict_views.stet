@@ -1,5 +1,6 @@
 // A rating, and the people whom it comes from.
 import icons { Icon }
+import ../../src/summaries { ShortVoice }
 import ../../src/verdicts { Verdict, Voice }
 import ./chain_line { ChainLine }
 import ./circle_words
@@ -15,6 +16,16 @@ pub view Voices(voices: [Voice]) {
   <ul class="voices">
     for voice in voices key voice.chain.id {
       <li><ChainLine chain={voice.chain}/> <Stars count={voice.stars}/></li>
+    }
+  </ul>
+}
+
+pub view ShortVoices(voices: [ShortVoice]) {
+  <ul class="voices">
+    for voice in voices key voice.chain.id {
+      <li>
+        <ChainLine chain={voice.chain} more_links={voice.more_links}/> <Stars count={voice.stars}/>
+      </li>
     }
   </ul>
 }
