@@ -127,6 +127,65 @@ test "the queue points from a new listing to a removed one with its name or phon
   })
 }
 
+// Expects the queue's rows to have just these warnings, each of a removed listing.
+fn expect_queue(moderator: TestClient, rows: [(Str, Str?)]) {
+  desk = moderator.open_tab("/listings")
+  expect desk.texts(css(".waiting div > a")) == rows.map(row => Text(row.0))
+  for i, (_, removed) in rows {
+    warnings = desk.texts(css(".waiting li:nth-child({i + 1}) strong"))
+    expect warnings
+      == if removed is some(name) { ["Looks like {name}, which was removed"] } else { [] }
+  }
+}
+
+test "a removed name that comes back is pointed out, however short it is or whatever it hides"
+    with scenarios, test_tabs {
+  play(() => {
+    (admin, dev) = (signed_in("admin"), joined("Dev"))
+    for name in ["ABC", "A-1", "J.R.", "Cowboy Pipes"] {
+      set_status_now(admin, listed(admin, name), :removed)
+    }
+
+    for name in ["ABC", "A-1", "J.R.", "Cow\u{200b}boy Pipes", "ABC Plumbing"] {
+      _ = listed(dev, name)
+    }
+
+    expect_queue(admin, [
+      ("A-1", "A-1"), ("ABC", "ABC"), ("ABC Plumbing", none),
+      ("Cow\u{200b}boy Pipes", "Cowboy Pipes"), ("J.R.", "J.R."),
+    ])
+
+    tab = dev.open_tab("/add")
+    expect tab.count(css(".similar")) == 0
+    tab.type("Business name", "abc")
+    expect tab.texts(css(".similar a")) == ["ABC"]
+  })
+}
+
+test "a phone is pointed out even if other digits follow it" with scenarios, test_tabs {
+  play(() => {
+    (admin, dev) = (signed_in("admin"), joined("Dev"))
+    for (name, phone) in [("Cowboy Pipes", "555-0199"), ("Shady Roofs", "555-0188 / 555-0187")] {
+      set_status_now(admin, listed_on(admin, name, phone), :removed)
+    }
+
+    _ = listed_on(dev, "Honest Drains", "555-0199 ext 2")
+    _ = listed_on(dev, "Fine Tiles", "555-0199 (24 hours)")
+    _ = listed_on(dev, "Good Slates", "555-0188")
+    _ = listed_on(dev, "Ortiz & Sons", "555-0102")
+    _ = listed_on(dev, "Able Locks", "(415) 555-0161")
+    _ = listed_on(dev, "Bright Spark", "(415) 555-0162")
+    expect_queue(admin, [
+      ("Able Locks", none), ("Bright Spark", none), ("Fine Tiles", "Cowboy Pipes"),
+      ("Good Slates", "Shady Roofs"), ("Honest Drains", "Cowboy Pipes"), ("Ortiz & Sons", none),
+    ])
+
+    tab = dev.open_tab("/add")
+    tab.type("Phone (optional)", "555-0102 ext 2")
+    expect tab.texts(css(".similar a")) == ["Ortiz & Sons"]
+  })
+}
+
 test "every removed lookalike is named beside a listed one, until it's merged"
     with scenarios, test_tabs {
   play(() => {
