@@ -4,7 +4,7 @@ import error
 import server/backend { Password, Session, User }
 import ../share/joining { anyone_may_join }
 import ./account_mail
-import ./names { as_read, has_layout_control, looks_blank, no_layout_controls }
+import ../share/names { as_read, has_layout_control, looks_blank, no_layout_controls }
 import ./roles { Role }
 import ./state { database, Profile, State }
 

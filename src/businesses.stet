@@ -3,7 +3,7 @@ import calls
 import unicode
 import server/backend { Tx, User }
 import ./access
-import ./names { as_read, has_layout_control, looks_blank, no_layout_controls }
+import ../share/names { as_read, has_layout_control, looks_blank, no_layout_controls }
 import ./reviews { OwnReview, ShownReview }
 import ./state { Business, State }
 import ./terms { business_of, has_reviewed, is_listed, is_newest_review, is_shown_to }

@@ -5,7 +5,7 @@ import ../share/trades { Trade }
 import ./account { joined, signed_in }
 import ./listings { rename, seen_now }
 import ./main { play }
-import ./names { Disguises, disguised, control_is_refused }
+import ./names as name_tests { Disguises, disguised, control_is_refused }
 
 // Lists a business, and returns its id.
 pub fn listed(neighbor: TestClient, name: Str, trade: Trade = :plumber) -> Text {

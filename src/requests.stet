@@ -4,7 +4,7 @@ import server/backend { Now, Tx, User }
 import ../share/trades { Trade }
 import ./access
 import ./chains { Chain, chain_to }
-import ./names { looks_blank }
+import ../share/names { looks_blank }
 import ./networks { Network }
 import ./recommendations { OwnRecommendation }
 import ./shortlists { Candidate, shortlist }

@@ -7,7 +7,7 @@ import server/store
 import ../share/asking { days_open, most_open_requests }
 import ../share/statuses { Status }
 import ../share/trades { Trade }
-import ./names { as_read, has_layout_control, looks_blank }
+import ../share/names { as_read, has_layout_control, looks_blank }
 import ./roles { Role }
 import ./terms { are_three_open, has_three_open }
 
