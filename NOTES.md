@@ -3,6 +3,7 @@
 ## Open questions
 Each says what the app does today.
 - **May a name have U+2028 or U+2029, which separate lines?** They aren't direction controls, but Chromium can draw them as nothing, so "B", U+2028, "en" passes for Ben. Ignoring them would let one stand in for a space in another font. So they're refused too, to keep rule 16.
+- **Does "AB" with a zero-width space after it look like the same with " Co" added?** It used to, since the hidden character made the name long enough. The ticket says both that such characters make no difference and that what looked alike still does. The first wins, so it's treated as "AB" and "AB Co" are, which get no warning.
 - **Should I see myself among the people whom a neighbor trusts?** The ticket asks for everyone they trust, but rule 10 says that no account is shown who trusts it, and the ticket doesn't lift that. So I'm left out of the list and of its number. Ben trusts Ann and three others: Ann reads "trusts 3", and everyone else "trusts 4".
 
 ## Who may do what
@@ -48,6 +49,7 @@ Each says what the app does today.
 - A new listing shows at once, and is in the moderators' queue until one of them passes or changes it.
 - A closed business is only found by a search, and can still be reviewed. A removed one is hidden until a moderator puts it back or merges it into another.
 - A removed business may be added again. If a waiting listing looks like removed ones that aren't merged, by name or phone, the queue names each, says that it was removed, and links to it. That's as well as any listed lookalike.
+- Two listings look alike, in the queue and on Add a business, if their names count as the same, however short. They also do if one name is in the other and has four bytes or more, apart from capitals, accents, spaces, apostrophes, hyphens, dots and commas, and with "&" as "and". Invisible characters make no difference. Two phones look alike if, going by digits alone, the last seven of either appear in a row in the other. With nothing typed, nothing is suggested.
 - My review of a removed business stays under Your reviews, after the others, newest first, marked "No longer listed". I can delete it there, but not change it, and it isn't in my count of reviews. Of the listing, I see only its name and trade.
 - After a merge, the listing that's kept has both sets of reviews, and is found by both names. If someone reviewed both, only their newer review shows and counts, and deleting it deletes both, which they're told first.
 - A merge can be undone. Each review then goes back to the listing that was shown when it was first begun. A listing that has duplicates can't itself be merged until they're separated.

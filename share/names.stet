@@ -3,9 +3,12 @@ import unicode
 
 // Drops what a reader wouldn't notice about a name.
 pub fn as_read(name: Str) -> Text {
-  // Unicode counts an empty Braille cell as a symbol, but it's drawn as a space.
-  visible = unicode.split_where(name, is_invisible).join("").replace("\u{2800}", " ")
-  unicode.name_key(unicode.words(visible).join(" ").replace("’", "'"))
+  unicode.name_key(unicode.words(visible(name)).join(" ").replace("’", "'"))
+}
+
+// Unicode counts an empty Braille cell as a symbol, but it's drawn as a space.
+pub fn visible(name: Str) -> Text {
+  unicode.split_where(name, is_invisible).join("").replace("\u{2800}", " ")
 }
 
 pub fn looks_blank(text: Str) -> Bool { as_read(text).is_empty() }

@@ -127,12 +127,12 @@ test "the queue points from a new listing to a removed one with its name or phon
   })
 }
 
-// Expects the queue's rows to have just these warnings, each of a removed listing.
+// Expects the queue to have these rows, each pointing to just that removed listing, if any.
 fn expect_queue(moderator: TestClient, rows: [(Str, Str?)]) {
   desk = moderator.open_tab("/listings")
   expect desk.texts(css(".waiting div > a")) == rows.map(row => Text(row.0))
   for i, (_, removed) in rows {
-    warnings = desk.texts(css(".waiting li:nth-child({i + 1}) strong"))
+    warnings = desk.texts(css(".waiting li:nth-child({i + 1}) .danger"))
     expect warnings
       == if removed is some(name) { ["Looks like {name}, which was removed"] } else { [] }
   }
@@ -154,6 +154,8 @@ test "a removed name that comes back is pointed out, however short it is or what
       ("A-1", "A-1"), ("ABC", "ABC"), ("ABC Plumbing", none),
       ("Cow\u{200b}boy Pipes", "Cowboy Pipes"), ("J.R.", "J.R."),
     ])
+
+    expect admin.open_tab("/listings").count(css(".waiting .warning")) == 0
 
     tab = dev.open_tab("/add")
     expect tab.count(css(".similar")) == 0
@@ -179,6 +181,10 @@ test "a phone is pointed out even if other digits follow it" with scenarios, tes
       ("Able Locks", none), ("Bright Spark", none), ("Fine Tiles", "Cowboy Pipes"),
       ("Good Slates", "Shady Roofs"), ("Honest Drains", "Cowboy Pipes"), ("Ortiz & Sons", none),
     ])
+
+    // Both of those have 5501992 in their digits.
+    expect admin.open_tab("/listings").texts(css(".waiting .warning"))
+      == ["May be the same as Honest Drains", "May be the same as Fine Tiles"]
 
     tab = dev.open_tab("/add")
     tab.type("Phone (optional)", "555-0102 ext 2")

@@ -5,14 +5,15 @@ import ../../share/trades { Trade }
 import ../../src/businesses { Details }
 import ../../src/directory
 import ./layout { Field, Shell }
-import ./lookalikes { look_alike }
+import ./lookalikes { Likeness, look_alike }
 
 // `request` is the id of a request that the reader is on their way to answering.
 view AddBusinessScreen(request: Text? = none) at "/add" in Shell {
   live entries = await Server.directory.list()
   var draft = Draft<Details>.blank()
-  live similar =
-    @entries.filter(entry => look_alike(@draft.name.text(), @draft.phone.text(), entry.details))
+  live listed = @entries.map(entry => (entry, Likeness(entry.details.name, entry.details.phone)))
+  live typed = Likeness(@draft.name.text(), @draft.phone.text())
+  live similar = @listed.filter(it => look_alike(@typed, it.1)).map(it => it.0)
 
   <title>"Add a business"</title>
   <hgroup>

@@ -5,7 +5,7 @@ import extra/data_table { DataTable }
 import ../../src/listings { Listing, Overview }
 import ./correction_views { CorrectionRow }
 import ./layout { Shell }
-import ./lookalikes { look_alike }
+import ./lookalikes { Likeness, look_alike }
 import ./merge_card { ListingLink, can_be_kept }
 import ./trade_icon { TradeIcon }
 import ../../src/corrections
@@ -14,7 +14,8 @@ view ListingsScreen() at "/listings" in Shell {
   live overviews = await Server.listings.all()
   live sent = await Server.corrections.waiting()
   live waiting = @overviews.filter(overview => not overview.is_checked)
-  live removed = @overviews.filter(overview => is_removed(overview.listing))
+  live compared = @overviews.map(overview => Compared(overview.listing))
+  live removed = @compared.filter(it => is_removed(it.listing))
 
   <title>"Tidy up"</title>
   <hgroup>
@@ -33,7 +34,7 @@ view ListingsScreen() at "/listings" in Shell {
         <CorrectionRow signed={signed} business_name={subject.listing.details.name}/>
       }
       for overview in @waiting key overview.listing.id {
-        <WaitingRow overview={overview} all={@overviews} removed={@removed}/>
+        <WaitingRow overview={overview} all={@compared} removed={@removed}/>
       }
     </ul>
   </section>
@@ -43,12 +44,18 @@ view ListingsScreen() at "/listings" in Shell {
   </section>
 }
 
-view WaitingRow(overview: Overview, all: [Overview], removed: [Overview]) {
+data Compared { listing: Listing, likeness: Likeness }
+
+fn Compared.new(listing: Listing) -> Compared {
+  Compared { listing, likeness: Likeness(listing.details.name, listing.details.phone) }
+}
+
+view WaitingRow(overview: Overview, all: [Compared], removed: [Compared]) {
   live details = overview.listing.details
   live decision = calls.deciding_on(overview.listing)
-  live twin = all.first_where(other => is_twin(overview.listing, other.listing))
-  live removed_twins =
-    removed.filter(other => look_alike(@details.name, @details.phone, other.listing.details))
+  live own = Compared(overview.listing)
+  live twin = all.first_where(other => is_twin(@own, other))
+  live removed_twins = removed.filter(other => look_alike(@own.likeness, other.likeness))
 
   <li>
     <span class="trade-tile"><TradeIcon trade={@details.trade}/></span>
@@ -95,10 +102,10 @@ fn is_removed(listing: Listing) -> Bool {
   listing.status is :removed and listing.merged_into is none
 }
 
-fn is_twin(listing: Listing, other: Listing) -> Bool {
-  other.id != listing.id
-    and can_be_kept(other)
-    and look_alike(listing.details.name, listing.details.phone, other.details)
+fn is_twin(own: Compared, other: Compared) -> Bool {
+  other.listing.id != own.listing.id
+    and can_be_kept(other.listing)
+    and look_alike(own.likeness, other.likeness)
 }
 
 data Row { id: Text, name: Text, trade: Text, phone: Text, status: Text, reviews: Int }

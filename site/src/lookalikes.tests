@@ -1,13 +1,25 @@
-import ../../share/names { as_read }
+import ../../src/businesses { Details }
 
 const ortiz = Details { name: "Ortíz & Sons", trade: :plumber, phone: "(415) 555-0102" }
 
-expect look_alike("ortiz and son's plumbing", "", ortiz)
-expect look_alike("Ortiz", "", ortiz)
-expect look_alike("Luis", "555 0102", ortiz)
-expect not look_alike("Ort", "0102", ortiz)
-expect not look_alike("Drip Stop", "555-0101", ortiz)
-expect not look_alike("", "", Details { ..ortiz, phone: "" })
+fn looks_like(name: Str, phone: Str, other: Details) -> Bool {
+  look_alike(Likeness(name, phone), Likeness(other.name, other.phone))
+}
+
+expect looks_like("ortiz and son's plumbing", "", ortiz)
+expect looks_like("Ortiz", "", ortiz)
+expect looks_like("Luis", "555 0102", ortiz)
+expect not looks_like("Ort", "0102", ortiz)
+expect not looks_like("Drip Stop", "555-0101", ortiz)
+expect not looks_like("", "", Details { ..ortiz, phone: "" })
+
+// A name of only invisible characters may already be saved.
+expect not looks_like("", "", Details { ..ortiz, name: "\u{2800}" })
+expect looks_like("\u{2800}", "", Details { ..ortiz, name: "\u{2800}" })
+
+// README.md gives these as what the guess misses.
+expect not looks_like("Luis", "555-0102 ext 2", Details { ..ortiz, phone: "555-0102 ext 3" })
+expect not looks_like("A1", "", Details { ..ortiz, name: "A-1" })
 
 // What names are made of. There are few, so that two drawn names often overlap.
 table Piece        | typed: Str | is_invisible: Bool {
@@ -40,7 +52,7 @@ fn name_from(before: [Piece], after: [Piece] = []) -> Text {
 }
 
 fn names_look_alike(name: Str, other: Str) -> Bool {
-  look_alike(name, "", Details { name: other, trade: :plumber })
+  looks_like(name, "", Details { name: other, trade: :plumber })
 }
 
 test "two names that count as the same look alike, however short" (pieces: Pieces) {
@@ -52,12 +64,16 @@ test "two names that count as the same look alike, however short" (pieces: Piece
   }
 }
 
-test "invisible characters hide no lookalike" (shared: Pieces, before: Pieces, after: Pieces) {
-  plain = shared.filter(it => not it.is_invisible)
-  longer = before.map(it => it.typed).join("") + name_from(plain, after)
-  if names_look_alike(name_from(plain), longer) {
-    expect names_look_alike(name_from(shared), longer)
-    expect names_look_alike(longer, name_from(shared))
+fn seen(pieces: [Piece]) -> List<Piece> { pieces.filter(it => not it.is_invisible) }
+
+test "invisible characters make no difference" (shared: Pieces, before: Pieces, after: Pieces) {
+  are_alike =
+    names_look_alike(name_from(seen(shared)), name_from(seen(before + shared), seen(after)))
+  for name in [name_from(shared), name_from(seen(shared))] {
+    for longer in [name_from(before + shared, after), name_from(before + seen(shared), after)] {
+      expect names_look_alike(name, longer) == are_alike
+      expect names_look_alike(longer, name) == are_alike
+    }
   }
 }
 
@@ -77,7 +93,9 @@ test "a name looks like any that has it as typed, unless it's very short" (
   after: Pieces,
 ) {
   (name, longer) = (name_from(shared), name_from(shared, after))
-  if overlap_as_typed(name, longer) { expect names_look_alike(name, longer) }
+  ink = name_from(seen(shared).filter(it => it is not :braille_cell))
+  is_long_enough = overlap_as_typed(ink, ink)
+  if is_long_enough and overlap_as_typed(name, longer) { expect names_look_alike(name, longer) }
 }
 
 table Around | typed: Str {
@@ -101,7 +119,7 @@ test "a phone looks like any that has its last seven digits, whatever is around 
   for (digits, is_alike) in [(Int(number), true), (number + 1_000_000, false)] {
     longer = "{before.typed.trim()}{digits / 10_000}-{(digits % 10_000).zero_pad(4)}{after.typed}"
     if longer.size > 30 { continue }
-    expect look_alike("Luis", plain, Details { ..ortiz, phone: longer }) == is_alike
-    expect look_alike("Luis", longer, Details { ..ortiz, phone: plain }) == is_alike
+    expect looks_like("Luis", plain, Details { ..ortiz, phone: longer }) == is_alike
+    expect looks_like("Luis", longer, Details { ..ortiz, phone: plain }) == is_alike
   }
 }
