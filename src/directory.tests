@@ -59,6 +59,30 @@ test "a search and a trade narrow the list together, and last through a reload"
   })
 }
 
+test "a search finds a trade's plural, takes & for and, and ignores apostrophes"
+    with scenarios, test_tabs {
+  play(() => {
+    ann = elm_street().people["Ann"]
+    for name in ["Joe's Plumbing", "Hill and Dale"] { _ = listed(ann, name, :other) }
+    tab = ann.open_tab("/")
+    searches: [(Str, List<Text>)] = [
+      ("plumbers", ["Ortiz & Sons", "Rapid Rooter", "Drip Stop"]),
+      ("Electricians", ["Bright Spark"]),
+      ("plumbers ortiz", ["Ortiz & Sons"]),
+      ("ortiz and sons", ["Ortiz & Sons"]),
+      ("joes", ["Joe's Plumbing"]),
+      ("joe’s", ["Joe's Plumbing"]),
+      ("hill & dale", ["Hill and Dale"]),
+      ("gas", []),
+    ]
+
+    for (search, found) in searches {
+      tab.type("Search businesses", search)
+      expect tab.texts(css("h3")) == found
+    }
+  })
+}
+
 test "a newcomer has no ratings until they trust someone" with scenarios, test_tabs {
   play(() => {
     (_, ivy) = (elm_street(), joined("Ivy"))
