@@ -1,12 +1,12 @@
 // The first screen lists the businesses, under the circle that rates each for the reader.
 import icons { Icon }
-import text_search
 import ../../share/circles { Circle }
 import ../../share/trades { Trade }
 import ../../src/directory { Entry }
 import ./business_card { BusinessCard }
 import ./circle_words
 import ./layout { Shell }
+import ./searching
 import ./trade_icon { TradeIcon }
 
 view DirectoryScreen(edit search: Text = "", edit trade: Trade? = none) at "/" in Shell {
@@ -59,9 +59,8 @@ view DirectoryScreen(edit search: Text = "", edit trade: Trade? = none) at "/" i
 pub fn is_wanted(entry: Entry, search: Str, trade: Trade?) -> Bool {
   if entry.is_closed and search.is_blank() { return false }
   details = entry.details
-  described = "{details.name} {entry.other_names.join(" ")} {details.trade.label} {details.about}"
-  (trade is none or trade == details.trade)
-    and search.words().list().all(word => text_search.contains(described, word))
+  described = "{details.name} {entry.other_names.join(" ")} {details.about}"
+  (trade is none or trade == details.trade) and searching.finds(search, described, details.trade)
 }
 
 view FirstStep() {
