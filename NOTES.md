@@ -47,6 +47,7 @@ Each says what the app does today.
 - A new or changed name, of a person or a business, is refused if it has one of Unicode's twelve invisible direction controls, or U+2028 or U+2029, which separate lines. The form says why. Hebrew and Arabic letters are accepted. A listing's saved name stays, and a moderator can still correct the rest of it.
 - A phone is a call link only if it has 7 to 15 digits, and otherwise only ASCII spaces, hyphens, dots, parentheses and one leading "+", which only spaces may come before. Anything else that the form accepts is shown as plain text, as typed.
 - A new listing shows at once, and is in the moderators' queue until one of them passes or changes it.
+- A search for a business needs each of its words, in any order, apart from capitals and accents. A trade's name with "s" added finds that trade. In both the search and the listing, "&" counts as "and", and apostrophes are ignored. That goes for the directory, for choosing a business to review, and for choosing the listing to keep in a merge.
 - A closed business is only found by a search, and can still be reviewed. A removed one is hidden until a moderator puts it back or merges it into another.
 - A removed business may be added again. If a waiting listing looks like removed ones that aren't merged, by name or phone, the queue names each, says that it was removed, and links to it. That's as well as any listed lookalike.
 - Two listings look alike, in the queue and on Add a business, if their names count as the same, however short. They also do if one name is in the other and has four bytes or more, apart from capitals, accents, spaces, apostrophes, hyphens, dots and commas, and with "&" as "and". Invisible characters make no difference. Two phones look alike if, going by digits alone, the last seven of either appear in a row in the other. With nothing typed, nothing is suggested.

@@ -241,3 +241,14 @@ test "a comment isn't lost if its listing is separated while it's typed" with sc
     expect tab.screen().contains("A long story")
   })
 }
+
+test "the listing to keep is found as it is in the directory" with scenarios, test_tabs {
+  play(() => {
+    admin = signed_in("admin")
+    (_, _, duplicate) =
+      (listed(admin, "Ortiz & Sons"), listed(admin, "Able"), listed(admin, "Luis"))
+    desk = admin.open_tab("/listings/{duplicate}")
+    desk.type("Listing to keep", each("ortiz and sons", "Ortiz & Sons (Plumber)"))
+    expect desk.is_visible("Ortiz & Sons (Plumber)") and not desk.is_visible("Able (Plumber)")
+  })
+}

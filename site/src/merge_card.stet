@@ -1,9 +1,9 @@
 // Merging a duplicate listing into another, and undoing that.
 import calls
-import text_search
 import widgets/combobox { Option, SearchableSelect }
 import ../../src/listings { Listing }
 import ../../src/merging
+import ./searching
 
 // `others` are all the other listings.
 pub view MergeCard(listing: Listing, others: [Listing]) {
@@ -38,16 +38,14 @@ pub view ListingLink(listing: Listing) {
   <a href="/listings/{listing.id}">{listing.details.name}</a>
 }
 
+fn label(listing: Listing) -> Text { "{listing.details.name} ({listing.details.trade.label})" }
+
 view MergeForm(listing: Listing, others: [Listing]) {
   live decision = calls.deciding_on(listing)
   var search = ""
   live options = others
-    .filter(other => can_be_kept(other))
-    .map(other => Option {
-      value: other.id,
-      label: "{other.details.name} ({other.details.trade.label})",
-    })
-    .filter(option => text_search.contains(option.label, @search))
+    .filter(other => can_be_kept(other) and searching.finds(@search, label(other), other.details.trade))
+    .map(other => Option { value: other.id, label: label(other) })
 
   <form on.submit={await Server.merging.merge(@decision.seen, form)}>
     <SearchableSelect
