@@ -66,6 +66,17 @@ test "the map has each person on their ring, and a line for each link" with scen
   })
 }
 
+test "the map tells Ben K from Ben, and You Tan from the reader" with scenarios, test_tabs {
+  play(() => {
+    people = elm_street().people
+    go_by(people["Dev"], "Ben K")
+    go_by(joined("Tan"), "You Tan")
+    trust(people["Dev"], "You Tan")
+    expect people["Ann"].open_tab("/neighbors").texts(css(".map text")).sorted()
+      == ["Ben", "Ben K", "Carla", "Ellen", "Femi", "Grace", "You", "You T"]
+  })
+}
+
 // Whether the rating's one chain is drawn as an arrow, a friend, an arrow and the reviewer.
 fn reads_left_to_right(tab: BrowserTab) -> Bool {
   [first, second] = tab.bounding_boxes(css(".voices .arrow")) else return false
