@@ -47,7 +47,7 @@ view LinesTo(spot: Spot, spots: [Spot]) {
 }
 
 view Marker(spot: Spot, is_small: Bool) {
-  live label = unicode.truncate(spot.chain.name.trim().cut(' ').0, 7)
+  live label = map_layout.label(spot.chain.name)
   live width = 14.0 + 6.5 * F64(unicode.display_width(@label))
 
   <g

@@ -1,4 +1,5 @@
 // Places people on two rings around the reader, who is at (0, 0).
+import unicode
 import ../../src/chains { Chain }
 
 pub const inner_radius = 82.0
@@ -35,6 +36,8 @@ fn behind(friend: Chain, chains: [Chain]) -> List<Chain> {
 fn on_ring(chain: Chain, radius: F64, turns: F64) -> Spot {
   Spot { chain, x: radius * (turns * full_turn).sin(), y: -radius * (turns * full_turn).cos() }
 }
+
+pub fn label(name: Str) -> Text { unicode.truncate(name.trim().cut(' ').0, 7) }
 
 // Whether any two people are too close together for their names to fit.
 pub fn is_crowded(spots: [Spot]) -> Bool {
