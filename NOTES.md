@@ -55,6 +55,7 @@ Each says what the app does today.
 - After a merge, the listing that's kept has both sets of reviews, and is found by both names. If someone reviewed both, only their newer review shows and counts, and deleting it deletes both, which they're told first.
 - A merge can be undone. Each review then goes back to the listing that was shown when it was first begun. A listing that has duplicates can't itself be merged until they're separated.
 - Only moderators read a correction. A neighbor can have one waiting for each business.
+- A marker on the map has the first word of a name, cut short if it has over seven letters, and the initial of its second word. If two markers would cover each other's names, they're all drawn as dots.
 - A neighbor can change their name and add their street, and every neighbor sees both.
 - When someone joins, is invited or changes their name, it's refused if another account has it, even a disabled or invited one. Names are compared as businesses' are. "You", any name with "→" and one of only invisible characters are refused too. The form says why, and suggests adding an initial to a name that's taken.
 - Someone who's joining only learns that their name is taken once their code is right. They can then choose another, with the same code.

@@ -6,9 +6,17 @@ pub fn as_read(name: Str) -> Text {
   unicode.name_key(unicode.words(visible(name)).join(" ").replace("’", "'"))
 }
 
-// Unicode counts an empty Braille cell as a symbol, but it's drawn as a space.
+// Unicode counts this as a symbol, but it's drawn as a space.
+const empty_braille_cell = '\u{2800}'
+
 pub fn visible(name: Str) -> Text {
-  unicode.split_where(name, is_invisible).join("").replace("\u{2800}", " ")
+  unicode.split_where(name, is_invisible).join("").replace("{empty_braille_cell}", " ")
+}
+
+// The words that a reader sees. Each is as it was typed, since a joiner can shape its letters.
+pub fn words(name: Str) -> List<Str> {
+  unicode.split_where(name, char => char.is_space() or char == empty_braille_cell)
+    .filter(word => not visible(word).is_empty())
 }
 
 pub fn looks_blank(text: Str) -> Bool { as_read(text).is_empty() }

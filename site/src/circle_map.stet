@@ -1,5 +1,4 @@
 // A drawing of the reader's circles, with a line for each link in a chain.
-import unicode
 import widgets/tooltips
 import ../../share/circles { Circle }
 import ../../src/chains { Chain }
@@ -13,7 +12,7 @@ pub view CircleMap(chains: [Chain]) {
   <div class="card stack map">
     <h2>"Your circles"</h2>
     <svg
-      viewBox="-190 -175 380 350"
+      viewBox="-198 -175 396 350"
       role="img"
       aria-label="You, the neighbors you trust, and the people they trust"
     >
@@ -47,9 +46,6 @@ view LinesTo(spot: Spot, spots: [Spot]) {
 }
 
 view Marker(spot: Spot, is_small: Bool) {
-  live label = map_layout.label(spot.chain.name)
-  live width = 14.0 + 6.5 * F64(unicode.display_width(@label))
-
   <g
     class="marker circle-{spot.chain.circle.name}"
     class.disabled={spot.chain.is_disabled}
@@ -60,8 +56,8 @@ view Marker(spot: Spot, is_small: Bool) {
     if is_small {
       <circle cx={spot.x} cy={spot.y} r="6"/>
     } else {
-      <rect x={spot.x - @width / 2.0} y={spot.y - 11.0} width={@width} height="22" rx="11"/>
-      <text x={spot.x} y={spot.y}>{@label}</text>
+      <rect x={spot.x - spot.width / 2.0} y={spot.y - 11.0} width={spot.width} height="22" rx="11"/>
+      <text x={spot.x} y={spot.y}>{spot.label}</text>
     }
   </g>
 }

@@ -1,12 +1,14 @@
 // Places people on two rings around the reader, who is at (0, 0).
 import unicode
+import ../../share/names
 import ../../src/chains { Chain }
 
 pub const inner_radius = 82.0
 pub const outer_radius = 156.0
+const padding = 7.0  // on each side of a label
 const full_turn = 6.283185307179586
 
-pub data Spot { chain: Chain, x: F64, y: F64 }
+pub data Spot { chain: Chain, label: Text, width: F64, x: F64, y: F64 }
 
 // Each friend gets a wedge that's wide enough for the people who are reached through them. Someone
 // with several links goes behind the first.
@@ -34,16 +36,30 @@ fn behind(friend: Chain, chains: [Chain]) -> List<Chain> {
 
 // `turns` is measured clockwise from the top.
 fn on_ring(chain: Chain, radius: F64, turns: F64) -> Spot {
-  Spot { chain, x: radius * (turns * full_turn).sin(), y: -radius * (turns * full_turn).cos() }
+  text = label(chain.name)
+  Spot {
+    chain,
+    label: text,
+    width: 2.0 * padding + 6.5 * F64(unicode.display_width(text)),
+    x: radius * (turns * full_turn).sin(),
+    y: -radius * (turns * full_turn).cos(),
+  }
 }
 
-pub fn label(name: Str) -> Text { unicode.truncate(name.trim().cut(' ').0, 7) }
+// A name's first word, and the initial of its second.
+fn label(name: Str) -> Text {
+  words = names.words(name)
+  first = unicode.truncate(words.first() else "", 7)  // A saved name may be invisible.
+  second = words.get(1) else return first
+  "{first} {unicode.first_graphemes(names.visible(second), 1)}"
+}
 
 // Whether any two people are too close together for their names to fit.
 pub fn is_crowded(spots: [Spot]) -> Bool {
-  spots.any(
-    a => spots.any(
-      b => a.chain.id != b.chain.id and (a.x - b.x).abs() < 40.0 and (a.y - b.y).abs() < 22.0
-    )
-  )
+  spots.any(a => spots.any(b => a.chain.id != b.chain.id and are_too_close(a, b)))
+}
+
+// One marker may cover another's padding, but not its initial.
+fn are_too_close(a: Spot, b: Spot) -> Bool {
+  (a.x - b.x).abs() < max(40.0, (a.width + b.width) / 2.0 - padding) and (a.y - b.y).abs() < 22.0
 }

@@ -30,3 +30,19 @@ test "a marker has a name's first word and the initial of its second, however th
     }
   }
 }
+
+expect label("\u{2800}") == ""
+
+fn friends_called(name: Text, count: Int) -> List<Chain> {
+  List.filled_by(count, i => Chain {
+    id: "{i}",
+    name,
+    is_disabled: false,
+    circle: :trusted,
+    through: [],
+  })
+}
+
+// Of eight friends, the top two are 63 apart, so a marker of 73 would cover the other's initial.
+expect not is_crowded(arrange(friends_called("Carla M", 8)))
+expect is_crowded(arrange(friends_called("Christopher M", 8)))
