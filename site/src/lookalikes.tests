@@ -1,8 +1,8 @@
-import ../../src/businesses { Details }
+data Listed { name: Text, phone: Text = "" }
 
-const ortiz = Details { name: "Ortíz & Sons", trade: :plumber, phone: "(415) 555-0102" }
+const ortiz = Listed { name: "Ortíz & Sons", phone: "(415) 555-0102" }
 
-fn looks_like(name: Str, phone: Str, other: Details) -> Bool {
+fn looks_like(name: Str, phone: Str, other: Listed) -> Bool {
   look_alike(Likeness(name, phone), Likeness(other.name, other.phone))
 }
 
@@ -11,15 +11,15 @@ expect looks_like("Ortiz", "", ortiz)
 expect looks_like("Luis", "555 0102", ortiz)
 expect not looks_like("Ort", "0102", ortiz)
 expect not looks_like("Drip Stop", "555-0101", ortiz)
-expect not looks_like("", "", Details { ..ortiz, phone: "" })
+expect not looks_like("", "", Listed { ..ortiz, phone: "" })
 
 // A name of only invisible characters may already be saved.
-expect not looks_like("", "", Details { ..ortiz, name: "\u{2800}" })
-expect looks_like("\u{2800}", "", Details { ..ortiz, name: "\u{2800}" })
+expect not looks_like("", "", Listed { ..ortiz, name: "\u{2800}" })
+expect looks_like("\u{2800}", "", Listed { ..ortiz, name: "\u{2800}" })
 
 // README.md gives these as what the guess misses.
-expect not looks_like("Luis", "555-0102 ext 2", Details { ..ortiz, phone: "555-0102 ext 3" })
-expect not looks_like("A1", "", Details { ..ortiz, name: "A-1" })
+expect not looks_like("Luis", "555-0102 ext 2", Listed { ..ortiz, phone: "555-0102 ext 3" })
+expect not looks_like("A1", "", Listed { ..ortiz, name: "A-1" })
 
 // What names are made of. There are few, so that two drawn names often overlap.
 table Piece        | typed: Str | is_invisible: Bool {
@@ -51,9 +51,7 @@ fn name_from(before: [Piece], after: [Piece] = []) -> Text {
   before.map(it => it.typed).join("") + "." + after.map(it => it.typed).join("")
 }
 
-fn names_look_alike(name: Str, other: Str) -> Bool {
-  looks_like(name, "", Details { name: other, trade: :plumber })
-}
+fn names_look_alike(name: Str, other: Str) -> Bool { looks_like(name, "", Listed { name: other }) }
 
 test "two names that count as the same look alike, however short" (pieces: Pieces) {
   for one in Piece.all {
@@ -119,7 +117,7 @@ test "a phone looks like any that has its last seven digits, whatever is around 
   for (digits, is_alike) in [(Int(number), true), (number + 1_000_000, false)] {
     longer = "{before.typed.trim()}{digits / 10_000}-{(digits % 10_000).zero_pad(4)}{after.typed}"
     if longer.size > 30 { continue }
-    expect looks_like("Luis", plain, Details { ..ortiz, phone: longer }) == is_alike
-    expect looks_like("Luis", longer, Details { ..ortiz, phone: plain }) == is_alike
+    expect looks_like("Luis", plain, Listed { ..ortiz, phone: longer }) == is_alike
+    expect looks_like("Luis", longer, Listed { ..ortiz, phone: plain }) == is_alike
   }
 }

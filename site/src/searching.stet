@@ -5,6 +5,7 @@ import ../../share/trades { Trade }
 // Each word of the search has to be in `described` or in the trade's name, or be the trade's
 // plural.
 pub fn finds(search: Str, described: Str, trade: Trade) -> Bool {
+  if search.is_empty() { return true }
   text = spelled_plainly("{described} {trade.label}")
 
   // Only the whole word counts, or "sons" would find every mason.
