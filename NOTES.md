@@ -4,7 +4,7 @@
 Each says what the app does today.
 - **May a name have U+2028 or U+2029, which separate lines?** They aren't direction controls, but Chromium can draw them as nothing, so "B", U+2028, "en" passes for Ben. Ignoring them would let one stand in for a space in another font. So they're refused too, to keep rule 16.
 - **Does "AB" with a zero-width space after it look like the same with " Co" added?** It used to, since the hidden character made the name long enough. The ticket says both that such characters make no difference and that what looked alike still does. The first wins, so it's treated as "AB" and "AB Co" are, which get no warning.
-- **Should I see myself among the people whom a neighbor trusts?** The ticket asks for everyone they trust, but rule 10 says that no account is shown who trusts it, and the ticket doesn't lift that. So I'm left out of the list and of its number. Ben trusts Ann and three others: Ann reads "trusts 3", and everyone else "trusts 4".
+- **Should a request's page shorten its chains too?** The ticket has every chain whole except on a directory card. So in its close neighborhood, a request with 120 recommended businesses is 17 MB, and takes about 40 seconds to draw.
 
 ## Who may do what
 - **A visitor** sees only the welcome screen, and can join or sign in. Anyone who confirms an email address may join.
@@ -52,7 +52,7 @@ Each says what the app does today.
 - A removed business may be added again. If a waiting listing looks like removed ones that aren't merged, by name or phone, the queue names each, says that it was removed, and links to it. That's as well as any listed lookalike.
 - Two listings look alike, in the queue and on Add a business, if their names count as the same, however short. They also do if one name is in the other and has four bytes or more, apart from capitals, accents, spaces, apostrophes, hyphens, dots and commas, and with "&" as "and". Invisible characters make no difference. Two phones look alike if, going by digits alone, the last seven of either appear in a row in the other. With nothing typed, nothing is suggested.
 - My review of a removed business stays under Your reviews, after the others, newest first, marked "No longer listed". I can delete it there, but not change it, and it isn't in my count of reviews. Of the listing, I see only its name and trade.
-- After a merge, the listing that's kept has both sets of reviews, and is found by both names. If someone reviewed both, only their newer review shows and counts, and deleting it deletes both, which they're told first.
+- After a merge, the listing that's kept has both sets of reviews, and is found by both names. But one that's merged while it's removed keeps its name hidden, since that may be why it was removed. A moderator who wants the name found puts it back first. If someone reviewed both, only their newer review shows and counts, and deleting it deletes both, which they're told first.
 - A merge can be undone. Each review then goes back to the listing that was shown when it was first begun. A listing that has duplicates can't itself be merged until they're separated.
 - Only moderators read a correction. A neighbor can have one waiting for each business.
 - A marker on the map has the first word of a name, cut short if it has over seven letters, and the initial of its second word. If two markers would cover each other's names, they're all drawn as dots.
@@ -65,7 +65,7 @@ Each says what the app does today.
 
 ### Whom a neighbor trusts
 - A neighbor's page lists the people they trust, in order of name, with how many there are, whether or not I've ticked them. Each name links to that person's page, and has my own chain to them, or "Outside your circles". If there are none, it says so.
-- I'm never listed or counted (rule 10). Everyone else's page says that, in the same words whether or not they trust me.
+- I'm never listed or counted (rule 10). Everyone else's page says that, in the same words whether or not they trust me. If Ben trusts Ann and three others, Ann reads "trusts 3", and everyone else "trusts 4".
 - The list is beside the reviews on a wide screen. On a phone it comes after them, and a link at the top leads to it.
 - My own page has the list too, and Your reviews links to that page.
 - Each row on the Neighbors screen has the same number after the count of reviews, as in "2 reviews · trusts 3". It shows no zero.
