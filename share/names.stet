@@ -15,7 +15,8 @@ pub fn visible(name: Str) -> Text {
 
 // The words that a reader sees. Each is as it was typed, since a joiner can shape its letters.
 pub fn words(name: Str) -> List<Str> {
-  unicode.split_where(name, char => char.is_space() or char == empty_braille_cell)
+  unicode
+    .split_where(name, char => char.is_space() or char == empty_braille_cell)
     .filter(word => not visible(word).is_empty())
 }
 

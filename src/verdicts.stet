@@ -49,7 +49,7 @@ pub fn verdict_on(db: State, network: Network, reviews: Map<Text, Review>) -> Ve
   Verdict {
     circle: rating.circle,
     tenths: rating.tenths,
-    voices: voices_of(db, network, by_name(db, rating.votes)),
+    voices: voices_of(db, network, rating.votes),
   }
 }
 
@@ -69,11 +69,16 @@ fn voices_of(db: State, network: Network, votes: [Vote]) -> List<Voice> {
     }
   }
 
-  votes.map(vote => Voice { chain: chain_to(db, network, vote.reviewer), stars: vote.stars })
+  by_name(db, votes)
+    .map(vote => Voice { chain: chain_to(db, network, vote.reviewer), stars: vote.stars })
 }
 
 pub fn by_name(db: State, votes: [Vote]) -> List<Vote> {
   claim is_permutation(result, votes)
+  claim result.all_distinct(vote => vote.reviewer) == votes.all_distinct(vote => vote.reviewer)
+  claim every id: Text {
+    result.any(it => it.reviewer == id) == votes.any(it => it.reviewer == id)
+  }
 
   var sorted: List<Vote> = votes
   text_order.sort_by(edit sorted, vote => account.name_of(db, vote.reviewer))

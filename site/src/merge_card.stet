@@ -44,7 +44,9 @@ view MergeForm(listing: Listing, others: [Listing]) {
   live decision = calls.deciding_on(listing)
   var search = ""
   live options = others
-    .filter(other => can_be_kept(other) and searching.finds(@search, label(other), other.details.trade))
+    .filter(
+      other => can_be_kept(other) and searching.finds(@search, label(other), other.details.trade)
+    )
     .map(other => Option { value: other.id, label: label(other) })
 
   <form on.submit={await Server.merging.merge(@decision.seen, form)}>
