@@ -2,18 +2,22 @@ import calls { Edit, Seen }
 import server/access_test { Customer }
 import server/scenarios { Reply, TestClient, anonymous, checkpoint }
 import server/two_worlds
-import ./account { joined, mailed_code, signed_in }
+import ./account
 import ./businesses { listed }
+import ./corrections
 import ./listings { seen_now, set_status_now }
 import ./main { play }
 import ./merging { merge_now }
-import ./neighbors { id_of, trust }
-import ./people { invited }
+import ./neighbors
+import ./people
 import ./recommendations { recommend_as }
 import ./requests { asked }
-import ./reviews { Opinion, opinion, own_seen_now, review }
-import ./corrections
 import ./reset
+import ./reviews { Opinion, opinion, own_seen_now, review }
+import ./helpers/accounts {
+  disable, id_of, invited, joined, mailed_code, send_invitation, signed_in,
+}
+import ./helpers/ticking { trust }
 
 // This fails if a user can see or change what's another's, or use what's only for staff. It finds
 // each export by itself. What the app is meant to share is listed here.
@@ -195,7 +199,7 @@ fn busy_street() -> BusyStreet {
   recommend_as(cy, request_id, duplicate_id)
   recommend_as(di, request_id, other_id)
   for asker in [copy admin, copy cy, di] { _ = asked(asker) }
-  admin.send(Server.people.set_disabled(id_of(admin, "Di"), true))
+  disable(admin, id_of(admin, "Di"))
   BusyStreet { admin, ann, bo, cy, business_id, anns_request_id: asked(ann) }
 }
 
@@ -214,7 +218,7 @@ fn BusyStreet.send_unguessable_writes(self, outsiders: [TestClient]) {
     since = checkpoint()
     @admin.send(Server.people.invite("Guest {i}", "guest{i}@example.com", :neighbor))
     outsider.send(Server.reset.set_password(mailed_code("guest{i}", since), "a-password"))
-    _ = outsider.post_call(Server.people.withdraw(invitee_id(@admin, "late{i}")))
+    _ = outsider.post_call(Server.people.withdraw(send_invitation(@admin, "late{i}")))
   }
 }
 
@@ -229,10 +233,10 @@ const only_for_admins = """
 fn set_up_users(name: Str) -> Customer {
   (user, signed_out, admin) = (joined(name), joined("old-{name}"), signed_in("admin"))
   expect signed_out.post("/_calls/sign_out", "").status() == 204
-  ((clerk, _), (leaver, leaver_id)) =
-    (invited("clerk-{name}", :moderator), invited("left-{name}", :moderator))
+  (clerk, leaver) = (invited("clerk-{name}", :moderator), invited("left-{name}", :moderator))
+  leaver_id = id_of(admin, "left-{name}")
   use_reviews(user, listed(user, "Used {name.first_bytes(1)}"))
-  admin.send(Server.people.withdraw(invitee_id(admin, "guest")))
+  admin.send(Server.people.withdraw(send_invitation(admin, "guest")))
   tidy_own_listings(admin, name)
   leave_unlisted_review(user, admin, name)
   use_recommendations(user, asked(clerk), listed(user, "Liked {name.first_bytes(1)}"))
@@ -284,11 +288,4 @@ fn leave_unlisted_review(author: TestClient, moderator: TestClient, name: Str) {
   id = listed(moderator, "Gone {name.first_bytes(1)}")
   author.send(Server.reviews.write(id, Opinion { stars: 1, job: "A job for {name}" }))
   set_status_now(moderator, id, :removed)
-}
-
-// Invites someone who hasn't accepted yet, and returns their id.
-fn invitee_id(admin: TestClient, name: Str) -> Text {
-  email: Text = "{name}@example.com"
-  admin.send(Server.people.invite(name, email, :neighbor))
-  admin.send(Server.people.list()).first_where(it => it.email == email)?.id else never
 }

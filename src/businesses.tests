@@ -2,10 +2,10 @@ import tasks
 import test_tabs { css }
 import server/scenarios { TestClient, wait }
 import ../share/trades { Trade }
-import ./account { joined, signed_in }
 import ./listings { rename, seen_now }
 import ./main { play }
-import ./names as name_tests { Disguises, disguised, control_is_refused }
+import ./names as name_tests { Disguises, control_is_refused, disguised }
+import ./helpers/accounts { joined, signed_in }
 
 // Lists a business, and returns its id.
 pub fn listed(neighbor: TestClient, name: Str, trade: Trade = :plumber) -> Text {

@@ -1,13 +1,11 @@
 import test_tabs { BrowserTab, css }
 import server/scenarios { TestClient, becomes_true, wait }
-import ./account { joined, signed_in }
 import ./businesses { listed }
-import ./main { joined_earlier, play }
+import ./main { play }
 import ./neighborhood { elm_street }
-import ./neighbors { id_of, trust }
-import ./people
-import ./profiles { go_by }
 import ./reviews { review }
+import ./helpers/accounts { disable, enable, go_by, id_of, joined, joined_earlier, signed_in }
+import ./helpers/ticking { trust }
 
 test "each neighbor is shown at their shortest distance, as trust changes"
     with scenarios, test_tabs {
@@ -150,14 +148,14 @@ test "a disabled person still counts, and is marked as a reviewer or a link unti
     (mal_id, business_id) = (id_of(ann, "Mal"), listed(mal, "Quick Fix"))
     review(mal, business_id, 5)
 
-    admin.send(Server.people.set_disabled(mal_id, true))
+    disable(admin, mal_id)
     expect ben.open_tab("/neighbors").texts(css(".neighbors .chain"))
       == ["You → Mal Account disabled"]
     expect not joined("Hugo").open_tab("/neighbors").is_visible("Mal")
     expect_everywhere(ann, business_id, "You → Ben → Mal Account disabled")
 
-    admin.send(Server.people.set_disabled(mal_id, false))
-    admin.send(Server.people.set_disabled(id_of(ann, "Ben"), true))
+    enable(admin, mal_id)
+    disable(admin, id_of(ann, "Ben"))
     expect_everywhere(ann, business_id, "You → Ben Account disabled → Mal")
   })
 }
@@ -185,7 +183,7 @@ test "of several friends who link to someone, just the disabled one is marked, o
     expect tab.texts(css(".chain")) == ["You → Ben, Carla, or Dev → Femi"]
     expect tab.count(css(".map .disabled")) == 0
 
-    signed_in("admin").send(Server.people.set_disabled(id_of(ann, "Carla"), true))
+    disable(signed_in("admin"), id_of(ann, "Carla"))
     wait(3s)
     expect tab.texts(css(".chain")) == ["You → Ben, Carla Account disabled, or Dev → Femi"]
     expect tab.texts(css(".map .disabled")) == ["Carla", "Account disabled"]

@@ -1,8 +1,8 @@
 import test_tabs
 import server/scenarios
-import ./account { joined, signed_in }
 import ./businesses { listed }
 import ./main { play }
+import ./helpers/accounts { joined, signed_in }
 
 test "a correction reaches the moderators, and only they can clear it" with scenarios, test_tabs {
   play(() => {

@@ -1,12 +1,11 @@
 import test_tabs { BrowserTab, css, open_tab }
 import server/scenarios { anonymous, wait }
-import ./account { join_by_form, joined, signed_in }
-import ./neighborhood { elm_street }
 import ./businesses { listed }
 import ./main { play }
-import ./neighbors { id_of, trust }
-import ./people
+import ./neighborhood { elm_street }
 import ./reviews { review }
+import ./helpers/accounts { disable, enable, id_of, join_by_form, joined, signed_in }
+import ./helpers/ticking { trust }
 
 test "the directory is for those who have joined, and a sign-out clears every tab"
     with scenarios, test_tabs {
@@ -109,12 +108,12 @@ test "a card names three of the friends who link to a reviewer, and the page nam
     expect chains_in(page) == ["You → Ben, Carla, Dev, Ellen, or Femi → Grace"]
 
     ids = ["Dev", "Femi"].map(name => id_of(ann, name))
-    for id in ids { admin.send(Server.people.set_disabled(id, true)) }
+    for id in ids { disable(admin, id) }
     expect chains_in(card) == ["You → Ben, Carla, Dev Account disabled, or 2 more → Grace"]
     expect chains_in(page)
       == ["You → Ben, Carla, Dev Account disabled, Ellen, or Femi Account disabled → Grace"]
 
-    for id in ids { admin.send(Server.people.set_disabled(id, false)) }
+    for id in ids { enable(admin, id) }
     trust(ann, "Femi", is_trusted: false)
     expect chains_in(card) == ["You → Ben, Carla, Dev, or 1 more → Grace"]
     trust(ann, "Ellen", is_trusted: false)

@@ -2,7 +2,6 @@
 import calls { Edit, Seen }
 import server/scenarios { TestClient, kill, start, wait }
 import ../share/circles { Circle }
-import ./account { joined, signed_in }
 import ./businesses { Details, listed }
 import ./chains { Chain, Link }
 import ./directory { Entry }
@@ -10,12 +9,12 @@ import ./listings { seen_now }
 import ./main { play }
 import ./merging { merge_now }
 import ./model { Firm, Model, Person, Step }
-import ./neighbors { id_of }
-import ./people
+import ./neighbors
 import ./profiles
 import ./reviews { OwnReview, opinion, review }
 import ./summaries { ShortVoice, Summary }
 import ./verdicts { Verdict, Voice }
+import ./helpers/accounts { disable, enable, id_of, joined, signed_in }
 
 type History = List<Step> where it.size <= 30
 
@@ -114,9 +113,9 @@ fn Street.send(edit self, step: Step) {
     :separate(firm) => @admin.send(Server.merging.separate(seen_now(@admin, @firm_ids[firm])))
     :set_status(firm, status) =>
       @admin.send(Server.listings.set_status(seen_now(@admin, @firm_ids[firm]), status))
-    :disable(person) => @admin.send(Server.people.set_disabled(@ids[person], true))
+    :disable(person) => disable(@admin, @ids[person])
     :enable(person) => {
-      @admin.send(Server.people.set_disabled(@ids[person], false))
+      enable(@admin, @ids[person])
       if @model.disabled.has(person) { @clients[person] = signed_in(person.name) }
     }
     :restart => {

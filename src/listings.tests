@@ -1,12 +1,11 @@
 import test_tabs { css }
 import server/scenarios { TestClient, wait }
 import ../share/trades { Trade }
-import ./account { joined, signed_in }
 import ./businesses { listed }
 import ./main { play }
 import ./merging { merge_now }
-import ./people { invited }
 import ./reviews { review, stars_shown }
+import ./helpers/accounts { invited, joined, signed_in }
 
 pub fn seen_now(moderator: TestClient, id: Str) -> Seen<Listing> {
   Seen.of(moderator.send(Server.listings.one(id)).listing)
@@ -21,7 +20,7 @@ test "a moderator passes one new listing and corrects another" with scenarios, t
     ann = joined("Ann")
     review(ann, listed(ann, "drip stpo"), 5)
     _ = listed(ann, "Able Locks", :locksmith)
-    tab = invited("Mo", :moderator).0.open_tab("/listings")
+    tab = invited("Mo", :moderator).open_tab("/listings")
     expect tab.texts(css(".waiting a")) == ["Able Locks", "drip stpo"]
     tab.click("Able Locks looks fine")
     tab.click("Tidy drip stpo")
@@ -74,7 +73,7 @@ test "a neighbor can't tidy a listing, even one that they added" with scenarios,
 
 test "a moderator can't decide about a listing that another has just changed" with scenarios {
   play(() => {
-    ((mo, _), admin) = (invited("Mo", :moderator), signed_in("admin"))
+    (mo, admin) = (invited("Mo", :moderator), signed_in("admin"))
     id = listed(mo, "asdf")
     seen = seen_now(mo, id)
     _ = admin.send(Server.listings.update(id, Edit.of(seen.value.details, Details {

@@ -1,8 +1,8 @@
 // Scenes run the real main on a simulated network, disk and clock.
 import server/members
 import server/scenarios { TestClient }
-import ./account { joined, signed_in }  // so that stet eval has `joined`
-import ./neighborhood { elm_street }    // so that stet eval has it
+import ./helpers/accounts { joined, signed_in }  // so that stet eval has them
+import ./neighborhood { elm_street }             // so that stet eval has it
 import ./roles { Role }
 import ./state { Profile }
 import ./shortlists { answered }  // so that stet eval has it
@@ -20,13 +20,7 @@ pub fn play(scene: fn()) {
   scenarios.run(main_with_earlier_name, settings: settings, scene)
 }
 
-// Restarts the server, with someone whose saved name no request could give them any more. They're
-// added by the settings as an admin, which is the one way past the rule on names.
-pub fn joined_earlier(login: Str, name: Str) -> TestClient {
-  scenarios.start(["EARLIER_EMAIL={login}@example.com", "EARLIER_NAME={name}"])
-  signed_in(login)
-}
-
+// The real main, after it has added anyone whom `joined_earlier` asks for.
 fn main_with_earlier_name() -> u8 {
   if Env.get("EARLIER_NAME") is some(name) {
     add_earlier(name) catch error { panic("{error}") }

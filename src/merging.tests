@@ -2,14 +2,13 @@ import calls { Edit }
 import tasks
 import test_tabs { css }
 import server/scenarios { TestClient, move_clock, wait }
-import ./account { joined, signed_in }
 import ./businesses { listed }
 import ./directory
 import ./listings { seen_now }
 import ./main { play }
-import ./neighbors { trust }
-import ./people { invited }
 import ./reviews { Opinion, opinion, own_seen_now, review, stars_shown }
+import ./helpers/accounts { invited, joined, signed_in }
+import ./helpers/ticking { trust }
 
 pub fn merge_now(moderator: TestClient, id: Str, kept_id: Str) {
   moderator.send(Server.merging.merge(seen_now(moderator, id), kept_id))
@@ -88,7 +87,7 @@ test "an update still hides an older review of a duplicate, after the clock is s
 test "if two moderators merge a pair in opposite directions at once, one listing is left"
     with scenarios {
   play(() => {
-    moderators = [signed_in("admin"), invited("Mo", :moderator).0]
+    moderators = [signed_in("admin"), invited("Mo", :moderator)]
     ids = [listed(moderators[0], "Drip Stop"), listed(moderators[0], "Dripstop")]
     merges = [0, 1].map(i => Server.merging.merge(seen_now(moderators[i], ids[i]), ids[1 - i]))
     replies = tasks.map_index(2, i => moderators[i].post_call(merges[i]))

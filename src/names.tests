@@ -4,14 +4,14 @@ import unicode
 import server/saved_state
 import server/scenarios { Call, anonymous, checkpoint, start }
 import ../share/joining { anyone_may_join }
-import ./account { joined, mailed_code, name_is_taken, signed_in }
+import ./account { name_is_taken }
 import ./businesses
-import ./main { joined_earlier, play }
-import ./neighbors { id_of }
+import ./main { play }
 import ./people
-import ./profiles { Introduction, go_by }
+import ./profiles { Introduction }
 import ./roles { Role }
 import ./state { Business, Details, Profile, State }
+import ./helpers/accounts { go_by, id_of, joined, joined_earlier, mailed_code, signed_in }
 
 // Changes to a name that a reader wouldn't take for another.
 pub table Disguise  | plain: Str | typed: Str {

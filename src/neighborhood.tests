@@ -2,10 +2,10 @@
 // reaches Ellen, Femi and Grace. Hugo is three steps from her.
 import server/scenarios { TestClient, wait }
 import ../share/trades { Trade }
-import ./account { joined }
 import ./businesses { Details }
-import ./neighbors { trust }
 import ./reviews { Opinion }
+import ./helpers/accounts { joined }
+import ./helpers/ticking { trust }
 
 // Both are by name.
 pub data ElmStreet { people: Map<Text, TestClient> = Map(), business_ids: Map<Text, Text> = Map() }

@@ -1,19 +1,9 @@
 import tasks
 import test_tabs { css }
 import server/scenarios { TestClient, kill, start, wait }
-import ./account { joined, signed_in }
 import ./main { play }
 import ./people
-
-pub fn id_of(asker: TestClient, name: Str) -> Text {
-  everyone = asker.send(Server.neighbors.list())
-  copy (everyone.first_where(neighbor => neighbor.chain.name == name)
-    else panic("not listed")).chain.id
-}
-
-pub fn trust(truster: TestClient, name: Str, is_trusted: Bool = true) {
-  truster.send(Server.neighbors.set_trust(id_of(truster, name), is_trusted))
-}
+import ./helpers/accounts { id_of, invited, joined, signed_in }
 
 fn trusted_names(truster: TestClient) -> List<Text> {
   truster.send(Server.neighbors.list())
@@ -79,7 +69,7 @@ test "nobody can trust themselves, or someone who hasn't joined" with scenarios 
 
 test "someone who was invited is listed once they accept" with scenarios {
   play(() => {
-    _ = people.invited("Bo")
+    _ = invited("Bo")
     expect joined("Ann").send(Server.neighbors.list()).map(it => it.chain.name) == ["Admin", "Bo"]
   })
 }

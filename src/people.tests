@@ -1,24 +1,11 @@
 import test_tabs { open_tab }
 import server/scenarios { TestClient, anonymous, checkpoint, wait }
-import ./account { joined, mailed_code, name_is_taken, signed_in }
+import ./account { name_is_taken }
 import ./main { play }
 import ./people
-import ./profiles { go_by }
 import ./reset
-import ./roles { Role }
-
-// Returns someone whom the admin has invited, and their account's id.
-pub fn invited(name: Str, role: Role = :neighbor) -> (TestClient, Text) {
-  (admin, since) = (signed_in("admin"), checkpoint())
-  admin.send(Server.people.invite(name, "{name.lower_ascii()}@example.com", role))
-  anonymous().send(Server.reset.set_password(mailed_code(name, since), "a-password"))
-  (signed_in(name), id_of(admin, name))
-}
-
-fn id_of(staff: TestClient, name: Str) -> Text {
-  everyone = staff.send(Server.people.list())
-  copy (everyone.first_where(it => it.email == "{name.lower_ascii()}@example.com")
-    else panic("not listed")).id
+import ./helpers/accounts {
+  disable, go_by, id_of, invited, joined, mailed_code, send_invitation, signed_in,
 }
 
 test "an admin invites someone as a moderator, demotes them, and disables them"
@@ -45,21 +32,22 @@ test "an admin invites someone as a moderator, demotes them, and disables them"
 
 test "moderators can't give a role, or change their equals or an admin" with scenarios {
   play(() => {
-    ((ann, _), _) = (invited("ann", :moderator), invited("bo", :moderator))
+    (ann, _) = (invited("ann", :moderator), invited("bo", :moderator))
     inviting = Server.people.invite("cy", "cy@example.com", :moderator)
     expect ann.send(inviting) fails e and e.kind is :forbidden
     for person in ann.send(Server.people.list()) {
-      expect ann.send(Server.people.set_disabled(person.id, true)) fails e and e.kind is :forbidden
+      expect disable(ann, person.id) fails e and e.kind is :forbidden
     }
   })
 }
 
 test "an admin can disable another, even the first, but not themselves" with scenarios {
   play(() => {
-    ((ann, ann_id), first) = (invited("ann", :admin), signed_in("admin"))
-    ann.send(Server.people.set_disabled(id_of(ann, "admin"), true))
+    (ann, first) = (invited("ann", :admin), signed_in("admin"))
+    ann_id = id_of(first, "ann")
+    disable(ann, id_of(ann, "Admin"))
     expect first.send(Server.people.list()) fails e and e.kind is :signed_out
-    expect ann.send(Server.people.set_disabled(ann_id, true)) fails e and e.kind is :forbidden
+    expect disable(ann, ann_id) fails e and e.kind is :forbidden
   })
 }
 
@@ -68,7 +56,7 @@ test "inviting someone again corrects their name, but only until they've joined"
     admin = signed_in("admin")
     admin.send(Server.people.invite("Bob", "bo@example.com", :neighbor))
     wait(1m)
-    (bo, bo_id) = invited("Bo")
+    (bo, bo_id) = (invited("Bo"), id_of(admin, "Bo"))
     expect admin.post_call(Server.people.invite("Mal", "bo@example.com", :neighbor)).status() == 409
     expect admin.post_call(Server.people.withdraw(bo_id)).status() == 409
     expect bo.send(Server.account.my_name()) == "Bo"
@@ -78,8 +66,7 @@ test "inviting someone again corrects their name, but only until they've joined"
 test "disabling or enabling someone whose invitation was withdrawn is refused" with scenarios {
   play(() => {
     admin = signed_in("admin")
-    admin.send(Server.people.invite("Bo", "bo@example.com", :neighbor))
-    id = id_of(admin, "bo")
+    id = send_invitation(admin, "Bo")
     admin.send(Server.people.withdraw(id))
     expect admin.post_call(Server.people.set_disabled(id, each(true, false))).status() == 404
   })
@@ -87,8 +74,8 @@ test "disabling or enabling someone whose invitation was withdrawn is refused" w
 
 test "an invitation holds its name until it's withdrawn" with scenarios, test_tabs {
   play(() => {
-    ((mo, _), dev) = (invited("Mo", :moderator), joined("Dev"))
-    mo.send(Server.people.invite("Zoe", "zoe@example.com", :neighbor))
+    (mo, dev) = (invited("Mo", :moderator), joined("Dev"))
+    zoe_id = send_invitation(mo, "Zoe")
     expect go_by(dev, "Zoe") fails e and e.message == name_is_taken
 
     (office, since) = (mo.open_tab("/people"), checkpoint())
@@ -100,7 +87,7 @@ test "an invitation holds its name until it's withdrawn" with scenarios, test_ta
     expect since.outgoing_calls("MAIL other@example.com").is_empty()
 
     mo.send(Server.people.invite("Zoe", "Zoe@example.com", :neighbor))
-    mo.send(Server.people.withdraw(id_of(mo, "zoe")))
+    mo.send(Server.people.withdraw(zoe_id))
     go_by(dev, "Zoe")
     expect mo.send(Server.people.list()).map(it => it.name).sorted() == ["Admin", "Mo", "Zoe"]
   })

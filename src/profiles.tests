@@ -1,20 +1,16 @@
 import test_tabs { css }
 import server/scenarios { TestClient, move_clock, wait }
-import ./account { joined, name_is_taken, signed_in }
+import ./account { name_is_taken }
 import ./businesses { listed }
+import ./directory
 import ./listings { seen_now, set_status_now }
 import ./main { play }
 import ./merging { merge_now }
 import ./neighborhood { elm_street }
-import ./neighbors { id_of, trust }
+import ./neighbors
 import ./reviews { opinion, review, stars_shown }
-import ./directory
-import ./people
-
-pub fn go_by(neighbor: TestClient, name: Text, street: Text = "") {
-  change = Edit.of(neighbor.send(Server.profiles.introduction()), Introduction { name, street })
-  _ = neighbor.send(Server.profiles.introduce(change))
-}
+import ./helpers/accounts { disable, enable, go_by, id_of, joined, signed_in }
+import ./helpers/ticking { trust }
 
 test "a reviewer's page has their reviews, beside what the reader gave" with scenarios, test_tabs {
   play(() => {
@@ -87,14 +83,14 @@ test "a disabled account is hidden from strangers, and nobody's rating changes" 
       }
     }
 
-    admin.send(Server.people.set_disabled(hugo_id, true))
+    disable(admin, hugo_id)
     expect ben.send(Server.directory.list()) == with_marks and with_marks != bens_directory
     expect stars_shown(ann, rooter_id) == [1]
     expect ann.send(Server.neighbors.list()).all(it => it.chain.id != hugo_id)
     expect ann.send(Server.profiles.page(hugo_id)) fails e and e.kind is :not_found
     expect ann.send(Server.neighbors.set_trust(hugo_id, true)) fails e and e.kind is :not_found
 
-    admin.send(Server.people.set_disabled(hugo_id, false))
+    enable(admin, hugo_id)
     expect ben.send(Server.directory.list()) == bens_directory
     expect stars_shown(ann, rooter_id) == [1, 5]
   })

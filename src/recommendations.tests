@@ -1,13 +1,13 @@
 import tasks
 import test_tabs { BrowserTab, css }
 import server/scenarios { TestClient, stored_rows }
-import ./account { joined, signed_in }
 import ./businesses { listed }
 import ./listings { set_status_now }
 import ./main { play }
 import ./requests { asked }
 import ./reviews { review }
 import ./shortlists { answered }
+import ./helpers/accounts { joined, signed_in }
 
 pub fn recommend_as(author: TestClient, request_id: Str, listing_id: Str) {
   author.send(Server.recommendations.recommend(request_id, listing_id))

@@ -2,7 +2,6 @@
 // what each reader sees.
 import calls { Seen }
 import server/scenarios { move_clock }
-import ./account { signed_in }
 import ./histories { Street, opened_street }
 import ./main { play }
 import ./model { Firm, Person, Step }
@@ -10,6 +9,7 @@ import ./recommendations { recommend_as }
 import ./request_model { Asked, Board, RequestStep, is_supported }
 import ./requests { asked }
 import ./reviews { opinion }
+import ./helpers/accounts { signed_in }
 
 // Each turn does something to a request, and then to the neighborhood around it.
 type Turns = List<(RequestStep, Step)> where it.size <= 12

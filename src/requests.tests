@@ -3,13 +3,12 @@ import test_tabs { css }
 import time
 import server/saved_state
 import server/scenarios { TestClient, anonymous, checkpoint, kill, move_clock, start, wait }
-import ./account { joined, signed_in }
 import ./main { play }
 import ./neighborhood { ElmStreet, elm_street }
-import ./neighbors { id_of, trust }
-import ./people { invited }
 import ./recommendations { recommend_as }
 import ./shortlists { answered }
+import ./helpers/accounts { disable, enable, id_of, invited, joined, signed_in }
+import ./helpers/ticking { trust }
 
 // Makes a request, and returns its id.
 pub fn asked(asker: TestClient, need: Str = "A leak", trade: Trade = :plumber) -> Text {
@@ -76,10 +75,10 @@ test "a disabled neighbor's request is hidden from everyone until they're enable
     (street, admin) = (elm_street(), signed_in("admin"))
     (id, hugo_id) = (asked(street.people["Hugo"]), id_of(admin, "Hugo"))
     reader = each(copy street.people["Ellen"], copy admin)
-    admin.send(Server.people.set_disabled(hugo_id, true))
+    disable(admin, hugo_id)
     expect askers_read_by(reader).is_empty()
     expect reader.send(Server.requests.page(id)) fails e and e.kind is :not_found
-    admin.send(Server.people.set_disabled(hugo_id, false))
+    enable(admin, hugo_id)
     expect askers_read_by(reader) == ["Hugo"]
     expect reader.send(Server.requests.page(id)).request.is_open
   })
@@ -91,11 +90,11 @@ test "while its asker is disabled, nobody can delete a request or withdraw from 
     (id, ann_id) = (street.request_ids["Ann"], id_of(admin, "Ann"))
     withdrawing =
       Server.recommendations.withdraw(id, calls.Seen.of(street.business_ids["Ortiz & Sons"]))
-    admin.send(Server.people.set_disabled(ann_id, true))
+    disable(admin, ann_id)
     expect street.people["Dev"].send(withdrawing) fails e and e.kind is :not_found
     expect admin.send(Server.requests.delete(id)) fails e and e.kind is :not_found
 
-    admin.send(Server.people.set_disabled(ann_id, false))
+    enable(admin, ann_id)
     street.people["Dev"].send(withdrawing)
     admin.send(Server.requests.delete(id))
   })
@@ -103,7 +102,7 @@ test "while its asker is disabled, nobody can delete a request or withdraw from 
 
 test "only the asker can close a request, which makes room and leaves it readable" with scenarios {
   play(() => {
-    (ann, ben, (mo, _)) = (joined("Ann"), joined("Ben"), invited("Mo", :moderator))
+    (ann, ben, mo) = (joined("Ann"), joined("Ben"), invited("Mo", :moderator))
     (first, second, _) = (asked(ann), asked(ann), asked(ann))
     expect asked(ann) fails e and e.message == "You have 3 open requests. Close one to ask again."
     for other in [copy ben, mo] {
@@ -121,7 +120,7 @@ test "only the asker can close a request, which makes room and leaves it readabl
 
 test "the asker or a moderator can delete a request, and nobody else" with scenarios {
   play(() => {
-    (ann, ben, (mo, _)) = (joined("Ann"), joined("Ben"), invited("Mo", :moderator))
+    (ann, ben, mo) = (joined("Ann"), joined("Ben"), invited("Mo", :moderator))
     id = asked(ann)
     expect ben.send(Server.requests.delete(id)) fails e and e.kind is :forbidden
     each(copy ann, mo).send(Server.requests.delete(id))
@@ -192,7 +191,7 @@ test "a request is closed by its asker and deleted by a moderator, who are each 
     ann = joined("Ann")
     id = asked(ann)
     (tab, office) =
-      (ann.open_tab("/requests/{id}"), invited("Mo", :moderator).0.open_tab("/requests/{id}"))
+      (ann.open_tab("/requests/{id}"), invited("Mo", :moderator).open_tab("/requests/{id}"))
     expect office.texts(css(".question button")) == ["Delete request"]
     tab.click("Close request")
     tab.click("Close it")

@@ -1,11 +1,11 @@
 import test_tabs { css }
 import server/saved_state
 import server/scenarios { TestClient, wait }
-import ./account { joined, signed_in }
 import ./businesses { listed }
 import ./main { play }
-import ./neighbors { trust }
 import ./state { Business, Details, Profile }
+import ./helpers/accounts { joined, signed_in }
+import ./helpers/ticking { trust }
 
 pub fn opinion(stars: Int) -> Opinion { Opinion { stars, job: "A small job" } }
 

@@ -7,11 +7,10 @@ import ./listings { seen_now, set_status_now }
 import ./main { play }
 import ./merging { merge_now }
 import ./neighborhood { ElmStreet, elm_street }
-import ./neighbors { id_of }
-import ./people { invited }
 import ./recommendations { recommend_as, standing_for }
 import ./requests { ask_around }
 import ./reviews { Opinion, own_seen_now, review }
+import ./helpers/accounts { disable, id_of, invited }
 
 // Elm Street, once four neighbors have answered Ann's request for a plumber. The maps are by name.
 pub data Answered {
@@ -22,7 +21,7 @@ pub data Answered {
 
 pub fn answered() -> Answered {
   var elm = elm_street()
-  elm.people["Mo"] = invited("Mo", :moderator).0
+  elm.people["Mo"] = invited("Mo", :moderator)
   street = Answered {
     people: elm.people,
     business_ids: elm.business_ids,
@@ -146,14 +145,13 @@ test "a recommendation follows the listing that was shown into a merge and out a
   })
 }
 
-pub fn Answered.disable(self, name: Str) {
-  @people["Mo"].send(Server.people.set_disabled(id_of(@people["Mo"], name), true))
-}
-
 test "a disabled neighbor's recommendation only shows in the reader's circles" with scenarios {
   play(() => {
     street = answered()
-    for name in ["Hugo", "Femi"] { street.disable(name) }
+    for name in ["Hugo", "Femi"] {
+      disable(street.people["Mo"], id_of(street.people["Mo"], name))
+    }
+
     expect street.read_by("Ann") == first_read_by_ann[..2] and street.count_on_anns_list() == 3
     expect street.read_by("Ellen")
       == ["Drip Stop 40: Ellen", "Rapid Rooter 50: Hugo", "Ortiz & Sons 10: Dev"]
@@ -205,7 +203,10 @@ test "a request's page has each business's phone, link, rating and recommendatio
     expect tab.texts(css(".recommendations .badge")) == ["Outside your circles"]
     expect street.open_as("Mo").count(css(".score")) == 0
 
-    for name in ["Hugo", "Femi"] { street.disable(name) }
+    for name in ["Hugo", "Femi"] {
+      disable(street.people["Mo"], id_of(street.people["Mo"], name))
+    }
+
     wait(3s)
     expect tab.texts(css(".recommendations .chain"))
       == ["You → Dev", "You → Ben or Carla → Femi Account disabled", "You → Ben → Ellen"]

@@ -1,12 +1,11 @@
 // What a reader is shown of whom a neighbor trusts. Each scene starts from `elm_street()`.
 import test_tabs { BrowserTab, css, open_tab }
 import server/scenarios { anonymous, becomes_true }
-import ./account { joined, signed_in }
 import ./main { play }
 import ./neighborhood { ElmStreet, elm_street }
-import ./neighbors { id_of, trust }
-import ./people { invited }
 import ./profiles
+import ./helpers/accounts { disable, enable, id_of, invited, joined, signed_in }
+import ./helpers/ticking { trust }
 
 const outside = "Outside your circles"
 
@@ -48,7 +47,7 @@ fn summaries(tab: BrowserTab) -> Map<Text, Text> {
 test "each row on the Neighbors screen has the number, and no zero" with scenarios, test_tabs {
   play(() => {
     _ = elm_street()
-    tab = invited("Mo", :moderator).0.open_tab("/neighbors")
+    tab = invited("Mo", :moderator).open_tab("/neighbors")
     expect summaries(tab).map((name, line) => "{name}: {line}") == [
       "Admin: 0 reviews",
       "Ann: 1 review · trusts 3",
@@ -68,7 +67,7 @@ test "a row doesn't count the reader, or a disabled person outside their circles
   play(() => {
     (street, admin) = (elm_street(), signed_in("admin"))
     femi_id = id_of(admin, "Femi")
-    admin.send(Server.people.set_disabled(femi_id, true))
+    disable(admin, femi_id)
     anns = summaries(street.people["Ann"].open_tab("/neighbors"))
     expect anns["Ben"] == "2 reviews · trusts 3" and anns["Hugo"] == "3 reviews"
     expect anns["Carla"] == "2 reviews · trusts 1"
@@ -76,7 +75,7 @@ test "a row doesn't count the reader, or a disabled person outside their circles
     tab = street.people["Grace"].open_tab("/neighbors")
     expect summaries(tab)["Carla"] == "2 reviews"
       and summaries(tab)["Ben"] == "2 reviews · trusts 3"
-    admin.send(Server.people.set_disabled(femi_id, false))
+    enable(admin, femi_id)
     expect becomes_true(5s, () => summaries(tab)["Ben"] == "2 reviews · trusts 4")
   })
 }
@@ -109,19 +108,18 @@ test "a disabled person is only listed inside the reader's circles, even for a m
   play(() => {
     (street, admin) = (elm_street(), signed_in("admin"))
     femi_id = id_of(admin, "Femi")
-    admin.send(Server.people.set_disabled(femi_id, true))
+    disable(admin, femi_id)
     anns = page_of(street, "Carla", reader: "Ann")
     expect names(anns) == ["Femi"]
     expect connections(anns) == ["You → Ben or Carla → Femi Account disabled"]
 
-    tab = each(copy street.people["Grace"], invited("Mo", :moderator).0)
-      .open_tab(address_of("Carla"))
+    tab = each(copy street.people["Grace"], invited("Mo", :moderator)).open_tab(address_of("Carla"))
     expect lists_nobody(tab)
     tab.visit(address_of("Ben"))
     expect names(tab) == ["Ann", "Carla", "Ellen"] and heading(tab) == "Whom Ben trusts 3"
     expect not tab.received_text().contains(femi_id)
 
-    admin.send(Server.people.set_disabled(femi_id, false))
+    enable(admin, femi_id)
     expect becomes_true(5s, () => heading(tab) == "Whom Ben trusts 4")
   })
 }

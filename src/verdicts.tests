@@ -1,10 +1,10 @@
 import test_tabs { BrowserTab, css }
 import server/scenarios { wait }
-import ./account { joined }
 import ./businesses { listed }
 import ./main { play }
-import ./neighbors { trust }
 import ./reviews { review }
+import ./helpers/accounts { joined }
+import ./helpers/ticking { trust }
 
 // The score, its source and its chains, once the page has caught up.
 fn verdict_in(tab: BrowserTab) -> List<Text> {
