@@ -3,21 +3,21 @@ import server/access_test { Customer }
 import server/scenarios { Reply, TestClient, anonymous, checkpoint }
 import server/two_worlds
 import ./account
-import ./businesses { listed }
 import ./corrections
-import ./listings { seen_now, set_status_now }
+import ./listings
 import ./main { play }
-import ./merging { merge_now }
 import ./neighbors
 import ./people
-import ./recommendations { recommend_as }
-import ./requests { asked }
+import ./recommendations
 import ./reset
-import ./reviews { Opinion, opinion, own_seen_now, review }
+import ./reviews { Opinion }
 import ./helpers/accounts {
   disable, id_of, invited, joined, mailed_code, send_invitation, signed_in,
 }
+import ./helpers/requesting { asked, recommend_as }
+import ./helpers/reviewing { opinion, own_seen_now, review }
 import ./helpers/ticking { trust }
+import ./helpers/tidying { listed, merge_now, seen_now, separate_now, set_status_now }
 
 // This fails if a user can see or change what's another's, or use what's only for staff. It finds
 // each export by itself. What the app is meant to share is listed here.
@@ -259,7 +259,7 @@ fn tidy_own_listings(moderator: TestClient, name: Str) {
     listed(moderator, "Kept {name.first_bytes(1)}"),
   )
   merge_now(moderator, id, kept_id)
-  moderator.send(Server.merging.separate(seen_now(moderator, id)))
+  separate_now(moderator, id)
   seen = seen_now(moderator, id)
   _ = moderator.send(Server.listings.update(id, Edit.of(seen.value.details, seen.value.details)))
   moderator.send(Server.listings.mark_checked(seen))

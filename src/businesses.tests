@@ -1,16 +1,11 @@
 import tasks
 import test_tabs { css }
-import server/scenarios { TestClient, wait }
-import ../share/trades { Trade }
-import ./listings { rename, seen_now }
+import server/scenarios { wait }
+import ./listings
 import ./main { play }
 import ./names as name_tests { Disguises, control_is_refused, disguised }
 import ./helpers/accounts { joined, signed_in }
-
-// Lists a business, and returns its id.
-pub fn listed(neighbor: TestClient, name: Str, trade: Trade = :plumber) -> Text {
-  neighbor.send(Server.businesses.add(Details { name, trade }))
-}
+import ./helpers/tidying { listed, rename, seen_now }
 
 test "a neighbor adds a business, after being told of a mistake" with scenarios, test_tabs {
   play(() => {
@@ -94,7 +89,7 @@ test "a phone is a call link just when it's one plain number, and the link dials
 
   play(() => {
     admin = signed_in("admin")
-    id = admin.send(Server.businesses.add(Details { name: "Drip Stop", trade: :plumber, phone }))
+    id = listed(admin, "Drip Stop", phone: phone)
     (tab, link) = (admin.open_tab("/businesses/{id}"), css("a[href^='tel:']"))
     expect if is_plain {
       tab.attribute(link, "href") == "tel:{number}"

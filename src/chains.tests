@@ -1,11 +1,12 @@
 import test_tabs { BrowserTab, css }
-import server/scenarios { TestClient, becomes_true, wait }
-import ./businesses { listed }
+import server/scenarios { TestClient, becomes_true }
 import ./main { play }
 import ./neighborhood { elm_street }
-import ./reviews { review }
 import ./helpers/accounts { disable, enable, go_by, id_of, joined, joined_earlier, signed_in }
+import ./helpers/reviewing { review }
 import ./helpers/ticking { trust }
+import ./helpers/tidying { listed }
+import ./helpers/waiting { let_pages_catch_up }
 
 test "each neighbor is shown at their shortest distance, as trust changes"
     with scenarios, test_tabs {
@@ -184,7 +185,7 @@ test "of several friends who link to someone, just the disabled one is marked, o
     expect tab.count(css(".map .disabled")) == 0
 
     disable(signed_in("admin"), id_of(ann, "Carla"))
-    wait(3s)
+    let_pages_catch_up()
     expect tab.texts(css(".chain")) == ["You → Ben, Carla Account disabled, or Dev → Femi"]
     expect tab.texts(css(".map .disabled")) == ["Carla", "Account disabled"]
     expect tab.attribute(css(".marker.disabled"), "data-tip") == "Account disabled: Carla"

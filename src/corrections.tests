@@ -1,8 +1,8 @@
 import test_tabs
 import server/scenarios
-import ./businesses { listed }
 import ./main { play }
 import ./helpers/accounts { joined, signed_in }
+import ./helpers/tidying { listed }
 
 test "a correction reaches the moderators, and only they can clear it" with scenarios, test_tabs {
   play(() => {

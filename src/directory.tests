@@ -1,11 +1,12 @@
 import test_tabs { BrowserTab, css, open_tab }
 import server/scenarios { anonymous, wait }
-import ./businesses { listed }
 import ./main { play }
 import ./neighborhood { elm_street }
-import ./reviews { review }
 import ./helpers/accounts { disable, enable, id_of, join_by_form, joined, signed_in }
+import ./helpers/reviewing { review }
 import ./helpers/ticking { trust }
+import ./helpers/tidying { listed }
+import ./helpers/waiting { let_pages_catch_up }
 
 test "the directory is for those who have joined, and a sign-out clears every tab"
     with scenarios, test_tabs {
@@ -50,7 +51,7 @@ test "a search and a trade narrow the list together, and last through a reload"
     tab.click("Plumber")
     expect tab.texts(css("h3")) == ["Ortiz & Sons", "Rapid Rooter", "Drip Stop"]
     tab.type("Search businesses", "DRAINS leak")
-    wait(1s)
+    wait(1s)  // for the address to follow what was typed
     tab.reload()
     expect tab.texts(css("h3")) == ["Drip Stop"]
     tab.click("Roofer")
@@ -88,7 +89,7 @@ test "a newcomer has no ratings until they trust someone" with scenarios, test_t
     tab = ivy.open_tab("/?search=ortiz")
     expect tab.count(css(".score")) == 0 and tab.is_visible("Choose whom you trust")
     for name in ["Ben", "Carla", "Dev", "Femi", "Hugo"] { trust(ivy, name) }
-    wait(3s)
+    let_pages_catch_up()
     expect tab.texts(css(".score")) == ["3.4"] and tab.is_visible("And 2 more in this circle")
     expect not tab.is_visible("Choose whom you trust")
   })
@@ -123,7 +124,7 @@ test "a card names three of the friends who link to a reviewer, and the page nam
 
 // The rating's chains, once the page has caught up.
 fn chains_in(tab: BrowserTab) -> List<Text> {
-  wait(3s)
+  let_pages_catch_up()
   tab.texts(css(".voices .chain"))
 }
 

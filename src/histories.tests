@@ -2,19 +2,19 @@
 import calls { Edit, Seen }
 import server/scenarios { TestClient, kill, start, wait }
 import ../share/circles { Circle }
-import ./businesses { Details, listed }
+import ./businesses { Details }
 import ./chains { Chain, Link }
 import ./directory { Entry }
-import ./listings { seen_now }
 import ./main { play }
-import ./merging { merge_now }
 import ./model { Firm, Model, Person, Step }
 import ./neighbors
 import ./profiles
-import ./reviews { OwnReview, opinion, review }
+import ./reviews { OwnReview }
 import ./summaries { ShortVoice, Summary }
 import ./verdicts { Verdict, Voice }
 import ./helpers/accounts { disable, enable, id_of, joined, signed_in }
+import ./helpers/reviewing { opinion, review }
+import ./helpers/tidying { listed, merge_now, separate_now, set_status_now }
 
 type History = List<Step> where it.size <= 30
 
@@ -110,9 +110,8 @@ fn Street.send(edit self, step: Step) {
       @clients[author].send(Server.reviews.delete(@firm_ids[firm], seen))
     }
     :merge(duplicate, kept) => merge_now(@admin, @firm_ids[duplicate], @firm_ids[kept])
-    :separate(firm) => @admin.send(Server.merging.separate(seen_now(@admin, @firm_ids[firm])))
-    :set_status(firm, status) =>
-      @admin.send(Server.listings.set_status(seen_now(@admin, @firm_ids[firm]), status))
+    :separate(firm) => separate_now(@admin, @firm_ids[firm])
+    :set_status(firm, status) => set_status_now(@admin, @firm_ids[firm], status)
     :disable(person) => disable(@admin, @ids[person])
     :enable(person) => {
       enable(@admin, @ids[person])

@@ -1,19 +1,11 @@
 import test_tabs { css }
-import server/scenarios { TestClient, wait }
+import server/scenarios { TestClient }
 import ../share/trades { Trade }
-import ./businesses { listed }
 import ./main { play }
-import ./merging { merge_now }
-import ./reviews { review, stars_shown }
 import ./helpers/accounts { invited, joined, signed_in }
-
-pub fn seen_now(moderator: TestClient, id: Str) -> Seen<Listing> {
-  Seen.of(moderator.send(Server.listings.one(id)).listing)
-}
-
-pub fn set_status_now(moderator: TestClient, id: Str, status: Status) {
-  moderator.send(Server.listings.set_status(seen_now(moderator, id), status))
-}
+import ./helpers/reviewing { review, stars_shown }
+import ./helpers/tidying { listed, merge_now, rename, seen_now, set_status_now }
+import ./helpers/waiting { let_pages_catch_up }
 
 test "a moderator passes one new listing and corrects another" with scenarios, test_tabs {
   play(() => {
@@ -42,7 +34,7 @@ test "a closed business is found by a search, a removed one isn't, and both come
     review(ann, id, 5)
     (desk, tab) = (signed_in("admin").open_tab("/listings/{id}"), ann.open_tab("/"))
     desk.click("Mark as closed")
-    wait(3s)
+    let_pages_catch_up()
     expect not tab.is_visible("Drip Stop")
     tab.type("Search businesses", "drip")
     expect tab.is_visible("Closed")
@@ -101,19 +93,15 @@ test "a likely duplicate is pointed out as it's typed, and again to the moderato
   })
 }
 
-fn listed_on(neighbor: TestClient, name: Str, phone: Str) -> Text {
-  neighbor.send(Server.businesses.add(Details { name, trade: :plumber, phone }))
-}
-
 test "the queue points from a new listing to a removed one with its name or phone"
     with scenarios, test_tabs {
   play(() => {
     (admin, dev) = (signed_in("admin"), joined("Dev"))
-    removed_id = listed_on(admin, "Cowboy Pipes", "555-0199")
+    removed_id = listed(admin, "Cowboy Pipes", phone: "555-0199")
     set_status_now(admin, removed_id, :removed)
-    _ = listed_on(dev, "Cowboy Pipes", "")
-    _ = listed_on(dev, "Honest Drains", "(212) 555-0199")
-    _ = listed_on(dev, "Able Locks", "555-0108")
+    _ = listed(dev, "Cowboy Pipes")
+    _ = listed(dev, "Honest Drains", phone: "(212) 555-0199")
+    _ = listed(dev, "Able Locks", phone: "555-0108")
 
     desk = admin.open_tab("/listings")
     expect desk.texts(css(".waiting div > a")) == ["Able Locks", "Cowboy Pipes", "Honest Drains"]
@@ -167,15 +155,15 @@ test "a phone is pointed out even if other digits follow it" with scenarios, tes
   play(() => {
     (admin, dev) = (signed_in("admin"), joined("Dev"))
     for (name, phone) in [("Cowboy Pipes", "555-0199"), ("Shady Roofs", "555-0188 / 555-0187")] {
-      set_status_now(admin, listed_on(admin, name, phone), :removed)
+      set_status_now(admin, listed(admin, name, phone: phone), :removed)
     }
 
-    _ = listed_on(dev, "Honest Drains", "555-0199 ext 2")
-    _ = listed_on(dev, "Fine Tiles", "555-0199 (24 hours)")
-    _ = listed_on(dev, "Good Slates", "555-0188")
-    _ = listed_on(dev, "Ortiz & Sons", "555-0102")
-    _ = listed_on(dev, "Able Locks", "(415) 555-0161")
-    _ = listed_on(dev, "Bright Spark", "(415) 555-0162")
+    _ = listed(dev, "Honest Drains", phone: "555-0199 ext 2")
+    _ = listed(dev, "Fine Tiles", phone: "555-0199 (24 hours)")
+    _ = listed(dev, "Good Slates", phone: "555-0188")
+    _ = listed(dev, "Ortiz & Sons", phone: "555-0102")
+    _ = listed(dev, "Able Locks", phone: "(415) 555-0161")
+    _ = listed(dev, "Bright Spark", phone: "(415) 555-0162")
     expect_queue(admin, [
       ("Able Locks", none), ("Bright Spark", none), ("Fine Tiles", "Cowboy Pipes"),
       ("Good Slates", "Shady Roofs"), ("Honest Drains", "Cowboy Pipes"), ("Ortiz & Sons", none),
@@ -209,11 +197,6 @@ test "every removed lookalike is named beside a listed one, until it's merged"
   })
 }
 
-pub fn rename(moderator: TestClient, id: Str, name: Str, trade: Trade = :plumber) {
-  change = Edit.of(seen_now(moderator, id).value.details, Details { name, trade })
-  _ = moderator.send(Server.listings.update(id, change))
-}
-
 test "correcting a name or a trade can't list a business twice" with scenarios {
   play(() => {
     admin = signed_in("admin")
@@ -229,7 +212,7 @@ test "a listing that's put back beside its namesake can be edited, and a clash i
   play(() => {
     admin = signed_in("admin")
     id = listed(admin, "Drip Stop")
-    admin.send(Server.listings.set_status(seen_now(admin, id), :removed))
+    set_status_now(admin, id, :removed)
     for name in ["Drip Stop", "Able"] { _ = listed(admin, name) }
     desk = admin.open_tab("/listings/{id}")
     desk.click("Put back as open")

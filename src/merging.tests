@@ -2,17 +2,15 @@ import calls { Edit }
 import tasks
 import test_tabs { css }
 import server/scenarios { TestClient, move_clock, wait }
-import ./businesses { listed }
+import ./businesses
 import ./directory
-import ./listings { seen_now }
 import ./main { play }
-import ./reviews { Opinion, opinion, own_seen_now, review, stars_shown }
+import ./reviews { Opinion }
 import ./helpers/accounts { invited, joined, signed_in }
+import ./helpers/reviewing { opinion, own_seen_now, review, stars_shown }
 import ./helpers/ticking { trust }
-
-pub fn merge_now(moderator: TestClient, id: Str, kept_id: Str) {
-  moderator.send(Server.merging.merge(seen_now(moderator, id), kept_id))
-}
+import ./helpers/tidying { listed, merge_now, seen_now, separate_now, set_status_now }
+import ./helpers/waiting { let_pages_catch_up }
 
 test "someone who reviewed both listings counts once after a merge, which can be undone"
     with scenarios, test_tabs {
@@ -110,7 +108,7 @@ test "someone who reviews both listings just as they're merged counts once" with
     expect stars_shown(ann, ids[0]) is [stars] and replies[stars - 1].status() == 200
 
     // Just the reviews that were accepted are saved.
-    admin.send(Server.merging.separate(seen_now(admin, ids[1])))
+    separate_now(admin, ids[1])
     for i, id in ids {
       expect stars_shown(ann, id).has(i + 1) == (replies[i].status() == 200)
     }
@@ -124,7 +122,7 @@ test "a merge that would strand reviews is refused, and so is a neighbor's" with
     merge_now(admin, a, b)
     expect merge_now(admin, b, c) fails e and e.message.contains("Other listings are merged")
     expect merge_now(admin, c, c) fails e and e.message.contains("into itself")
-    admin.send(Server.listings.set_status(seen_now(admin, b), :removed))
+    set_status_now(admin, b, :removed)
     expect merge_now(admin, c, b) fails e and e.message.contains("merged or removed")
     expect ann.send(Server.merging.merge(seen_now(admin, c), b)) fails e and e.kind is :forbidden
     expect ann.send(Server.merging.separate(seen_now(admin, a))) fails e and e.kind is :forbidden
@@ -140,7 +138,7 @@ test "a review that's being typed survives a merge" with scenarios, test_tabs {
     tab.click("4 stars")
     tab.type("What was the job?", "Fixed a leak")
     merge_now(signed_in("admin"), duplicate, kept)
-    wait(3s)
+    let_pages_catch_up()
     expect tab.title() == "Drip Stop" and tab.value("What was the job?") == "Fixed a leak"
     tab.click("Post review")
     expect stars_shown(ann, kept) == [4]
@@ -165,10 +163,10 @@ test "a merge can't make someone delete a review that they weren't asked about"
     tab.click("Delete review")
     deleting = Server.reviews.delete(best, own_seen_now(ann, best))
     merge_now(admin, best, able)
-    wait(3s)
+    let_pages_catch_up()
     tab.click("Delete it")
     expect ann.send(deleting) fails e and e.code == "changed_elsewhere"
-    admin.send(Server.merging.separate(seen_now(admin, best)))
+    separate_now(admin, best)
     expect stars_shown(ann, able) == [1]
   })
 }
@@ -195,11 +193,11 @@ test "an update that's typed during a merge changes the review that was opened"
     tab.click("Update review")
     tab.type("What should neighbors know? (optional)", "Able never came back.")
     merge_now(admin, best, able)
-    wait(3s)
+    let_pages_catch_up()
     tab.click("Save review")
     expect tab.texts(css(".review .comment")) == ["Able never came back."]
 
-    admin.send(Server.merging.separate(seen_now(admin, best)))
+    separate_now(admin, best)
     expect ann.send(Server.businesses.page(best)).reviews[0].opinion == opinion(5)
     expect ann.send(Server.businesses.page(able)).reviews[0].opinion
       == Opinion { stars: 1, job: "A flood", comment: "Able never came back." }
@@ -219,10 +217,10 @@ test "a new review stays with the business that was shown when it was begun"
     tab.click("1 star")
     tab.type("What was the job?", "A flood")
     if not is_merged_first { merge_now(admin, ids["Best"], ids["Able"]) }
-    wait(3s)
+    let_pages_catch_up()
     tab.click("Post review")
 
-    admin.send(Server.merging.separate(seen_now(admin, ids["Best"])))
+    separate_now(admin, ids["Best"])
     expect stars_shown(ann, ids[shown_name]) == [1]
   })
 }
@@ -235,8 +233,8 @@ test "a comment isn't lost if its listing is separated while it's typed" with sc
     tab = ann.open_tab("/businesses/{able}")
     tab.click("Update review")
     tab.type("What should neighbors know? (optional)", "A long story")
-    admin.send(Server.merging.separate(seen_now(admin, best)))
-    wait(3s)
+    separate_now(admin, best)
+    let_pages_catch_up()
     expect tab.screen().contains("A long story")
   })
 }

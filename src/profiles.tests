@@ -1,16 +1,16 @@
 import test_tabs { css }
 import server/scenarios { TestClient, move_clock, wait }
 import ./account { name_is_taken }
-import ./businesses { listed }
+import ./businesses
 import ./directory
-import ./listings { seen_now, set_status_now }
 import ./main { play }
-import ./merging { merge_now }
 import ./neighborhood { elm_street }
 import ./neighbors
-import ./reviews { opinion, review, stars_shown }
+import ./reviews
 import ./helpers/accounts { disable, enable, go_by, id_of, joined, signed_in }
+import ./helpers/reviewing { opinion, review, stars_shown }
 import ./helpers/ticking { trust }
+import ./helpers/tidying { listed, merge_now, separate_now, set_status_now }
 
 test "a reviewer's page has their reviews, beside what the reader gave" with scenarios, test_tabs {
   play(() => {
@@ -184,7 +184,7 @@ test "unlisted reviews are newest first, and deleting one warns of an older one 
     tab.click("Delete it")
     expect tab.texts(css(".byline strong")) == ["Able"]
 
-    admin.send(Server.merging.separate(seen_now(admin, cheap)))
+    separate_now(admin, cheap)
     set_status_now(admin, best, :open)
     expect stars_shown(ben, best).is_empty() and stars_shown(ben, cheap).is_empty()
   })

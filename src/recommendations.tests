@@ -1,21 +1,13 @@
 import tasks
 import test_tabs { BrowserTab, css }
-import server/scenarios { TestClient, stored_rows }
-import ./businesses { listed }
-import ./listings { set_status_now }
+import server/scenarios { stored_rows }
 import ./main { play }
-import ./requests { asked }
-import ./reviews { review }
+import ./requests
 import ./shortlists { answered }
 import ./helpers/accounts { joined, signed_in }
-
-pub fn recommend_as(author: TestClient, request_id: Str, listing_id: Str) {
-  author.send(Server.recommendations.recommend(request_id, listing_id))
-}
-
-pub fn standing_for(author: TestClient, request_id: Str) -> Standing? {
-  author.send(Server.requests.page(request_id)).own?.standing
-}
+import ./helpers/requesting { asked, recommend_as, standing_for }
+import ./helpers/reviewing { review }
+import ./helpers/tidying { listed, set_status_now }
 
 test "only a neighbor's own 4 or 5 stars let them recommend, and never on their own request"
     with scenarios {

@@ -5,11 +5,12 @@ import server/scenarios { move_clock }
 import ./histories { Street, opened_street }
 import ./main { play }
 import ./model { Firm, Person, Step }
-import ./recommendations { recommend_as }
+import ./recommendations
 import ./request_model { Asked, Board, RequestStep, is_supported }
-import ./requests { asked }
-import ./reviews { opinion }
+import ./requests
 import ./helpers/accounts { signed_in }
+import ./helpers/requesting { asked, recommend_as }
+import ./helpers/reviewing { opinion }
 
 // Each turn does something to a request, and then to the neighborhood around it.
 type Turns = List<(RequestStep, Step)> where it.size <= 12

@@ -5,15 +5,12 @@ import server/saved_state
 import server/scenarios { TestClient, anonymous, checkpoint, kill, move_clock, start, wait }
 import ./main { play }
 import ./neighborhood { ElmStreet, elm_street }
-import ./recommendations { recommend_as }
+import ./recommendations
 import ./shortlists { answered }
 import ./helpers/accounts { disable, enable, id_of, invited, joined, signed_in }
+import ./helpers/requesting { asked, recommend_as }
 import ./helpers/ticking { trust }
-
-// Makes a request, and returns its id.
-pub fn asked(asker: TestClient, need: Str = "A leak", trade: Trade = :plumber) -> Text {
-  asker.send(Server.requests.ask(trade, need))
-}
+import ./helpers/waiting { let_pages_catch_up }
 
 // Five neighbors ask in turn. Returns their requests' ids, by their names.
 pub fn ask_around(street: ElmStreet) -> Map<Text, Text> {
@@ -151,7 +148,7 @@ test "a request expires while the server is stopped, and setting the clock back 
     start([])
     ann = signed_in("Ann")
     expect not ann.send(Server.requests.page(id)).request.is_open
-    wait(2s)
+    wait(2s)  // for the job that saves it as closed
     move_clock(-24h)
     lists = ann.send(Server.requests.list())
     expect lists.open.is_empty() and lists.own_closed.map(it => it.id) == [id]
@@ -201,12 +198,12 @@ test "a request is closed by its asker and deleted by a moderator, who are each 
 
     office.click("Delete request")
     office.click("Cancel")
-    wait(3s)
+    let_pages_catch_up()
     expect tab.texts(css(".closed-requests .need")) == ["A leak"]
     office.click("Delete request")
     office.click("Delete it")
     expect office.address() == "/requests"
-    wait(3s)
+    let_pages_catch_up()
     expect tab.count(css(".request")) == 0
   })
 }
@@ -222,7 +219,7 @@ test "the navigation counts what the reader's circles have asked, and shows no z
     tab = street.people["Hugo"].open_tab("/")
     expect tab.texts(count) == ["3"]
     recommend_as(street.people["Hugo"], ids["Ann"], street.business_ids["Rapid Rooter"])
-    wait(3s)
+    let_pages_catch_up()
     expect tab.texts(count) == ["2"]
 
     devs = street.people["Dev"].open_tab("/requests")

@@ -1,25 +1,12 @@
 import test_tabs { css }
 import server/saved_state
-import server/scenarios { TestClient, wait }
-import ./businesses { listed }
+import server/scenarios { wait }
 import ./main { play }
 import ./state { Business, Details, Profile }
 import ./helpers/accounts { joined, signed_in }
+import ./helpers/reviewing { opinion, own_seen_now, review, stars_shown }
 import ./helpers/ticking { trust }
-
-pub fn opinion(stars: Int) -> Opinion { Opinion { stars, job: "A small job" } }
-
-pub fn review(author: TestClient, business_id: Str, stars: Int) {
-  author.send(Server.reviews.write(business_id, opinion(stars)))
-}
-
-pub fn own_seen_now(author: TestClient, business_id: Str) -> Seen<List<OwnReview>> {
-  Seen.of(author.send(Server.businesses.page(business_id)).own_reviews)
-}
-
-pub fn stars_shown(reader: TestClient, business_id: Str) -> List<Int> {
-  reader.send(Server.businesses.page(business_id)).reviews.map(it => Int(it.opinion.stars))
-}
+import ./helpers/tidying { listed }
 
 test "a neighbor writes, updates and deletes a review" with scenarios, test_tabs {
   play(() => {

@@ -1,16 +1,17 @@
 import calls { Edit }
 import test_tabs { BrowserTab, css }
-import server/scenarios { TestClient, wait }
+import server/scenarios { TestClient }
 import ../share/statuses { Status }
-import ./businesses { listed }
-import ./listings { seen_now, set_status_now }
+import ./businesses
 import ./main { play }
-import ./merging { merge_now }
-import ./neighborhood { ElmStreet, elm_street }
-import ./recommendations { recommend_as, standing_for }
+import ./neighborhood { elm_street }
 import ./requests { ask_around }
-import ./reviews { Opinion, own_seen_now, review }
+import ./reviews { Opinion }
 import ./helpers/accounts { disable, id_of, invited }
+import ./helpers/requesting { recommend_as, standing_for }
+import ./helpers/reviewing { own_seen_now, review }
+import ./helpers/tidying { listed, merge_now, separate_now, set_status_now }
+import ./helpers/waiting { let_pages_catch_up }
 
 // Elm Street, once four neighbors have answered Ann's request for a plumber. The maps are by name.
 pub data Answered {
@@ -138,7 +139,7 @@ test "a recommendation follows the listing that was shown into a merge and out a
     if shown != "" { street.recommend("Ellen", shown) }
     expect street.read_by("Ann") == ["Ortiz & Sons 47: Dev Ellen", "Rapid Rooter 10: Hugo"]
 
-    mo.send(Server.merging.separate(seen_now(mo, id)))
+    separate_now(mo, id)
     var expected = copy first_read_by_ann
     if shown == "Ortiz & Sons" { expected[1] = "Drip Stop 45: Femi" }
     expect street.read_by("Ann") == expected
@@ -207,7 +208,7 @@ test "a request's page has each business's phone, link, rating and recommendatio
       disable(street.people["Mo"], id_of(street.people["Mo"], name))
     }
 
-    wait(3s)
+    let_pages_catch_up()
     expect tab.texts(css(".recommendations .chain"))
       == ["You → Dev", "You → Ben or Carla → Femi Account disabled", "You → Ben → Ellen"]
     tab.click("Drip Stop")
@@ -225,12 +226,12 @@ test "just its author is told that a recommendation is hidden, and withdraws it 
     expect tab.is_visible("You recommended Ortiz & Sons.")
     street.change_stars("Dev", "Ortiz & Sons", 3)
     street.people["Ann"].send(Server.requests.close(street.request_ids["Ann"]))
-    wait(3s)
+    let_pages_catch_up()
     expect tab.has_text(notice, "Your recommendation of Ortiz & Sons is hidden, since you have no")
     expect not street.open_as("Ann").screen().contains("Ortiz")
     for (status, reason) in [(Status.closed, "it has closed"), (:removed, "no longer listed")] {
       set_status_now(street.people["Mo"], street.business_ids["Ortiz & Sons"], status)
-      wait(3s)
+      let_pages_catch_up()
       expect tab.has_text(notice, reason)
     }
 

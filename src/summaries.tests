@@ -2,8 +2,8 @@ import server/backend
 import server/private_rows { Private }
 import ./businesses
 import ./directory
-import ./reviews { opinion }
 import ./state { Business, Details, Profile, Trust }
+import ./helpers/reviewing { opinion }
 
 // The order of their names isn't that of their ids, their bytes or the ticks.
 const friends: [Str] = ["Zoe", "al", "Émile", "Fay", "Bo", "cy"]

@@ -1,14 +1,15 @@
 import test_tabs { BrowserTab, css }
-import server/scenarios { wait }
-import ./businesses { listed }
+import server/scenarios
 import ./main { play }
-import ./reviews { review }
 import ./helpers/accounts { joined }
+import ./helpers/reviewing { review }
 import ./helpers/ticking { trust }
+import ./helpers/tidying { listed }
+import ./helpers/waiting { let_pages_catch_up }
 
 // The score, its source and its chains, once the page has caught up.
 fn verdict_in(tab: BrowserTab) -> List<Text> {
-  wait(3s)
+  let_pages_catch_up()
   [".score", ".source", ".chain"].flat_map(part => tab.texts(css(".verdict-card {part}")))
 }
 
