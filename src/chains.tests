@@ -1,8 +1,8 @@
 import test_tabs { BrowserTab, css }
 import server/scenarios { TestClient, becomes_true }
 import ./main { play }
-import ./neighborhood { elm_street }
 import ./helpers/accounts { disable, enable, go_by, id_of, joined, joined_earlier, signed_in }
+import ./helpers/neighborhood { elm_street }
 import ./helpers/reviewing { review }
 import ./helpers/ticking { trust }
 import ./helpers/tidying { listed }

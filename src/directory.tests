@@ -1,8 +1,8 @@
 import test_tabs { BrowserTab, css, open_tab }
 import server/scenarios { anonymous, wait }
 import ./main { play }
-import ./neighborhood { elm_street }
 import ./helpers/accounts { disable, enable, id_of, join_by_form, joined, signed_in }
+import ./helpers/neighborhood { elm_street }
 import ./helpers/reviewing { review }
 import ./helpers/ticking { trust }
 import ./helpers/tidying { listed }

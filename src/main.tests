@@ -1,11 +1,10 @@
 // Scenes run the real main on a simulated network, disk and clock.
 import server/members
-import server/scenarios { TestClient }
-import ./helpers/accounts { joined, signed_in }  // so that stet eval has them
-import ./neighborhood { elm_street }             // so that stet eval has it
+import server/scenarios
 import ./roles { Role }
 import ./state { Profile }
-import ./shortlists { answered }  // so that stet eval has it
+import ./helpers/accounts { joined, signed_in }         // so that stet eval has them
+import ./helpers/neighborhood { answered, elm_street }  // and these
 
 // Starts the server and runs a scene. Put any settings that the server needs here, as in "LIMIT=5".
 pub fn play(scene: fn()) {

@@ -4,10 +4,10 @@ import ./account { name_is_taken }
 import ./businesses
 import ./directory
 import ./main { play }
-import ./neighborhood { elm_street }
 import ./neighbors
 import ./reviews
 import ./helpers/accounts { disable, enable, go_by, id_of, joined, signed_in }
+import ./helpers/neighborhood { elm_street }
 import ./helpers/reviewing { opinion, review, stars_shown }
 import ./helpers/ticking { trust }
 import ./helpers/tidying { listed, merge_now, separate_now, set_status_now }

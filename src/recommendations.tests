@@ -3,8 +3,8 @@ import test_tabs { BrowserTab, css }
 import server/scenarios { stored_rows }
 import ./main { play }
 import ./requests
-import ./shortlists { answered }
 import ./helpers/accounts { joined, signed_in }
+import ./helpers/neighborhood { answered }
 import ./helpers/requesting { asked, recommend_as, standing_for }
 import ./helpers/reviewing { review }
 import ./helpers/tidying { listed, set_status_now }

@@ -2,13 +2,13 @@
 // what each reader sees.
 import calls { Seen }
 import server/scenarios { move_clock }
-import ./histories { Street, opened_street }
 import ./main { play }
 import ./model { Firm, Person, Step }
 import ./recommendations
 import ./request_model { Asked, Board, RequestStep, is_supported }
 import ./requests
 import ./helpers/accounts { signed_in }
+import ./helpers/modeled_street { Street, opened_street }
 import ./helpers/requesting { asked, recommend_as }
 import ./helpers/reviewing { opinion }
 

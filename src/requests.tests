@@ -4,21 +4,12 @@ import time
 import server/saved_state
 import server/scenarios { TestClient, anonymous, checkpoint, kill, move_clock, start, wait }
 import ./main { play }
-import ./neighborhood { ElmStreet, elm_street }
 import ./recommendations
-import ./shortlists { answered }
 import ./helpers/accounts { disable, enable, id_of, invited, joined, signed_in }
+import ./helpers/neighborhood { answered, ask_around, elm_street }
 import ./helpers/requesting { asked, recommend_as }
 import ./helpers/ticking { trust }
 import ./helpers/waiting { let_pages_catch_up }
-
-// Five neighbors ask in turn. Returns their requests' ids, by their names.
-pub fn ask_around(street: ElmStreet) -> Map<Text, Text> {
-  Map.of(
-    ["Ann", "Hugo", "Grace", "Dev", "Ben"],
-    name => (Text(name), asked(street.people[name], "A job for {name}")),
-  )
-}
 
 fn askers_read_by(reader: TestClient) -> List<Text> {
   reader.send(Server.requests.list()).open.map(it => it.asker.name)

@@ -1,59 +1,26 @@
-import calls { Edit }
-import test_tabs { BrowserTab, css }
-import server/scenarios { TestClient }
+import test_tabs { css }
+import server/scenarios
 import ../share/statuses { Status }
 import ./businesses
 import ./main { play }
-import ./neighborhood { elm_street }
-import ./requests { ask_around }
-import ./reviews { Opinion }
-import ./helpers/accounts { disable, id_of, invited }
+import ./requests
+import ./reviews
+import ./helpers/accounts { disable, id_of }
+import ./helpers/neighborhood { ElmStreet, answered }
 import ./helpers/requesting { recommend_as, standing_for }
 import ./helpers/reviewing { own_seen_now, review }
 import ./helpers/tidying { listed, merge_now, separate_now, set_status_now }
 import ./helpers/waiting { let_pages_catch_up }
 
-// Elm Street, once four neighbors have answered Ann's request for a plumber. The maps are by name.
-pub data Answered {
-  people: Map<Text, TestClient>,
-  business_ids: Map<Text, Text>,
-  request_ids: Map<Text, Text>,
-}
-
-pub fn answered() -> Answered {
-  var elm = elm_street()
-  elm.people["Mo"] = invited("Mo", :moderator)
-  street = Answered {
-    people: elm.people,
-    business_ids: elm.business_ids,
-    request_ids: ask_around(elm),
-  }
-
-  street.recommend("Dev", "Ortiz & Sons")
-  for name in ["Ellen", "Femi"] { street.recommend(name, "Drip Stop") }
-  street.recommend("Hugo", "Rapid Rooter")
-  street
-}
-
-fn Answered.recommend(self, name: Str, business: Str) {
-  recommend_as(@people[name], @request_ids["Ann"], @business_ids[business])
-}
-
-pub fn Answered.change_stars(self, name: Str, business: Str, stars: Int) {
-  was = copy own_seen_now(@people[name], @business_ids[business]).value[0]
-  change = Edit.of(was.opinion, Opinion { ..was.opinion, stars })
-  _ = @people[name].send(Server.reviews.update(was.listing_id, change))
-}
-
 // Each business on Ann's request, with its rating in tenths and its recommenders.
-fn Answered.read_by(self, name: Str) -> List<Text> {
+fn ElmStreet.read_by(self, name: Str) -> List<Text> {
   @people[name].send(Server.requests.page(@request_ids["Ann"])).candidates.map(it => {
     rating = it.verdict.map(verdict => "{verdict.tenths}") else "unrated"
     "{it.details.name} {rating}: {it.recommendations.map(shown => shown.author.name).join(" ")}"
   })
 }
 
-fn Answered.count_on_anns_list(self) -> Int {
+fn ElmStreet.count_on_anns_list(self) -> Int {
   @people["Ann"].send(Server.requests.list()).open[0].recommendation_count
 }
 
@@ -162,7 +129,7 @@ test "a disabled neighbor's recommendation only shows in the reader's circles" w
 }
 
 // Every business's page, as each neighbor is sent it.
-fn Answered.all_pages(self) -> List<businesses.BusinessPage> {
+fn ElmStreet.all_pages(self) -> List<businesses.BusinessPage> {
   @people.values()
     .flat_map(reader => @business_ids.values().map(id => reader.send(Server.businesses.page(id))))
 }
@@ -175,10 +142,6 @@ test "closing and deleting a request leave every review and rating as it was" wi
     street.people["Mo"].send(Server.requests.delete(street.request_ids["Ann"]))
     expect street.all_pages() == before
   })
-}
-
-pub fn Answered.open_as(self, name: Str) -> BrowserTab {
-  @people[name].open_tab("/requests/{@request_ids["Ann"]}")
 }
 
 test "a request's page has each business's phone, link, rating and recommendations"

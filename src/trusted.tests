@@ -2,9 +2,9 @@
 import test_tabs { BrowserTab, css, open_tab }
 import server/scenarios { anonymous, becomes_true }
 import ./main { play }
-import ./neighborhood { ElmStreet, elm_street }
 import ./profiles
 import ./helpers/accounts { disable, enable, id_of, invited, joined, signed_in }
+import ./helpers/neighborhood { ElmStreet, elm_street }
 import ./helpers/ticking { trust }
 
 const outside = "Outside your circles"

@@ -1,14 +1,22 @@
 // A small neighborhood, for tests and screenshots. Ann trusts Ben, Carla and Dev. Through them she
 // reaches Ellen, Femi and Grace. Hugo is three steps from her.
+import calls { Edit }
+import test_tabs { BrowserTab }
 import server/scenarios { TestClient, wait }
-import ../share/trades { Trade }
-import ./businesses { Details }
-import ./reviews { Opinion }
-import ./helpers/accounts { joined }
-import ./helpers/ticking { trust }
+import ../../share/trades { Trade }
+import ../businesses { Details }
+import ../reviews { Opinion }
+import ./accounts { invited, joined }
+import ./requesting { asked, recommend_as }
+import ./reviewing { own_seen_now }
+import ./ticking { trust }
 
-// Both are by name.
-pub data ElmStreet { people: Map<Text, TestClient> = Map(), business_ids: Map<Text, Text> = Map() }
+// Each map is by name. For a request, that's its asker's.
+pub data ElmStreet {
+  people: Map<Text, TestClient> = Map(),
+  business_ids: Map<Text, Text> = Map(),
+  request_ids: Map<Text, Text> = Map(),
+}
 
 const ticks: [(Str, Str)] = [
   ("Ann", "Ben Carla Dev"), ("Ben", "Ann Carla Ellen Femi"), ("Carla", "Femi"), ("Dev", "Grace"),
@@ -62,4 +70,41 @@ pub fn elm_street() -> ElmStreet {
   }
 
   street
+}
+
+pub fn ElmStreet.change_stars(self, name: Str, business: Str, stars: Int) {
+  was = copy own_seen_now(@people[name], @business_ids[business]).value[0]
+  change = Edit.of(was.opinion, Opinion { ..was.opinion, stars })
+  _ = @people[name].send(Server.reviews.update(was.listing_id, change))
+}
+
+// ## Requests
+
+// Five neighbors ask in turn. Returns their requests' ids, by their names.
+pub fn ask_around(street: ElmStreet) -> Map<Text, Text> {
+  Map.of(
+    ["Ann", "Hugo", "Grace", "Dev", "Ben"],
+    name => (Text(name), asked(street.people[name], "A job for {name}")),
+  )
+}
+
+// Elm Street with a moderator, Mo, once four neighbors have answered Ann's request for a plumber.
+pub fn answered() -> ElmStreet {
+  var street = elm_street()
+  street.people["Mo"] = invited("Mo", :moderator)
+  street.request_ids = ask_around(street)
+  street.recommend("Dev", "Ortiz & Sons")
+  for name in ["Ellen", "Femi"] { street.recommend(name, "Drip Stop") }
+  street.recommend("Hugo", "Rapid Rooter")
+  street
+}
+
+// Answers Ann's request.
+pub fn ElmStreet.recommend(self, name: Str, business: Str) {
+  recommend_as(@people[name], @request_ids["Ann"], @business_ids[business])
+}
+
+// Opens Ann's request.
+pub fn ElmStreet.open_as(self, name: Str) -> BrowserTab {
+  @people[name].open_tab("/requests/{@request_ids["Ann"]}")
 }
