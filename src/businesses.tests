@@ -3,9 +3,8 @@ import test_tabs { css }
 import server/scenarios { wait }
 import ./listings
 import ./main { play }
-import ./names as name_tests { Disguises, control_is_refused, disguised }
 import ./helpers/accounts { joined, signed_in }
-import ./helpers/tidying { listed, rename, seen_now }
+import ./helpers/tidying { listed, seen_now }
 
 test "a neighbor adds a business, after being told of a mistake" with scenarios, test_tabs {
   play(() => {
@@ -99,25 +98,6 @@ test "a phone is a call link just when it's one plain number, and the link dials
   })
 }
 
-test "a name is listed once in each trade, however it's typed" with scenarios {
-  play(() => {
-    ann = joined("Ann")
-    _ = listed(ann, "Ortiz & Sons")
-    expect listed(ann, " ORTIZ & sons") fails e and e.message == "Ortiz & Sons is already listed."
-    expect state.BusinessName.of("\u{2003}") is none
-    _ = listed(ann, "Ortiz & Sons", :roofer)
-  })
-}
-
-test "when neighbors add the same business at once, it's listed once" with scenarios {
-  play(() => {
-    neighbors = ["Ann", "Bo", "Cy"].map(name => joined(name))
-    adding = Server.businesses.add(Details { name: "Drip Stop", trade: :plumber })
-    replies = tasks.map_index(neighbors.size, i => neighbors[i].post_call(adding))
-    expect replies.count(reply => reply.status() == 200) == 1
-  })
-}
-
 test "a neighbor still reaches their new listing if the reply is lost" with scenarios, test_tabs {
   play(() => {
     tab = joined("Ann").open_tab("/add")
@@ -160,42 +140,5 @@ test "a moderator can type in a long list, and a neighbor can as theirs are chec
     expect listed(ann, "One more") fails e and e.message.contains("waiting for a moderator")
     admin.send(Server.listings.mark_checked(seen_now(admin, ids[0])))
     _ = listed(ann, "One more")
-  })
-}
-
-test "a name that can't be seen is refused" with scenarios {
-  play(() => {
-    name = each("\u{200e}", "\u{3164}", "\u{0} \u{ad}")
-    expect listed(joined("Ann"), name) fails e and e.message == "Enter a name."
-  })
-}
-
-test "no listing can pass for Drip Stop by an empty Braille cell or a direction control"
-    with scenarios {
-  play(() => {
-    (name, reason) = each(
-      ("Drip Stop\u{2800}", "Drip Stop is already listed."),
-      ("\u{2800}", "Enter a name."),
-      ("\u{202e}potS pirD", control_is_refused),
-    )
-    dev = joined("Dev")
-    (_, rooter_id) = (listed(dev, "Drip Stop"), listed(dev, "Rapid Rooter"))
-    expect listed(dev, name) fails e and e.message == reason and e.field == "name"
-    expect rename(signed_in("admin"), rooter_id, name) fails e and e.message == reason
-  })
-}
-
-test "a listed name is refused in any disguise, whether it's added or corrected" (
-  disguises: Disguises,
-) with scenarios {
-  name = disguised("José's Drains", disguises)
-  play(() => {
-    admin = signed_in("admin")
-    (id, other_id) = (listed(admin, "José's Drains"), listed(admin, "{name} 2"))
-    refusal = "José's Drains is already listed."
-    expect listed(admin, name) fails e and e.message == refusal
-    expect rename(admin, other_id, name) fails e and e.message == refusal
-    rename(admin, id, name)
-    expect listed(admin, "José's Drains") fails e and e.message.ends_with("is already listed.")
   })
 }

@@ -1,10 +1,9 @@
 import test_tabs { css }
 import server/scenarios { TestClient }
-import ../share/trades { Trade }
 import ./main { play }
 import ./helpers/accounts { invited, joined, signed_in }
 import ./helpers/reviewing { review, stars_shown }
-import ./helpers/tidying { listed, merge_now, rename, seen_now, set_status_now }
+import ./helpers/tidying { listed, merge_now, seen_now, set_status_now }
 import ./helpers/waiting { let_pages_catch_up }
 
 test "a moderator passes one new listing and corrects another" with scenarios, test_tabs {
@@ -194,33 +193,5 @@ test "every removed lookalike is named beside a listed one, until it's merged"
     expect admin.open_tab("/listings").texts(css(".waiting strong")) == warnings
     merge_now(admin, ids[1], ids[2])
     expect admin.open_tab("/listings").texts(css(".waiting strong")) == warnings[..2]
-  })
-}
-
-test "correcting a name or a trade can't list a business twice" with scenarios {
-  play(() => {
-    admin = signed_in("admin")
-    _ = listed(admin, "Drip Stop")
-    (name, trade) = each(("drip stpo", Trade.plumber), ("Drip Stop", Trade.roofer))
-    expect rename(admin, listed(admin, name, trade), "Drip Stop") fails e
-      and e.message == "Drip Stop is already listed."
-  })
-}
-
-test "a listing that's put back beside its namesake can be edited, and a clash is explained"
-    with scenarios, test_tabs {
-  play(() => {
-    admin = signed_in("admin")
-    id = listed(admin, "Drip Stop")
-    set_status_now(admin, id, :removed)
-    for name in ["Drip Stop", "Able"] { _ = listed(admin, name) }
-    desk = admin.open_tab("/listings/{id}")
-    desk.click("Put back as open")
-    desk.type("Phone (optional)", "555-0101")
-    desk.click("Save details")
-    expect seen_now(admin, id).value.details.phone == "555-0101"
-    desk.type("Business name", "able")
-    desk.click("Save details")
-    expect desk.is_visible("Able is already listed.")
   })
 }

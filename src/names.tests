@@ -1,20 +1,33 @@
+// Which names are refused, for people and for businesses, and which saved ones stay.
 import calls { Edit }
 import tasks
+import test_tabs { css, open_tab }
 import unicode
 import server/saved_state
-import server/scenarios { Call, anonymous, checkpoint, start }
+import server/scenarios { Call, anonymous, checkpoint, start, wait }
 import ../share/joining { anyone_may_join }
-import ./account { name_is_taken }
+import ../share/trades { Trade }
+import ./account
 import ./businesses
 import ./main { play }
 import ./people
 import ./profiles { Introduction }
 import ./roles { Role }
-import ./state { Business, Details, Profile, State }
-import ./helpers/accounts { go_by, id_of, joined, joined_earlier, mailed_code, signed_in }
+import ./state { Business, BusinessName, Details, Profile, State }
+import ./helpers/accounts {
+  go_by, id_of, invited, joined, joined_earlier, mailed_code, send_invitation, signed_in,
+}
+import ./helpers/reviewing { review }
+import ./helpers/ticking { trust }
+import ./helpers/tidying { listed, rename, seen_now, set_status_now }
+
+const name_is_taken = "That name is taken. Try adding an initial."
+
+const control_is_refused =
+  "A name can't have invisible controls for the direction or layout of text. Try typing it afresh."
 
 // Changes to a name that a reader wouldn't take for another.
-pub table Disguise  | plain: Str | typed: Str {
+table Disguise      | plain: Str | typed: Str {
   capital           | "r"        | "R"
   two_spaces        | " "        | "  "
   no_break_space    | " "        | "\u{a0}"
@@ -28,13 +41,15 @@ pub table Disguise  | plain: Str | typed: Str {
   control_character | "i"        | "i\u{1}"
 }
 
-pub type Disguises = List<Disguise> where it.size <= 5
+type Disguises = List<Disguise> where it.size <= 5
 
-pub fn disguised(name: Str, disguises: [Disguise]) -> Text {
+fn disguised(name: Str, disguises: [Disguise]) -> Text {
   var typed = Text(name)
   for disguise in disguises { typed = typed.replace(disguise.plain, disguise.typed) }
   typed
 }
+
+// ## Characters that can't be seen
 
 fn chars_with(property: Str) -> List<Char> {
   ranges = unicode.property_ranges(property) else never
@@ -45,14 +60,14 @@ fn chars_with(property: Str) -> List<Char> {
 }
 
 // Unicode's own lists, and the others for which Chromium draws nothing and leaves no gap.
-pub fn unseen_chars() -> List<Char> {
+fn unseen_chars() -> List<Char> {
   chars_with("Default_Ignorable_Code_Point")
     + chars_with("Cc").filter(char => not char.is_space())
     + ['\u{2028}', '\u{2029}', '\u{fff9}', '\u{fffa}', '\u{fffb}', '\u{fffc}']
 }
 
 // Each of these is drawn as a gap.
-pub fn gap_chars() -> List<Char> { chars_with("White_Space") + ['\u{2800}'] }
+fn gap_chars() -> List<Char> { chars_with("White_Space") + ['\u{2800}'] }
 
 // Whether a neighbor, and whether a plumber, may be given the name while one of each is "Ben K".
 fn are_free(name: Str) -> (Bool, Bool) {
@@ -79,6 +94,8 @@ test "a free name is refused for a direction control or a separator of lines, an
     expect are_free("Ze{char}d") == (is_accepted, is_accepted)
   }
 }
+
+// ## People's names
 
 // Returns calls that change a name to this one, invite someone by it, and join with it.
 fn ways_to_take(name: Str) -> List<Call> {
@@ -135,9 +152,6 @@ test "nobody can join as, be invited as or become a name of only invisible chara
   })
 }
 
-pub const control_is_refused =
-  "A name can't have invisible controls for the direction or layout of text. Try typing it afresh."
-
 test "nobody can pass for Ben or the reader by an empty Braille cell or a direction control"
     with scenarios {
   play(() => {
@@ -182,6 +196,85 @@ test "a name that's given up is free, and so is one whose letters only look alik
   })
 }
 
+test "a neighbor can't pass for another, for the reader or for a chain" with scenarios, test_tabs {
+  play(() => {
+    (ann, _, dev) = (joined("Ann"), joined("Ben"), joined("Dev"))
+    for name in ["Ben", "Dev"] { trust(ann, name) }
+    review(dev, listed(dev, "Drip Stop"), 5)
+    tab = dev.open_tab("/account")
+    for (name, refusal) in [
+      ("Ben", name_is_taken),
+      ("you", "“You” is what each reader is called. Choose another name."),
+      (" bEN ", name_is_taken),
+      ("Ben → Carla", "A name can't have “→”, which shows who trusts whom."),
+      ("B\u{200b}en", name_is_taken),
+    ] {
+      tab.type("Your name", name)
+      tab.click("Save")
+      expect ann.open_tab("/").texts(css(".chain")) == ["You → Dev"]
+      expect tab.is_visible(refusal)
+    }
+
+    for name in ["DEV", "Ben K", "Young"] {
+      tab.type("Your name", name)
+      tab.click("Save")
+      expect ann.open_tab("/").texts(css(".chain")) == ["You → {name}"]
+    }
+  })
+}
+
+test "someone who joins is told that a name is taken once their code is right, and picks another"
+    with scenarios, test_tabs {
+  play(() => {
+    (ben, tab) = (joined("Ben"), open_tab("/"))
+    expect tab.is_visible("Create an account") == anyone_may_join
+    if not anyone_may_join { return }
+
+    tab.click("Create an account")
+    tab.type("Email", "bent@example.com")
+    tab.type("Name", "Ben")
+    tab.type("Password", "a-password")
+    since = checkpoint()
+    tab.click("Join")
+    code = mailed_code("bent", since)
+    expect not tab.is_visible(name_is_taken)
+    tab.type("Code", "k7qm-2x9d-ht4b")
+    tab.click("Join")
+    expect tab.screen().contains("That code is wrong") and not tab.is_visible(name_is_taken)
+
+    tab.type("Code", code)
+    tab.click("Join")
+    expect tab.is_visible(name_is_taken)
+    expect signed_in("admin").send(Server.people.list()).all(it => it.email != "bent@example.com")
+
+    tab.type("Name", "Ben T")
+    tab.click("Join")
+    expect tab.is_visible("Your menu")
+    expect [ben, signed_in("bent")].map(it => it.send(Server.account.my_name())) == ["Ben", "Ben T"]
+  })
+}
+
+test "an invitation holds its name until it's withdrawn" with scenarios, test_tabs {
+  play(() => {
+    (mo, dev) = (invited("Mo", :moderator), joined("Dev"))
+    zoe_id = send_invitation(mo, "Zoe")
+    expect go_by(dev, "Zoe") fails e and e.message == name_is_taken
+
+    (office, since) = (mo.open_tab("/people"), checkpoint())
+    office.type("Their name", "Zoe")
+    office.type("Their email", "other@example.com")
+    office.click("Invite")
+    expect office.is_visible(name_is_taken)
+    wait(1m)
+    expect since.outgoing_calls("MAIL other@example.com").is_empty()
+
+    mo.send(Server.people.invite("Zoe", "Zoe@example.com", :neighbor))
+    mo.send(Server.people.withdraw(zoe_id))
+    go_by(dev, "Zoe")
+    expect mo.send(Server.people.list()).map(it => it.name).sorted() == ["Admin", "Mo", "Zoe"]
+  })
+}
+
 test "a new address in the settings adds another Admin, and both can go on" with scenarios {
   play(() => {
     start(["ADMIN_EMAIL=second@example.com"])
@@ -191,6 +284,94 @@ test "a new address in the settings adds another Admin, and both can go on" with
     expect admins[1].send(Server.people.list()).map(it => it.name) == ["Admin", "Admin"]
   })
 }
+
+// ## Businesses' names
+
+test "a name is listed once in each trade, however it's typed" with scenarios {
+  play(() => {
+    ann = joined("Ann")
+    _ = listed(ann, "Ortiz & Sons")
+    expect listed(ann, " ORTIZ & sons") fails e and e.message == "Ortiz & Sons is already listed."
+    expect BusinessName.of("\u{2003}") is none
+    _ = listed(ann, "Ortiz & Sons", :roofer)
+  })
+}
+
+test "when neighbors add the same business at once, it's listed once" with scenarios {
+  play(() => {
+    neighbors = ["Ann", "Bo", "Cy"].map(name => joined(name))
+    adding = Server.businesses.add(Details { name: "Drip Stop", trade: :plumber })
+    replies = tasks.map_index(neighbors.size, i => neighbors[i].post_call(adding))
+    expect replies.count(reply => reply.status() == 200) == 1
+  })
+}
+
+test "a name that can't be seen is refused" with scenarios {
+  play(() => {
+    name = each("\u{200e}", "\u{3164}", "\u{0} \u{ad}")
+    expect listed(joined("Ann"), name) fails e and e.message == "Enter a name."
+  })
+}
+
+test "no listing can pass for Drip Stop by an empty Braille cell or a direction control"
+    with scenarios {
+  play(() => {
+    (name, reason) = each(
+      ("Drip Stop\u{2800}", "Drip Stop is already listed."),
+      ("\u{2800}", "Enter a name."),
+      ("\u{202e}potS pirD", control_is_refused),
+    )
+    dev = joined("Dev")
+    (_, rooter_id) = (listed(dev, "Drip Stop"), listed(dev, "Rapid Rooter"))
+    expect listed(dev, name) fails e and e.message == reason and e.field == "name"
+    expect rename(signed_in("admin"), rooter_id, name) fails e and e.message == reason
+  })
+}
+
+test "a listed name is refused in any disguise, whether it's added or corrected" (
+  disguises: Disguises,
+) with scenarios {
+  name = disguised("José's Drains", disguises)
+  play(() => {
+    admin = signed_in("admin")
+    (id, other_id) = (listed(admin, "José's Drains"), listed(admin, "{name} 2"))
+    refusal = "José's Drains is already listed."
+    expect listed(admin, name) fails e and e.message == refusal
+    expect rename(admin, other_id, name) fails e and e.message == refusal
+    rename(admin, id, name)
+    expect listed(admin, "José's Drains") fails e and e.message.ends_with("is already listed.")
+  })
+}
+
+test "correcting a name or a trade can't list a business twice" with scenarios {
+  play(() => {
+    admin = signed_in("admin")
+    _ = listed(admin, "Drip Stop")
+    (name, trade) = each(("drip stpo", Trade.plumber), ("Drip Stop", Trade.roofer))
+    expect rename(admin, listed(admin, name, trade), "Drip Stop") fails e
+      and e.message == "Drip Stop is already listed."
+  })
+}
+
+test "a listing that's put back beside its namesake can be edited, and a clash is explained"
+    with scenarios, test_tabs {
+  play(() => {
+    admin = signed_in("admin")
+    id = listed(admin, "Drip Stop")
+    set_status_now(admin, id, :removed)
+    for name in ["Drip Stop", "Able"] { _ = listed(admin, name) }
+    desk = admin.open_tab("/listings/{id}")
+    desk.click("Put back as open")
+    desk.type("Phone (optional)", "555-0101")
+    desk.click("Save details")
+    expect seen_now(admin, id).value.details.phone == "555-0101"
+    desk.type("Business name", "able")
+    desk.click("Save details")
+    expect desk.is_visible("Able is already listed.")
+  })
+}
+
+// ## Saved names that would be refused today
 
 // No request can save these names any more, so the test below starts from the rows.
 fn introduce_as(edit db: State, id: Str, name: Str, street: Str) {

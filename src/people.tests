@@ -1,12 +1,10 @@
 import test_tabs { open_tab }
 import server/scenarios { anonymous, checkpoint, wait }
-import ./account { name_is_taken }
+import ./account
 import ./main { play }
 import ./people
 import ./reset
-import ./helpers/accounts {
-  disable, go_by, id_of, invited, joined, mailed_code, send_invitation, signed_in,
-}
+import ./helpers/accounts { disable, id_of, invited, mailed_code, send_invitation, signed_in }
 
 test "an admin invites someone as a moderator, demotes them, and disables them"
     with scenarios, test_tabs {
@@ -69,26 +67,5 @@ test "disabling or enabling someone whose invitation was withdrawn is refused" w
     id = send_invitation(admin, "Bo")
     admin.send(Server.people.withdraw(id))
     expect admin.post_call(Server.people.set_disabled(id, each(true, false))).status() == 404
-  })
-}
-
-test "an invitation holds its name until it's withdrawn" with scenarios, test_tabs {
-  play(() => {
-    (mo, dev) = (invited("Mo", :moderator), joined("Dev"))
-    zoe_id = send_invitation(mo, "Zoe")
-    expect go_by(dev, "Zoe") fails e and e.message == name_is_taken
-
-    (office, since) = (mo.open_tab("/people"), checkpoint())
-    office.type("Their name", "Zoe")
-    office.type("Their email", "other@example.com")
-    office.click("Invite")
-    expect office.is_visible(name_is_taken)
-    wait(1m)
-    expect since.outgoing_calls("MAIL other@example.com").is_empty()
-
-    mo.send(Server.people.invite("Zoe", "Zoe@example.com", :neighbor))
-    mo.send(Server.people.withdraw(zoe_id))
-    go_by(dev, "Zoe")
-    expect mo.send(Server.people.list()).map(it => it.name).sorted() == ["Admin", "Mo", "Zoe"]
   })
 }

@@ -1,6 +1,5 @@
 import test_tabs { css }
 import server/scenarios { TestClient, move_clock, wait }
-import ./account { name_is_taken }
 import ./businesses
 import ./directory
 import ./main { play }
@@ -93,33 +92,6 @@ test "a disabled account is hidden from strangers, and nobody's rating changes" 
     enable(admin, hugo_id)
     expect ben.send(Server.directory.list()) == bens_directory
     expect stars_shown(ann, rooter_id) == [1, 5]
-  })
-}
-
-test "a neighbor can't pass for another, for the reader or for a chain" with scenarios, test_tabs {
-  play(() => {
-    (ann, _, dev) = (joined("Ann"), joined("Ben"), joined("Dev"))
-    for name in ["Ben", "Dev"] { trust(ann, name) }
-    review(dev, listed(dev, "Drip Stop"), 5)
-    tab = dev.open_tab("/account")
-    for (name, refusal) in [
-      ("Ben", name_is_taken),
-      ("you", "“You” is what each reader is called. Choose another name."),
-      (" bEN ", name_is_taken),
-      ("Ben → Carla", "A name can't have “→”, which shows who trusts whom."),
-      ("B\u{200b}en", name_is_taken),
-    ] {
-      tab.type("Your name", name)
-      tab.click("Save")
-      expect ann.open_tab("/").texts(css(".chain")) == ["You → Dev"]
-      expect tab.is_visible(refusal)
-    }
-
-    for name in ["DEV", "Ben K", "Young"] {
-      tab.type("Your name", name)
-      tab.click("Save")
-      expect ann.open_tab("/").texts(css(".chain")) == ["You → {name}"]
-    }
   })
 }
 
