@@ -1,10 +1,17 @@
 import test_tabs { open_tab }
 import server/scenarios { anonymous, checkpoint, wait }
 import ./account
+import ./directory
 import ./main { play }
+import ./neighbors
 import ./people
+import ./profiles
 import ./reset
-import ./helpers/accounts { disable, id_of, invited, mailed_code, send_invitation, signed_in }
+import ./helpers/accounts {
+  disable, enable, id_of, invited, mailed_code, send_invitation, signed_in,
+}
+import ./helpers/neighborhood { elm_street }
+import ./helpers/reviewing { stars_shown }
 
 test "an admin invites someone as a moderator, demotes them, and disables them"
     with scenarios, test_tabs {
@@ -67,5 +74,31 @@ test "disabling or enabling someone whose invitation was withdrawn is refused" w
     id = send_invitation(admin, "Bo")
     admin.send(Server.people.withdraw(id))
     expect admin.post_call(Server.people.set_disabled(id, each(true, false))).status() == 404
+  })
+}
+
+test "a disabled account is hidden from strangers, and nobody's rating changes" with scenarios {
+  play(() => {
+    (street, admin) = (elm_street(), signed_in("admin"))
+    (ann, ben) = (street.people["Ann"], street.people["Ben"])
+    (hugo_id, rooter_id) = (id_of(ann, "Hugo"), street.business_ids["Rapid Rooter"])
+    bens_directory = ben.send(Server.directory.list())  // Ben reaches Hugo through Ellen.
+    var with_marks = copy bens_directory
+    for edit entry in with_marks {
+      if edit entry.verdict is some(verdict) {
+        for edit voice in verdict.voices { voice.chain.is_disabled = voice.chain.id == hugo_id }
+      }
+    }
+
+    disable(admin, hugo_id)
+    expect ben.send(Server.directory.list()) == with_marks and with_marks != bens_directory
+    expect stars_shown(ann, rooter_id) == [1]
+    expect ann.send(Server.neighbors.list()).all(it => it.chain.id != hugo_id)
+    expect ann.send(Server.profiles.page(hugo_id)) fails e and e.kind is :not_found
+    expect ann.send(Server.neighbors.set_trust(hugo_id, true)) fails e and e.kind is :not_found
+
+    enable(admin, hugo_id)
+    expect ben.send(Server.directory.list()) == bens_directory
+    expect stars_shown(ann, rooter_id) == [1, 5]
   })
 }

@@ -1,12 +1,13 @@
 import test_tabs { css }
 import server/saved_state
-import server/scenarios { wait }
+import server/scenarios { TestClient, move_clock, wait }
+import ./businesses
 import ./main { play }
 import ./state { Business, Details, Profile }
-import ./helpers/accounts { joined, signed_in }
+import ./helpers/accounts { id_of, joined, signed_in }
 import ./helpers/reviewing { opinion, own_seen_now, review, stars_shown }
 import ./helpers/ticking { trust }
-import ./helpers/tidying { listed }
+import ./helpers/tidying { listed, merge_now, separate_now, set_status_now }
 
 test "a neighbor writes, updates and deletes a review" with scenarios, test_tabs {
   play(() => {
@@ -114,4 +115,89 @@ test "of two reviews from the same instant, the one that's shown is the one that
   listing_id = copy own(db, "ann", kept)[0].listing_id
   _ = update(edit db, edit tx, listing_id, Edit.of(shown, opinion(5)))
   expect access.reviews_of(db, network, kept)["ann"].opinion == opinion(5)
+}
+
+// ## Reviews of a removed business
+
+test "only its author sees a review of a removed business, and they can delete it but not change it"
+    with scenarios, test_tabs {
+  play(() => {
+    (admin, ann, ben) = (signed_in("admin"), joined("Ann"), joined("Ben"))
+    trust(ann, "Ben")
+    (ben_id, cowboy) = (id_of(ann, "Ben"), listed(ben, "Cowboy Pipes"))
+    review(ben, listed(ben, "Drip Stop"), 5)
+    wait(1m)
+    review(ben, cowboy, 1)
+    set_status_now(admin, cowboy, :removed)
+
+    for reader in [copy admin, copy ann, copy ben] {
+      his_page = reader.open_tab("/neighbors/{ben_id}")
+      expect his_page.texts(css(".byline strong")) == ["Drip Stop"]
+      expect his_page.is_visible("1 review") and not his_page.received_text().contains("Cowboy")
+    }
+
+    tab = ben.open_tab("/your-reviews")
+    expect tab.texts(css(".byline strong")) == ["Drip Stop", "Cowboy Pipes"]
+    expect tab.texts(css(".review:last-child .badge")) == ["No longer listed"]
+    expect tab.count(css(".review .badge")) == 1 and tab.count(css(".review:last-child .lit")) == 1
+    expect tab.texts(css(".review a")) == ["Drip Stop"]
+    expect tab.texts(css(".review button")) == ["Delete review"]
+    expect ben.send(Server.reviews.update(cowboy, Edit.of(opinion(1), opinion(2)))) fails e
+      and e.message == "That business isn't listed."
+
+    tab.click("Delete review of Cowboy Pipes")
+    tab.click("Delete it")
+    expect tab.texts(css(".byline strong")) == ["Drip Stop"]
+    set_status_now(admin, cowboy, :open)
+    expect stars_shown(ann, cowboy).is_empty()
+  })
+}
+
+// Ben reviews Able, Best and Cheap, a day apart. This returns their ids.
+fn review_three(ben: TestClient) -> List<Text> {
+  ["Able", "Best", "Cheap"].map(name => {
+    id = listed(ben, name)
+    ben.send(Server.reviews.write(id, Opinion { stars: 1, job: "{name}'s job" }))
+    move_clock(24h)
+    id
+  })
+}
+
+test "unlisted reviews are newest first, and deleting one warns of an older one that goes too"
+    with scenarios, test_tabs {
+  play(() => {
+    (admin, ben) = (signed_in("admin"), joined("Ben"))
+    [able, best, cheap] = review_three(ben) else never
+    merge_now(admin, cheap, best)
+    for id in [copy best, able] { set_status_now(admin, id, :removed) }
+
+    tab = ben.open_tab("/your-reviews")
+    expect tab.texts(css(".byline strong")) == ["Best", "Able"] and tab.count(css(".empty")) == 0
+    expect tab.texts(css(".review .job")) == ["Cheap's job", "Able's job"]
+    expect tab.texts(css(".byline small")) == ["Mar 3, 2027", "Mar 1, 2027"]
+    tab.click("Delete review of Best")
+    expect tab.has_text(css("dialog"), "this also deletes what you wrote about “Best's job”.")
+    tab.click("Delete it")
+    expect tab.texts(css(".byline strong")) == ["Able"]
+
+    separate_now(admin, cheap)
+    set_status_now(admin, best, :open)
+    expect stars_shown(ben, best).is_empty() and stars_shown(ben, cheap).is_empty()
+  })
+}
+
+test "if a removed business is merged while its review is being deleted, no other review goes"
+    with scenarios, test_tabs {
+  play(() => {
+    (admin, ben) = (signed_in("admin"), joined("Ben"))
+    [able, best, _] = review_three(ben) else never
+    set_status_now(admin, best, :removed)
+    tab = ben.open_tab("/your-reviews")
+    tab.click("Delete review of Best")
+    seen = Seen.of(ben.send(Server.reviews.unlisted())[0].own_reviews)
+    merge_now(admin, best, able)
+    tab.click("Delete it")
+    expect ben.send(Server.reviews.delete(best, seen)) fails e and e.code == "changed_elsewhere"
+    expect ben.send(Server.businesses.page(able)).own_reviews.size == 2
+  })
 }

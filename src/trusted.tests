@@ -1,9 +1,10 @@
-// What a reader is shown of whom a neighbor trusts. Each scene starts from `elm_street()`.
+// What a reader is shown of whom a neighbor trusts.
 import test_tabs { BrowserTab, css, open_tab }
+import extra/text_order
 import server/scenarios { anonymous, becomes_true }
 import ./main { play }
 import ./profiles
-import ./helpers/accounts { disable, enable, id_of, invited, joined, signed_in }
+import ./helpers/accounts { disable, enable, go_by, id_of, invited, joined, signed_in }
 import ./helpers/neighborhood { ElmStreet, elm_street }
 import ./helpers/ticking { trust }
 
@@ -173,5 +174,33 @@ test "on a phone, a long list comes after the reviews, and a link leads to it"
     expect tab.bounding_boxes(css(".review")).map(box => box.y < 700.0) == [true, true]
     tab.click(css("a", text: "Whom Ben trusts"))
     expect becomes_true(5s, () => 50.0 < tab.bounding_box(css(".trusted h2")).y < 200.0)
+  })
+}
+
+test "the people whom a neighbor trusts are in order of name, whatever its case or accents"
+    with scenarios {
+  play(() => {
+    (ann, ben) = (joined("Ann"), joined("Ben"))
+    for (login, name) in [("zoe", "Zoe"), ("emile", "Émile"), ("al", "al"), ("fay", "Fay")] {
+      go_by(joined(login), name)
+      trust(ben, name)
+    }
+
+    page = ann.send(Server.profiles.page(id_of(ann, "Ben")))
+    expect page.trusted.map(it => it.name) == ["al", "Émile", "Fay", "Zoe"]
+  })
+}
+
+test "the order of two names that sort alike doesn't tell the reader that they were ticked"
+    with scenarios {
+  play(() => {
+    (ann, ben, _) = (joined("Ann"), joined("Ben"), joined("Zoe"))
+    go_by(joined("other"), "Zoë")
+    expect text_order.sort_key("Zoe") == text_order.sort_key("Zoë")
+    if each(false, true) { trust(ben, "Ann") }
+    for name in ["Zoe", "Zoë"] { trust(ben, name) }
+    if each(false, true) { trust(ben, "Ann", is_trusted: false) }
+    page = ann.send(Server.profiles.page(id_of(ann, "Ben")))
+    expect page.trusted.map(it => it.name) == ["Zoe", "Zoë"]
   })
 }
