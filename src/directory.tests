@@ -2,7 +2,7 @@ import test_tabs { BrowserTab, css, open_tab }
 import server/scenarios { anonymous, wait }
 import ./main { play }
 import ./helpers/accounts { disable, enable, id_of, join_by_form, joined, signed_in }
-import ./helpers/neighborhood { elm_street }
+import ./helpers/neighborhood { elm_street, moderated }
 import ./helpers/reviewing { review }
 import ./helpers/ticking { trust }
 import ./helpers/tidying { listed }
@@ -137,5 +137,23 @@ test "of equal ratings, the one with more reviewers comes first" with scenarios 
     review(cy, ids[0], 4)
     expect ann.send(Server.directory.list()).map(it => Text(it.details.name))
       == ["Zed", "able", "Best"]
+  })
+}
+
+test "a disabled neighbor's review is only on the cards of those whose circles include them"
+    with scenarios, test_tabs {
+  play(() => {
+    street = moderated()
+    mo = street.people["Mo"]
+    disable(mo, id_of(mo, "Hugo"))
+    for name in ["Ann", "Mo"] {
+      card = street.people[name].open_tab("/?search=green")
+      expect card.texts(css("h3, .score, .footnote")) == ["Green Thumb", "No reviews yet"]
+    }
+
+    desk = mo.open_tab("/listings/{street.business_ids["Green Thumb"]}")
+    expect desk.is_visible("Added by Ben · 1 review")
+    expect street.people["Ellen"].open_tab("/?search=green").texts(css(".score, .chain"))
+      == ["5.0", "You → Hugo Account disabled"]
   })
 }

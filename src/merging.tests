@@ -7,6 +7,7 @@ import ./directory
 import ./main { play }
 import ./reviews { Opinion }
 import ./helpers/accounts { invited, joined, signed_in }
+import ./helpers/neighborhood { moderated }
 import ./helpers/reviewing { opinion, own_seen_now, review, stars_shown }
 import ./helpers/ticking { trust }
 import ./helpers/tidying { listed, merge_now, seen_now, separate_now, set_status_now }
@@ -247,5 +248,48 @@ test "the listing to keep is found as it is in the directory" with scenarios, te
     desk = admin.open_tab("/listings/{duplicate}")
     desk.type("Listing to keep", each("ortiz and sons", "Ortiz & Sons (Plumber)"))
     expect desk.is_visible("Ortiz & Sons (Plumber)") and not desk.is_visible("Able (Plumber)")
+  })
+}
+
+test "a listing that's merged while it's removed gives its reviews, but only moderators see its name"
+    with scenarios, test_tabs {
+  play(() => {
+    street = moderated()
+    (ann, mo) = (street.people["Ann"], street.people["Mo"])
+    (rooter, drip) = (street.business_ids["Rapid Rooter"], street.business_ids["Drip Stop"])
+    set_status_now(mo, rooter, :removed)
+    merge_now(mo, rooter, drip)
+
+    tab = ann.open_tab("/?search=rooter")
+    expect tab.is_visible("No business matches that.")
+    tab.visit("/businesses/{rooter}")
+    expect tab.title() == "Drip Stop" and not tab.screen().contains("Also known as")
+    expect tab.texts(css(".score, .voices .chain")) == ["1.0", "You → Carla"]
+
+    desk = mo.open_tab("/listings")
+    rows = desk.texts(css("tbody td")).chunks(5).list()
+    expect rows.filter(row => row[3] == "Merged").map(row => row[0]) == ["Rapid Rooter"]
+    desk.visit("/listings/{drip}")
+    expect desk.texts(css(".merge h2, .merge a")) == ["Merged into this one", "Rapid Rooter"]
+  })
+}
+
+test "the listing to keep is found by its own name and trade, and the directory goes by more"
+    with scenarios, test_tabs {
+  play(() => {
+    street = moderated()
+    (mo, ids) = (street.people["Mo"], street.business_ids)
+    set_status_now(mo, ids["Drip Stop"], :closed)
+    set_status_now(mo, ids["Rapid Rooter"], :removed)
+    merge_now(mo, ids["Green Thumb"], ids["Able Locks"])
+
+    (desk, offered) = (mo.open_tab("/listings/{ids["Fresh Coat"]}"), css("[role=option]"))
+    desk.type("Listing to keep", "plumbers")
+    expect desk.texts(offered) == ["Drip Stop (Plumber)", "Ortiz & Sons (Plumber)"]
+    for (search, found) in [("green", "Able Locks"), ("drains", "Drip Stop")] {
+      desk.type("Listing to keep", search)
+      expect desk.count(offered) == 0
+      expect street.people["Ann"].open_tab("/?search={search}").texts(css("h3")) == [found]
+    }
   })
 }

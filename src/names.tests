@@ -17,6 +17,7 @@ import ./state { Business, BusinessName, Details, Profile, State }
 import ./helpers/accounts {
   go_by, id_of, invited, joined, joined_earlier, mailed_code, send_invitation, signed_in,
 }
+import ./helpers/neighborhood { moderated }
 import ./helpers/reviewing { review }
 import ./helpers/ticking { trust }
 import ./helpers/tidying { listed, rename, seen_now, set_status_now }
@@ -285,6 +286,21 @@ test "a new address in the settings adds another Admin, and both can go on" with
   })
 }
 
+test "a person's name with two faults gets one reason" with scenarios, test_tabs {
+  play(() => {
+    tab = moderated().people["Dev"].open_tab("/account")
+    (name, reason) = each(
+      ("\u{202e}", "Enter a name that your neighbors can see."),
+      ("You\u{200f}", control_is_refused),
+      ("Ben\u{200f}", control_is_refused),
+      ("Ben → Carla\u{200f}", control_is_refused),
+    )
+    tab.type("Your name", name)
+    tab.click("Save")
+    expect tab.is_visible(reason)
+  })
+}
+
 // ## Businesses' names
 
 test "a name is listed once in each trade, however it's typed" with scenarios {
@@ -368,6 +384,36 @@ test "a listing that's put back beside its namesake can be edited, and a clash i
     desk.type("Business name", "able")
     desk.click("Save details")
     expect desk.is_visible("Able is already listed.")
+  })
+}
+
+test "a business's name with two faults gets one reason, and it may be You or have an arrow"
+    with scenarios {
+  play(() => {
+    dev = moderated().people["Dev"]
+    expect listed(dev, "\u{202e}") fails e and e.message == "Enter a name."
+    expect listed(dev, "Drip Stop\u{200f}") fails e and e.message == control_is_refused
+    for name in ["You", "A → B"] {
+      expect dev.send(Server.businesses.page(listed(dev, name))).details.name == name
+    }
+  })
+}
+
+test "a spelling that isn't refused is still pointed out in the queue, and found by a search"
+    with scenarios, test_tabs {
+  play(() => {
+    people = moderated().people
+    _ = listed(people["Dev"], "Joe's Pipes")
+    expect listed(people["Dev"], "Joe’s Pipes") fails e
+      and e.message == "Joe's Pipes is already listed."
+    for name in ["Joes Pipes", "Ortiz and Sons"] { _ = listed(people["Dev"], name) }
+
+    expect people["Mo"].open_tab("/listings").texts(css(".waiting a, .waiting .warning")) == [
+      "Joe's Pipes", "May be the same as Joes Pipes",
+      "Joes Pipes", "May be the same as Joe's Pipes",
+      "Ortiz and Sons", "May be the same as Ortiz & Sons",
+    ]
+    expect people["Ann"].open_tab("/?search=joes").texts(css("h3")) == ["Joe's Pipes", "Joes Pipes"]
   })
 }
 

@@ -6,9 +6,10 @@ import ./main { play }
 import ./requests
 import ./reviews
 import ./helpers/accounts { disable, id_of }
-import ./helpers/neighborhood { ElmStreet, answered }
-import ./helpers/requesting { recommend_as, standing_for }
+import ./helpers/neighborhood { ElmStreet, answered, moderated }
+import ./helpers/requesting { asked, recommend_as, standing_for }
 import ./helpers/reviewing { own_seen_now, review }
+import ./helpers/ticking { trust }
 import ./helpers/tidying { listed, merge_now, separate_now, set_status_now }
 import ./helpers/waiting { let_pages_catch_up }
 
@@ -200,5 +201,41 @@ test "just its author is told that a recommendation is hidden, and withdraws it 
 
     tab.click("Withdraw")
     expect tab.count(notice) == 0
+  })
+}
+
+test "a request has every reviewer who counts, where a directory card has three"
+    with scenarios, test_tabs {
+  play(() => {
+    var street = moderated()
+    ann = copy street.people["Ann"]
+    trust(ann, "Hugo")
+    street.request_ids["Ann"] = asked(ann)
+    street.recommend("Dev", "Ortiz & Sons")
+
+    (card, rating) = (ann.open_tab("/?search=ortiz"), css(".score, .voices .chain"))
+    expect card.texts(rating) == ["3.8", "You → Ben", "You → Carla", "You → Dev"]
+    expect card.is_visible("And 1 more in this circle")
+    tab = street.open_as("Ann")
+    expect tab.texts(rating) == ["3.8", "You → Ben", "You → Carla", "You → Dev", "You → Hugo"]
+    expect tab.is_visible("From 4 neighbors you trust.")
+  })
+}
+
+test "a request has whole chains, where a directory card counts the rest"
+    with scenarios, test_tabs {
+  play(() => {
+    var street = moderated()
+    ann = copy street.people["Ann"]
+    for name in ["Ellen", "Femi"] { trust(ann, name) }
+    for name in ["Ben", "Carla", "Dev", "Ellen", "Femi"] { trust(street.people[name], "Grace") }
+    street.request_ids["Ann"] = asked(ann, trade: :roofer)
+    street.recommend("Grace", "Top Notch Roofing")
+
+    (tab, whole) = (street.open_as("Ann"), "You → Ben, Carla, Dev, Ellen, or Femi → Grace")
+    expect tab.texts(css(".voices .chain")) == [whole]
+    expect tab.texts(css(".recommendations .chain")) == [whole]
+    expect ann.open_tab("/?search=notch").texts(css(".chain"))
+      == ["You → Ben, Carla, Dev, or 2 more → Grace"]
   })
 }

@@ -5,11 +5,13 @@ import test_tabs { BrowserTab }
 import server/scenarios { TestClient, wait }
 import ../../share/trades { Trade }
 import ../businesses { Details }
+import ../listings
 import ../reviews { Opinion }
 import ./accounts { invited, joined }
 import ./requesting { asked, recommend_as }
 import ./reviewing { own_seen_now }
 import ./ticking { trust }
+import ./tidying { seen_now }
 
 // Each map is by name. For a request, that's its asker's.
 pub data ElmStreet {
@@ -23,7 +25,7 @@ const ticks: [(Str, Str)] = [
   ("Ellen", "Hugo"), ("Femi", ""), ("Grace", "Dev"), ("Hugo", "Ann"),
 ]
 
-const listings: [(Str, Trade, Str, Str)] = [
+const firms: [(Str, Trade, Str, Str)] = [
   ("Drip Stop", :plumber, "555-0101", "Leaks, drains and water heaters"),
   ("Ortiz & Sons", :plumber, "555-0102", "Family firm, with emergency calls at any hour"),
   ("Rapid Rooter", :plumber, "555-0103", "Drains and sewer lines"),
@@ -58,7 +60,7 @@ pub fn elm_street() -> ElmStreet {
     for friend in friends.words() { trust(street.people[name], friend) }
   }
 
-  for (name, trade, phone, about) in listings {
+  for (name, trade, phone, about) in firms {
     adding = Server.businesses.add(Details { name, trade, phone, about })
     street.business_ids[name] = street.people["Ben"].send(adding)
   }
@@ -69,6 +71,15 @@ pub fn elm_street() -> ElmStreet {
     wait(1m)
   }
 
+  street
+}
+
+// Elm Street with a moderator, Mo, who has ticked nobody and passed every listing.
+pub fn moderated() -> ElmStreet {
+  var street = elm_street()
+  mo = invited("Mo", :moderator)
+  for _, id in street.business_ids { mo.send(Server.listings.mark_checked(seen_now(mo, id))) }
+  street.people["Mo"] = mo
   street
 }
 
