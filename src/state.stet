@@ -1,5 +1,7 @@
-// What the server saves, and the rules that it follows. Rows are held in memory, and each change is
-// synced to a log on disk before the reply is sent.
+// What the server saves. Rows are held in memory, and each change is synced to a log on disk before
+// the reply is sent. The rules that it has to keep are in rules.stet.
+part rules
+
 import server/members
 import server/private_rows { Private }
 import server/saved_state
@@ -170,188 +172,32 @@ pub State is saved_state.Stored {
   staff_role = Role.moderator.rank()  // The lowest rank for an export that takes `Staff`.
 
   // This runs after every change, whichever mutation, job or sign-up made it. If a rule is broken,
-  // nothing is saved. To add a rule, copy one of these, and test it in state.tests.
+  // nothing is saved. Each table's rules are in rules.stet.
   fn rules(before: State, after: State, edit tx: saved_state.Tx) {
-    // A new table won't compile until it's listed here. Give it a rule, or write `name: _`.
-    State { profiles, businesses, trust, reviews, corrections, requests, recommendations } = after
-    is_moderator = tx.role >= Role.moderator.rank()
+    // A new table won't compile until it's listed here. Give it its own rules too.
+    State {
+      profiles: _,
+      businesses: _,
+      trust: _,
+      reviews: _,
+      corrections: _,
+      requests: _,
+      recommendations: _,
+    } = after
 
-    only_own_profile = profiles.all_changes(before.profiles, (id, _, _) => id == tx.user_id)
-    kept_own_profile = tx.keeps_rule(
-      "only a moderator can change someone else's profile",
-      only_own_profile or is_moderator,
-    )
-    proved require kept_own_profile
+    keep_profile_rules(before, after, edit tx)
+    keep_trust_rules(before, after, edit tx)
+    keep_review_rules(before, after, edit tx)
+    keep_business_rules(before, after, edit tx)
+    keep_correction_rules(before, after, edit tx)
+    keep_request_rules(before, after, edit tx)
+    keep_recommendation_rules(before, after, edit tx)
 
-    // Removing a profile, or making it an invitation again, would be a way around this.
-    only_own_name = profiles.all_changes(before.profiles, (id, previous, current) => {
-      was = previous else return true
-      if was.is_invited { return true }
-      current is some(now)
-        and not now.is_invited
-        and (id == tx.user_id or (now.name == was.name and now.street == was.street))
-    })
-
-    kept_own_name =
-      tx.keeps_rule("once you've joined, only you can change your name and street", only_own_name)
-    proved require kept_own_name
-
-    // This isn't a unique index or an invariant, since saved names may already be shared.
-    are_names_free = profiles.all_changes(before.profiles, (id, previous, current) => {
-      name = current?.name else return true
-      is_admin_from_settings =
-        previous is none and id == tx.user_id and tx.role >= Role.admin.rank()
-      if previous?.name == name or is_admin_from_settings { return true }
-      not (after.is_name_taken(name, id)
-        or as_read(name) == "you"
-        or name.contains("→")
-        or looks_blank(name)
-        or has_layout_control(name))
-    })
-
-    kept_names_free = tx.keeps_rule(
-      "no new name is invisible, or can pass for another account, for the reader or for a chain",
-      are_names_free,
-    )
-    proved require kept_names_free
-
-    none_disabled_or_enabled = profiles.all_changes(before.profiles, (_, previous, current) => {
-      (previous?.is_disabled else false) == (current?.is_disabled else false)
-    })
-
-    kept_disabling = tx.keeps_rule(
-      "only a moderator can disable or enable a profile",
-      none_disabled_or_enabled or is_moderator,
-    )
-    proved require kept_disabling
-
-    // Trusting someone can't make them trust you, since that would change their row.
-    only_own_trust = trust.all_changes(before.trust, (truster_id, _, _) => truster_id == tx.user_id)
-    kept_own_trust = tx.keeps_rule("only you can change whom you trust", only_own_trust)
-    proved require kept_own_trust
-
-    only_own_reviews =
-      reviews.all_changes(before.reviews, ((_, author_id), _, _) => author_id == tx.user_id)
-    kept_own_reviews =
-      tx.keeps_rule("only you can write, change or delete your review", only_own_reviews)
-    proved require kept_own_reviews
-
-    is_own_listing = businesses.all_new_values(
-      before.businesses,
-      business => business.added_by,
-      id => id == tx.user_id,
-    )
-    kept_own_listing =
-      tx.keeps_rule("nobody can add a business in someone else's name", is_own_listing)
-    proved require kept_own_listing
-
-    are_names_legible = businesses.all_changes(before.businesses, (_, previous, current) => {
-      name = current?.details.name else return true
-      previous?.details.name == name or not (looks_blank(name) or has_layout_control(name))
-    })
-
-    kept_names_legible = tx.keeps_rule(
-      "no listing is given a name that's invisible, or has a control for direction or layout",
-      are_names_legible,
-    )
-    proved require kept_names_legible
-
-    only_adds = businesses.all_changes(before.businesses, (_, previous, _) => previous is none)
-    kept_moderation =
-      tx.keeps_rule("only a moderator can change a listing", only_adds or is_moderator)
-    proved require kept_moderation
-
-    // A listing that began as a duplicate would give someone else's business another name.
-    are_queued = businesses.all_changes(before.businesses, (_, _, current) => {
-      current is some(added)
-        and not added.is_checked
-        and added.merged_into is none
-        and after.unchecked_listings_from(added.added_by) <= most_unchecked_listings
-    })
-
-    kept_queue = tx.keeps_rule(
-      "a neighbor's listing joins the moderators' queue, where they can only have so many",
-      are_queued or is_moderator,
-    )
-    proved require kept_queue
-
-    none_deleted = businesses.all_changes(before.businesses, (_, _, current) => current is not none)
-    kept_listings = tx.keeps_rule("a listing is never deleted", none_deleted)
-    proved require kept_listings
-
-    // The rule on reviews would still let a moderator's tidying take their own.
-    same_reviews = reviews.all_changes(before.reviews, (_, _, _) => false)
-    kept_reviews = tx.keeps_rule("tidying a listing changes no review", only_adds or same_reviews)
-    proved require kept_reviews
-
-    is_sent_or_resolved = corrections.all_changes(
-      before.corrections,
-      ((_, author_id), _, current) => {
-        if current is none { is_moderator } else { author_id == tx.user_id }
-      },
-    )
-    kept_corrections = tx.keeps_rule(
-      "only you can send your correction, and only a moderator can clear it",
-      is_sent_or_resolved,
-    )
-    proved require kept_corrections
-
-    is_own_request =
-      requests.all_new_values(before.requests, request => request.asker, id => id == tx.user_id)
-    kept_own_request = tx.keeps_rule("nobody can ask in someone else's name", is_own_request)
-    proved require kept_own_request
-
-    had_room = requests.all_changes(before.requests, (_, previous, _) => {
-      previous is not none or before.open_requests_from(tx.user_id, tx.now) < most_open_requests
-    })
-
-    kept_room = tx.keeps_rule("you can't ask while three of your requests are open", had_room)
-    proved require kept_room
-
-    only_closes = requests.all_changes(before.requests, (_, previous, current) => {
-      (some(was), some(now)) = (previous, current) else return true
-      now == Request { ..was, is_closed: true }
-        and (was.asker == tx.user_id or not was.is_open(tx.now))
-    })
-
-    kept_request = tx.keeps_rule(
-      "a request is never edited or reopened, and only its asker can close it early",
-      only_closes,
-    )
-    proved require kept_request
-
-    are_own_deletions = requests.all_changes(before.requests, (_, previous, current) => {
-      current is not none or previous?.asker == tx.user_id
-    })
-
-    kept_deletions = tx.keeps_rule(
-      "only its asker or a moderator can delete a request",
-      are_own_deletions or is_moderator,
-    )
-    proved require kept_deletions
-
-    are_own_answers = recommendations.all_changes(
-      before.recommendations,
-      ((request_id, author_id), _, current) => {
-        author_id == tx.user_id or (current is none and not requests.has(request_id))
-      },
-    )
-
-    kept_own_answers = tx.keeps_rule(
-      "only you can make your recommendation, or withdraw it from a request that's still there",
-      are_own_answers,
-    )
-    proved require kept_own_answers
-
-    same_requests = requests.all_changes(before.requests, (_, _, _) => false)
-      and recommendations.all_changes(before.recommendations, (_, _, _) => false)
-    same_ratings = same_reviews
-      and businesses.all_changes(before.businesses, (_, _, _) => false)
-      and trust.all_changes(before.trust, (_, _, _) => false)
-      and profiles.all_changes(before.profiles, (_, _, _) => false)
+    // This rule spans the tables. Without a `proved require` of its own, this function couldn't
+    // pass the others on to be proved of each change.
     kept_ratings = tx.keeps_rule(
       "nothing done to a request or a recommendation changes a review or a rating",
-      same_requests or same_ratings,
+      leaves_requests(before, after) or leaves_ratings(before, after),
     )
     proved require kept_ratings
   }
