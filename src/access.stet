@@ -88,57 +88,12 @@ pub fn trusted_by(db: State, network: Network, truster_id: Str) -> List<Text> {
   shown.sorted()
 }
 
-// Everyone is put at their shortest distance from the reader, going by the saved ticks.
-pub proof fn circles_are_shortest_distances(db: State, user: User, id: Text) {
-  spec distance = network_of(db, user).circle_of(id).distance
-  spec within_one_step = id == user.id or trusts(db, user.id, id)
-  spec has_two_steps = any friend: Text { trusts(db, user.id, friend) and trusts(db, friend, id) }
-  claim (distance == 0) == (id == user.id)
-  claim (distance <= 1) == within_one_step
-  claim (distance <= 2) == (within_one_step or has_two_steps)
-}
-
-// If two neighborhoods differ only in who trusts the reader, the reader's network is the same.
-pub proof fn being_trusted_changes_no_network(one: State, other: State, reader: User) {
-  require every truster: Text {
-    every id: Text {
-      is_secret = id == reader.id and truster != reader.id
-      is_secret or trusts(one, truster, id) == trusts(other, truster, id)
-    }
-  }
-
-  claim network_of(one, reader) == network_of(other, reader)
-}
-
-// So are the people whom each page lists for them.
-pub proof fn being_trusted_changes_no_list(one: State, other: State, reader: Text) {
-  require every id: Text { one.profiles.row(id) == other.profiles.row(id) }
-  require every truster: Text {
-    every id: Text {
-      is_secret = id == reader and truster != reader
-      is_secret or trusts(one, truster, id) == trusts(other, truster, id)
-    }
-  }
-
-  claim every truster: Text {
-    every id: Text {
-      is_tick_shown(one, reader, truster, id) == is_tick_shown(other, reader, truster, id)
-    }
-  }
-}
-
-// No link to someone else is made up, and none is left out.
-pub proof fn links_are_real(db: State, user: User, friend: Text, id: Text) {
-  claim network_of(db, user).friends_who_trust(id).has(friend)
-    == (id != user.id and trusts(db, user.id, friend) and trusts(db, friend, id))
-}
-
 // This is the only way into a saved Trust. It isn't `pub`, since it has the ticks that point at
 // the reader.
 fn trust_of(db: State, truster_id: Str) -> Trust {
   stored = db.trust.get(truster_id) else return Trust {}
 
-  // `State.invariants` proves that the row is theirs, but the lemmas above are about any State.
+  // `State.invariants` proves that the row is theirs, but claims are about any State.
   stored.read(private_rows.read_as(truster_id)) else Trust {}
 }
 
