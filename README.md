@@ -6,7 +6,7 @@ A neighborhood's reviews of tradespeople. You tick the neighbors whose judgment 
 
 Then open http://127.0.0.1:8081. The settings add an admin, who makes moderators under Accounts, and can demote or disable any other admin. Neighbors join with a mailed code, which `stet run` prints. A built server prints it if you set SMTP=log. `stet run --watch` and the tests need Node 22.15 or later, the test of how a chain is drawn needs Chromium, and test/close_neighborhood.py needs Python 3.
 
-NOTES.md has the rules and the open questions. In the code, start with src/ratings.stet, then src/state.stet for the data and its rules, and src/access.stet for who may see what. Asking is in src/requests.stet, answering in src/recommendations.stet, and what a reader is shown of the answers in src/shortlists.stet. share/names.stet says which names count as the same. The page is in site/src/.
+NOTES.md has the rules and the open questions. In the code, start with src/ratings.stet, then src/state.stet for the data and its rules, and src/access.stet for who may see what. Asking is in src/requests.stet, answering in src/recommendations.stet, and what a reader is shown of the answers in src/shortlists.stet. share/names.stet says which names count as the same, and src/naming.stet which are refused. The page is in site/src/.
 
 ## What it doesn't prevent
 - Nobody can take another account's name, but a name that's given up is free again. And letters that only look alike count as different, so "Ben" with a Cyrillic "е" is accepted beside "Ben". So is "B en", however thin its space. A saved name stays, even if it passes for another.

@@ -22,9 +22,6 @@ pub fn words(name: Str) -> List<Str> {
 
 pub fn looks_blank(text: Str) -> Bool { as_read(text).is_empty() }
 
-pub const no_layout_controls =
-  "A name can't have invisible controls for the direction or layout of text. Try typing it afresh."
-
 // Whether it has a control that can't just be ignored, since it changes what a reader sees. One for
 // direction can draw "neB" as "Ben". A separator of lines is a space in one font, and nothing in
 // another.

@@ -1,9 +1,8 @@
 // One business's page, and adding a business.
-import calls
 import unicode
 import server/backend { Tx, User }
 import ./access
-import ../share/names { as_read, has_layout_control, looks_blank, no_layout_controls }
+import ./naming
 import ./reviews { OwnReview, ShownReview }
 import ./state { Business, State }
 import ./terms { business_of, has_reviewed, is_listed, is_newest_review, is_shown_to }
@@ -70,7 +69,7 @@ export query page(user: User, db: State, id: Text) -> BusinessPage {
 export mutation add(edit db: State, edit tx: Tx, details: Details) -> Text {
   access.check_may_add_business(db, tx)
   added = trimmed(details)
-  check_name(db, added)
+  naming.check_new_listing(db, added)
   id = tx.new_id()
   db.businesses.insert(id, Business { details: added, added_by: tx.user_id })
   id
@@ -78,28 +77,4 @@ export mutation add(edit db: State, edit tx: Tx, details: Details) -> Text {
 
 pub fn trimmed(details: Details) -> Details {
   Details { ..details, name: unicode.trim(details.name) }
-}
-
-// For a listing that's being corrected, `saved` is what it had, and `own_id` is its business.
-pub fn check_name(db: State, details: Details, saved: Details? = none, own_id: Text? = none) {
-  claim if succeeds and saved?.name != details.name {
-    not looks_blank(details.name) and not has_layout_control(details.name)
-  }
-
-  if saved?.name != details.name {
-    // This isn't part of BusinessName, since such names may already be saved.
-    if looks_blank(details.name) { fail calls.invalid("Enter a name.", field: "name") }
-    if has_layout_control(details.name) { fail calls.invalid(no_layout_controls, field: "name") }
-  } else if saved?.trade == details.trade {
-    return  // Putting a listing back can leave two with one name, and both must stay editable.
-  }
-
-  wanted = as_read(details.name)
-  for (id, other) in access.businesses(db) {
-    if own_id == id or other.details.trade != details.trade { continue }
-    known_as = access.other_names(db, id) + [Text(other.details.name)]
-    if known_as.any(name => as_read(name) == wanted) {
-      fail calls.invalid("{other.details.name} is already listed.", field: "name")
-    }
-  }
 }

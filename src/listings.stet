@@ -7,6 +7,7 @@ import ../share/statuses { Status }
 import ./access
 import ./account
 import ./businesses { Details }
+import ./naming
 import ./state { Business, State }
 
 // All that a moderator's decision rests on. It's refused if any of this has changed meanwhile.
@@ -71,7 +72,7 @@ export mutation update(staff: Staff, edit db: State, id: Text, change: Edit<Deta
 
   saved = access.listing(db, staff, id)
   details = businesses.trimmed(change.over(saved.details))
-  businesses.check_name(db, details, saved: saved.details, own_id: saved.merged_into else id)
+  naming.check_corrected_listing(db, saved.merged_into else id, saved.details, details)
   db.businesses.put(id, Business { ..saved, details, is_checked: true })
   details
 }

@@ -10,6 +10,7 @@ import server/password_reset
 import ./account
 import ./account { UserName }
 import ./account_mail
+import ./naming
 import ./roles
 import ./roles { Role }
 import ./state { database, Profile, State }
@@ -70,7 +71,7 @@ Invitation is backend.Change {
     member = password_reset.invite(edit tx, @email, members.as_staff(staff), database)
     members.set_role(edit tx, member.id, @role.rank(), members.as_staff(staff), database)
     assert_not_joined(db, member.id)
-    account.check_name(db, member.id, @name)
+    naming.check_person(db, member.id, @name)
     db.profiles.put(member.id, Profile {
       name: @name,
       is_invited: member.invited,

@@ -3,8 +3,8 @@ import calls { Edit }
 import extra/text_order
 import server/backend { Tx, User }
 import ./access
-import ./account
 import ./chains { Chain, chain_to }
+import ./naming
 import ./neighbors { Neighbor }
 import ./networks { Network }
 import ./state { Opinion, Profile, Review, State, Street, UserName }
@@ -126,7 +126,7 @@ export mutation introduce(edit db: State, edit tx: Tx, change: Edit<Introduction
 
   saved = access.own_profile(db, tx.user_id)
   typed = change.over(Introduction { name: saved.name, street: saved.street })
-  account.check_name(db, tx.user_id, typed.name)
+  naming.check_person(db, tx.user_id, typed.name)
   db.profiles.put(tx.user_id, Profile { ..saved, name: typed.name, street: typed.street })
   typed
 }

@@ -13,7 +13,7 @@ import ./main { play }
 import ./people
 import ./profiles { Introduction }
 import ./roles { Role }
-import ./state { Business, BusinessName, Details, Profile, State }
+import ./state { Business, BusinessName, Profile }
 import ./helpers/accounts {
   go_by, id_of, invited, joined, joined_earlier, mailed_code, send_invitation, signed_in,
 }
@@ -77,8 +77,8 @@ fn are_free(name: Str) -> (Bool, Bool) {
   details = Details { name: "Ben K", trade: :plumber }
   db.businesses.insert("bens", Business { details, added_by: "ben" })
   var are_accepted = (true, true)
-  account.check_name(db, "dev", name) catch _ { are_accepted.0 = false }
-  businesses.check_name(db, Details { ..details, name }) catch _ { are_accepted.1 = false }
+  check_person(db, "dev", name) catch _ { are_accepted.0 = false }
+  check_new_listing(db, Details { ..details, name }) catch _ { are_accepted.1 = false }
   are_accepted
 }
 
@@ -459,7 +459,7 @@ test "a listing keeps a saved name that would be refused today, while the rest i
   details = each(Details { ..saved, phone: "555-0101" }, Details { ..saved, trade: :roofer })
   var before = State {}, tx = saved_state.fake_tx("mo", Moment.epoch(), Role.moderator.rank())
   before.businesses.insert("drip", Business { details: saved, added_by: "dev" })
-  businesses.check_name(before, details, saved: saved, own_id: "drip")
+  check_corrected_listing(before, "drip", saved, details)
 
   var after = copy before
   after.businesses.put("drip", Business { details, added_by: "dev", is_checked: true })
@@ -467,5 +467,5 @@ test "a listing keeps a saved name that would be refused today, while the rest i
   expect tx.broken_rule is none
 
   renamed = Details { ..details, name: "{saved.name}\u{2800}" }
-  expect businesses.check_name(before, renamed, saved: saved, own_id: "drip") fails _
+  expect check_corrected_listing(before, "drip", saved, renamed) fails _
 }
