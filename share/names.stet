@@ -1,10 +1,41 @@
 // How the names of people and of businesses are compared.
+import text_search
 import unicode
 
-// Drops what a reader wouldn't notice about a name.
+// ## Three ways to simplify a name
+//
+// They differ on purpose. `as_read` decides that a name is refused, so it only drops what a reader
+// wouldn't notice. `squeezed` only leads to a warning, so it drops the most. `spelled_plainly`
+// keeps the words apart, since a search looks for each of them.
+//
+//                    as_read          squeezed       spelled_plainly
+//     is for         the same name    lookalikes     a search
+//     capitals       dropped          dropped        dropped
+//     accents        kept             dropped        dropped
+//     ' and ’        both become '    dropped        dropped
+//     ‘ and ʼ        kept             dropped        dropped
+//     &              kept             "and"          " and "
+//     - . ,          kept             dropped        kept
+//     spaces         one at a time    dropped        one at a time
+//     invisibles     dropped          dropped        mostly kept
+
 pub fn as_read(name: Str) -> Text {
   unicode.name_key(unicode.words(visible(name)).join(" ").replace("’", "'"))
 }
+
+pub fn squeezed(name: Str) -> List<u8> {
+  // `fold` turns ‘ and ʼ into ', which goes with the other punctuation.
+  folded = text_search.fold(visible(name).replace("&", "and").replace("’", ""))
+  folded.bytes.filter(byte => byte is not ' ' | '\'' | '-' | '.' | ',')
+}
+
+pub fn spelled_plainly(text: Str) -> Text {
+  var plain = text_search.fold(text).replace("&", " and ")
+  for apostrophe in ["'", "’", "‘", "ʼ"] { plain = plain.replace(apostrophe, "") }
+  plain.words().list().join(" ")
+}
+
+// ## What a reader sees
 
 // Unicode counts this as a symbol, but it's drawn as a space.
 const empty_braille_cell = '\u{2800}'

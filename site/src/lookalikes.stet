@@ -1,6 +1,5 @@
 // Guesses which listings are the same business. It only suggests, and a person decides.
-import text_search
-import ../../share/names { as_read, visible }
+import ../../share/names { as_read, squeezed }
 
 const shortest_name = 4
 const local_number_size = 7
@@ -15,7 +14,7 @@ pub type Likeness {
 pub fn Likeness.new(name: Str, phone: Str) -> Likeness {
   Likeness {
     name_key: if not name.is_blank() { as_read(name) } else { none },
-    squeezed_name: squeezed(visible(name)),
+    squeezed_name: squeezed(name),
     digits: phone.bytes.filter(byte => byte.is_digit()),
   }
 }
@@ -30,12 +29,6 @@ pub fn look_alike(one: Likeness, other: Likeness) -> Bool {
 fn names_overlap(first: [u8], second: [u8]) -> Bool {
   min(first.size, second.size) >= shortest_name
     and (first.contains(second) or second.contains(first))
-}
-
-// Drops what people spell differently: capitals, accents, spaces and punctuation.
-fn squeezed(name: Str) -> List<u8> {
-  folded = text_search.fold(name.replace("&", "and").replace("’", ""))
-  folded.bytes.filter(byte => byte is not ' ' | '\'' | '-' | '.' | ',')
 }
 
 // Whether `digits` has the end of `number`, which is the same with or without its area code.

@@ -1,3 +1,5 @@
+import text_search
+
 data Listed { name: Text, phone: Text = "" }
 
 const ortiz = Listed { name: "Ortíz & Sons", phone: "(415) 555-0102" }
