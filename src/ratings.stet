@@ -1,7 +1,19 @@
 // Rates a business for one reader, from the nearest circle that has reviewed it.
+//
+// A rating has three shapes. Each has the same circle and average, and its own entry for a
+// reviewer.
+// - A `Rating` has a `Vote` for each reviewer who counts, with their id and their stars. Only
+//   `rate` works one out, and it stays on the server. The other two are each made straight from it.
+// - A `Verdict`, in verdicts.stet, has a `Voice` for each vote, with the whole chain to its
+//   reviewer. It's sent to a business's page and to a request's.
+// - A `Summary`, in summaries.stet, has a `ShortVoice` for each of the first three votes, whose
+//   chain names three friends and counts the rest. It's sent to a directory card, as
+//   `Entry.verdict`.
+import extra/text_order
 import ../share/circles { Circle }
+import ./account
 import ./networks { Network }
-import ./state { Review, Stars }
+import ./state { Review, Stars, State }
 
 pub data Vote { reviewer: Text, stars: Stars }
 
@@ -79,6 +91,19 @@ fn average_tenths(votes: [Vote]) -> Int {
   claim 10 <= result <= 50
 
   (20 * votes.sum(vote => vote.stars) + votes.size) / (2 * votes.size)
+}
+
+// The order in which a Verdict and a Summary both have their reviewers.
+pub fn by_name(db: State, votes: [Vote]) -> List<Vote> {
+  claim is_permutation(result, votes)
+  claim result.all_distinct(vote => vote.reviewer) == votes.all_distinct(vote => vote.reviewer)
+  claim every id: Text {
+    result.any(it => it.reviewer == id) == votes.any(it => it.reviewer == id)
+  }
+
+  var sorted: List<Vote> = votes
+  text_order.sort_by(edit sorted, vote => account.name_of(db, vote.reviewer))
+  sorted
 }
 
 // ## What must never happen to a reader

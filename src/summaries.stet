@@ -1,11 +1,11 @@
 // A rating as a card in the directory shows it, with only a few of its reviewers and their links.
+// ratings.stet compares it with the other shapes.
 import ../share/circles { Circle }
 import ./chains { Chain, chain_to }
 import ./networks { Network }
 import ./ratings { Vote }
 import ./state { Review, State }
 import ./terms { are_reviews_for, counts, distance, is_newest_review }
-import ./verdicts
 
 const most_voices = 3
 const most_links = 3
@@ -80,7 +80,7 @@ pub fn summary_on(db: State, network: Network, reviews: Map<Text, Review>) -> Su
 
   proof networks.circle_is_distance(db, network)
   rating = try ratings.rate(network, reviews)
-  votes = verdicts.by_name(db, rating.votes)
+  votes = ratings.by_name(db, rating.votes)
   summary = Summary {
     circle: rating.circle,
     tenths: rating.tenths,

@@ -1,7 +1,6 @@
-// A rating as the page shows it, with a chain of names for each reviewer who counts.
-import extra/text_order
+// A rating as the page shows it, with a chain of names for each reviewer who counts. ratings.stet
+// compares it with the other shapes.
 import ../share/circles { Circle }
-import ./account
 import ./chains { Chain, chain_to }
 import ./networks { Network }
 import ./ratings { Vote }
@@ -69,18 +68,6 @@ fn voices_of(db: State, network: Network, votes: [Vote]) -> List<Voice> {
     }
   }
 
-  by_name(db, votes)
+  ratings.by_name(db, votes)
     .map(vote => Voice { chain: chain_to(db, network, vote.reviewer), stars: vote.stars })
-}
-
-pub fn by_name(db: State, votes: [Vote]) -> List<Vote> {
-  claim is_permutation(result, votes)
-  claim result.all_distinct(vote => vote.reviewer) == votes.all_distinct(vote => vote.reviewer)
-  claim every id: Text {
-    result.any(it => it.reviewer == id) == votes.any(it => it.reviewer == id)
-  }
-
-  var sorted: List<Vote> = votes
-  text_order.sort_by(edit sorted, vote => account.name_of(db, vote.reviewer))
-  sorted
 }
