@@ -1,21 +1,22 @@
 // One business in the directory.
 import ../../src/directory { Entry }
-import ./trade_icon { TradeIcon }
-import ./verdict_views { Score, ShortVoices }
+import ./card_top { CardTop }
+import ./verdict_views { VoiceList, VoiceRow }
 
 pub view BusinessCard(entry: Entry) {
   <li class="card business">
-    <div class="top">
-      <span class="trade-tile"><TradeIcon trade={entry.details.trade}/></span>
-      <div>
-        <h3><a href="/businesses/{entry.id}">{entry.details.name}</a></h3>
-        <small class="muted">{entry.details.trade.label}</small>
-        if entry.is_closed { " " <span class="badge warning">"Closed"</span> }
-      </div>
-      if entry.verdict is some(verdict) { <Score tenths={verdict.tenths}/> }
-    </div>
+    <CardTop
+      id={entry.id}
+      details={entry.details}
+      tenths={entry.verdict?.tenths}
+      is_closed={entry.is_closed}
+    />
     if entry.verdict is some(verdict) {
-      <ShortVoices voices={verdict.voices}/>
+      <VoiceList>
+        for voice in verdict.voices key voice.chain.id {
+          <VoiceRow chain={voice.chain} stars={voice.stars} more_links={voice.more_links}/>
+        }
+      </VoiceList>
     }
     if footnote(entry) is some(note) { <small class="muted footnote">{note}</small> }
   </li>

@@ -1,25 +1,22 @@
 // One recommended business, with the reader's rating and then its recommendations.
 import ../../src/shortlists { Candidate }
+import ./card_top { CardTop }
 import ./circle_words
 import ./phone_line { PhoneLine }
 import ./review_cards { Byline, OpinionText }
-import ./trade_icon { TradeIcon }
-import ./verdict_views { Score, Voices }
+import ./verdict_views { VoiceList, VoiceRow }
 
 pub view CandidateCard(candidate: Candidate) {
   <article class="card candidate">
     <div class="stack business">
-      <div class="top">
-        <span class="trade-tile"><TradeIcon trade={candidate.details.trade}/></span>
-        <div>
-          <h3><a href="/businesses/{candidate.id}">{candidate.details.name}</a></h3>
-          <small class="muted">{candidate.details.trade.label}</small>
-        </div>
-        if candidate.verdict is some(verdict) { <Score tenths={verdict.tenths}/> }
-      </div>
+      <CardTop id={candidate.id} details={candidate.details} tenths={candidate.verdict?.tenths}/>
       if candidate.verdict is some(verdict) {
         <small class="muted">{circle_words.source(verdict.circle, verdict.voices.size)}</small>
-        <Voices voices={verdict.voices}/>
+        <VoiceList>
+          for voice in verdict.voices key voice.chain.id {
+            <VoiceRow chain={voice.chain} stars={voice.stars}/>
+          }
+        </VoiceList>
       } else {
         <small class="muted">{circle_words.source(:outside, 0)}</small>
       }

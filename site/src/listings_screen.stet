@@ -63,7 +63,7 @@ view WaitingRow(overview: Overview, all: [Compared], removed: [Compared]) {
       <a href="/listings/{overview.listing.id}" aria-label="Tidy {@details.name}">
         {@details.name}
       </a>
-      <small>{summary(overview)}</small>
+      <small>{facts_to_check(overview)}</small>
       if @twin is some(other) {
         <small>
           <strong class="warning">"May be the same as {other.listing.details.name}"</strong>
@@ -86,7 +86,7 @@ view WaitingRow(overview: Overview, all: [Compared], removed: [Compared]) {
   </li>
 }
 
-fn summary(overview: Overview) -> Text {
+fn facts_to_check(overview: Overview) -> Text {
   details = overview.listing.details
   parts: List<Text> = [
     details.trade.label,

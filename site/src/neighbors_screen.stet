@@ -51,7 +51,7 @@ view NeighborRow(neighbor: Neighbor) {
     <div>
       <a class="name" href="/neighbors/{neighbor.chain.id}">{neighbor.chain.name}</a>
       <small>
-        {summary(neighbor)}
+        {street_and_reviews(neighbor)}
         if neighbor.trusted_count > 0 { " · trusts {neighbor.trusted_count}" }
       </small>
       <small><Connection chain={neighbor.chain}/></small>
@@ -60,7 +60,7 @@ view NeighborRow(neighbor: Neighbor) {
   </li>
 }
 
-pub fn summary(neighbor: Neighbor) -> Text {
+pub fn street_and_reviews(neighbor: Neighbor) -> Text {
   reviews = neighbor.review_count.with_noun("review", "reviews")
   if neighbor.street.is_blank() { reviews } else { "{neighbor.street} · {reviews}" }
 }

@@ -5,7 +5,7 @@ import ../../src/profiles { Experience }
 import ../../src/reviews { Unlisted }
 import ./chain_line { Connection }
 import ./layout { Shell }
-import ./neighbors_screen { TrustBox, summary }
+import ./neighbors_screen { TrustBox, street_and_reviews }
 import ./review_cards { DeleteButton, OpinionText }
 import ./trade_icon { TradeIcon }
 import ./trusted_list { TrustedList, trusted_title }
@@ -19,7 +19,7 @@ view ProfileScreen(id: Text) at "/neighbors/{id}" in Shell {
     <Avatar name={@chain.name} class="portrait"/>
     <hgroup>
       <h1>{@chain.name}</h1>
-      <p>{summary(@profile.neighbor)}</p>
+      <p>{street_and_reviews(@profile.neighbor)}</p>
       if @chain.circle is not :you { <p><Connection chain={@chain}/></p> }
       <p class="narrow-only"><a href="#trusted">{trusted_title(@chain)}</a></p>
     </hgroup>

@@ -1,7 +1,7 @@
 // A rating, and the people whom it comes from.
 import icons { Icon }
-import ../../src/summaries { ShortVoice }
-import ../../src/verdicts { Verdict, Voice }
+import ../../src/chains { Chain }
+import ../../src/verdicts { Verdict }
 import ./chain_line { ChainLine }
 import ./circle_words
 import ./stars { Stars }
@@ -12,22 +12,11 @@ pub view Score(tenths: Int) {
   </span>
 }
 
-pub view Voices(voices: [Voice]) {
-  <ul class="voices">
-    for voice in voices key voice.chain.id {
-      <li><ChainLine chain={voice.chain}/> <Stars count={voice.stars}/></li>
-    }
-  </ul>
-}
+// Holds a VoiceRow for each reviewer.
+pub view VoiceList(children: view()) { <ul class="voices">children()</ul> }
 
-pub view ShortVoices(voices: [ShortVoice]) {
-  <ul class="voices">
-    for voice in voices key voice.chain.id {
-      <li>
-        <ChainLine chain={voice.chain} more_links={voice.more_links}/> <Stars count={voice.stars}/>
-      </li>
-    }
-  </ul>
+pub view VoiceRow(chain: Chain, stars: Int, more_links: Int = 0) {
+  <li><ChainLine chain={chain} more_links={more_links}/> <Stars count={stars}/></li>
 }
 
 pub view VerdictCard(verdict: Verdict?) {
@@ -36,7 +25,11 @@ pub view VerdictCard(verdict: Verdict?) {
     if verdict is some(found) {
       <Score tenths={found.tenths}/>
       <p class="source">{circle_words.source(found.circle, found.voices.size)}</p>
-      <Voices voices={found.voices}/>
+      <VoiceList>
+        for voice in found.voices key voice.chain.id {
+          <VoiceRow chain={voice.chain} stars={voice.stars}/>
+        }
+      </VoiceList>
     } else {
       <p class="source">{circle_words.source(:outside, 0)}</p>
       <a href="/neighbors">"Choose whom you trust"</a>
