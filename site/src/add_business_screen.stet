@@ -1,10 +1,10 @@
 // The form with which any neighbor lists a business.
 import editing { Draft }
 import router
-import ../../share/trades { Trade }
 import ../../src/businesses { Details }
 import ../../src/directory
-import ./layout { Field, Shell }
+import ./details_fields { DetailsFields }
+import ./layout { Shell }
 import ./lookalikes { Likeness, look_alike }
 
 // `request` is the id of a request that the reader is on their way to answering.
@@ -57,21 +57,4 @@ view AddBusinessScreen(request: Text? = none) at "/add" in Shell {
 fn business_address(id: Str, request: Text?) -> Href {
   request_id = request else return "/businesses/{id}"
   "/businesses/{id}?request={request_id}"
-}
-
-pub view DetailsFields(edit details: Draft<Details>) {
-  <Field label="Business name" value={edit @details.name} required autocomplete="off"/>
-  <div>
-    <label>
-      "Trade"
-      <select value={edit @details.trade} required>
-        <option value="">"Choose one"</option>
-        for trade in Trade.all { <option value={trade.name}>{trade.label}</option> }
-      </select>
-    </label>
-  </div>
-  <Field label="Phone (optional)" type="tel" value={edit @details.phone} autocomplete="off"/>
-  <div>
-    <label>"What they do (optional)" <textarea value={edit @details.about}></textarea></label>
-  </div>
 }

@@ -6,7 +6,7 @@ import ../../src/directory { Entry }
 import ./business_card { BusinessCard }
 import ./circle_words
 import ./layout { Shell }
-import ./searching
+import ./searching { is_wanted }
 import ./trade_icon { TradeIcon }
 
 view DirectoryScreen(edit search: Text = "", edit trade: Trade? = none) at "/" in Shell {
@@ -54,13 +54,6 @@ view DirectoryScreen(edit search: Text = "", edit trade: Trade? = none) at "/" i
       }
     </div>
   }
-}
-
-pub fn is_wanted(entry: Entry, search: Str, trade: Trade?) -> Bool {
-  if entry.is_closed and search.is_blank() { return false }
-  details = entry.details
-  described = "{details.name} {entry.other_names.join(" ")} {details.about}"
-  (trade is none or trade == details.trade) and searching.finds(search, described, details.trade)
 }
 
 view FirstStep() {

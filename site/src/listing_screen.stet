@@ -5,8 +5,8 @@ import widgets/toasts
 import ../../share/statuses { Status }
 import ../../src/corrections
 import ../../src/listings { Listing }
-import ./add_business_screen { DetailsFields }
 import ./correction_views { CorrectionRow }
+import ./details_fields { DetailsFields }
 import ./layout { Shell }
 import ./merge_card { MergeCard }
 

@@ -5,7 +5,7 @@ import ../../src/profiles { Experience }
 import ../../src/reviews { Unlisted }
 import ./chain_line { Connection }
 import ./layout { Shell }
-import ./neighbors_screen { TrustBox, street_and_reviews }
+import ./neighbor_views { TrustBox, street_and_reviews }
 import ./review_cards { DeleteButton, OpinionText }
 import ./trade_icon { TradeIcon }
 import ./trusted_list { TrustedList, trusted_title }

@@ -6,8 +6,8 @@ import ../../share/asking { fewest_stars_to_recommend }
 import ../../src/directory { Entry }
 import ../../src/recommendations
 import ../../src/requests { RequestPage }
-import ./directory_screen { is_wanted }
 import ./layout { Shell }
+import ./searching { is_wanted }
 import ./stars { Stars }
 import ./trade_icon { TradeIcon }
 

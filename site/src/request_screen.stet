@@ -4,7 +4,7 @@ import widgets/dialog
 import ../../src/requests { RequestPage }
 import ./candidate_card { CandidateCard }
 import ./layout { Shell }
-import ./requests_screen { tally }
+import ./request_words { tally }
 import ./review_cards { Byline }
 import ./trade_icon { TradeIcon }
 import ./your_answer { YourAnswer }

@@ -2,6 +2,7 @@
 import icons { Icon }
 import ../../src/requests { ShownRequest }
 import ./layout { Shell }
+import ./request_words { tally }
 import ./review_cards { Byline }
 import ./trade_icon { TradeIcon }
 
@@ -44,13 +45,4 @@ view RequestCard(request: ShownRequest) {
     <Byline author={request.asker} date={request.asked_at}/>
     <small class="muted tally">{tally(request)}</small>
   </li>
-}
-
-pub fn tally(request: ShownRequest) -> Text {
-  count = request.recommendation_count
-  if count == 0 {
-    "No recommendations"
-  } else {
-    count.with_noun("recommendation", "recommendations")
-  }
 }
