@@ -9,7 +9,6 @@ import ./ask_screen
 import ./business_screen
 import ./directory_screen
 import ./listing_screen
-import ./listings_screen
 import ./neighbors_screen
 import ./people_screen
 import ./profile_screens
@@ -17,6 +16,7 @@ import ./recommend_screen
 import ./request_screen
 import ./requests_screen
 import ./reset_screens
+import ./tidy_up_screen
 import ./welcome { Welcome }
 
 // The page's settings, which an ordinary app leaves as they are.

@@ -3,6 +3,7 @@ import calls
 import widgets/combobox { Option, SearchableSelect }
 import ../../src/listings { Listing }
 import ../../src/merging
+import ./listing_views { ListingLink, is_listed }
 import ./searching
 
 // `others` are all the other listings.
@@ -30,14 +31,6 @@ pub view MergeCard(listing: Listing, others: [Listing]) {
   </div>
 }
 
-pub fn can_be_kept(listing: Listing) -> Bool {
-  listing.merged_into is none and listing.status is not :removed
-}
-
-pub view ListingLink(listing: Listing) {
-  <a href="/listings/{listing.id}">{listing.details.name}</a>
-}
-
 fn label(listing: Listing) -> Text { "{listing.details.name} ({listing.details.trade.label})" }
 
 view MergeForm(listing: Listing, others: [Listing]) {
@@ -45,7 +38,7 @@ view MergeForm(listing: Listing, others: [Listing]) {
   var search = ""
   live options = others
     .filter(
-      other => can_be_kept(other) and searching.finds(@search, label(other), other.details.trade)
+      other => is_listed(other) and searching.finds(@search, label(other), other.details.trade)
     )
     .map(other => Option { value: other.id, label: label(other) })
 
