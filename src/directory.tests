@@ -157,3 +157,27 @@ test "a disabled neighbor's review is only on the cards of those whose circles i
       == ["5.0", "You → Hugo Account disabled"]
   })
 }
+
+test "README.md's example ends with Ann reading Ben's rating" with scenarios, test_tabs {
+  play(() => {
+    tab = open_tab("/")
+    join_by_form(tab, "Ben")
+    tab.click("Add a business")
+    tab.type("Business name", "Drip Stop")
+    tab.type("Trade", "Plumber")
+    tab.click("Add business")
+    tab.click("Write a review")
+    tab.click("4 stars")
+    tab.type("What was the job?", "Fixed a leak")
+    tab.click("Post review")
+    tab.click("Your menu")
+    tab.click("Sign out")
+
+    join_by_form(tab, "Ann")
+    expect tab.is_visible("Drip Stop") and tab.count(css(".score")) == 0
+    tab.click("Neighbors")
+    tab.click("I trust Ben")
+    tab.click("Businesses")
+    expect tab.texts(css("h3, .score, .chain")) == ["Drip Stop", "4.0", "You → Ben"]
+  })
+}
