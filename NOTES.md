@@ -29,12 +29,12 @@ There are none.
 - A visitor sees only the welcome screen, and can join or sign in. Every neighbor sees my name, and my street if I give one.
 - Only moderators see email addresses, and invite and disable neighbors. They see no more of anyone's trust than a neighbor does. Only an admin gives out roles.
 - Someone who was invited isn't listed, and can't be trusted, until they accept. Until then, inviting them again can correct their name.
-- A disabled neighbor's ticks and reviews stay. Readers whose circles include them see them marked "Account disabled" wherever they're named, and on the map. Everyone else no longer sees or counts them, their reviews or their recommendations.
+- A disabled neighbor's ticks and reviews stay. Readers whose circles include them see them marked "Account disabled" in every chain that names them, and on the map. Everyone else no longer sees them, their reviews or their recommendations, and they aren't in the number that a neighbor trusts.
 
 ### Names
 - Two names count as the same, for people and for businesses, if they differ only in capitals, extra spaces, invisible characters, or ' for ’. U+2800, the empty Braille cell, counts as a space.
 - A new or changed name is refused if it's invisible, or has one of Unicode's twelve direction controls, or U+2028 or U+2029, which separate lines. A person's is also refused if it's "You", has "→", or is another account's. A business's is also refused if it's already listed in its trade, even as a business's other name. The form gives the first of those reasons that applies.
-- A saved name stays, even if it would be refused today, and the rest of its profile or listing can still be changed. Any change to the name is checked, even of its capitals.
+- A saved name stays, even if it would be refused today, and the rest of its profile or listing can still be changed. Any change to the name is checked, even of its capitals, and a listing can't be moved to a trade that already has its name.
 - Someone who's joining only learns that their name is taken once their code is right. The form suggests adding an initial, and they can try again with the same code.
 - An admin whom the settings add is called "Admin", even if that's taken. Putting a listing back or separating it is never refused, so that can leave two listings with one name.
 
@@ -60,9 +60,9 @@ There are none.
 - A phone is a call link only if it has 7 to 15 digits, and otherwise only ASCII spaces, hyphens, dots, parentheses and one leading "+", which only spaces may come before. Anything else that the form accepts is shown as plain text, as typed.
 - A search for a business needs each of its words, in any order. The directory, choosing a business to review and choosing the listing to keep in a merge all take the same spellings.
 - A closed business is only found by a search, and can still be reviewed. A removed one is hidden until a moderator puts it back or merges it into another, and may be added again meanwhile.
-- Two listings look alike, in the queue and on Add a business, if their names count as the same, however short. They also do if one name is in the other and has four bytes or more, apart from capitals, accents, spaces, apostrophes, hyphens, dots and commas, and with "&" as "and". Invisible characters make no difference, even where they made a name long enough. Two phones look alike if, going by digits alone, the last seven of either appear in a row in the other.
+- Two listings look alike, in the queue and on Add a business, if their names count as the same, however short. They also do if one name is in the other and has four bytes or more, apart from capitals, accents, spaces, apostrophes, hyphens, dots and commas, and with "&" as "and". Invisible characters make no difference, even where they made a name long enough. Two phones look alike if, going by digits alone, the last seven of either appear in a row in the other. With nothing typed, nothing is suggested.
 - Beside a waiting listing, the queue names a listed business that looks like it. It also links to each removed lookalike that isn't merged, and says that it was removed.
-- After a merge, the listing that's kept has both sets of reviews, and is found by both names, unless the duplicate was removed. If someone reviewed both, only their newer review shows and counts, and deleting it deletes both, which they're told first.
+- After a merge, the listing that's kept has both sets of reviews. It's found by both names, unless the duplicate was removed. If someone reviewed both, only their newer review shows and counts, and deleting it deletes both, which they're told first.
 - A merge can be undone. Each review and recommendation then goes back to the listing that was shown when it was begun. A listing that has duplicates can't itself be merged until they're separated.
 
 ### Requests and recommendations
